@@ -78,3 +78,52 @@ pub fn verdict(requirements: [Requirement], findings: Findings) -> Verdict {
   if requirements.all(requirement => requirement.is_possible(findings)) { return :undecided }
   :needs_fix
 }
+
+// Whether anyone who goes on to meet `way` meets this alternative too, with no help from `check`.
+fn Alternative.follows_from(self, way: Alternative, check: Str, findings: Findings) -> Bool {
+  @allows(findings.vehicle)
+    and @checks.all(own => own != check and (findings.passed.has(own) or way.checks.has(own)))
+}
+
+// Whether anyone who goes on to meet `other` meets this requirement too, with no help from `check`.
+fn Requirement.follows_from(self, other: Requirement, check: Str, findings: Findings) -> Bool {
+  other.any_of.all(way => {
+    not way.is_possible(findings) or @any_of.any(own => own.follows_from(way, check, findings))
+  })
+}
+
+// Whether the answer is the same however `check` turns out. That's so if each requirement that it
+// could help is already met, or can't be met that way, or will be met anyway: a passport is
+// pointless for a scooter rider, whose license has to pass and proves their identity too.
+pub fn is_pointless(requirements: [Requirement], findings: Findings, check: Str) -> Bool {
+  // Nobody qualifies thanks to a check that's called pointless.
+  claim every with_it: List<Text>, without_it: List<Text> {
+    if result
+        and could_be(findings, with_it)
+        and (every other in with_it { other == check or without_it.has(other) })
+        and qualifies(requirements, findings.vehicle, with_it) {
+      qualifies(requirements, findings.vehicle, without_it)
+    }
+  }
+
+  requirements.all(requirement => {
+    requirement.follows_from(requirement, check, findings)
+      or requirements.any(other => requirement.follows_from(other, check, findings))
+  })
+}
+
+// Returns the checks that have no result yet and could still change the answer.
+pub fn open_checks(requirements: [Requirement], findings: Findings) -> List<Text> {
+  var open = List<Text>()
+  for requirement in requirements {
+    for way in requirement.any_of {
+      for check in way.checks {
+        if not findings.passed.has(check) and not findings.failed.has(check) {
+          open.push_unique(check)
+        }
+      }
+    }
+  }
+
+  open.filter(check => not is_pointless(requirements, findings, check))
+}
