@@ -1,0 +1,111 @@
+// One applicant's latest application, and the results that are on file for it.
+import bytes { Bytes }
+import ./applications { Application, Documents }
+import ./checks { Check, Judgment, Reply }
+import ./requirements { Findings }
+
+// A service's judgment, with the documents that it was about.
+pub data CheckResult { judgment: Judgment, inputs: Documents, at: Moment }
+pub CheckResult is Bytes
+
+pub type Dossier {
+  pub readonly application: Application,
+  pub readonly results: Map<Text, CheckResult> = Map(),
+}
+
+pub Dossier is Bytes
+
+pub fn Dossier.new(take application: Application) -> Dossier { Dossier { application } }
+
+// Whether every document in `inputs` is still the one that the applicant is offering.
+pub fn are_current(inputs: Documents, documents: Documents) -> Bool {
+  inputs.all((name, reference) => documents.get(name) == reference)
+}
+
+pub fn Dossier.resubmit(edit self, application: Application) {
+  claim @application == application
+
+  // A result is dropped if a document that it read was replaced or withdrawn, and only then.
+  claim every check, before in old @results {
+    if any name, reference in before.inputs { application.documents.get(name) != reference } {
+      not @results.has(check)
+    } else {
+      @results.get(check) == before
+    }
+  }
+
+  claim every check, _ in @results { (old @results).has(check) }
+
+  @results.retain((_, kept) => are_current(kept.inputs, application.documents))
+  @application = application
+}
+
+pub fn Dossier.record(edit self, check: Str, inputs: Documents, reply: Reply, now: Moment) {
+  // A call that brought no judgment leaves no mark on the applicant.
+  claim if reply is not :judged(_) { identical(self, old self) }
+  claim if reply is :judged(judgment) {
+    @results.get(check) == CheckResult { judgment, inputs, at: now }
+  }
+
+  claim every other: Text {
+    other == check or @results.get(other) == (old @results).get(other)
+  }
+
+  if reply is :judged(judgment) { @results[check] = CheckResult { judgment, inputs, at: now } }
+}
+
+// The inputs are compared again here, since the policy may have changed what the check reads.
+fn CheckResult.is_valid(self, check: Check, documents: Documents, now: Moment) -> Bool {
+  if @judgment.valid_until is some(end) and now >= end { return false }
+  if check.valid_for is some(span) and now - @at >= span { return false }
+  check.reads.all(name => @inputs.get(name) == documents.get(name))
+}
+
+// Returns the judgment that's on file for a check, if it can still be used.
+pub fn Dossier.judgment(self, name: Str, check: Check, now: Moment) -> Judgment? {
+  // A result is used exactly while it's unexpired, and about the documents now on offer.
+  claim (result is not none)
+    == (@results.get(name) is some(kept)
+      and (every document in check.reads {
+        kept.inputs.get(document) == @application.documents.get(document)
+      })
+      and (kept.judgment.valid_until is none
+        or (kept.judgment.valid_until is some(end) and now < end))
+      and (check.valid_for is none or (check.valid_for is some(span) and now - kept.at < span)))
+  claim if result is some(judgment) { judgment == @results[name].judgment }
+
+  kept = try @results.get(name)
+  if kept.is_valid(check, @application.documents, now) { kept.judgment } else { none }
+}
+
+// A check whose documents are missing can't pass, so it counts as failed without being run.
+pub fn Dossier.findings(self, checks: Map<Text, Check>, now: Moment) -> Findings {
+  claim result.vehicle == @application.vehicle
+
+  // Only a missing document or a service's own judgment counts against an applicant.
+  claim every name: Text {
+    result.failed.has(name)
+      == (checks.get(name) is some(check)
+        and ((any document in check.reads { not @application.documents.has(document) })
+          or (@judgment(name, check, now) is some(judgment) and not judgment.has_passed)))
+  }
+
+  claim every name: Text {
+    result.passed.has(name)
+      == (checks.get(name) is some(check)
+        and (every document in check.reads { @application.documents.has(document) })
+        and @judgment(name, check, now) is some(judgment)
+        and judgment.has_passed)
+  }
+
+  var findings = Findings { vehicle: @application.vehicle }
+  for name, check in checks {
+    if not check.reads.all(document => @application.documents.has(document)) {
+      findings.failed.add(name)
+    } else if @judgment(name, check, now) is some(judgment) {
+      if judgment.has_passed { findings.passed.add(name) } else { findings.failed.add(name) }
+    }
+  }
+
+  findings
+}
