@@ -1,0 +1,38 @@
+import ./checks { Judgment }
+import ./samples
+
+fn answer_with(application: Application, judgments: [(Str, Judgment)] = []) -> Text {
+  policy = samples.policy()
+  var dossier = Dossier(application)
+  for (name, judgment) in judgments {
+    inputs = policy.checks[name].inputs(application.documents)
+    dossier.record(name, inputs, :judged(judgment), Moment.epoch())
+  }
+
+  json.encode(answer(policy, dossier, Moment.epoch()) else return "no answer")
+}
+
+test "an approval names the submission" {
+  rider = samples.application("ann", "bicycle")
+  expect answer_with(rider) == "no answer"
+  expect answer_with(rider, [("passport", Judgment { has_passed: true })])
+    == `{"status":"approved","id":"1","applicant":"ann"}`
+}
+
+test "a fix has the policy's advice and the service's reason, for each alternative" {
+  blurred = Judgment { has_passed: false, reason: "too blurred" }
+  expect answer_with(samples.application("ann", "bicycle", "passport"), [("passport", blurred)])
+    == `{"status":"needs_fix","id":"1","applicant":"ann","fixes":[{"requirement":"identity",`
+      + `"any_of":[{"documents":["passport"],"message":"Send another passport. (too blurred)"},`
+      + `{"documents":["license"],"message":"Add what's missing: license."}]}]}`
+}
+
+test "missing documents are asked for together, with no check run" {
+  expect answer_with(samples.application("ann", "scooter", "license"))
+    .contains("Add what's missing: registration, insurance.")
+}
+
+test "an unknown vehicle gets the list of those that are accepted" {
+  expect answer_with(samples.application("ann", "truck"))
+    .contains("Choose one of these vehicles: bicycle, scooter.")
+}
