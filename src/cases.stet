@@ -1,0 +1,112 @@
+// The work on one unanswered application: which calls are under way, and what to do next.
+import ./learning { TrackRecord }
+import ./order { Estimate }
+import ./pacing
+import ./policies { Policy }
+import ./requirements { Findings }
+import ./timetable { Ready, Running, Situation }
+
+const first_pause = 1s
+const longest_pause = 5m
+
+// How often a run that has reached the end of its input asks a service about a late application.
+const tries_before_leaving = 3
+
+// A call is `in_line` until its service has room for it.
+pub type Call = in_line | sent(id: Int, at: Moment)
+
+// A check whose service has given no judgment, `tries` times in a row.
+data Setback { tries: Int, pause: Duration, retry_at: Moment }
+
+pub type Case { pub calls: Map<Text, Call> = Map(), setbacks: Map<Text, Setback> = Map() }
+
+// What every case's next step depends on. `records` has each of the policy's checks.
+pub data Conditions {
+  policy: read Policy,
+  records: read Map<Text, TrackRecord>,
+  now: Moment,
+  is_input_over: Bool,
+}
+
+// `review_at` is when to look at the case again if no reply comes first.
+pub data Step { cancel: List<Text>, start: List<Text>, review_at: Moment? }
+
+pub fn Case.new() -> Case { Case {} }
+
+pub fn Case.note_setback(edit self, check: Str, now: Moment) {
+  (tries, pause) = match @setbacks.get(check) {
+    some(last) => (last.tries + 1, min(last.pause * 2, longest_pause))
+    none => (1, first_pause)
+  }
+
+  @setbacks[check] = Setback { tries, pause, retry_at: now + pause }
+}
+
+pub fn Case.forget_setback(edit self, check: Str) { @setbacks.swap_remove(check) }
+
+fn Case.tries(self, check: Str) -> Int { @setbacks.get(check)?.tries else 0 }
+
+pub fn estimates(policy: Policy, records: Map<Text, TrackRecord>, open: [Text]) -> List<Estimate> {
+  open.map(name => Estimate {
+    price: F64(policy.checks[name].price),
+    failure_rate: records[name].failure_rate,
+  })
+}
+
+fn Conditions.allowance(self, check: Str) -> Duration {
+  @records[check].allowance(@policy.checks[check].timeout)
+}
+
+// Returns the calls that should go on. Once the promise is missed there's no reason to pay for two
+// at once, so a call that's still in line keeps its place only if it's the case's next one.
+fn Case.calls_to_keep(self, open: [Text], is_late: Bool) -> List<Text> {
+  useful = @calls.keys().filter(check => open.has(check))
+  if not is_late { return useful }
+
+  sent = useful.filter(check => @calls[check] is :sent(_, _))
+  if sent.is_empty() { copy useful.first_items(1) } else { sent }
+}
+
+// How much longer a call is expected to take, in milliseconds.
+fn Case.time_to_go(self, check: Str, conditions: Conditions) -> Int? {
+  :sent(_, at) = @calls[check] else return none
+  left = (at + conditions.allowance(check) - conditions.now).ms()
+  if left > 0 { left } else { none }
+}
+
+pub fn Case.next_step(self, findings: Findings, due: Moment, conditions: Conditions) -> Step {
+  now = conditions.now
+  time_left = (due - now).ms()
+  is_late = now >= due
+  open = requirements.open_checks(conditions.policy.requirements, findings)
+  kept = @calls_to_keep(open, is_late)
+
+  needs = order.needs_of(conditions.policy.requirements, findings, open)
+  odds = estimates(conditions.policy, conditions.records, open)
+  var ready = List<Ready>(), running = List<Running>(), alarms = List<Moment>()
+
+  // A service that hasn't let this applicant down goes ahead of one that has, so that an
+  // alternative gets its turn however long the other keeps timing out.
+  for check in order.rank(needs, odds).sorted_by(check => @tries(open[check])) {
+    name = open[check]
+    if kept.has(name) {
+      running.push(Running { check, left: @time_to_go(name, conditions) })
+    } else if conditions.is_input_over and is_late and @tries(name) >= tries_before_leaving {
+      continue
+    } else if @setbacks.get(name) is some(setback) and now < setback.retry_at {
+      alarms.push(setback.retry_at)
+    } else {
+      ready.push(Ready { check, allowance: conditions.allowance(name).ms() })
+    }
+  }
+
+  plan = pacing.plan(Situation { needs, estimates: odds, ready, running, time_left })
+  if plan.review_in is some(wait) { alarms.push(now + Duration.from_ms(wait)) }
+  if not is_late { alarms.push(due) }
+
+  Step {
+    cancel: @calls.keys().filter(check => not kept.has(check)),
+    start: plan.start_now.map(check => open[check]),
+    review_at: alarms.min(),
+  }
+}
