@@ -44,6 +44,8 @@ pub fn Case.note_setback(edit self, check: Str, now: Moment) {
 
 pub fn Case.forget_setback(edit self, check: Str) { @setbacks.swap_remove(check) }
 
+pub fn Case.forget_all_setbacks(edit self) { @setbacks.clear() }
+
 fn Case.tries(self, check: Str) -> Int { @setbacks.get(check)?.tries else 0 }
 
 pub fn estimates(policy: Policy, records: Map<Text, TrackRecord>, open: [Text]) -> List<Estimate> {

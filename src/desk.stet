@@ -1,0 +1,226 @@
+// All of the worker's state. It's told what has happened and what time it is, and says what should
+// be done. It uses no ports, so a test can play the services and the clock.
+import bytes { Bytes }
+import ./applications { Application, Documents }
+import ./cases { Case, Conditions }
+import ./checks { Reply }
+import ./dossiers { Dossier }
+import ./learning { TrackRecord }
+import ./notices { Delayed, Notice, Received }
+import ./policies { Policy }
+import ./requirements
+
+pub type Stage = open | delayed | answered
+
+// What's saved of one applicant. `due` is when the latest submission's answer was promised.
+pub data File { dossier: Dossier, due: Moment, stage: Stage }
+pub File is Bytes
+
+// What outlasts a run. The files are by applicant, and the records by check.
+pub data Memory { files: Map<Text, File> = Map(), records: Map<Text, TrackRecord> = Map() }
+
+// A call to make. `replaces` is the time of the result that's on file but can't be used, if any.
+pub data Request { id: Int, applicant: Text, check: Text, inputs: Documents, replaces: Moment? }
+
+// What to do after a round of events. `changed` lists the applicants whose files have to be saved.
+pub data Effects {
+  changed: Set<Text> = Set(),
+  notices: List<Notice> = [],
+  requests: List<Request> = [],
+  canceled: List<Int> = [],
+}
+
+// The applicants who are waiting for one service. Some may have left the line since they joined it.
+type Line { calls_out: Int = 0, waiting: Deque<Text> = Deque() }
+
+data Alarm { at: Moment, applicant: Text }
+
+fn rings_first(a: Alarm, b: Alarm) -> Bool { a.at < b.at }
+
+pub type Desk {
+  policy: Policy,
+  pub readonly memory: Memory,
+  cases: Map<Text, Case> = Map(),
+  requests: Map<Int, Request> = Map(),
+  next_id: Int = 0,
+  lines: Map<Text, Line> = Map(),
+  // An entry in `alarms` counts only while it's its applicant's time in `review_times`.
+  alarms: Heap<Alarm> = Heap(),
+  review_times: Map<Text, Moment> = Map(),
+  to_review: Set<Text> = Set(),
+  is_input_over: Bool = false,
+  effects: Effects = Effects {},
+}
+
+// Takes up the applications that an earlier run left unanswered.
+pub fn Desk.new(take policy: Policy, take memory: Memory) -> Desk {
+  var desk = Desk { policy, memory }
+  for name, _ in desk.policy.checks {
+    desk.lines[name] = Line {}
+    if not desk.memory.records.has(name) { desk.memory.records[name] = TrackRecord() }
+  }
+
+  for applicant, file in desk.memory.files {
+    if file.stage is not :answered {
+      desk.cases[applicant] = Case()
+      desk.to_review.add(applicant)
+    }
+  }
+
+  desk
+}
+
+pub fn Desk.submit(edit self, application: Application, now: Moment) {
+  applicant = application.applicant
+  edit file = @memory.files.get_or_insert_by(applicant, () => {
+    File { dossier: Dossier(application), due: now, stage: :answered }
+  })
+
+  // A sender that repeats itself is acknowledged again, and its promise stands.
+  is_open = file.stage is not :answered
+  if not is_open or file.dossier.application != application {
+    if is_open {
+      @effects.notices.push(:replaced(notices.submission(file.dossier.application)))
+    }
+
+    file.dossier.resubmit(application)
+    file.due = now + @policy.promise
+    file.stage = :open
+    @cases.get_or_insert(applicant, Case()).forget_all_setbacks()
+  }
+
+  @effects.notices.push(:received(Received { id: application.id, applicant, answer_by: file.due }))
+  @effects.changed.add(applicant)
+  @to_review.add(applicant)
+
+  // A call goes on if the documents that it was sent are still the ones on offer.
+  for check, call in copy @cases[applicant].calls {
+    if call is :sent(id, _)
+        and not dossiers.are_current(@requests[id].inputs, application.documents) {
+      @cancel(applicant, check)
+    }
+  }
+}
+
+pub fn Desk.take_reply(edit self, id: Int, reply: Reply, took: Duration, now: Moment) {
+  // A reply can cross with its call's cancellation.
+  Request { applicant, check, inputs, .. } = @requests.swap_remove(id) else return
+  @lines[check].calls_out -= 1
+  @memory.records[check].learn(reply, took)
+  @memory.files[applicant].dossier.record(check, inputs, reply, now)
+
+  // A judgment that has already expired is a setback too, or it would be bought again at once.
+  edit case = @cases[applicant]
+  case.calls.swap_remove(check)
+  if @memory.files[applicant].dossier.judgment(check, @policy.checks[check], now) is none {
+    case.note_setback(check, now)
+  } else {
+    case.forget_setback(check)
+  }
+
+  @effects.changed.add(applicant)
+  @to_review.add(applicant)
+}
+
+pub fn Desk.end_input(edit self) {
+  @is_input_over = true
+  @to_review.extend(@cases.keys())
+}
+
+// Ends a round of events, and returns all that has to be done about them.
+pub fn Desk.settle(edit self, now: Moment) -> Effects {
+  while @alarms.peek() is some(first) and first.at <= now {
+    alarm = @alarms.pop(rings_first) else panic("it was just there")
+    if @review_times.get(alarm.applicant) == alarm.at { @to_review.add(alarm.applicant) }
+  }
+
+  for applicant in replace(edit @to_review, Set()) { @review(applicant, now) }
+  for check in @lines.keys() { @serve_line(check, now) }
+  replace(edit @effects, Effects {})
+}
+
+// When to call `settle` again if nothing happens first.
+pub fn Desk.next_alarm(self) -> Moment? { @alarms.peek()?.at }
+
+// Whether a run whose input is over has done all that it can.
+pub fn Desk.is_finished(self) -> Bool {
+  @is_input_over and @requests.is_empty() and @review_times.is_empty()
+}
+
+pub fn Desk.unanswered(self) -> Int { @cases.size }
+
+fn Desk.review(edit self, applicant: Str, now: Moment) {
+  last_time = @review_times.swap_remove(applicant)
+  file = @memory.files[applicant]
+  if notices.answer(@policy, file.dossier, now) is some(answer) {
+    for check in @cases[applicant].calls.keys() { @cancel(applicant, check) }
+    @cases.swap_remove(applicant)
+    return @announce(applicant, :answered, answer)
+  }
+
+  findings = file.dossier.findings(@policy.checks, now)
+  conditions = Conditions {
+    policy: @policy,
+    records: @memory.records,
+    now,
+    is_input_over: @is_input_over,
+  }
+
+  step = @cases[applicant].next_step(findings, file.due, conditions)
+  if file.stage is :open and now >= file.due {
+    waiting_for = requirements.open_checks(@policy.requirements, findings)
+    delayed = Delayed { id: file.dossier.application.id, applicant, waiting_for }
+    @announce(applicant, :delayed, :delayed(delayed))
+  }
+
+  for check in step.cancel { @cancel(applicant, check) }
+  for check in step.start {
+    @cases[applicant].calls[check] = :in_line
+    @lines[check].waiting.push_back(applicant)
+  }
+
+  if step.review_at is some(at) {
+    @review_times[applicant] = at
+    if last_time != at { @alarms.push(Alarm { at, applicant }, rings_first) }
+  }
+}
+
+fn Desk.announce(edit self, applicant: Str, stage: Stage, take notice: Notice) {
+  @memory.files[applicant].stage = stage
+  @effects.changed.add(applicant)
+  @effects.notices.push(notice)
+}
+
+fn Desk.cancel(edit self, applicant: Str, check: Str) {
+  if @cases[applicant].calls.swap_remove(check) is some(:sent(id, _)) {
+    @requests.swap_remove(id)
+    @lines[check].calls_out -= 1
+    @memory.records[check].count_cancel()
+    @effects.canceled.push(id)
+  }
+}
+
+fn Desk.serve_line(edit self, name: Str, now: Moment) {
+  check = @policy.checks[name]
+  edit line = @lines[name]
+  while line.calls_out < check.max_calls and line.waiting.pop_front() is some(applicant) {
+    edit case = @cases.get(applicant) else continue
+    if case.calls.get(name) is not some(:in_line) { continue }
+
+    dossier = @memory.files[applicant].dossier
+    request = Request {
+      id: @next_id,
+      applicant,
+      check: name,
+      inputs: check.inputs(dossier.application.documents),
+      replaces: dossier.results.get(name)?.at,
+    }
+
+    @next_id += 1
+    line.calls_out += 1
+    case.calls[name] = :sent(request.id, now)
+    @memory.records[name].count_call(check.price)
+    @requests[request.id] = request
+    @effects.requests.push(request)
+  }
+}
