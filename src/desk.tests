@@ -110,3 +110,125 @@ test "at the end of the input, a run finishes even if a service stays down" {
   next.run_for(1m)
   expect next.statuses() == "approved" and next.sent.size == 1
 }
+
+// ## Learning
+
+// Every other applicant's license is bad, and nothing else ever is.
+fn crowd_member(number: Int) -> Application {
+  license = if number % 2 == 0 { "bad" } else { "good" }
+  application("rider {number}", "scooter", "license={license} registration insurance")
+}
+
+test "a dearer check moves to the front once it's seen to be the decisive one" {
+  var run = Rehearsal(samples.policy())
+  expect run.checks_for(crowd_member(0)) == "registration license"
+  for number in 1..40 { _ = run.checks_for(crowd_member(number)) }
+  expect run.checks_for(crowd_member(40)) == "license"
+}
+
+test "checks stop running side by side once their services are seen to be quick" {
+  var run = Rehearsal(samples.policy(promise: 9s))
+  _ = run.checks_for(application("ann", "scooter"))
+  expect run.most_at_once == 3
+  _ = run.checks_for(application("bob", "scooter"))
+  expect run.most_at_once == 1
+}
+
+// ## Generated stories
+
+type Paper = good | bad | missing
+type Delay = Int where 1 <= it <= 9_000
+type PromiseMs = Int where 1 <= it <= 30_000
+
+const check_names: List<Text> = ["passport", "license", "registration", "insurance"]
+
+data Papers { rides_scooter: Bool, papers: [Paper; 4] }
+
+fn Papers.submitted_by(self, applicant: Str, id: Str) -> Application {
+  var documents = ""
+  for i, paper in @papers {
+    if paper is not :missing { documents.add("{check_names[i]}={paper.name} ") }
+  }
+
+  application(applicant, if @rides_scooter { "scooter" } else { "bicycle" }, documents, id)
+}
+
+// The sample policy, in the words of whoever wrote it.
+fn Papers.qualify(self) -> Bool {
+  [passport, license, registration, insurance] = @papers
+  if @rides_scooter {
+    license is :good and registration is :good and insurance is :good
+  } else {
+    passport is :good or license is :good
+  }
+}
+
+fn with_delays(policy: Policy, delays: [Delay; 4]) -> Rehearsal {
+  var run = Rehearsal(policy)
+  for i, name in check_names { run.delays[name] = Duration.from_ms(delays[i]) }
+  run
+}
+
+type Rider = ann | bob | cy
+type Service = Int where 0 <= it < 4
+type Happening = submit(Rider, Papers) | wait(Delay) | go_down(Service) | come_back(Service)
+
+test "whatever the prices, delays and outages, each submission gets one answer, and the right one" (
+  prices: [u8; 4],
+  delays: [Delay; 4],
+  promise: PromiseMs,
+  story: List<Happening>,
+) {
+  var policy = samples.policy(Duration.from_ms(promise))
+  for i, name in check_names {
+    policy.checks[name].price = prices[i]
+    policy.checks[name].max_calls = 2
+  }
+
+  var run = with_delays(policy, delays), unanswered = Map<Text, Bool>()
+  for number, happening in story {
+    match happening {
+      :submit(rider, papers) => {
+        unanswered["{number}"] = papers.qualify()
+        run.submit(papers.submitted_by(rider.name, "{number}"))
+      }
+      :wait(ms) => run.run_for(Duration.from_ms(ms))
+      :go_down(service) => run.down.add(check_names[service])
+      :come_back(service) => run.down.swap_remove(check_names[service])
+    }
+
+    for name in check_names {
+      expect run.flights.count(flight => flight.request.check == name) <= 2
+    }
+  }
+
+  run.down.clear()
+  run.run_for(1h)
+  for notice in run.notices {
+    match notice {
+      :approved(to) => expect unanswered.swap_remove(to.id) == true
+      :needs_fix(to) => expect unanswered.swap_remove(to.id) == false
+      :replaced(to) => expect unanswered.swap_remove(to.id) is not none
+      :received(_) | :delayed(_) | :invalid(_) => {}
+    }
+  }
+
+  expect unanswered.is_empty() and run.desk.unanswered() == 0 and run.flights.is_empty()
+}
+
+test "with steady services, a promise that can be kept is, one check at a time if that's enough" (
+  delays: [Delay; 4],
+  promise: PromiseMs,
+  papers: Papers,
+) {
+  // First it sees enough of each service to know its delay.
+  var run = with_delays(samples.policy(Duration.from_ms(promise)), delays)
+  for number in 0..120 {
+    _ = run.checks_for(application("scooter {number}", "scooter"))
+    _ = run.checks_for(application("bicycle {number}", "bicycle", "passport"))
+  }
+
+  _ = run.checks_for(papers.submitted_by("ann", "1"))
+  if delays.all(delay => delay < promise) { expect not run.statuses().contains("delayed") }
+  if delays.sum(delay => delay + 100) < promise { expect run.most_at_once <= 1 }
+}
