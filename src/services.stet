@@ -1,0 +1,78 @@
+// Calls to the outside services that run the checks.
+import codec
+import json { Json }
+import sha256
+import web
+import client/credential_file
+import ./applications { Documents }
+import ./checks { Judgment, Reply }
+import ./desk { Request }
+import ./policies { Policy }
+
+data Question is Json { applicant: Text, check: Text, documents: Documents }
+
+type Outcome = passed | failed
+data Answer is Json { result: Outcome, reason: Text? = none, valid_until: Moment? = none }
+
+pub type Services { clients: Map<Text, web.Client> }
+
+// `tokens` is a file with a line for each origin that wants a bearer token.
+pub fn Services.new(policy: Policy, urls: [(Text, Url)], tokens: Path?) -> Services {
+  var clients = Map<Text, web.Client>()
+  for (check, url) in urls {
+    auth = if tokens is some(file) {
+      credential_file.read_by_host(file, url, :bearer)
+    } else {
+      none
+    }
+
+    clients[check] = web.Client { site: web.site(url), auth, timeout: policy.checks[check].timeout }
+  }
+
+  Services { clients }
+}
+
+// The same question has the same key in every try and every run, so that a service can charge for
+// it once. Asking again after a result has expired is a new question.
+fn idempotency_key(request: Request) -> Text {
+  documents = request.inputs.map((name, reference) => (name, reference)).sorted()
+  identity = json.encode((request.applicant, request.check, documents, request.replaces))
+  codec.hex(sha256.sha256(identity))
+}
+
+pub fn Services.ask(self, request: Request) -> Reply {
+  question = Question {
+    applicant: request.applicant,
+    check: request.check,
+    documents: request.inputs,
+  }
+
+  key = idempotency_key(request)
+  call = web.Request {
+    method: "POST",
+    headers: [("idempotency-key", key)],
+    body: :json(json.encode(question)),
+  }
+
+  reply_from(@clients[request.check].send("/", call))
+}
+
+fn reply_from(sent: web.SendResult) -> Reply {
+  // Nothing but a service's own "passed" or "failed", with status 200, judges an applicant.
+  claim if result is :judged(judgment) {
+    sent is :response(response)
+      and response.status == 200
+      and response.body.utf8() is some(body)
+      and json.try_decode<Answer>(body) is some(answer)
+      and judgment.has_passed == (answer.result is :passed)
+  }
+
+  if sent is :timed_out { return :timed_out }
+  :response(response) = sent else return :unusable(sent.describe())
+  if response.status != 200 { return :unusable("status {response.status}") }
+
+  body = response.body.utf8() else return :unusable("its answer isn't UTF-8")
+  Answer { result: outcome, reason, valid_until } =
+    json.try_decode<Answer>(body) else return :unusable("its answer isn't in the expected form")
+  :judged(Judgment { has_passed: outcome is :passed, reason, valid_until })
+}
