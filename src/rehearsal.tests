@@ -86,5 +86,6 @@ pub fn Rehearsal.statuses(self) -> Text {
     :replaced(_) => "replaced"
     :invalid(_) => "invalid"
   })
+
   words.join(" ")
 }

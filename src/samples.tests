@@ -14,6 +14,7 @@ fn priced(name: Str, price: u32) -> (Text, Check) {
     valid_for: 720h,
     max_calls: 16,
   }
+
   (name, check)
 }
 

@@ -55,7 +55,10 @@ fn Situation.improve(self, edit starts: List<Int>) -> Bool {
   for i, ready in @ready {
     // It's worth starting just as another ends, or so as to end just as another starts.
     var candidates: List<Int> = [0, @last_start(ready)]
-    for end in @ends(starts) { if end is some(time) { candidates.push_unique(time) } }
+    for end in @ends(starts) {
+      if end is some(time) { candidates.push_unique(time) }
+    }
+
     for start in starts { candidates.push_unique(start - ready.allowance) }
 
     // The latest wins a tie, since a result that comes early may yet save the call.

@@ -1,0 +1,147 @@
+// The running worker. One task owns the desk, one reads applications, and each call has its own.
+import io
+import json
+import queue
+import tasks
+import ./applications { Application }
+import ./checks { Reply }
+import ./desk { Desk, Effects, Request }
+import ./notices { Invalid, Notice }
+import ./services { Services }
+
+// The most events that are handled in one round. A burst of input then can't hold up the replies.
+const round_size = 64
+
+type Event =
+  | submitted(Application)
+  | unreadable(Invalid)
+  | input_ended(io.Error?)
+  | replied(id: Int, reply: Reply, took: Duration)
+
+shared port Inbox = queue.Queue<Event> { handle }
+
+fn inbox(take request: queue.Request<Event>) -> queue.Response<Event> { Inbox.handle(request) }
+
+// The calls that the desk has asked for, until they end or it cancels them.
+shared port Calls = Switchboard { place, take_next, hang_up, is_wanted }
+
+type Switchboard { unstarted: Deque<Request> = Deque(), wanted: Set<Int> = Set() }
+
+const placed = tasks.Notify.new()
+const hung_up = tasks.Notify.new()
+
+fn Switchboard.place(edit self, request: Request) {
+  @wanted.add(request.id)
+  @unstarted.push_back(request)
+  placed.wake_all()
+}
+
+fn Switchboard.take_next(edit self) -> Request? { @unstarted.pop_front() }
+
+// Returns whether the call was still wanted.
+fn Switchboard.hang_up(edit self, id: Int) -> Bool {
+  hung_up.derive(id).wake_all()
+  @wanted.swap_remove(id)
+}
+
+fn Switchboard.is_wanted(self, id: Int) -> Bool { @wanted.has(id) }
+
+// What was left undone by a run that reached the end of its input.
+pub data Summary { invalid_lines: Int, unanswered: Int }
+
+pub fn run(take desk: Desk, services: Services) -> Summary {
+  with Inbox = queue.Queue<Event>.new(round_size), Calls = Switchboard {} {
+    tasks.cancel_when(
+      () => manage(edit desk),
+      () => { _ = tasks.all(read_applications, () => make_calls(services)) },
+    )
+  }
+}
+
+fn manage(edit desk: Desk) -> Summary {
+  var invalid_lines = 0, input_failure: io.Error? = none, refusals = List<Notice>()
+  loop {
+    var effects = desk.settle(Clock.now())
+    effects.notices.append(replace(edit refusals, []))
+    carry_out(effects)
+    if desk.is_finished() { break }
+
+    wait = desk.next_alarm().map(at => at - Clock.now()) else forever
+    _ = tasks.limit_waits(max(wait, 1ms), () => queue.wait_for_item(inbox))
+    for event in queue.drain(inbox) {
+      match event {
+        :submitted(application) => desk.submit(application, Clock.now())
+        :replied(id, reply, took) => desk.take_reply(id, reply, took, Clock.now())
+        :unreadable(invalid) => {
+          invalid_lines += 1
+          refusals.push(:invalid(invalid))
+        }
+        :input_ended(failure) => {
+          input_failure = failure
+          desk.end_input()
+        }
+      }
+    }
+  }
+
+  if input_failure is some(failure) { fail failure }
+  Summary { invalid_lines, unanswered: desk.unanswered() }
+}
+
+fn carry_out(effects: Effects) {
+  for id in effects.canceled { _ = Calls.hang_up(id) }
+  for request in effects.requests { Calls.place(request) }
+  if not effects.notices.is_empty() {
+    io.write_stdout(effects.notices.map(notice => "{json.encode(notice)}\n").join(""))
+  }
+}
+
+fn read_applications() {
+  var number = 0, failure: io.Error? = none
+  io.each_stdin_line(line => {
+    number += 1
+    if not line.trim().is_empty() { _ = queue.put(inbox, parse(line, number)) }
+  }) catch e {
+    failure = e
+  }
+
+  _ = queue.put(inbox, :input_ended(failure))
+}
+
+fn parse(line: [u8], number: Int) -> Event {
+  :submitted(json.decode<Application>(line) catch e {
+    return :unreadable(Invalid { line: number, error: "{e.path} {e.reason}".trim() })
+  })
+}
+
+// The desk limits the calls to each service, so the pool doesn't.
+fn make_calls(services: Services) {
+  tasks.workers(
+    max_tasks: tasks.unlimited,
+    () => placed.wait_for_item(() => Calls.take_next()),
+    request => make_call(services, request),
+  )
+}
+
+fn make_call(services: Services, request: Request) {
+  started = Clock.monotonic()
+
+  // The desk waits for every call that it hasn't canceled, so even one that panics has a reply.
+  reply = tasks.cancel_when(
+    () => tasks.isolated(() => services.ask(request)) catch tasks.StopReport(_) {
+      Reply.unusable("the call was stopped")
+    },
+    () => {
+      _ = hung_up.derive(request.id).wait_until(forever, () => not Calls.is_wanted(request.id))
+    },
+  )
+  if not Calls.hang_up(request.id) or tasks.is_canceled() { return }
+
+  match reply {
+    :judged(_) => {}
+    :timed_out => Log.line("the {request.check} service timed out")
+    :unusable(why) => Log.line("the {request.check} service gave no answer: {why}")
+  }
+
+  _ = queue.put(inbox, :replied(request.id, reply, Clock.monotonic() - started))
+}
