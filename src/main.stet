@@ -1,4 +1,4 @@
-// courier-checks --policy FILE [--tokens FILE]
+// courier-checks --policy FILE --state FOLDER [--tokens FILE]
 //
 // Reads courier applications from standard input, has outside services check them, and writes the
 // answers to standard output.
@@ -6,19 +6,22 @@ import cli
 import client
 import io
 import settings
-import ./desk { Desk, Memory }
-import ./policies { PolicyFile }
+import ./desk { Desk }
+import ./journal
+import ./policies { Policy, PolicyFile }
 import ./services { Services }
 import ./worker
 
 // Checks courier applications in the cheapest order that keeps the promised answer time.
 data Options {
   policy: cli.File,   // the checks, the requirements and the promise, as JSON
+  state: cli.File,    // the folder that keeps the results, and what has been learned
   tokens: cli.File?,  // a line for each service that wants a token: its origin, and the token
 }
 
 Options is cli.Cli {
   policy as "--policy FILE"
+  state as "--state FOLDER"
   tokens as "--tokens FILE"
 }
 
@@ -31,20 +34,26 @@ fn read_policy_file() -> PolicyFile {
   settings.load(() => settings.read_json<PolicyFile>(cli.given<Options>().policy.path()))
 }
 
-fn set_up(options: Options) -> (Desk, Services) {
+fn set_up(options: Options) -> (Policy, Services) {
   file = read_policy_file()
   policy = file.policy()
   services = Services(policy, file.urls(), options.tokens?.path())
-  (Desk(policy, Memory {}), services)
+  (policy, services)
 }
 
 fn run(options: Options) -> u8 {
-  (desk, services) = set_up(options) catch e {
+  (policy, services) = set_up(options) catch e {
+    return io.report(exit_cannot_start, "courier-checks: {e}")
+  }
+
+  var (log, saved) = journal.open(options.state.path()) catch e {
     return io.report(exit_cannot_start, "courier-checks: {e}")
   }
 
   summary = with Http = client.new_pool(quiet: true) {
-    worker.run(desk, services) catch e { return io.report(exit_interrupted, "courier-checks: {e}") }
+    worker.run(Desk(policy, saved.memory), services, edit log, saved.unsent) catch e {
+      return io.report(exit_interrupted, "courier-checks: {e}")
+    }
   }
 
   if summary.unanswered > 0 {

@@ -36,7 +36,7 @@ fn with_bureau(scene: fn()) {
   scenarios.run(main, autostart: false, files: [("policy.json", policy_text())], scene)
 }
 
-const command = "--policy policy.json"
+const command = "--policy policy.json --state state"
 
 const ann = `{"id":"a1","applicant":"ann","vehicle":"bicycle",`
   + `"documents":{"passport":"p","selfie":"s"}}`
@@ -68,7 +68,9 @@ test "applications are answered, and a bad line doesn't stop the others" {
     expect statuses(result.stdout, "a1") == "received approved"
     expect statuses(result.stdout, "b1") == "received needs_fix"
     expect result.stdout.contains(`{"status":"invalid","line":3,"error":"applicant is needed"}`)
-    expect result.exit_code == 1 and result.stderr == ""
+    expect result.exit_code == 1
+    expect result.stderr
+      == "journal: journal wasn't in state, so a new empty one was created there\n"
   })
 }
 
@@ -114,5 +116,63 @@ test "a policy with a mistake stops the worker before it reads anything" {
     write_file("policy.json", policy_text().replace(right, wrong))
     result = run_command(command, input: ann)
     expect result.exit_code == 2 and result.stdout == "" and result.stderr.contains(message)
+  })
+}
+
+// ## Across runs
+
+test "a later run reuses the results of an earlier one" {
+  with_bureau(() => {
+    expect run_command(command, input: bob("b1", "bad")).exit_code == 0
+    expect statuses(run_command(command, input: bob("b2", "renewed")).stdout, "b2")
+      == "received approved"
+    expect Peers.asked.sorted() == ["insurance", "insurance", "license", "registration"]
+    expect run_command(command) == CommandResult {}
+  })
+}
+
+test "an application that an outage left waiting is answered by the next run" {
+  with_bureau(() => {
+    set_peer("bureau", :status(503))
+    expect run_command(command, input: ann).exit_code == 3
+    set_peer("bureau", :ok)
+    expect run_command(command)
+      == CommandResult { stdout: `{"status":"approved","id":"a1","applicant":"ann"}` + "\n" }
+  })
+}
+
+test "output that couldn't be delivered is printed by the next run" {
+  with_bureau(() => {
+    process = start_command(command)
+    process.type_text(ann)
+    scenarios.wait(200ms)
+    expect statuses(process.stdout(), "a1") == "received"
+    process.close_output()
+    expect process.wait_for_exit(5s) == 4
+    expect statuses(run_command(command).stdout, "a1") == "approved"
+  })
+}
+
+test "a second worker can't use the same folder" {
+  with_bureau(() => {
+    first = start_command(command)
+    first.type_text(ann)
+    expect becomes_true(5s, () => statuses(first.stdout(), "a1") == "received approved")
+    expect run_command(command, input: ann).exit_code == 2
+  })
+}
+
+test "whatever fails, no acknowledged application is lost, misjudged or charged twice" {
+  set_time_limit(120s)
+  with_bureau(() => {
+    first = simulate(() => run_command(command, input: ann + bob("b1", "bad")))
+    second = run_command(command)
+    expect second.exit_code == 0
+    for (id, right, wrong) in [("a1", "approved", "needs_fix"), ("b1", "needs_fix", "approved")] {
+      told = "{statuses(first.stdout, id)} {statuses(second.stdout, id)}"
+      expect told.contains("received") == told.contains(right) and not told.contains(wrong)
+    }
+
+    expect Peers.charged.size <= Set.of(Peers.asked).size
   })
 }

@@ -5,7 +5,8 @@ import queue
 import tasks
 import ./applications { Application }
 import ./checks { Reply }
-import ./desk { Desk, Effects, Request }
+import ./desk { Desk, Effects, Memory, Request }
+import ./journal { Journal }
 import ./notices { Invalid, Notice }
 import ./services { Services }
 
@@ -49,21 +50,23 @@ fn Switchboard.is_wanted(self, id: Int) -> Bool { @wanted.has(id) }
 // What was left undone by a run that reached the end of its input.
 pub data Summary { invalid_lines: Int, unanswered: Int }
 
-pub fn run(take desk: Desk, services: Services) -> Summary {
+// `unsent` is output that an earlier run saved, and may not have printed.
+pub fn run(take desk: Desk, services: Services, edit journal: Journal, unsent: Str) -> Summary {
+  deliver(unsent, edit journal)
   with Inbox = queue.Queue<Event>.new(round_size), Calls = Switchboard {} {
     tasks.cancel_when(
-      () => manage(edit desk),
+      () => manage(edit desk, edit journal),
       () => { _ = tasks.all(read_applications, () => make_calls(services)) },
     )
   }
 }
 
-fn manage(edit desk: Desk) -> Summary {
+fn manage(edit desk: Desk, edit journal: Journal) -> Summary {
   var invalid_lines = 0, input_failure: io.Error? = none, refusals = List<Notice>()
   loop {
     var effects = desk.settle(Clock.now())
     effects.notices.append(replace(edit refusals, []))
-    carry_out(effects)
+    carry_out(effects, desk.memory, edit journal)
     if desk.is_finished() { break }
 
     wait = desk.next_alarm().map(at => at - Clock.now()) else forever
@@ -88,12 +91,29 @@ fn manage(edit desk: Desk) -> Summary {
   Summary { invalid_lines, unanswered: desk.unanswered() }
 }
 
-fn carry_out(effects: Effects) {
+fn carry_out(effects: Effects, memory: Memory, edit journal: Journal) {
+  // Nothing is announced or bought until the round that led to it is on disk.
+  claim before io.write_stdout(_) { Journal.save returned _ }
+  claim before Calls.place(_) { Journal.save returned _ }
+
+  if effects == Effects {} { return }
   for id in effects.canceled { _ = Calls.hang_up(id) }
+
+  output = effects.notices.map(notice => "{json.encode(notice)}\n").join("")
+  journal.save(memory, effects.changed, output)
   for request in effects.requests { Calls.place(request) }
-  if not effects.notices.is_empty() {
-    io.write_stdout(effects.notices.map(notice => "{json.encode(notice)}\n").join(""))
-  }
+  deliver(output, edit journal)
+  journal.compact_if_due(memory)
+}
+
+// A crash between these two steps repeats the output in the next run, which is better than losing
+// it.
+fn deliver(output: Str, edit journal: Journal) {
+  claim before Journal.note_delivered(_) { io.write_stdout(output) returned _ }
+
+  if output.is_empty() { return }
+  io.write_stdout(output)
+  journal.note_delivered()
 }
 
 fn read_applications() {

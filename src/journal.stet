@@ -1,0 +1,52 @@
+// Keeps the desk's memory on disk, so that a later run carries on where this one stopped.
+import bytes { Bytes }
+import server/wal
+import ./desk { File, Memory }
+import ./learning { TrackRecord }
+
+const log_name = "journal"
+
+// One round's changes, which are saved together or not at all. `unsent` is the output that reports
+// them. It counts as delivered once another entry follows.
+pub data Entry {
+  files: List<File> = [],
+  records: Map<Text, TrackRecord> = Map(),
+  unsent: Text = "",
+}
+
+pub Entry is Bytes { is_saved = true }
+
+pub data Saved { memory: Memory = Memory {}, unsent: Text = "" }
+
+fn Saved.replay(edit self, encoded: [u8]) -> Bool {
+  Entry { files, records, unsent } = bytes.try_decode<Entry>(encoded) else return false
+  for file in files { @memory.files[file.dossier.application.applicant] = file }
+  for check, record in records { @memory.records[check] = record }
+  @unsent = unsent
+  true
+}
+
+pub unique type Journal { log: wal.BlockingLog }
+
+// Creates the folder if it's missing, and fails if another worker is using it.
+pub fn open(folder: Path) -> (Journal, Saved) {
+  var saved = Saved {}
+  log = wal.open_blocking(folder, log_name, encoded => saved.replay(encoded))
+  (Journal { log }, saved)
+}
+
+// Saves the files of the `changed` applicants, and returns once they're on disk.
+pub fn Journal.save(edit self, memory: Memory, changed: Set<Text>, unsent: Str) {
+  files = changed.map(applicant => memory.files[applicant])
+  @log.append(bytes.encode(Entry { files, records: memory.records, unsent }))
+}
+
+pub fn Journal.note_delivered(edit self) { @log.append(bytes.encode(Entry {})) }
+
+// Rewrites the log if it has grown long. Call it only when no output is waiting to be delivered.
+pub fn Journal.compact_if_due(edit self, memory: Memory) {
+  @log.checkpoint_if_due(put => {
+    for _, file in memory.files { put(bytes.encode(Entry { files: [file] })) }
+    put(bytes.encode(Entry { records: memory.records }))
+  })
+}
