@@ -50,3 +50,10 @@ pub fn Journal.compact_if_due(edit self, memory: Memory) {
     put(bytes.encode(Entry { records: memory.records }))
   })
 }
+
+// Reads without changing anything, even while a worker is running.
+pub fn read(folder: Path) -> Memory {
+  var saved = Saved {}
+  wal.read(folder, log_name, encoded => saved.replay(encoded))
+  saved.memory
+}

@@ -36,7 +36,8 @@ fn with_bureau(scene: fn()) {
   scenarios.run(main, autostart: false, files: [("policy.json", policy_text())], scene)
 }
 
-const command = "--policy policy.json --state state"
+const command = "run --policy policy.json --state state"
+const report_command = "report --policy policy.json --state state"
 
 const ann = `{"id":"a1","applicant":"ann","vehicle":"bicycle",`
   + `"documents":{"passport":"p","selfie":"s"}}`
@@ -153,12 +154,14 @@ test "output that couldn't be delivered is printed by the next run" {
   })
 }
 
-test "a second worker can't use the same folder" {
+test "a second worker can't use the same folder, but a report can" {
   with_bureau(() => {
     first = start_command(command)
     first.type_text(ann)
     expect becomes_true(5s, () => statuses(first.stdout(), "a1") == "received approved")
     expect run_command(command, input: ann).exit_code == 2
+    expect run_command(report_command).stdout
+      .ends_with("Applicants: 1. Waiting for an answer: 0.\n")
   })
 }
 

@@ -4,6 +4,6 @@ set -e
 
 "$PROGRAM" --help | grep -q usage
 code=0
-"$PROGRAM" --policy missing.json --state state 2> err || code=$?
+"$PROGRAM" run --policy missing.json --state state 2> err || code=$?
 test $code = 2
 grep -q missing.json err

@@ -1,0 +1,25 @@
+import ./rehearsal { Rehearsal }
+import ./samples { application }
+
+test "the report has each check's record, and each vehicle's order" {
+  var run = Rehearsal(samples.policy())
+  for i in 0..8 {
+    _ = run.checks_for(application("rider {i}", "scooter", "license=bad registration insurance"))
+  }
+
+  expected = """
+    check         price  calls  spent  passed  failed  timeouts  errors  canceled  fail-rate  delay
+    passport       0.20      0   0.00       0       0         0       0         0          -      -
+    license        0.50      8   4.00       0       8         0       0         0        90%     1s
+    registration   0.30      1   0.30       1       0         0       0         0        33%     1s
+    insurance      2.00      0   0.00       0       0         0       0         0          -      -
+
+    The order for a complete application, for as long as its checks pass:
+      bicycle: passport
+      scooter: license, registration, insurance
+
+    Applicants: 8. Waiting for an answer: 0.
+
+    """
+  expect render(samples.policy(), run.desk.memory) == expected
+}
