@@ -73,10 +73,13 @@ fn run(state: Path, tokens: Path?) -> u8 {
 }
 
 fn show_report(state: Path) -> u8 {
-  text = report.render(read_policy_file().policy(), journal.read(state)) catch e {
-    return stop(exit_cannot_start, "{e}")
+  policy = read_policy_file().policy() catch e { return stop(exit_cannot_start, "{e}") }
+  memory = journal.read(state) catch e {
+    if e.cause is not :missing { return stop(exit_cannot_start, "{e}") }
+    return stop(exit_cannot_start, "no worker has run in {state.display()} yet")
   }
 
+  text = report.render(policy, memory)
   io.write_stdout(text) catch e { return stop(exit_interrupted, "{e}") }
   0
 }

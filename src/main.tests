@@ -179,3 +179,10 @@ test "whatever fails, no acknowledged application is lost, misjudged or charged 
     expect Peers.charged.size <= Set.of(Peers.asked).size
   })
 }
+
+test "a report says so if no worker has run" {
+  with_bureau(() => {
+    expect run_command(report_command)
+      == CommandResult { exit_code: 2, stderr: "courier-checks: no worker has run in state yet\n" }
+  })
+}
