@@ -1,0 +1,108 @@
+#!/usr/bin/env python3
+# Tests the built program, $PROGRAM, against the demo's services over real sockets. It runs in an
+# empty folder.
+import collections
+import json
+import os
+import pathlib
+import subprocess
+import sys
+import time
+
+demo = pathlib.Path(__file__).resolve().parent.parent / "demo"
+sys.dont_write_bytecode = True
+sys.path.insert(0, str(demo))
+import services
+
+program = os.environ["PROGRAM"]
+server = services.Server(0, services.DELAYS)
+origin = f"http://127.0.0.1:{server.server_port}"
+
+
+def command(state, promise, *options):
+    """Writes the demo's policy with this promise, and returns the command that runs it."""
+    policy = json.loads((demo / "policy.json").read_text().replace("http://127.0.0.1:8741", origin))
+    policy["answer_within_seconds"] = promise
+    for check in policy["checks"].values():
+        check["timeout_seconds"] = 5
+    pathlib.Path("policy.json").write_text(json.dumps(policy))
+    server.calls.clear()
+    return [program, "run", "--policy", "policy.json", "--state", state, *options]
+
+
+def run(arguments, text):
+    return subprocess.run(arguments, input=text, stdout=subprocess.PIPE, text=True, check=True, timeout=100).stdout
+
+
+def answers(output):
+    notices = [json.loads(line) for line in output.splitlines()]
+    return {notice["id"]: notice["status"] for notice in notices if notice["status"] in ("approved", "needs_fix")}
+
+
+def scooter(name, **replaced):
+    documents = {"license": "l", "selfie": "s", "registration": "r", "insurance": "i", **replaced}
+    return json.dumps({"id": name, "applicant": name, "vehicle": "scooter", "documents": documents}) + "\n"
+
+
+def wait_for(condition):
+    deadline = time.monotonic() + 20
+    while not condition():
+        assert time.monotonic() < deadline, "waited too long"
+        time.sleep(0.01)
+
+
+def test_demo_with_a_token():
+    pathlib.Path("tokens").write_text(f"{origin} placeholder-token\n")
+    output = run(command("demo", 30, "--tokens", "tokens"), (demo / "applications.jsonl").read_text())
+    assert answers(output) == {"1": "approved", "2": "needs_fix", "3": "needs_fix", "4": "approved"}, output
+    assert all(headers["Authorization"] == "Bearer placeholder-token" for _, headers in server.calls)
+
+    assert answers(run(command("demo", 30), (demo / "resubmission.jsonl").read_text())) == {"5": "approved"}
+    assert [question["check"] for question, _ in server.calls] == ["insurance"]
+
+    report = run([program, "report", "--policy", "policy.json", "--state", "demo"], "")
+    assert "Applicants: 4. Waiting for an answer: 0." in report, report
+
+
+def test_a_pointless_call_is_hung_up_on_while_the_worker_goes_on():
+    server.abandoned.clear()
+    with subprocess.Popen(command("tight", 4), stdin=subprocess.PIPE, stdout=subprocess.PIPE, text=True) as worker:
+        worker.stdin.write(scooter("eve", license="slow", insurance="bad"))
+        worker.stdin.flush()
+        wait_for(lambda: server.abandoned == ["license"])
+        assert answers(worker.communicate()[0]) == {"eve": "needs_fix"}
+
+    # It was canceled, and didn't just time out.
+    report = run([program, "report", "--policy", "policy.json", "--state", "tight"], "").splitlines()
+    license = dict(zip(report[0].split(), report[2].split()))
+    assert (license["canceled"], license["timeouts"]) == ("1", "0"), report
+
+
+def test_a_burst_survives_a_kill():
+    count = 5000
+    server.delays.clear()
+    server.handle_error = lambda *_: None  # The kill resets connections.
+    burst = "".join(scooter(str(n), insurance="bad" if n % 2 else "i") for n in range(count))
+    pathlib.Path("burst.jsonl").write_text(burst)
+
+    arguments = command("burst", 3600)
+    with open("burst.jsonl") as source, open("first.jsonl", "w") as sink:
+        with subprocess.Popen(arguments, stdin=source, stdout=sink) as worker:
+            wait_for(lambda: len(server.calls) > count // 5)
+            worker.kill()
+
+    # Like a sign-up center, this sends again what was never acknowledged.
+    first = pathlib.Path("first.jsonl").read_text().rpartition("\n")[0]
+    received = {json.loads(line)["id"] for line in first.splitlines()}
+    second = run(arguments, "".join(line for line in burst.splitlines(True) if json.loads(line)["id"] not in received))
+    assert {**answers(first), **answers(second)} == {str(n): "needs_fix" if n % 2 else "approved" for n in range(count)}
+
+    keys = collections.defaultdict(set)
+    for question, headers in server.calls:
+        keys[question["applicant"], question["check"]].add(headers["Idempotency-Key"])
+    assert all(len(each) == 1 for each in keys.values())
+
+
+test_demo_with_a_token()
+test_a_pointless_call_is_hung_up_on_while_the_worker_goes_on()
+test_a_burst_survives_a_kill()
