@@ -77,6 +77,19 @@ fn Case.time_to_go(self, check: Str, conditions: Conditions) -> Int? {
 }
 
 pub fn Case.next_step(self, findings: Findings, due: Moment, conditions: Conditions) -> Step {
+  // Only a check that could change the answer is started.
+  claim every check in result.start {
+    requirements.open_checks(conditions.policy.requirements, findings).has(check)
+  }
+
+  // A call that has been sent is canceled exactly when it no longer could.
+  claim every check, call in @calls {
+    if call is :sent(_, _) {
+      result.cancel.has(check)
+        == not requirements.open_checks(conditions.policy.requirements, findings).has(check)
+    }
+  }
+
   now = conditions.now
   time_left = (due - now).ms()
   is_late = now >= due

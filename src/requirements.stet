@@ -114,16 +114,44 @@ pub fn is_pointless(requirements: [Requirement], findings: Findings, check: Str)
 
 // Returns the checks that have no result yet and could still change the answer.
 pub fn open_checks(requirements: [Requirement], findings: Findings) -> List<Text> {
-  var open = List<Text>()
-  for requirement in requirements {
-    for way in requirement.any_of {
-      for check in way.checks {
-        if not findings.passed.has(check) and not findings.failed.has(check) {
-          open.push_unique(check)
-        }
+  claim every check in result {
+    not findings.passed.has(check)
+      and not findings.failed.has(check)
+      and not is_pointless(requirements, findings, check)
+  }
+
+  // A check is left out only if it has a result, or is pointless.
+  claim every requirement in requirements {
+    every way in requirement.any_of {
+      every check in way.checks {
+        result.has(check)
+          or findings.passed.has(check)
+          or findings.failed.has(check)
+          or is_pointless(requirements, findings, check)
       }
     }
   }
 
-  open.filter(check => not is_pointless(requirements, findings, check))
+  var named = Set<Text>()
+  for r, requirement in requirements {
+    invariant every done in requirements[..r] {
+      every way in done.any_of {
+        every check in way.checks { named.has(check) }
+      }
+    }
+
+    for w, way in requirement.any_of {
+      invariant every done in requirement.any_of[..w] {
+        every check in done.checks { named.has(check) }
+      }
+
+      named.extend(way.checks)
+    }
+  }
+
+  named.keys().filter(check => {
+    not findings.passed.has(check)
+      and not findings.failed.has(check)
+      and not is_pointless(requirements, findings, check)
+  })
 }
