@@ -112,6 +112,49 @@ pub fn is_pointless(requirements: [Requirement], findings: Findings, check: Str)
   })
 }
 
+spec fn is_named(requirements: [Requirement], check: Str) -> Bool {
+  any requirement in requirements {
+    any way in requirement.any_of { way.checks.has(check) }
+  }
+}
+
+fn unknown_checks(requirements: [Requirement], findings: Findings) -> List<Text> {
+  claim every check in result {
+    not findings.passed.has(check)
+      and not findings.failed.has(check)
+      and is_named(requirements, check)
+  }
+
+  claim every requirement in requirements {
+    every way in requirement.any_of {
+      every check in way.checks {
+        result.has(check) or findings.passed.has(check) or findings.failed.has(check)
+      }
+    }
+  }
+
+  var named = Set<Text>()
+  for r, requirement in requirements {
+    invariant every check in named { is_named(requirements, check) }
+    invariant every done in requirements[..r] {
+      every way in done.any_of {
+        every check in way.checks { named.has(check) }
+      }
+    }
+
+    for w, way in requirement.any_of {
+      invariant every check in named { is_named(requirements, check) }
+      invariant every done in requirement.any_of[..w] {
+        every check in done.checks { named.has(check) }
+      }
+
+      named.extend(way.checks)
+    }
+  }
+
+  named.keys().filter(check => not findings.passed.has(check) and not findings.failed.has(check))
+}
+
 // Returns the checks that have no result yet and could still change the answer.
 pub fn open_checks(requirements: [Requirement], findings: Findings) -> List<Text> {
   claim every check in result {
@@ -132,26 +175,43 @@ pub fn open_checks(requirements: [Requirement], findings: Findings) -> List<Text
     }
   }
 
-  var named = Set<Text>()
-  for r, requirement in requirements {
-    invariant every done in requirements[..r] {
-      every way in done.any_of {
-        every check in way.checks { named.has(check) }
-      }
-    }
+  unknown_checks(requirements, findings)
+    .filter(check => not is_pointless(requirements, findings, check))
+}
 
-    for w, way in requirement.any_of {
-      invariant every done in requirement.any_of[..w] {
-        every check in done.checks { named.has(check) }
-      }
-
-      named.extend(way.checks)
+// Whether the applicant would qualify if the checks in `more` passed too.
+spec fn qualifies_with(requirements: [Requirement], findings: Findings, more: [Text]) -> Bool {
+  every requirement in requirements {
+    any way in requirement.any_of {
+      way.is_possible(findings)
+        and every check in way.checks { findings.passed.has(check) or more.has(check) }
     }
   }
+}
 
-  named.keys().filter(check => {
-    not findings.passed.has(check)
-      and not findings.failed.has(check)
-      and not is_pointless(requirements, findings, check)
-  })
+// Pointless checks can be taken away one by one, so even together they qualify nobody.
+proof fn pointless_together(requirements: [Requirement], findings: Findings, more: [Text]) {
+  require every check in findings.passed { not findings.failed.has(check) }
+  require every check in more { is_pointless(requirements, findings, check) }
+  require qualifies_with(requirements, findings, more)
+
+  claim qualifies_with(requirements, findings, [])
+
+  if more.size > 0 {
+    prove is_pointless(requirements, findings, more[more.size - 1])
+    prove qualifies_with(requirements, findings, more[..more.size - 1])
+    pointless_together(requirements, findings, more[..more.size - 1])
+  }
+}
+
+// Nobody is left undecided with no check to run.
+pub proof fn undecided_has_an_open_check(requirements: [Requirement], findings: Findings) {
+  require every check in findings.passed { not findings.failed.has(check) }
+  require verdict(requirements, findings) is :undecided
+
+  claim not open_checks(requirements, findings).is_empty()
+
+  if open_checks(requirements, findings).is_empty() {
+    pointless_together(requirements, findings, unknown_checks(requirements, findings))
+  }
 }
