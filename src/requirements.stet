@@ -142,14 +142,7 @@ fn unknown_checks(requirements: [Requirement], findings: Findings) -> List<Text>
       }
     }
 
-    for w, way in requirement.any_of {
-      invariant every check in named { is_named(requirements, check) }
-      invariant every done in requirement.any_of[..w] {
-        every check in done.checks { named.has(check) }
-      }
-
-      named.extend(way.checks)
-    }
+    for way in requirement.any_of { named.extend(way.checks) }
   }
 
   named.keys().filter(check => not findings.passed.has(check) and not findings.failed.has(check))
