@@ -102,6 +102,11 @@ def test_a_burst_survives_a_kill():
         keys[question["applicant"], question["check"]].add(headers["Idempotency-Key"])
     assert all(len(each) == 1 for each in keys.values())
 
+    # By now the journal has been compacted, and it still has every result.
+    server.calls.clear()
+    assert answers(run(arguments, burst)) == {**answers(first), **answers(second)}
+    assert not server.calls
+
 
 test_demo_with_a_token()
 test_a_pointless_call_is_hung_up_on_while_the_worker_goes_on()
