@@ -9,7 +9,16 @@ with scenarios
 
 // One peer plays all four services. It fails any document whose reference is "bad", and charges
 // once for each idempotency key.
-shared type Bureau { asked: List<Text> = [], charged: Set<Text> = Set() }
+shared type Bureau {
+  asked: List<Text> = [],
+  charged: Set<Text> = Set(),
+  scripts: Map<Text, List<FakeResponse>> = Map(),
+}
+
+// Has one check's service give these responses in turn, and then keep to the last.
+fn Bureau.script(edit self, check: Str, take responses: List<FakeResponse>) {
+  @scripts[check] = responses
+}
 
 Bureau is Peers {
   fn respond(edit self, request: PeerRequest) -> FakeResponse {
@@ -19,6 +28,10 @@ Bureau is Peers {
 
     @asked.push(check)
     @charged.add(request.header("idempotency-key") else panic("a call has no key"))
+    if edit @scripts.get(check) is some(script) {
+      return if script.size > 1 { script.remove(0) } else { script[0] }
+    }
+
     result = if request.body.contains(`"bad"`) { "failed" } else { "passed" }
     FakeResponse { body: json.object().put("result", result).finish(), delay_ms: 300 }
   }
@@ -184,5 +197,122 @@ test "a report says so if no worker has run" {
   with_bureau(() => {
     expect run_command(report_command)
       == CommandResult { exit_code: 2, stderr: "courier-checks: no worker has run in state yet\n" }
+  })
+}
+
+// ## Lapsed papers
+
+const cover_ended =
+  `{"result":"failed","reason":"the cover has ended","valid_until":"2026-12-01T00:00:00Z"}`
+
+// It's 8 January 2027, and the promise is a minute.
+fn with_bureau_in_2027(scene: fn()) {
+  with_bureau(() => {
+    scenarios.move_clock(
+      Moment.from_seconds(1_799_366_400) - Moment.from_ms(scenarios.checkpoint().at)
+    )
+    promise = `"answer_within_seconds": `
+    write_file("policy.json", policy_text().replace("{promise}5", "{promise}60"))
+    scene()
+  })
+}
+
+fn expect_insurance_fix(result: CommandResult, id: Str, reason: Str) {
+  expect statuses(result.stdout, id) == "received needs_fix" and result.exit_code == 0
+  expect result.stdout.ends_with(
+    `"fixes":[{"requirement":"vehicle","any_of":[{"documents":["insurance","registration"],`
+      + `"message":"Send an insurance certificate that covers deliveries on this scooter. `
+      + "({reason})"
+      + `"}]}]}`
+      + "\n"
+  )
+}
+
+// Returns the report's row for a check, from its calls to its failure rate.
+fn record_of(check: Str) -> Text {
+  rows = run_command(report_command).stdout.lines().map(row => row.words().map(word => copy word))
+  row = rows.first_where(words => words.has(check)) else panic("it has no row")
+  row[2..10].join(" ")
+}
+
+test "lapsed insurance gets a fix, and isn't paid for again until it's replaced" {
+  with_bureau_in_2027(() => {
+    Peers.script("insurance", [FakeResponse { body: cover_ended }])
+    for id in ["b1", "b2"] {
+      expect_insurance_fix(run_command(command, input: bob(id, "i")), id, "the cover has ended")
+      expect Peers.asked.sorted() == ["insurance", "license", "registration"]
+    }
+
+    renewed = `{"result":"passed","valid_until":"2099-01-01T00:00:00Z"}`
+    Peers.script("insurance", [FakeResponse { body: renewed }])
+    expect statuses(run_command(command, input: bob("b3", "renewed")).stdout, "b3")
+      == "received approved"
+    expect Peers.asked.sorted() == ["insurance", "insurance", "license", "registration"]
+  })
+}
+
+test "a pass that has lapsed is a failure, and its fix has the date in UTC" {
+  with_bureau_in_2027(() => {
+    body = `{"result":"passed","reason":"genuine","valid_until":"2026-11-30T23:30:00-02:00"}`
+    Peers.script("insurance", [FakeResponse { body }])
+    expect_insurance_fix(run_command(command, input: bob("b1", "i")), "b1", "expired on 2026-12-01")
+    expect record_of("insurance") == "1 1.20 0 1 0 0 0 67%"
+  })
+}
+
+test "a lapsed passport gives the license its turn" {
+  with_bureau_in_2027(() => {
+    body = `{"result":"passed","valid_until":"2020-06-01T00:00:00Z"}`
+    Peers.script("passport", [FakeResponse { body }])
+    result = run_command(command, input: ann.replace(`"selfie"`, `"license":"l","selfie"`))
+    expect statuses(result.stdout, "a1") == "received approved"
+    expect Peers.asked == ["passport", "license"]
+    expect record_of("passport") == "1 0.40 0 1 0 0 0 67%"
+  })
+}
+
+test "an error, or a date that isn't one, is asked about again under the same key" {
+  with_bureau_in_2027(() => {
+    Peers.script("insurance", [
+      FakeResponse { status: 500, body: cover_ended },
+      FakeResponse { body: `{"result":"failed","valid_until":"last month"}` },
+      FakeResponse { body: `{"result":"passed"}` },
+    ])
+    expect statuses(run_command(command, input: bob("b1", "i")).stdout, "b1") == "received approved"
+    expect record_of("insurance") == "3 3.60 1 0 0 2 0 33%"
+    expect Peers.charged.size == 3  // One key for each of the three checks.
+  })
+}
+
+test "with no call made, a null document and a zero valid_days are refused, and nothing counts" {
+  policy = `{"answer_within_seconds": 60, "checks": {"insurance": {`
+    + `"url": "http://127.0.0.1:8741/insurance", "reads": ["insurance"], "price_cents": 120, `
+    + `"valid_days": 30, "fix": "Send a current certificate."}}, "requirements": [`
+    + `{"name": "cover", "any_of": [{"vehicles": ["bicycle"]}, `
+    + `{"vehicles": ["scooter"], "checks": ["insurance"]}]}]}`
+  report = """
+    check      price  calls  spent  passed  failed  timeouts  errors  canceled  fail-rate  delay
+    insurance   1.20      0   0.00       0       0         0       0         0          -      -
+
+    The order for a complete application, for as long as its checks pass:
+      bicycle: no checks
+      scooter: insurance
+
+    Applicants: 0. Waiting for an answer: 0.
+
+    """
+  scenarios.run(main, autostart: false, files: [("policy.json", policy)], () => {
+    idle = run_command(command)
+    expect idle.exit_code == 0 and idle.stdout == ""
+
+    input = `{"id":"1","applicant":"bob","vehicle":"scooter","documents":{"insurance":null}}`
+    refusal = `{"status":"invalid","line":1,"error":"documents.insurance is null"}`
+    expect run_command(command, input: input + "\n")
+      == CommandResult { exit_code: 1, stdout: refusal + "\n" }
+    expect run_command(report_command) == CommandResult { stdout: report }
+
+    write_file("policy.json", policy.replace(`"valid_days": 30`, `"valid_days": 0`))
+    refused = run_command(command)
+    expect refused.exit_code == 2 and refused.stdout == "" and refused.stderr.contains("valid_days")
   })
 }
