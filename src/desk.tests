@@ -1,3 +1,4 @@
+import arrays
 import ./checks { Judgment }
 import ./rehearsal { Rehearsal }
 import ./samples { application }
@@ -136,7 +137,7 @@ test "checks stop running side by side once their services are seen to be quick"
 
 // ## Generated stories
 
-type Paper = good | bad | missing
+type Paper = good | dated | bad | lapsed | missing
 type Delay = Int where 1 <= it <= 9_000
 type PromiseMs = Int where 1 <= it <= 30_000
 
@@ -155,12 +156,9 @@ fn Papers.submitted_by(self, applicant: Str, id: Str) -> Application {
 
 // The sample policy, in the words of whoever wrote it.
 fn Papers.qualify(self) -> Bool {
-  [passport, license, registration, insurance] = @papers
-  if @rides_scooter {
-    license is :good and registration is :good and insurance is :good
-  } else {
-    passport is :good or license is :good
-  }
+  [passport, license, registration, insurance] =
+    arrays.map(@papers, paper => paper is :good | :dated)
+  if @rides_scooter { license and registration and insurance } else { passport or license }
 }
 
 fn with_delays(policy: Policy, delays: [Delay; 4]) -> Rehearsal {
@@ -214,6 +212,44 @@ test "whatever the prices, delays and outages, each submission gets one answer, 
   }
 
   expect unanswered.is_empty() and run.desk.unanswered() == 0 and run.flights.is_empty()
+}
+
+// The sample policy reuses a result for 720 hours.
+type Hours = Int where 0 <= it <= 1_000
+type SignedHours = Int where -1_000 <= it <= 1_000
+
+test "whatever a service answers, it counts once, and isn't bought again while it can be reused" (
+  has_passed: Bool,
+  reason: Text?,
+  lapses_in: SignedHours?,
+  resubmitted_in: Hours,
+) {
+  var run = Rehearsal(samples.policy())
+  ann = application("ann", "bicycle", "passport")
+  run.submit(ann)
+  valid_until = lapses_in.map(hours => run.now + 1h * hours)
+  reply = Reply.judged(Judgment { has_passed, reason, valid_until })
+  run.desk.take_reply(run.flights.remove(0).request.id, reply, 1s, run.now)
+  run.settle()
+  run.run_for(1h * resubmitted_in)
+
+  (qualifies, reused_for) = match lapses_in {
+    some(hours) if hours <= 0 => (false, 720)
+    some(hours) => (has_passed, min(hours, 720))
+    none => (has_passed, 720)
+  }
+
+  statuses = if qualifies { "received approved" } else { "received needs_fix" }
+  expect run.statuses() == statuses and run.sent.size == 1
+  record = run.desk.memory.records["passport"]
+  expect (record.passes, record.failures) == if qualifies { (1, 0) } else { (0, 1) }
+  expect (record.failure_rate < 0.5) == qualifies
+
+  if resubmitted_in < reused_for {
+    expect run.checks_for(ann) == "" and run.statuses() == statuses
+  } else {
+    expect run.checks_for(ann) == "passport" and run.statuses() == "received approved"
+  }
 }
 
 test "with steady services, a promise that can be kept is, one check at a time if that's enough" (

@@ -47,6 +47,17 @@ pub fn Dossier.record(edit self, check: Str, inputs: Documents, reply: Reply, no
     @results.get(check) == CheckResult { judgment, inputs, at: now }
   }
 
+  // Whatever a service says of the documents on offer, it settles the check when it arrives.
+  claim every terms: Check {
+    if reply is :judged(_)
+        and (every document in terms.reads {
+          inputs.get(document) == @application.documents.get(document)
+        })
+        and (terms.valid_for is none or (terms.valid_for is some(span) and span > 0s)) {
+      @judgment(check, terms, now) is not none
+    }
+  }
+
   claim every other: Text {
     other == check or @results.get(other) == (old @results).get(other)
   }

@@ -7,8 +7,9 @@ import ./policies { Policy }
 
 pub data Flight { request: Request, sent_at: Moment, ends_at: Moment }
 
-// A service passes any documents but those whose reference begins with "bad". It takes 1 s unless
-// it's in `delays`, and times out if it's in `down`.
+// A service passes any documents but those whose reference begins with "bad". It says that "lapsed"
+// ran out a day ago, and that "dated" has a day to go. It takes 1 s unless it's in `delays`, and
+// times out if it's in `down`.
 pub data Rehearsal {
   desk: Desk,
   now: Moment = Moment.from_seconds(1_800_000_000),
@@ -48,7 +49,10 @@ pub fn Rehearsal.settle(edit self) {
 fn Rehearsal.reply_to(self, request: Request) -> Reply {
   if @down.has(request.check) { return :timed_out }
   has_passed = not request.inputs.any((_, reference) => reference.starts_with("bad"))
-  :judged(Judgment { has_passed })
+  var judgment = Judgment { has_passed }
+  if request.inputs.values().has("dated") { judgment.valid_until = @now + 24h }
+  if request.inputs.values().has("lapsed") { judgment.valid_until = @now - 24h }
+  :judged(judgment)
 }
 
 pub fn Rehearsal.run_for(edit self, span: Duration) {
