@@ -13,6 +13,11 @@ import time
 DELAYS = {"passport": 0.3, "license": 0.4, "registration": 0.2, "insurance": 0.6}
 
 
+def judge(documents):
+    bad = [name for name, reference in documents.items() if reference.startswith("bad")]
+    return {"result": "failed", "reason": f"the {bad[0]} has expired"} if bad else {"result": "passed"}
+
+
 class Handler(http.server.BaseHTTPRequestHandler):
     protocol_version = "HTTP/1.1"
     disable_nagle_algorithm = True
@@ -29,9 +34,7 @@ class Handler(http.server.BaseHTTPRequestHandler):
             self.close_connection = True
             return
 
-        bad = [name for name, reference in documents.items() if reference.startswith("bad")]
-        answer = {"result": "failed", "reason": f"the {bad[0]} has expired"} if bad else {"result": "passed"}
-        body = json.dumps(answer).encode()
+        body = json.dumps(self.server.judge(documents)).encode()
         self.send_response(200)
         self.send_header("Content-Length", str(len(body)))
         self.end_headers()
@@ -47,6 +50,7 @@ class Server(http.server.ThreadingHTTPServer):
     def __init__(self, port, delays):
         super().__init__(("127.0.0.1", port), Handler)
         self.delays, self.calls, self.abandoned = dict(delays), [], []
+        self.judge = judge
         threading.Thread(target=self.serve_forever, daemon=True).start()
 
 

@@ -1,5 +1,6 @@
 // A paid check, and what its service can say.
 import bytes { Bytes }
+import time
 import ./applications { Documents }
 
 pub type Cents = u32
@@ -13,12 +14,22 @@ pub data Check {
   max_calls: Int,        // how many calls its service takes at once
 }
 
-// A service's judgment of some documents.
+// A service's judgment of some documents. `valid_until` is when they lapse.
 pub data Judgment { has_passed: Bool, reason: Text? = none, valid_until: Moment? = none }
 pub Judgment is Bytes
 
 // How a call ended. Only `judged` says anything about the applicant.
 pub type Reply = judged(Judgment) | timed_out | unusable(Text)
+
+// Returns what this judgment counts as, given when it arrived. Documents that had lapsed by then
+// fail, and that failure has no `valid_until`, since time won't mend them.
+pub fn Judgment.on_arrival(self, at: Moment) -> Judgment {
+  end = @valid_until else return self
+  if at < end { return self }
+
+  reason = if @has_passed { "expired on {time.date(end)}" } else { @reason }
+  Judgment { has_passed: false, reason }
+}
 
 pub fn Check.missing_from(self, documents: Documents) -> List<Text> {
   @reads.filter(name => not documents.has(name))

@@ -102,20 +102,19 @@ pub fn Desk.submit(edit self, application: Application, now: Moment) {
   }
 }
 
-pub fn Desk.take_reply(edit self, id: Int, reply: Reply, took: Duration, now: Moment) {
+pub fn Desk.take_reply(edit self, id: Int, reply: Reply, took: Duration, arrived_at: Moment) {
   // A reply can cross with its call's cancellation.
   Request { applicant, check, inputs, .. } = @requests.swap_remove(id) else return
   @lines[check].calls_out -= 1
-  @memory.records[check].learn(reply, took)
-  @memory.files[applicant].dossier.record(check, inputs, reply, now)
+  @memory.records[check].learn(reply, took, arrived_at)
+  @memory.files[applicant].dossier.record(check, inputs, reply, arrived_at)
 
-  // A judgment that has already expired is a setback too, or it would be bought again at once.
   edit case = @cases[applicant]
   case.calls.swap_remove(check)
-  if @memory.files[applicant].dossier.judgment(check, @policy.checks[check], now) is none {
-    case.note_setback(check, now)
-  } else {
+  if reply is :judged(_) {
     case.forget_setback(check)
+  } else {
+    case.note_setback(check, arrived_at)
   }
 
   @effects.changed.add(applicant)

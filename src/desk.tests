@@ -76,13 +76,29 @@ test "a new submission doesn't wait out the old one's pause" {
   expect run.flights.size == 1
 }
 
-test "a judgment that arrives expired isn't used, or bought again at once" {
+test "a judgment fails if it has lapsed when it arrives, and is asked for again if it lapses later" {
+  (lapses_in, statuses, calls) = each((0s, "received needs_fix", 1), (1us, "received approved", 2))
   var run = Rehearsal(samples.policy())
   run.submit(application("ann", "bicycle", "passport"))
-  expired = Judgment { has_passed: true, valid_until: run.now }
-  run.desk.take_reply(run.flights.remove(0).request.id, :judged(expired), 1s, run.now)
+  judgment = Judgment { has_passed: true, valid_until: run.now + lapses_in }
+  run.desk.take_reply(run.flights.remove(0).request.id, :judged(judgment), 1s, run.now)
+  run.now += 1us
   run.settle()
-  expect run.statuses() == "received" and run.flights.is_empty()
+  run.run_for(1h)
+  expect run.statuses() == statuses and run.sent.size == calls
+}
+
+test "a rider who was left waiting with a lapsed result on file is answered with no call" {
+  var run = Rehearsal(samples.policy()), dossier = Dossier(application("ann", "scooter"))
+  inputs = samples.policy().checks["insurance"].inputs(dossier.application.documents)
+  lapsed = Judgment { has_passed: each(true, false), valid_until: run.now - 24h }
+  dossier.record("insurance", inputs, :judged(lapsed), run.now - 1h)
+
+  var memory = Memory {}
+  memory.files["ann"] = File { dossier, due: run.now - 2h, stage: :delayed }
+  run.desk = Desk(samples.policy(), memory)
+  run.settle()
+  expect run.statuses() == "needs_fix" and run.sent.is_empty()
 }
 
 test "a busy service has a line, and one that hangs holds up nobody else" {

@@ -4,7 +4,7 @@ import ./applications { Application, Documents }
 import ./checks { Check, Judgment, Reply }
 import ./requirements { Findings }
 
-// A service's judgment, with the documents that it was about.
+// A service's judgment as it gave it, the documents that it was about, and when it arrived.
 pub data CheckResult { judgment: Judgment, inputs: Documents, at: Moment }
 pub CheckResult is Bytes
 
@@ -40,11 +40,11 @@ pub fn Dossier.resubmit(edit self, application: Application) {
   @application = application
 }
 
-pub fn Dossier.record(edit self, check: Str, inputs: Documents, reply: Reply, now: Moment) {
+pub fn Dossier.record(edit self, check: Str, inputs: Documents, reply: Reply, at: Moment) {
   // A call that brought no judgment leaves no mark on the applicant.
   claim if reply is not :judged(_) { identical(self, old self) }
   claim if reply is :judged(judgment) {
-    @results.get(check) == CheckResult { judgment, inputs, at: now }
+    @results.get(check) == CheckResult { judgment, inputs, at }
   }
 
   // Whatever a service says of the documents on offer, it settles the check when it arrives.
@@ -54,7 +54,7 @@ pub fn Dossier.record(edit self, check: Str, inputs: Documents, reply: Reply, no
           inputs.get(document) == @application.documents.get(document)
         })
         and (terms.valid_for is none or (terms.valid_for is some(span) and span > 0s)) {
-      @judgment(check, terms, now) is not none
+      @judgment(check, terms, at) is not none
     }
   }
 
@@ -62,31 +62,41 @@ pub fn Dossier.record(edit self, check: Str, inputs: Documents, reply: Reply, no
     other == check or @results.get(other) == (old @results).get(other)
   }
 
-  if reply is :judged(judgment) { @results[check] = CheckResult { judgment, inputs, at: now } }
+  if reply is :judged(judgment) { @results[check] = CheckResult { judgment, inputs, at } }
 }
 
 // The inputs are compared again here, since the policy may have changed what the check reads.
 fn CheckResult.is_valid(self, check: Check, documents: Documents, now: Moment) -> Bool {
-  if @judgment.valid_until is some(end) and now >= end { return false }
+  if @judgment.on_arrival(@at).valid_until is some(end) and now >= end { return false }
   if check.valid_for is some(span) and now - @at >= span { return false }
   check.reads.all(name => @inputs.get(name) == documents.get(name))
 }
 
-// Returns the judgment that's on file for a check, if it can still be used.
+// Returns what the judgment that's on file for a check counts as, if it can still be used.
 pub fn Dossier.judgment(self, name: Str, check: Check, now: Moment) -> Judgment? {
-  // A result is used exactly while it's unexpired, and about the documents now on offer.
+  // A result is used exactly while it's unexpired, and about the documents now on offer. One that
+  // arrived lapsed doesn't expire at its `valid_until`.
   claim (result is not none)
     == (@results.get(name) is some(kept)
       and (every document in check.reads {
         kept.inputs.get(document) == @application.documents.get(document)
       })
       and (kept.judgment.valid_until is none
-        or (kept.judgment.valid_until is some(end) and now < end))
+        or (kept.judgment.valid_until is some(end) and (now < end or end <= kept.at)))
       and (check.valid_for is none or (check.valid_for is some(span) and now - kept.at < span)))
-  claim if result is some(judgment) { judgment == @results[name].judgment }
+
+  // One that arrived lapsed is a failure, and any other is just what the service said.
+  claim if result is some(judgment) and @results.get(name) is some(kept) {
+    if kept.judgment.valid_until is some(end) and end <= kept.at {
+      not judgment.has_passed
+    } else {
+      judgment == kept.judgment
+    }
+  }
 
   kept = try @results.get(name)
-  if kept.is_valid(check, @application.documents, now) { kept.judgment } else { none }
+  if not kept.is_valid(check, @application.documents, now) { return none }
+  kept.judgment.on_arrival(kept.at)
 }
 
 // A check whose documents are missing can't pass, so it counts as failed without being run.

@@ -34,18 +34,28 @@ pub fn TrackRecord.count_call(edit self, price: Cents) {
 
 pub fn TrackRecord.count_cancel(edit self) { @canceled += 1 }
 
-pub fn TrackRecord.learn(edit self, reply: Reply, took: Duration) {
+pub fn TrackRecord.learn(edit self, reply: Reply, took: Duration, arrived_at: Moment) {
   // A service's own trouble never makes its check look like one that applicants fail.
   claim if reply is not :judged(_) {
     @failures == old @failures and identical(@failure_rate, old @failure_rate)
   }
 
+  // A judgment counts once, and as a failure if its documents had lapsed.
+  claim if reply is :judged(judgment) {
+    if judgment.has_passed and not (judgment.valid_until is some(end) and end <= arrived_at) {
+      @passes == old @passes + 1 and @failures == old @failures
+    } else {
+      @passes == old @passes and @failures == old @failures + 1
+    }
+  }
+
   match reply {
     :judged(judgment) => {
-      if judgment.has_passed { @passes += 1 } else { @failures += 1 }
+      has_passed = judgment.on_arrival(arrived_at).has_passed
+      if has_passed { @passes += 1 } else { @failures += 1 }
 
       // The first guess counts as two samples, so a few results never make a check look certain.
-      outcome = if judgment.has_passed { 0.0 } else { 1.0 }
+      outcome = if has_passed { 0.0 } else { 1.0 }
       @failure_rate += (outcome - @failure_rate) / F64(min(@judgments() + 2, judgments_remembered))
       @learn_delay(took)
     }

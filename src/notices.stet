@@ -46,13 +46,12 @@ pub fn answer(policy: Policy, dossier: Dossier, now: Moment) -> Notice? {
   claim if result is some(:approved(_)) {
     every requirement in policy.requirements {
       any way in requirement.any_of {
-        way.allows(dossier.application.vehicle)
-          and every check in way.checks {
-            dossier.results.get(check) is some(kept)
-              and kept.judgment.has_passed
-              and (kept.judgment.valid_until is none
-                or (kept.judgment.valid_until is some(end) and now < end))
-          }
+        way.allows(dossier.application.vehicle) and every check in way.checks {
+          dossier.results.get(check) is some(kept)
+            and kept.judgment.has_passed
+            and (kept.judgment.valid_until is none
+              or (kept.judgment.valid_until is some(end) and now < end))
+        }
       }
     }
   }

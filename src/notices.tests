@@ -27,6 +27,18 @@ test "a fix has the policy's advice and the service's reason, for each alternati
       + `{"documents":["license"],"message":"Add what's missing: license."}]}]}`
 }
 
+test "a lapsed failure keeps the service's reason, or its lack of one, and a lapsed pass has the date" {
+  valid_until = Moment.epoch() - 1us
+  (judgment, ending) = each(
+    (Judgment { has_passed: false, reason: "void", valid_until }, " (void)"),
+    (Judgment { has_passed: false, valid_until }, ""),
+    (Judgment { has_passed: true, reason: "genuine", valid_until }, " (expired on 1969-12-31)"),
+    (Judgment { has_passed: true, valid_until }, " (expired on 1969-12-31)"),
+  )
+  expect answer_with(samples.application("ann", "bicycle", "passport"), [("passport", judgment)])
+    .contains(json.quote("Send another passport.{ending}"))
+}
+
 test "missing documents are asked for together, with no check run" {
   expect answer_with(samples.application("ann", "scooter", "license"))
     .contains("Add what's missing: registration, insurance.")

@@ -65,6 +65,7 @@ fn reply_from(sent: web.SendResult) -> Reply {
       and response.body.utf8() is some(body)
       and json.try_decode<Answer>(body) is some(answer)
       and judgment.has_passed == (answer.result is :passed)
+      and judgment.valid_until == answer.valid_until
   }
 
   if sent is :timed_out { return :timed_out }

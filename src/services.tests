@@ -23,6 +23,11 @@ test "anything else is the service's trouble" {
   expect reply_to(200, each("", "<html>", `{}`, `{"result":"unsure"}`)) is :unusable(_)
 }
 
+test "a valid_until that isn't a time makes an answer unusable" {
+  date = each(`"last month"`, `""`, `"2026-12-01"`, `"2026-02-30T00:00:00Z"`, "0")
+  expect reply_to(200, `{"result":"failed","valid_until":` + date + "}") is :unusable(_)
+}
+
 test "a question's key changes only with the question" {
   key = idempotency_key(request)
   reordered = Map.of_pairs([(copy "selfie", copy "s1"), (copy "passport", copy "p1")])

@@ -17,7 +17,7 @@ type Event =
   | submitted(Application)
   | unreadable(Invalid)
   | input_ended(io.Error?)
-  | replied(id: Int, reply: Reply, took: Duration)
+  | replied(id: Int, reply: Reply, took: Duration, arrived_at: Moment)
 
 shared port Inbox = queue.Queue<Event> { handle }
 
@@ -74,7 +74,7 @@ fn manage(edit desk: Desk, edit journal: Journal) -> Summary {
     for event in queue.drain(inbox) {
       match event {
         :submitted(application) => desk.submit(application, Clock.now())
-        :replied(id, reply, took) => desk.take_reply(id, reply, took, Clock.now())
+        :replied(id, reply, took, arrived_at) => desk.take_reply(id, reply, took, arrived_at)
         :unreadable(invalid) => {
           invalid_lines += 1
           refusals.push(:invalid(invalid))
@@ -157,11 +157,13 @@ fn make_call(services: Services, request: Request) {
   )
   if not Calls.hang_up(request.id) or tasks.is_canceled() { return }
 
+  // The reply may wait for the desk, and documents that lapse in the meantime haven't failed.
+  arrived_at = Clock.now()
   match reply {
     :judged(_) => {}
     :timed_out => Log.line("the {request.check} service timed out")
     :unusable(why) => Log.line("the {request.check} service gave no answer: {why}")
   }
 
-  _ = queue.put(inbox, :replied(request.id, reply, Clock.monotonic() - started))
+  _ = queue.put(inbox, :replied(request.id, reply, Clock.monotonic() - started, arrived_at))
 }

@@ -2,6 +2,7 @@
 # Tests the built program, $PROGRAM, against the demo's services over real sockets. It runs in an
 # empty folder.
 import collections
+import datetime
 import json
 import os
 import pathlib
@@ -78,6 +79,28 @@ def test_a_pointless_call_is_hung_up_on_while_the_worker_goes_on():
     assert (license["canceled"], license["timeouts"]) == ("1", "0"), report
 
 
+def test_a_result_that_lapses_while_the_worker_is_held_up_is_asked_for_again():
+    # Only the first result has a date, which is a second after it's sent.
+    def expiring(_documents):
+        server.judge = services.judge
+        end = datetime.datetime.now(datetime.timezone.utc) + datetime.timedelta(seconds=1)
+        return {"result": "passed", "valid_until": end.isoformat()}
+
+    server.judge = expiring
+    with subprocess.Popen(command("held", 60), stdin=subprocess.PIPE, stdout=subprocess.PIPE, text=True) as worker:
+        # The acknowledgment is too long for the pipe, even grown to 1 MB, so the worker waits until it's read.
+        name = "x" * 3_000_000
+        worker.stdin.write(json.dumps({**json.loads(scooter("fay")), "id": name}) + "\n")
+        worker.stdin.flush()
+        wait_for(lambda: server.judge is services.judge)
+        time.sleep(1.5)
+        assert len(server.calls) == 1, "the worker wasn't held up"
+        assert answers(worker.communicate()[0]) == {name: "approved"}
+
+    asked = collections.Counter(question["check"] for question, _ in server.calls)
+    assert asked == {"registration": 2, "license": 1, "insurance": 1}, asked
+
+
 def test_a_burst_survives_a_kill():
     count = 5000
     server.delays.clear()
@@ -110,4 +133,5 @@ def test_a_burst_survives_a_kill():
 
 test_demo_with_a_token()
 test_a_pointless_call_is_hung_up_on_while_the_worker_goes_on()
+test_a_result_that_lapses_while_the_worker_is_held_up_is_asked_for_again()
 test_a_burst_survives_a_kill()
