@@ -1,10 +1,7 @@
 # Notes
 
 ## Open questions
-SPEC.md is a short brief. These are the choices that its owner is likeliest to want changed.
-- **What if the promised time passes with no answer?** The applicant is told that the answer is delayed, and the work goes on. Cutting it off would let the order of the checks, or a slow service, decide who is approved.
-- **Should a late application hurry?** It doesn't. Running checks side by side can no longer keep the promise, so it goes back to one at a time.
-- **Is a failed check reused too?** Yes, until it expires or a document that it read is replaced. Sending the same papers again costs nothing and gets the same answer.
+None.
 
 ## Rules that must always hold
 1. The order of the checks never changes who qualifies.
@@ -13,18 +10,22 @@ SPEC.md is a short brief. These are the choices that its owner is likeliest to w
 4. Checks run side by side only when the promised answer time demands it.
 5. A check that can no longer change the answer isn't started, and is canceled if it's running.
 6. An application that was acknowledged is never lost. It gets an approval or a specific fix, unless a resubmission replaces it first.
+7. Nobody is approved on a result that has lapsed.
+8. Once a service has answered, lapsed papers aren't paid for again while that failure can be reused.
 
 ## Other rules
 - The promise counts from when the worker reads the line. A resubmission gets a new promise, but an identical repeat of an unanswered submission keeps the old one, and is only acknowledged again.
+- If the promised time passes with no answer, the work goes on one check at a time, since running them side by side can no longer keep the promise.
+- A failure is reused like a pass. Sending the same papers again costs nothing and gets the same answer.
 - A document that a resubmission leaves out is withdrawn. Changing only the vehicle invalidates nothing, since services aren't told it.
 - A missing document costs no call. It rules out the alternatives that need it, and is asked for if no other is left.
 - The work stops at the first requirement that can't be met. So which fix an applicant hears of first can depend on the order, and a resubmission may turn up another.
 - After a call with no answer, that check rests for a second, doubling up to five minutes, while other checks and alternatives go ahead. There's no last try. So a service that can't read a document has to say "failed", and not send an error.
 - Once the input has ended, a late application's check gets three tries in all, and is then left for the next run.
-- A result whose `valid_until` has already passed is treated as no answer.
+- An answer arrives when its call ends, by the worker's clock, however long the worker then takes to get to it.
 - A service that hasn't been heard from is expected to take its whole timeout, so the first applications may run more checks side by side.
 - Failure rates follow about the last 200 results, and delays the last 20. A check that's never needed is never tried just to learn about it.
 - After a crash, the last lines of output may be printed again.
 - Results and records belong to a check's name, and outlast a change of its URL or price. Rename a check to start afresh. Unanswered applications are judged by the policy of the run that answers them.
 - The report's `spent` counts every call at its full price, even one that was canceled or repeated.
-- Every applicant's file is kept, on disk and in memory, where 50,000 take under 100 MB.
+- Every applicant's file is kept, on disk and in memory, where 50,000 sent in one burst take about 120 MB.
