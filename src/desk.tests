@@ -1,4 +1,3 @@
-import arrays
 import ./checks { Judgment }
 import ./rehearsal { Rehearsal }
 import ./samples { application }
@@ -159,6 +158,8 @@ type PromiseMs = Int where 1 <= it <= 30_000
 
 const check_names: List<Text> = ["passport", "license", "registration", "insurance"]
 
+fn Paper.is_good(self) -> Bool { self is :good | :dated }
+
 data Papers { rides_scooter: Bool, papers: [Paper; 4] }
 
 fn Papers.submitted_by(self, applicant: Str, id: Str) -> Application {
@@ -172,9 +173,12 @@ fn Papers.submitted_by(self, applicant: Str, id: Str) -> Application {
 
 // The sample policy, in the words of whoever wrote it.
 fn Papers.qualify(self) -> Bool {
-  [passport, license, registration, insurance] =
-    arrays.map(@papers, paper => paper is :good | :dated)
-  if @rides_scooter { license and registration and insurance } else { passport or license }
+  [passport, license, registration, insurance] = @papers
+  if @rides_scooter {
+    license.is_good() and registration.is_good() and insurance.is_good()
+  } else {
+    passport.is_good() or license.is_good()
+  }
 }
 
 fn with_delays(policy: Policy, delays: [Delay; 4]) -> Rehearsal {
