@@ -79,17 +79,47 @@ pub fn verdict(requirements: [Requirement], findings: Findings) -> Verdict {
   :needs_fix
 }
 
-// Whether anyone who goes on to meet `way` meets this alternative too, with no help from `check`.
-fn Alternative.follows_from(self, way: Alternative, check: Str, findings: Findings) -> Bool {
-  @allows(findings.vehicle)
-    and @checks.all(own => own != check and (findings.passed.has(own) or way.checks.has(own)))
+// Whether this alternative would be met if those in `failing` were the only checks still to fail.
+fn Alternative.survives(self, findings: Findings, failing: [Text]) -> Bool {
+  @is_possible(findings) and not @checks.any(check => failing.has(check))
 }
 
-// Whether anyone who goes on to meet `other` meets this requirement too, with no help from `check`.
-fn Requirement.follows_from(self, other: Requirement, check: Str, findings: Findings) -> Bool {
-  other.any_of.all(way => {
-    not way.is_possible(findings) or @any_of.any(own => own.follows_from(way, check, findings))
-  })
+fn Requirement.survives(self, findings: Findings, failing: [Text]) -> Bool {
+  @any_of.any(way => way.survives(findings, failing))
+}
+
+// Whether some of the checks in `failing` could rule out all the `rivals`, and leave the applicant
+// qualified. It supposes that they all fail, and lets one pass only where a requirement needs it,
+// so it branches only on requirements that share checks with the rivals.
+fn can_rule_out(
+  rivals: [Alternative],
+  requirements: [Requirement],
+  findings: Findings,
+  failing: [Text],
+) -> Bool {
+  if rivals.any(way => way.survives(findings, failing)) { return false }
+  unmet = requirements.first_where(each => not each.survives(findings, failing)) else return true
+  for way in unmet.any_of {
+    if not way.is_possible(findings) { continue }
+    fewer = failing.filter(check => not way.checks.has(check))
+    if can_rule_out(rivals, requirements, findings, fewer) { return true }
+  }
+
+  false
+}
+
+// Whether an applicant who qualifies could have `check` to thank for meeting this requirement.
+fn Requirement.could_hinge_on(
+  self,
+  check: Str,
+  requirements: [Requirement],
+  findings: Findings,
+) -> Bool {
+  if not @any_of.any(way => way.checks.has(check) and way.is_possible(findings)) { return false }
+
+  rivals = @any_of.filter(way => not way.checks.has(check) and way.is_possible(findings))
+  unpassed = rivals.flat_map(way => way.checks).filter(other => not findings.passed.has(other))
+  can_rule_out(rivals, requirements, findings, unpassed)
 }
 
 // Whether the answer is the same however `check` turns out. That's so if each requirement that it
@@ -106,10 +136,7 @@ pub fn is_pointless(requirements: [Requirement], findings: Findings, check: Str)
     }
   }
 
-  requirements.all(requirement => {
-    requirement.follows_from(requirement, check, findings)
-      or requirements.any(other => requirement.follows_from(other, check, findings))
-  })
+  not requirements.any(requirement => requirement.could_hinge_on(check, requirements, findings))
 }
 
 spec fn is_named(requirements: [Requirement], check: Str) -> Bool {
