@@ -82,6 +82,13 @@ pub fn Case.next_step(self, findings: Findings, due: Moment, conditions: Conditi
     requirements.open_checks(conditions.policy.requirements, findings).has(check)
   }
 
+  // No check is started while it has a call, and a pointless one gives up its place in line.
+  claim every check in result.start { not @calls.has(check) or result.cancel.has(check) }
+  claim every check, _ in @calls {
+    result.cancel.has(check)
+      or requirements.open_checks(conditions.policy.requirements, findings).has(check)
+  }
+
   // A call that has been sent is canceled exactly when it no longer could.
   claim every check, call in @calls {
     if call is :sent(_, _) {

@@ -102,6 +102,7 @@ pub fn Dossier.judgment(self, name: Str, check: Check, now: Moment) -> Judgment?
 // A check whose documents are missing can't pass, so it counts as failed without being run.
 pub fn Dossier.findings(self, checks: Map<Text, Check>, now: Moment) -> Findings {
   claim result.vehicle == @application.vehicle
+  claim requirements.is_consistent(result)
 
   // Only a missing document or a service's own judgment counts against an applicant.
   claim every name: Text {

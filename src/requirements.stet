@@ -2,6 +2,8 @@
 // Nothing here knows about prices, delays or the order of the checks.
 import json { Json }
 
+part proofs/requirements
+
 // One way to meet a requirement: ride one of `vehicles`, and pass all of `checks`. If no vehicles
 // are listed, any will do.
 pub data Alternative { vehicles: List<Text> = [], checks: List<Text> = [] }
@@ -29,6 +31,25 @@ pub spec fn qualifies(requirements: [Requirement], vehicle: Str, passing: [Text]
 pub spec fn could_be(findings: Findings, passing: [Text]) -> Bool {
   (every check in findings.passed { passing.has(check) })
     and (every check in findings.failed { not passing.has(check) })
+}
+
+pub spec fn is_consistent(findings: Findings) -> Bool {
+  every check in findings.passed { not findings.failed.has(check) }
+}
+
+// The checks that someone would pass, if they were all run.
+pub spec data Outcome { passing: List<Text> }
+
+// Whether these findings could have come from someone who qualifies, but only thanks to `check`.
+pub spec fn hinges_on(
+  requirements: [Requirement],
+  findings: Findings,
+  passing: [Text],
+  check: Str,
+) -> Bool {
+  could_be(findings, passing)
+    and qualifies(requirements, findings.vehicle, passing)
+    and not qualifies(requirements, findings.vehicle, passing.filter(other => other != check))
 }
 
 pub fn Alternative.allows(self, vehicle: Str) -> Bool {
@@ -97,11 +118,43 @@ fn can_rule_out(
   findings: Findings,
   failing: [Text],
 ) -> Bool {
+  decreases failing.size
+  claim terminates
+  claim if result {
+    any failures: List<Text> {
+      (every check in failures { failing.has(check) })
+        and (every way in rivals { not way.survives(findings, failures) })
+        and (every requirement in requirements { requirement.survives(findings, failures) })
+    }
+  }
+
+  claim every passing: List<Text> {
+    if could_be(findings, passing)
+        and qualifies(requirements, findings.vehicle, passing)
+        and rules_out(rivals, failing, passing) {
+      result
+    }
+  }
+
   if rivals.any(way => way.survives(findings, failing)) { return false }
   unmet = requirements.first_where(each => not each.survives(findings, failing)) else return true
-  for way in unmet.any_of {
+  for i, way in unmet.any_of {
+    invariant every passing: List<Text> {
+      if could_be(findings, passing)
+          and qualifies(requirements, findings.vehicle, passing)
+          and rules_out(rivals, failing, passing) {
+        every tried in unmet.any_of[..i] { not tried.is_met_by(findings.vehicle, passing) }
+      }
+    }
+
     if not way.is_possible(findings) { continue }
     fewer = failing.filter(check => not way.checks.has(check))
+    prove every passing: List<Text> {
+      if rules_out(rivals, failing, passing) and way.is_met_by(findings.vehicle, passing) {
+        rules_out(rivals, fewer, passing)
+      }
+    }
+
     if can_rule_out(rivals, requirements, findings, fewer) { return true }
   }
 
@@ -115,6 +168,21 @@ fn Requirement.could_hinge_on(
   requirements: [Requirement],
   findings: Findings,
 ) -> Bool {
+  claim if result {
+    any failures: List<Text> { @is_left_to(check, requirements, findings, failures) }
+  }
+
+  claim every passing: List<Text> {
+    if not result
+        and could_be(findings, passing)
+        and qualifies(requirements, findings.vehicle, passing)
+        and (any way in @any_of { way.is_met_by(findings.vehicle, passing) }) {
+      any way in @any_of {
+        way.is_met_by(findings.vehicle, passing) and not way.checks.has(check)
+      }
+    }
+  }
+
   if not @any_of.any(way => way.checks.has(check) and way.is_possible(findings)) { return false }
 
   rivals = @any_of.filter(way => not way.checks.has(check) and way.is_possible(findings))
@@ -136,6 +204,12 @@ pub fn is_pointless(requirements: [Requirement], findings: Findings, check: Str)
     }
   }
 
+  // Every pointless check is found: for any other, some outcome of the rest leaves it to decide.
+  claim if not result and is_consistent(findings) {
+    any outcome: Outcome { hinges_on(requirements, findings, outcome.passing, check) }
+  }
+
+  proof finds_an_outcome(requirements, findings, check)
   not requirements.any(requirement => requirement.could_hinge_on(check, requirements, findings))
 }
 
@@ -160,6 +234,8 @@ fn unknown_checks(requirements: [Requirement], findings: Findings) -> List<Text>
     }
   }
 
+  claim result.size <= 1 << 32
+
   var named = Set<Text>()
   for r, requirement in requirements {
     invariant every check in named { is_named(requirements, check) }
@@ -183,6 +259,13 @@ pub fn open_checks(requirements: [Requirement], findings: Findings) -> List<Text
       and not is_pointless(requirements, findings, check)
   }
 
+  // Some outcome of the other checks would leave each of them to decide the answer.
+  claim every check in result {
+    if is_consistent(findings) {
+      any outcome: Outcome { hinges_on(requirements, findings, outcome.passing, check) }
+    }
+  }
+
   // A check is left out only if it has a result, or is pointless.
   claim every requirement in requirements {
     every way in requirement.any_of {
@@ -199,39 +282,18 @@ pub fn open_checks(requirements: [Requirement], findings: Findings) -> List<Text
     .filter(check => not is_pointless(requirements, findings, check))
 }
 
-// Whether the applicant would qualify if the checks in `more` passed too.
-spec fn qualifies_with(requirements: [Requirement], findings: Findings, more: [Text]) -> Bool {
-  every requirement in requirements {
-    any way in requirement.any_of {
-      way.is_possible(findings)
-        and every check in way.checks { findings.passed.has(check) or more.has(check) }
-    }
-  }
-}
-
-// Pointless checks can be taken away one by one, so even together they qualify nobody.
-proof fn pointless_together(requirements: [Requirement], findings: Findings, more: [Text]) {
-  require every check in findings.passed { not findings.failed.has(check) }
-  require every check in more { is_pointless(requirements, findings, check) }
-  require qualifies_with(requirements, findings, more)
-
-  claim qualifies_with(requirements, findings, [])
-
-  if more.size > 0 {
-    prove is_pointless(requirements, findings, more[more.size - 1])
-    prove qualifies_with(requirements, findings, more[..more.size - 1])
-    pointless_together(requirements, findings, more[..more.size - 1])
-  }
-}
-
 // Nobody is left undecided with no check to run.
 pub proof fn undecided_has_an_open_check(requirements: [Requirement], findings: Findings) {
-  require every check in findings.passed { not findings.failed.has(check) }
+  require is_consistent(findings)
   require verdict(requirements, findings) is :undecided
 
   claim not open_checks(requirements, findings).is_empty()
 
   if open_checks(requirements, findings).is_empty() {
-    pointless_together(requirements, findings, unknown_checks(requirements, findings))
+    unknown = unknown_checks(requirements, findings)
+    prove every check in unknown { is_pointless(requirements, findings, check) }
+    prove qualifies_with(requirements, findings, unknown)
+    pointless_together(requirements, findings, unknown)
+    prove every requirement in requirements { requirement.is_met(findings) }
   }
 }
