@@ -32,17 +32,86 @@ pub fn submission(application: Application) -> Submission {
   Submission { id: application.id, applicant: application.applicant }
 }
 
+// Whether one of these checks reads the document, and finds it missing or has failed.
+spec fn is_at_fault(
+  document: Str,
+  checks: [Text],
+  policy: Policy,
+  dossier: Dossier,
+  now: Moment,
+) -> Bool {
+  any name in checks {
+    policy.checks.get(name) is some(check)
+      and check.reads.has(document)
+      and (not dossier.application.documents.has(document)
+        or (dossier.judgment(name, check, now) is some(judgment) and not judgment.has_passed))
+  }
+}
+
+// Whether a remedy names all the documents that are at fault in this alternative, and no others.
+spec fn Remedy.mends(
+  self,
+  way: Alternative,
+  policy: Policy,
+  dossier: Dossier,
+  now: Moment,
+) -> Bool {
+  every document: Text {
+    @documents.has(document) == is_at_fault(document, way.checks, policy, dossier, now)
+  }
+}
+
+// Whether a fix has a remedy for each alternative that the applicant's vehicle may use, and names
+// no document besides.
+spec fn Fix.mends(
+  self,
+  requirement: Requirement,
+  policy: Policy,
+  dossier: Dossier,
+  now: Moment,
+) -> Bool {
+  vehicle = dossier.application.vehicle
+  @requirement == requirement.name
+    and @any_of.size > 0
+    and (every way in requirement.any_of {
+      not way.allows(vehicle) or any remedy in @any_of { remedy.mends(way, policy, dossier, now) }
+    })
+    and (every remedy in @any_of {
+      remedy.documents.size == 0 or any way in requirement.any_of {
+        way.allows(vehicle) and remedy.mends(way, policy, dossier, now)
+      }
+    })
+}
+
 // Returns the final answer, or none if the results on file don't settle it.
 pub fn answer(policy: Policy, dossier: Dossier, now: Moment) -> Notice? {
   claim match requirements.verdict(policy.requirements, dossier.findings(policy.checks, now)) {
-    :approved => result is some(:approved(to)) and to.applicant == dossier.application.applicant
+    :approved => result is some(:approved(to))
+      and to.id == dossier.application.id
+      and to.applicant == dossier.application.applicant
     :needs_fix => result is some(:needs_fix(to))
+      and to.id == dossier.application.id
       and to.applicant == dossier.application.applicant
       and not to.fixes.is_empty()
     :undecided => result is none
   }
 
-  // Nobody is approved on a result that has lapsed, or that its service didn't pass.
+  // There's a fix for each requirement that can't be met, and for no other.
+  claim if result is some(:needs_fix(to)) {
+    findings = dossier.findings(policy.checks, now)
+    (every fix in to.fixes {
+      any requirement in policy.requirements {
+        not requirement.is_possible(findings) and fix.mends(requirement, policy, dossier, now)
+      }
+    })
+      and (every requirement in policy.requirements {
+        requirement.is_possible(findings)
+          or any fix in to.fixes { fix.mends(requirement, policy, dossier, now) }
+      })
+  }
+
+  // Nobody is approved on a result that has lapsed, is too old to reuse, is about other documents
+  // than theirs, or that its service didn't pass.
   claim if result is some(:approved(_)) {
     every requirement in policy.requirements {
       any way in requirement.any_of {
@@ -51,6 +120,13 @@ pub fn answer(policy: Policy, dossier: Dossier, now: Moment) -> Notice? {
             and kept.judgment.has_passed
             and (kept.judgment.valid_until is none
               or (kept.judgment.valid_until is some(end) and now < end))
+            and policy.checks.get(check) is some(terms)
+            and (terms.valid_for is none
+              or (terms.valid_for is some(span) and now - kept.at < span))
+            and every document in terms.reads {
+              dossier.application.documents.get(document) is some(reference)
+                and kept.inputs.get(document) == reference
+            }
         }
       }
     }
@@ -73,6 +149,8 @@ pub fn answer(policy: Policy, dossier: Dossier, now: Moment) -> Notice? {
 }
 
 fn fix_for(requirement: Requirement, policy: Policy, dossier: Dossier, now: Moment) -> Fix {
+  claim result.mends(requirement, policy, dossier, now)
+
   var any_of = List<Remedy>()
   for way in requirement.any_of {
     if way.allows(dossier.application.vehicle) {
@@ -90,8 +168,15 @@ fn fix_for(requirement: Requirement, policy: Policy, dossier: Dossier, now: Mome
 
 // Lists all that's known to stand in the way of one alternative.
 fn remedy_for(way: Alternative, policy: Policy, dossier: Dossier, now: Moment) -> Remedy {
+  claim result.mends(way, policy, dossier, now)
+
   var missing = Set<Text>(), rejected = Set<Text>(), sentences = List<Text>()
-  for name in way.checks {
+  for i, name in way.checks {
+    invariant every document: Text {
+      (missing.has(document) or rejected.has(document))
+        == is_at_fault(document, way.checks[..i], policy, dossier, now)
+    }
+
     check = policy.checks[name]
     missing.extend(check.missing_from(dossier.application.documents))
     if dossier.judgment(name, check, now) is some(judgment) and not judgment.has_passed {
