@@ -4,7 +4,7 @@ import bytes { Bytes }
 import ./applications { Application, Documents }
 import ./cases { Case, Conditions }
 import ./checks { Reply }
-import ./dossiers { Dossier }
+import ./dossiers { CheckResult, Dossier }
 import ./learning { TrackRecord }
 import ./notices { Delayed, Notice, Received }
 import ./policies { Policy }
@@ -18,6 +18,11 @@ pub File is Bytes
 
 // What outlasts a run. The files are by applicant, and the records by check.
 pub data Memory { files: Map<Text, File> = Map(), records: Map<Text, TrackRecord> = Map() }
+
+// Whether each file is under its own applicant's name.
+pub spec fn Memory.is_filed_right(self) -> Bool {
+  every applicant, file in @files { file.dossier.application.applicant == applicant }
+}
 
 // A call to make. `replaces` is the time of the result that's on file but can't be used, if any.
 pub data Request { id: Int, applicant: Text, check: Text, inputs: Documents, replaces: Moment? }
@@ -51,9 +56,24 @@ pub type Desk {
   is_input_over: Bool = false,
   effects: Effects = Effects {},
 }
+  claim @memory.is_filed_right()
+
+  // A reply finds its request by its id, and no id is ever given to a second request.
+  claim every id, request in @requests { request.id == id and id < @next_id }
+  claim every request in @effects.requests {
+    request.id < @next_id
+      and (not @requests.has(request.id) or identical(@requests[request.id], request))
+  }
+  claim every method {
+    @next_id >= old @next_id and every id, request in @requests {
+      id >= old @next_id or ((old @requests).get(id) is some(before) and identical(request, before))
+    }
+  }
 
 // Takes up the applications that an earlier run left unanswered.
 pub fn Desk.new(take policy: Policy, take memory: Memory) -> Desk {
+  proved require memory.is_filed_right()
+
   var desk = Desk { policy, memory }
   for name, _ in desk.policy.checks {
     desk.lines[name] = Line {}
@@ -103,6 +123,35 @@ pub fn Desk.submit(edit self, application: Application, now: Moment) {
 }
 
 pub fn Desk.take_reply(edit self, id: Int, reply: Reply, took: Duration, arrived_at: Moment) {
+  // A judgment is filed under the applicant, the check and the documents that it was asked for.
+  claim if (old @requests).get(id) is some(request) and reply is :judged(judgment) {
+    @memory.files.get(request.applicant) is some(file)
+      and file.dossier.results.get(request.check)
+        == CheckResult { judgment, inputs: request.inputs, at: arrived_at }
+      and @effects.changed.has(request.applicant)
+  }
+
+  // No other result changes, and nor does any other check's record.
+  claim @memory.files.size == (old @memory.files).size
+  claim if (old @requests).get(id) is some(request) {
+    (every applicant, before in old @memory.files {
+      @memory.files.get(applicant) is some(file)
+        and file.dossier.application == before.dossier.application
+        and every check: Text {
+          (reply is :judged(_) and applicant == request.applicant and check == request.check)
+            or file.dossier.results.get(check) == before.dossier.results.get(check)
+        }
+    })
+      and every check: Text {
+        check == request.check
+          or identical(@memory.records.get(check), (old @memory.records).get(check))
+      }
+  }
+
+  // A second reply to a call, or one to a call that was canceled, changes nothing.
+  claim not @requests.has(id)
+  claim (old @requests).has(id) or identical(self, old self)
+
   // A reply can cross with its call's cancellation.
   Request { applicant, check, inputs, .. } = @requests.swap_remove(id) else return
   @lines[check].calls_out -= 1
@@ -126,15 +175,35 @@ pub fn Desk.end_input(edit self) {
   @to_review.extend(@cases.keys())
 }
 
+spec fn Desk.is_asking(self, request: Request) -> Bool {
+  @requests.get(request.id) == request
+    and @memory.files.get(request.applicant) is some(file)
+    and @policy.checks.get(request.check) is some(check)
+    and every name: Text {
+      request.inputs.get(name)
+        == if check.reads.has(name) { file.dossier.application.documents.get(name) } else { none }
+    }
+}
+
 // Ends a round of events, and returns all that has to be done about them.
 pub fn Desk.settle(edit self, now: Moment) -> Effects {
+  // Each new call has its own applicant's documents, and is the request that its reply will find.
+  claim every request in result.requests { request.id < old @next_id or @is_asking(request) }
+
   while @alarms.peek() is some(first) and first.at <= now {
     alarm = @alarms.pop(rings_first) else panic("it was just there")
     if @review_times.get(alarm.applicant) == alarm.at { @to_review.add(alarm.applicant) }
   }
 
   for applicant in replace(edit @to_review, Set()) { @review(applicant, now) }
-  for check in @lines.keys() { @serve_line(check, now) }
+  for check in @lines.keys() {
+    invariant every request in @effects.requests {
+      request.id < old @next_id or @is_asking(request)
+    }
+
+    @serve_line(check, now)
+  }
+
   replace(edit @effects, Effects {})
 }
 
@@ -149,6 +218,8 @@ pub fn Desk.is_finished(self) -> Bool {
 pub fn Desk.unanswered(self) -> Int { @cases.size }
 
 fn Desk.review(edit self, applicant: Str, now: Moment) {
+  claim identical(@effects.requests, old @effects.requests)
+
   last_time = @review_times.swap_remove(applicant)
   file = @memory.files[applicant]
   if notices.answer(@policy, file.dossier, now) is some(answer) {
@@ -200,6 +271,12 @@ fn Desk.cancel(edit self, applicant: Str, check: Str) {
 }
 
 fn Desk.serve_line(edit self, name: Str, now: Moment) {
+  claim identical(@memory.files, old @memory.files) and identical(@policy, old @policy)
+  claim every id, _ in old @requests { @requests.has(id) }
+  claim every request in @effects.requests {
+    (any earlier in old @effects.requests { identical(earlier, request) }) or @is_asking(request)
+  }
+
   check = @policy.checks[name]
   edit line = @lines[name]
   while line.calls_out < check.max_calls and line.waiting.pop_front() is some(applicant) {

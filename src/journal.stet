@@ -16,7 +16,8 @@ pub data Entry {
 
 pub Entry is Bytes { is_saved = true }
 
-pub data Saved { memory: Memory = Memory {}, unsent: Text = "" }
+pub type Saved { pub readonly memory: Memory = Memory {}, pub readonly unsent: Text = "" }
+  claim @memory.is_filed_right()
 
 fn Saved.replay(edit self, encoded: [u8]) -> Bool {
   Entry { files, records, unsent } = bytes.try_decode<Entry>(encoded) else return false
