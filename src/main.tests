@@ -1,5 +1,6 @@
 // These tests run the real main against fake services, on a simulated machine.
 import json
+import sim
 import server/scenarios {
   Behavior, CommandResult, FakeResponse, PeerRequest, Peers, becomes_true, peer_address,
   run_command, set_peer, set_peer_behavior, start_command, write_file,
@@ -13,7 +14,11 @@ shared type Bureau {
   asked: List<Text> = [],
   charged: Set<Text> = Set(),
   scripts: Map<Text, List<FakeResponse>> = Map(),
+  is_uneven: Bool = false,
 }
+
+// Has each call take its own time, so that the replies overtake each other.
+fn Bureau.vary_delays(edit self) { @is_uneven = true }
 
 // Has one check's service give these responses in turn, and then keep to the last.
 fn Bureau.script(edit self, check: Str, take responses: List<FakeResponse>) {
@@ -33,7 +38,9 @@ Bureau is Peers {
     }
 
     result = if request.body.contains(`"bad"`) { "failed" } else { "passed" }
-    FakeResponse { body: json.object().put("result", result).finish(), delay_ms: 300 }
+    reason = "{check} of {request.text_at("applicant")}"
+    body = json.object().put("result", result).put("reason", reason).finish()
+    FakeResponse { body, delay_ms: if @is_uneven { 10 * Sim.below(100) } else { 300 } }
   }
 }
 
@@ -98,6 +105,35 @@ test "each answer comes while the input is still open" {
     process.close_input()
     expect process.wait_for_exit(1s) == 0
     expect Peers.asked.sorted() == ["insurance", "insurance", "license", "registration"]
+  })
+}
+
+type BadPaper = nothing | license | insurance
+
+test "when many riders' replies overtake each other, each gets the answer to their own papers" (
+  riders: [BadPaper; 24],
+) {
+  with_bureau(() => {
+    Peers.vary_delays()
+    var input = ""
+    for n, bad in riders {
+      line = bob("id {n}", if bad is :insurance { "bad" } else { "i" }).replace("bob", "rider {n}")
+      input.add(if bad is :license { line.replace(`"l"`, `"bad"`) } else { line })
+    }
+
+    result = run_command(command, input: input)
+    expect result.exit_code == 0
+    for n, bad in riders {
+      to = `"id":"id N","applicant":"rider N"`.replace("N", "{n}")
+      told = result.stdout.lines().filter(line => line.contains(to))
+      expect told.size == 2 and told[0].starts_with(`{"status":"received"`)
+      if bad is :nothing {
+        expect told[1].starts_with(`{"status":"approved"`)
+      } else {
+        expect told[1].starts_with(`{"status":"needs_fix"`)
+        expect told[1].contains("({bad.name} of rider {n})") and told[1].count(" of rider") == 1
+      }
+    }
   })
 }
 

@@ -41,6 +41,20 @@ fn idempotency_key(request: Request) -> Text {
 }
 
 pub fn Services.ask(self, request: Request) -> Reply {
+  // The request's own question goes to its own check's service, and the reply is that service's.
+  claim before web.Client.send(client, _, sent) {
+    @clients.get(request.check) is some(own)
+      and identical(client, own)
+      and sent.body is :json(body)
+      and body == json.encode(Question {
+        applicant: request.applicant,
+        check: request.check,
+        documents: request.inputs,
+      })
+  }
+
+  claim last web.Client.send returned response and result == reply_from(response)
+
   question = Question {
     applicant: request.applicant,
     check: request.check,

@@ -96,6 +96,17 @@ fn carry_out(effects: Effects, memory: Memory, edit journal: Journal) {
   claim before io.write_stdout(_) { Journal.save returned _ }
   claim before Calls.place(_) { Journal.save returned _ }
 
+  // It hangs up on every call that was canceled and no other, and places just those asked for.
+  claim before Calls.hang_up(id) { effects.canceled.has(id) }
+  claim before Calls.place(request) {
+    any asked in effects.requests { identical(asked, request) }
+  }
+
+  claim if succeeds {
+    Calls.hang_up.calls.map(call => call.args.id) == effects.canceled
+      and Calls.place.calls.size == effects.requests.size
+  }
+
   if effects == Effects {} { return }
   for id in effects.canceled { _ = Calls.hang_up(id) }
 
@@ -144,6 +155,16 @@ fn make_calls(services: Services) {
 }
 
 fn make_call(services: Services, request: Request) {
+  // A judgment goes back under the id of the request that its service was asked.
+  claim before queue.put<Event>(_, event) {
+    event is :replied(id, reply, _, _)
+      and id == request.id
+      and (reply is :unusable(_)
+        or any Services.ask(_, asked) returned given {
+          identical(asked, request) and given == reply
+        })
+  }
+
   started = Clock.monotonic()
 
   // The desk waits for every call that it hasn't canceled, so even one that panics has a reply.
