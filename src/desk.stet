@@ -6,7 +6,7 @@ import ./cases { Case, Conditions }
 import ./checks { Reply }
 import ./dossiers { CheckResult, Dossier }
 import ./learning { TrackRecord }
-import ./notices { Delayed, Notice, Received }
+import ./notices { Delayed, Notice, Received, Submission }
 import ./policies { Policy }
 import ./requirements
 
@@ -91,6 +91,32 @@ pub fn Desk.new(take policy: Policy, take memory: Memory) -> Desk {
 }
 
 pub fn Desk.submit(edit self, application: Application, now: Moment) {
+  // What's acknowledged is on file, waiting for its answer, and due to be saved.
+  claim @memory.files.get(application.applicant) is some(file)
+    and file.dossier.application == application
+    and file.stage is not :answered
+    and @effects.changed.has(application.applicant)
+    and @effects.notices.last() == :received(Received {
+      id: application.id,
+      applicant: application.applicant,
+      answer_by: file.due,
+    })
+
+  // Only a different submission from the same applicant replaces one, and its sender is told.
+  claim if (old @memory.files).get(application.applicant) is some(before)
+      and before.stage is not :answered
+      and before.dossier.application != application {
+    replaced = Submission { id: before.dossier.application.id, applicant: application.applicant }
+    @effects.notices[..@effects.notices.size - 1] == old @effects.notices + [:replaced(replaced)]
+  } else {
+    @effects.notices[..@effects.notices.size - 1] == old @effects.notices
+  }
+
+  claim every other: Text {
+    other == application.applicant
+      or identical(@memory.files.get(other), (old @memory.files).get(other))
+  }
+
   applicant = application.applicant
   edit file = @memory.files.get_or_insert_by(applicant, () => {
     File { dossier: Dossier(application), due: now, stage: :answered }
@@ -185,18 +211,69 @@ spec fn Desk.is_asking(self, request: Request) -> Bool {
     }
 }
 
+// Whether this is what some applicant's own file calls for.
+spec fn Desk.is_due(self, notice: Notice, now: Moment) -> Bool {
+  any applicant, file in @memory.files {
+    if notice is :delayed(to) {
+      to.applicant == applicant and to.id == file.dossier.application.id and now >= file.due
+    } else {
+      notices.answer(@policy, file.dossier, now) == notice
+    }
+  }
+}
+
+// Whether only the files' stages have changed, each change is due to be saved, and an application
+// has stopped waiting only if its answer is going out.
+spec fn Desk.accounts_for(self, effects: Effects, earlier: Memory, now: Moment) -> Bool {
+  every applicant, before in earlier.files {
+    @memory.files.get(applicant) is some(file)
+      and identical(file.dossier, before.dossier)
+      and file.due == before.due
+      and (file.stage == before.stage or effects.changed.has(applicant))
+      and (file.stage is not :answered
+        or before.stage is :answered
+        or (notices.answer(@policy, file.dossier, now) is some(answer)
+          and effects.notices.has(answer)))
+  }
+}
+
+spec fn Effects.includes(self, earlier: Effects) -> Bool {
+  (every notice in earlier.notices { @notices.has(notice) })
+    and (every applicant in earlier.changed { @changed.has(applicant) })
+}
+
 // Ends a round of events, and returns all that has to be done about them.
 pub fn Desk.settle(edit self, now: Moment) -> Effects {
   // Each new call has its own applicant's documents, and is the request that its reply will find.
   claim every request in result.requests { request.id < old @next_id or @is_asking(request) }
+
+  // No notice is made up, and no application, notice or change is lost.
+  claim every notice in result.notices {
+    (old @effects.notices).has(notice) or @is_due(notice, now)
+  }
+
+  claim @accounts_for(result, old @memory, now) and result.includes(old @effects)
 
   while @alarms.peek() is some(first) and first.at <= now {
     alarm = @alarms.pop(rings_first) else panic("it was just there")
     if @review_times.get(alarm.applicant) == alarm.at { @to_review.add(alarm.applicant) }
   }
 
-  for applicant in replace(edit @to_review, Set()) { @review(applicant, now) }
+  for applicant in replace(edit @to_review, Set()) {
+    invariant @accounts_for(@effects, old @memory, now) and @effects.includes(old @effects)
+    invariant every notice in @effects.notices {
+      (old @effects.notices).has(notice) or @is_due(notice, now)
+    }
+
+    @review(applicant, now)
+  }
+
+  spec reviewed = self
   for check in @lines.keys() {
+    invariant identical(@memory.files, reviewed.memory.files)
+      and identical(@policy, reviewed.policy)
+    invariant identical(@effects.notices, reviewed.effects.notices)
+      and identical(@effects.changed, reviewed.effects.changed)
     invariant every request in @effects.requests {
       request.id < old @next_id or @is_asking(request)
     }
@@ -218,7 +295,11 @@ pub fn Desk.is_finished(self) -> Bool {
 pub fn Desk.unanswered(self) -> Int { @cases.size }
 
 fn Desk.review(edit self, applicant: Str, now: Moment) {
-  claim identical(@effects.requests, old @effects.requests)
+  claim identical(@effects.requests, old @effects.requests) and identical(@policy, old @policy)
+  claim @accounts_for(@effects, old @memory, now) and @effects.includes(old @effects)
+  claim every notice in @effects.notices {
+    (old @effects.notices).has(notice) or @is_due(notice, now)
+  }
 
   last_time = @review_times.swap_remove(applicant)
   file = @memory.files[applicant]
@@ -272,6 +353,8 @@ fn Desk.cancel(edit self, applicant: Str, check: Str) {
 
 fn Desk.serve_line(edit self, name: Str, now: Moment) {
   claim identical(@memory.files, old @memory.files) and identical(@policy, old @policy)
+  claim identical(@effects.notices, old @effects.notices)
+    and identical(@effects.changed, old @effects.changed)
   claim every id, _ in old @requests { @requests.has(id) }
   claim every request in @effects.requests {
     (any earlier in old @effects.requests { identical(earlier, request) }) or @is_asking(request)
