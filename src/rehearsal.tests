@@ -1,15 +1,20 @@
 // Plays the services and the clock for a Desk.
 import ./applications { Application }
 import ./checks { Judgment, Reply }
-import ./desk { Desk, Memory, Request }
+import ./desk { Desk, Effects, Memory, Request }
 import ./notices { Notice }
 import ./policies { Policy }
 
 pub data Flight { request: Request, sent_at: Moment, ends_at: Moment }
 
+pub type Event = submitted(Application, at: Moment) | replied(id: Int, Reply, at: Moment)
+
+// All that a desk was told between two calls of `settle`, and what it did about it.
+pub data Round { events: List<Event>, at: Moment, effects: Effects }
+
 // A service passes any documents but those whose reference begins with "bad". It says that "lapsed"
-// ran out a day ago, and that "dated" has a day to go. It takes 1 s unless it's in `delays`, and
-// times out if it's in `down`.
+// ran out a day ago, that "dated" has a day to go, and that "brief" has five minutes. It takes 1 s
+// unless it's in `delays`, and times out if it's in `down`.
 pub data Rehearsal {
   desk: Desk,
   now: Moment = Moment.from_seconds(1_800_000_000),
@@ -20,12 +25,20 @@ pub data Rehearsal {
   canceled: List<Text> = [],
   notices: List<Notice> = [],
   most_at_once: Int = 0,
+  events: List<Event> = [],
+  rounds: List<Round> = [],
 }
 
 pub fn Rehearsal.new(policy: Policy) -> Rehearsal { Rehearsal { desk: Desk(policy, Memory {}) } }
 
-pub fn Rehearsal.submit(edit self, application: Application) {
+// Submits an application without ending the round.
+pub fn Rehearsal.hand_in(edit self, application: Application) {
   @desk.submit(application, @now)
+  @events.push(:submitted(application, @now))
+}
+
+pub fn Rehearsal.submit(edit self, application: Application) {
+  @hand_in(application)
   @settle()
 }
 
@@ -33,6 +46,12 @@ pub fn Rehearsal.settle(edit self) {
   effects = @desk.settle(@now)
   @notices.extend(effects.notices)
   for id in effects.canceled {
+    // Its reply may have come in this round, just after the resubmission that canceled it.
+    if @events.any(event => event is :replied(landed, _, _) and landed == id)
+        and not @flights.any(flight => flight.request.id == id) {
+      continue
+    }
+
     place = @flights.find_where(flight => flight.request.id == id) else panic("it wasn't running")
     @canceled.push(@flights.remove(place).request.check)
   }
@@ -44,6 +63,7 @@ pub fn Rehearsal.settle(edit self) {
   }
 
   @most_at_once = max(@most_at_once, @flights.size)
+  @rounds.push(Round { events: replace(edit @events, []), at: @now, effects })
 }
 
 fn Rehearsal.reply_to(self, request: Request) -> Reply {
@@ -51,20 +71,30 @@ fn Rehearsal.reply_to(self, request: Request) -> Reply {
   has_passed = not request.inputs.any((_, reference) => reference.starts_with("bad"))
   var judgment = Judgment { has_passed }
   if request.inputs.values().has("dated") { judgment.valid_until = @now + 24h }
+  if request.inputs.values().has("brief") { judgment.valid_until = @now + 5m }
   if request.inputs.values().has("lapsed") { judgment.valid_until = @now - 24h }
   :judged(judgment)
+}
+
+pub fn Rehearsal.reply(edit self, id: Int, reply: Reply, took: Duration) {
+  @desk.take_reply(id, reply, took, @now)
+  @events.push(:replied(id, reply, @now))
+}
+
+// Delivers the replies that are due, without ending the round.
+pub fn Rehearsal.land_flights(edit self) {
+  while @flights.find_where(flight => flight.ends_at <= @now) is some(place) {
+    flight = @flights.remove(place)
+    @reply(flight.request.id, @reply_to(flight.request), @now - flight.sent_at)
+  }
 }
 
 pub fn Rehearsal.run_for(edit self, span: Duration) {
   end = @now + span
   loop {
     next = min(@flights.map(flight => flight.ends_at).min() else end, @desk.next_alarm() else end)
-    @now = min(next, end)
-    while @flights.find_where(flight => flight.ends_at <= @now) is some(place) {
-      flight = @flights.remove(place)
-      @desk.take_reply(flight.request.id, @reply_to(flight.request), @now - flight.sent_at, @now)
-    }
-
+    @now = max(@now, min(next, end))
+    @land_flights()
     @settle()
     if @now == end { return }
   }

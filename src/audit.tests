@@ -1,0 +1,201 @@
+// A slow model that follows a desk round by round, and says which notices, calls and cancellations
+// the rules allow. It's written from README.md and NOTES.md, and calls none of the desk's helpers.
+import ./applications { Application }
+import ./checks { Judgment, Reply }
+import ./desk { Request }
+import ./notices { Notice }
+import ./policies { Policy }
+import ./rehearsal { Round }
+
+data Receipt { request: Request, judgment: Judgment, at: Moment }
+
+fn Receipt.arrived_lapsed(self) -> Bool { @judgment.valid_until is some(end) and end <= @at }
+
+fn Receipt.is_a_pass(self) -> Bool { @judgment.has_passed and not @arrived_lapsed() }
+
+// `troubles` has when each check's latest call ended, if that brought no answer.
+data Account {
+  application: Application,
+  due: Moment,
+  is_waiting: Bool = false,
+  is_delayed: Bool = false,
+  receipts: Map<Text, Receipt> = Map(),
+  troubles: Map<Text, Moment> = Map(),
+}
+
+// `calls` are the ones under way. `told` and `canceled` are what this round should come to.
+pub type Audit {
+  policy: Policy,
+  accounts: Map<Text, Account> = Map(),
+  calls: Map<Int, Request> = Map(),
+  ids: Set<Int> = Set(),
+  told: List<Text> = [],
+  canceled: List<Int> = [],
+}
+
+pub fn Audit.new(policy: Policy) -> Audit { Audit { policy } }
+
+pub fn Audit.waiting(self) -> Int { @accounts.count((_, account) => account.is_waiting) }
+
+// ## What's known of an applicant
+
+fn is_outdated(request: Request, application: Application) -> Bool {
+  request.inputs.any((name, reference) => application.documents.get(name) != reference)
+}
+
+// Returns whether a check counts as passed, or none if it would take a call to find out.
+fn Account.standing(self, name: Str, policy: Policy, now: Moment) -> Bool? {
+  check = policy.checks[name]
+  documents = @application.documents
+  if check.reads.any(document => not documents.has(document)) { return false }
+
+  receipt = try @receipts.get(name)
+  if check.reads.any(document => not receipt.request.inputs.has(document)) { return none }
+  if check.valid_for is some(span) and receipt.at + span <= now { return none }
+  if receipt.judgment.valid_until is some(end) and receipt.at < end <= now { return none }
+  receipt.is_a_pass()
+}
+
+// `answer` is whether they qualify, if that's sure. `open` has the checks that could change it.
+data Prospects { answer: Bool?, open: List<Text> }
+
+// Tries every way that the unknown checks could turn out.
+fn Account.prospects(self, policy: Policy, now: Moment) -> Prospects {
+  passed = policy.checks.keys().filter(name => @standing(name, policy, now) == true)
+  unknown = policy.checks.keys().filter(name => @standing(name, policy, now) is none)
+  qualifies = List.filled_by(1 << unknown.size, bits => {
+    policy.requirements.all(requirement => requirement.any_of.any(way => {
+      (way.vehicles == [] or way.vehicles.has(@application.vehicle)) and way.checks.all(name => {
+        passed.has(name) or (unknown.find(name) is some(i) and (bits >> i) % 2 == 1)
+      })
+    }))
+  })
+
+  var open = List<Text>()
+  for i, name in unknown {
+    for bits in 0..qualifies.size {
+      if qualifies[bits] != qualifies[bits ^ (1 << i)] { open.push_unique(name) }
+    }
+  }
+
+  Prospects { answer: if open.is_empty() { qualifies[0] } else { none }, open: open.sorted() }
+}
+
+// ## Following a round
+
+fn Account.label(self) -> Text { "{@application.id} {@application.applicant}" }
+
+fn summary(notice: Notice) -> Text {
+  match notice {
+    :received(to) => "received {to.id} {to.applicant} {to.answer_by}"
+    :delayed(to) => "delayed {to.id} {to.applicant} {to.waiting_for.sorted()}"
+    :approved(to) => "approved {to.id} {to.applicant}"
+    :replaced(to) => "replaced {to.id} {to.applicant}"
+    :invalid(_) => "invalid"
+    :needs_fix(to) => {
+      expect to.fixes.all(fix => fix.any_of.all(remedy => not remedy.message.is_blank()))
+      "needs_fix {to.id} {to.applicant}"
+    }
+  }
+}
+
+fn Audit.cancel_where(edit self, applicant: Str, is_unwanted: fn(Request) -> Bool) {
+  for call in @calls.values() {
+    if call.applicant == applicant and is_unwanted(call) {
+      @calls.swap_remove(call.id)
+      @canceled.push(call.id)
+    }
+  }
+}
+
+fn Audit.note_submission(edit self, application: Application, at: Moment) {
+  edit account = @accounts.get_or_insert(application.applicant, Account { application, due: at })
+  if not account.is_waiting or account.application != application {
+    if account.is_waiting { @told.push("replaced {account.label()}") }
+    var receipts = account.receipts
+    receipts.retain((_, receipt) => not is_outdated(receipt.request, application))
+    account = Account { application, due: at + @policy.promise, is_waiting: true, receipts }
+  }
+
+  @told.push("received {account.label()} {account.due}")
+  @cancel_where(application.applicant, call => is_outdated(call, application))
+}
+
+fn Audit.note_reply(edit self, id: Int, reply: Reply, at: Moment) {
+  request = @calls.swap_remove(id) else return
+  edit account = @accounts[request.applicant]
+  if reply is :judged(judgment) {
+    account.receipts[request.check] = Receipt { request, judgment, at }
+    account.troubles.swap_remove(request.check)
+  } else {
+    account.troubles[request.check] = at
+  }
+}
+
+// Returns the checks that the applicant is still waiting for.
+fn Audit.review(edit self, applicant: Str, now: Moment) -> List<Text> {
+  edit account = @accounts[applicant]
+  if not account.is_waiting { return [] }
+
+  Prospects { answer, open } = account.prospects(@policy, now)
+  if answer is some(qualifies) {
+    @told.push("{if qualifies { "approved" } else { "needs_fix" }} {account.label()}")
+    account.is_waiting = false
+  } else if now >= account.due and not account.is_delayed {
+    @told.push("delayed {account.label()} {open}")
+    account.is_delayed = true
+  }
+
+  @cancel_where(applicant, call => not open.has(call.check))
+  open
+}
+
+fn Audit.has_room(self, check: Str) -> Bool {
+  @calls.count((_, call) => call.check == check) < @policy.checks[check].max_calls
+}
+
+fn Audit.calls_for(self, applicant: Str) -> List<Text> {
+  @calls.values().filter(call => call.applicant == applicant).map(call => call.check)
+}
+
+fn Audit.note_call(edit self, request: Request, open: [Text]) {
+  // Nothing is bought that's pointless, on file or already on its way.
+  expect open.has(request.check) and not @calls_for(request.applicant).has(request.check)
+  expect @has_room(request.check) and not @ids.has(request.id)
+
+  // A question's key comes from these two, and so changes only when a result has expired.
+  account = @accounts[request.applicant]
+  documents = account.application.documents
+  expect request.inputs
+    == Map.of(@policy.checks[request.check].reads, name => (name, documents[name]))
+  expect request.replaces == account.receipts.get(request.check)?.at
+
+  @calls[request.id] = request
+  @ids.add(request.id)
+}
+
+// An application is idle only while a service that it needs is full, or resting.
+fn Audit.expect_progress(self, applicant: Str, open: [Text], now: Moment) {
+  if open.is_empty() or not @calls_for(applicant).is_empty() { return }
+  troubles = @accounts[applicant].troubles
+  expect open.any(
+    check => not @has_room(check) or (troubles.get(check) is some(at) and now < at + 5m)
+  )
+}
+
+pub fn Audit.follow(edit self, round: Round) {
+  for event in round.events {
+    match event {
+      :submitted(application, at) => @note_submission(application, at)
+      :replied(id, reply, at) => @note_reply(id, reply, at)
+    }
+  }
+
+  var open = Map<Text, List<Text>>()
+  for applicant in @accounts.keys() { open[applicant] = @review(applicant, round.at) }
+  expect round.effects.notices.map(summary).sorted() == replace(edit @told, []).sorted()
+  expect round.effects.canceled.sorted() == replace(edit @canceled, []).sorted()
+
+  for request in round.effects.requests { @note_call(request, open[request.applicant]) }
+  for applicant, checks in open { @expect_progress(applicant, checks, round.at) }
+}

@@ -1,0 +1,116 @@
+// Long drawn stories, in which the audit follows every notice, call and cancellation. They're drawn
+// by hand, since generated lists are mostly too short for a result to be reused.
+import sim
+import ./applications { Application }
+import ./audit { Audit }
+import ./checks { Judgment }
+import ./policies { Policy }
+import ./rehearsal { Rehearsal }
+import ./samples
+
+const check_names: List<Text> = ["passport", "license", "registration", "insurance"]
+const document_names: List<Text> = check_names + ["selfie"]
+const vehicles: List<Text> = ["bicycle", "scooter"]
+
+// As in the demo, two checks share the selfie, and two the registration.
+fn draw_policy() -> Policy {
+  var policy = samples.policy(sim.one_of([3s, 15s, 30s, 1m, 5m]))
+  for name in ["passport", "license"] { policy.checks[name].reads.push("selfie") }
+  policy.checks["insurance"].reads.push("registration")
+
+  for name in check_names {
+    edit check = policy.checks[name]
+    check.price = u32(Sim.below(100))
+    check.max_calls = sim.one_of([1, 1, 2, 16])
+    check.valid_for = if Sim.below(3) == 0 { none } else { 24h * (1 + Sim.below(2)) }
+  }
+
+  policy
+}
+
+fn draw_paper(edit application: Application, document: Str) {
+  reference = sim.one_of([
+    "good", "good", "good", "renewed", "renewed", "dated", "brief", "brief", "bad", "lapsed", "",
+  ])
+  var documents = application.documents
+  if reference == "" { documents.swap_remove(document) } else { documents[document] = reference }
+  application = Application { ..application, documents }
+}
+
+// `latest` is what each rider sent last.
+type Story { run: Rehearsal, audit: Audit, latest: Map<Text, Application> = Map() }
+
+fn Story.new() -> Story {
+  policy = draw_policy()
+  var run = Rehearsal(policy)
+  for name in check_names { run.delays[name] = 500ms * (1 + Sim.below(18)) }
+  Story { run, audit: Audit(policy) }
+}
+
+// A rider mostly sends what they sent before, with one thing changed or nothing.
+fn Story.draw_application(edit self, id: Str) -> Application {
+  rider = sim.one_of(["ann", "bob", "cy"])
+  edit application = @latest.get_or_insert_by(rider, () => {
+    var first = samples.application(rider, sim.one_of(vehicles), document_names.join(" "))
+    for _ in 0..3 { draw_paper(edit first, sim.one_of(document_names)) }
+    first
+  })
+
+  match Sim.below(6) {
+    0 => return application
+    1 => {}
+    2 => application.vehicle = sim.one_of(vehicles)
+    else => draw_paper(edit application, sim.one_of(document_names))
+  }
+
+  application.id = id
+  application
+}
+
+// Answers a call that has ended or was canceled, which has to count for nothing.
+fn Story.send_stray_reply(edit self) {
+  ended = @run.sent.filter(request => not @run.flights.any(flight => flight.request == request))
+  request = ended.last() else return
+  @run.reply(request.id, :judged(Judgment { has_passed: Sim.below(2) == 0 }), 1s)
+}
+
+fn Story.run_for(edit self, span: Duration) {
+  @run.settle()
+  @run.run_for(span)
+  for round in replace(edit @run.rounds, []) { @audit.follow(round) }
+}
+
+// Only `wait` ends a round, so the others can come together in any order.
+table Happening | weight: Size {
+  submit        | 4
+  wait          | 5
+  stall         | 1
+  land          | 1
+  stray_reply   | 1
+  go_down       | 1
+  recover       | 1
+}
+
+fn Story.go_on(edit self, number: Int) {
+  match sim.one_of(Happening.all.flat_map(happening => List.filled(happening.weight, happening))) {
+    :submit => @run.hand_in(@draw_application("{number}"))
+    :wait => @run_for(sim.one_of([0s, 500ms, 2s, 10s, 30s, 5m]))
+    :stall => @run.now += sim.one_of([1s, 10s, 5m, 24h])
+    :land => @run.land_flights()
+    :stray_reply => @send_stray_reply()
+    :go_down => @run.down.add(sim.one_of(check_names))
+    :recover => @run.down.clear()
+  }
+}
+
+test "through resubmissions, expiry and outages, just the right calls are made and canceled" (
+  _run: Int,
+) {
+  set_time_limit(120s)
+  var story = Story()
+  for number in 0..60 { story.go_on(number) }
+
+  story.run.down.clear()
+  story.run_for(1h)
+  expect story.audit.waiting() == 0 and story.run.desk.unanswered() == 0
+}
