@@ -2,7 +2,7 @@
 // the rules allow. It's written from README.md and NOTES.md, and calls none of the desk's helpers.
 import ./applications { Application }
 import ./checks { Judgment, Reply }
-import ./desk { Request }
+import ./desk { Memory, Request }
 import ./notices { Notice }
 import ./policies { Policy }
 import ./rehearsal { Round }
@@ -23,12 +23,16 @@ data Account {
   troubles: Map<Text, Moment> = Map(),
 }
 
+data Tally { calls: Int = 0, cents: Int = 0, passes: Int = 0, failures: Int = 0 }
+
 // `calls` are the ones under way. `told` and `canceled` are what this round should come to.
 pub type Audit {
   policy: Policy,
   accounts: Map<Text, Account> = Map(),
   calls: Map<Int, Request> = Map(),
   ids: Set<Int> = Set(),
+  tallies: Map<Text, Tally> = Map(),
+  is_input_over: Bool = false,
   told: List<Text> = [],
   canceled: List<Int> = [],
 }
@@ -36,6 +40,21 @@ pub type Audit {
 pub fn Audit.new(policy: Policy) -> Audit { Audit { policy } }
 
 pub fn Audit.waiting(self) -> Int { @accounts.count((_, account) => account.is_waiting) }
+
+pub fn Audit.note_end_of_input(edit self) { @is_input_over = true }
+
+pub fn Audit.note_restart(edit self, policy: Policy) {
+  self = Audit { policy, accounts: @accounts, tallies: @tallies }
+  for applicant in @accounts.keys() { @accounts[applicant].troubles.clear() }
+}
+
+pub fn Audit.expect_records(self, memory: Memory) {
+  for check, tally in @tallies {
+    record = memory.records[check]
+    expect (record.calls, record.spent_cents) == (tally.calls, tally.cents)
+    expect (record.passes, record.failures) == (tally.passes, tally.failures)
+  }
+}
 
 // ## What's known of an applicant
 
@@ -125,7 +144,10 @@ fn Audit.note_reply(edit self, id: Int, reply: Reply, at: Moment) {
   request = @calls.swap_remove(id) else return
   edit account = @accounts[request.applicant]
   if reply is :judged(judgment) {
-    account.receipts[request.check] = Receipt { request, judgment, at }
+    receipt = Receipt { request, judgment, at }
+    edit tally = @tallies[request.check]
+    if receipt.is_a_pass() { tally.passes += 1 } else { tally.failures += 1 }
+    account.receipts[request.check] = receipt
     account.troubles.swap_remove(request.check)
   } else {
     account.troubles[request.check] = at
@@ -172,15 +194,21 @@ fn Audit.note_call(edit self, request: Request, open: [Text]) {
 
   @calls[request.id] = request
   @ids.add(request.id)
+  edit tally = @tallies.get_or_insert(request.check, Tally {})
+  tally.calls += 1
+  tally.cents += @policy.checks[request.check].price
 }
 
-// An application is idle only while a service that it needs is full, or resting.
+// An application is idle only while a service that it needs is full or resting, or once it's late
+// and has been left for the next run.
 fn Audit.expect_progress(self, applicant: Str, open: [Text], now: Moment) {
   if open.is_empty() or not @calls_for(applicant).is_empty() { return }
-  troubles = @accounts[applicant].troubles
-  expect open.any(
-    check => not @has_room(check) or (troubles.get(check) is some(at) and now < at + 5m)
-  )
+  account = @accounts[applicant]
+  may_be_left = @is_input_over and now >= account.due
+  expect open.any(check => {
+    not @has_room(check)
+      or (account.troubles.get(check) is some(at) and (now < at + 5m or may_be_left))
+  })
 }
 
 pub fn Audit.follow(edit self, round: Round) {

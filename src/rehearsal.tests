@@ -27,6 +27,7 @@ pub data Rehearsal {
   most_at_once: Int = 0,
   events: List<Event> = [],
   rounds: List<Round> = [],
+  saved: Memory = Memory {},
 }
 
 pub fn Rehearsal.new(policy: Policy) -> Rehearsal { Rehearsal { desk: Desk(policy, Memory {}) } }
@@ -44,6 +45,8 @@ pub fn Rehearsal.submit(edit self, application: Application) {
 
 pub fn Rehearsal.settle(edit self) {
   effects = @desk.settle(@now)
+  for applicant in effects.changed { @saved.files[applicant] = @desk.memory.files[applicant] }
+  if effects != Effects {} { @saved.records = @desk.memory.records }
   @notices.extend(effects.notices)
   for id in effects.canceled {
     // Its reply may have come in this round, just after the resubmission that canceled it.
@@ -64,6 +67,14 @@ pub fn Rehearsal.settle(edit self) {
 
   @most_at_once = max(@most_at_once, @flights.size)
   @rounds.push(Round { events: replace(edit @events, []), at: @now, effects })
+}
+
+// Starts a new desk from what the journal would hold. The calls that were under way are lost, and
+// so is a round that hadn't ended.
+pub fn Rehearsal.restart(edit self, policy: Policy) {
+  @desk = Desk(policy, @saved)
+  @flights.clear()
+  @events.clear()
 }
 
 fn Rehearsal.reply_to(self, request: Request) -> Reply {

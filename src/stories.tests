@@ -6,17 +6,41 @@ import ./audit { Audit }
 import ./checks { Judgment }
 import ./policies { Policy }
 import ./rehearsal { Rehearsal }
+import ./requirements { Alternative, Requirement }
 import ./samples
 
 const check_names: List<Text> = ["passport", "license", "registration", "insurance"]
 const document_names: List<Text> = check_names + ["selfie"]
 const vehicles: List<Text> = ["bicycle", "scooter"]
 
-// As in the demo, two checks share the selfie, and two the registration.
+fn draw_some(names: [Text], most: Int) -> List<Text> {
+  List.filled_by(1 + Sim.below(most), _ => sim.one_of(names))
+}
+
+fn draw_alternative() -> Alternative {
+  match Sim.below(6) {
+    0 => Alternative { vehicles: draw_some(vehicles, 1) }
+    1 => Alternative { vehicles: draw_some(vehicles, 1), checks: draw_some(check_names, 3) }
+    else => Alternative { checks: draw_some(check_names, 2) }
+  }
+}
+
 fn draw_policy() -> Policy {
   var policy = samples.policy(sim.one_of([3s, 15s, 30s, 1m, 5m]))
-  for name in ["passport", "license"] { policy.checks[name].reads.push("selfie") }
-  policy.checks["insurance"].reads.push("registration")
+  if Sim.below(2) == 0 {
+    // As in the demo, two checks share the selfie, and two the registration.
+    for name in ["passport", "license"] { policy.checks[name].reads.push("selfie") }
+    policy.checks["insurance"].reads.push("registration")
+  } else {
+    for name in check_names {
+      policy.checks[name].reads = if Sim.below(8) == 0 { [] } else { draw_some(document_names, 2) }
+    }
+
+    policy.requirements = List.filled_by(1 + Sim.below(3), i => Requirement {
+      name: "requirement {i}",
+      any_of: List.filled_by(1 + Sim.below(3), _ => draw_alternative()),
+    })
+  }
 
   for name in check_names {
     edit check = policy.checks[name]
@@ -38,13 +62,13 @@ fn draw_paper(edit application: Application, document: Str) {
 }
 
 // `latest` is what each rider sent last.
-type Story { run: Rehearsal, audit: Audit, latest: Map<Text, Application> = Map() }
+type Story { policy: Policy, run: Rehearsal, audit: Audit, latest: Map<Text, Application> = Map() }
 
 fn Story.new() -> Story {
   policy = draw_policy()
   var run = Rehearsal(policy)
   for name in check_names { run.delays[name] = 500ms * (1 + Sim.below(18)) }
-  Story { run, audit: Audit(policy) }
+  Story { policy, run, audit: Audit(policy) }
 }
 
 // A rider mostly sends what they sent before, with one thing changed or nothing.
@@ -78,9 +102,19 @@ fn Story.run_for(edit self, span: Duration) {
   @run.settle()
   @run.run_for(span)
   for round in replace(edit @run.rounds, []) { @audit.follow(round) }
+  @audit.expect_records(@run.saved)
 }
 
-// Only `wait` ends a round, so the others can come together in any order.
+// The worker is killed, and now and then the next one has another policy.
+fn Story.restart(edit self) {
+  if Sim.below(4) == 0 { @policy = draw_policy() }
+  @run.restart(@policy)
+  @audit.note_restart(@policy)
+  @run.now += sim.one_of([0s, 1s, 5m, 24h])
+  @run_for(0s)
+}
+
+// Only `wait` and `restart` end a round, so the others can come together in any order.
 table Happening | weight: Size {
   submit        | 4
   wait          | 5
@@ -89,6 +123,7 @@ table Happening | weight: Size {
   stray_reply   | 1
   go_down       | 1
   recover       | 1
+  restart       | 1
 }
 
 fn Story.go_on(edit self, number: Int) {
@@ -100,17 +135,25 @@ fn Story.go_on(edit self, number: Int) {
     :stray_reply => @send_stray_reply()
     :go_down => @run.down.add(sim.one_of(check_names))
     :recover => @run.down.clear()
+    :restart => @restart()
   }
 }
 
-test "through resubmissions, expiry and outages, just the right calls are made and canceled" (
+test "through resubmissions, restarts, expiry and outages, just the right calls are made" (
   _run: Int,
 ) {
   set_time_limit(120s)
   var story = Story()
   for number in 0..60 { story.go_on(number) }
 
+  // The run ends even if a service stays down, and the next one answers whatever it left.
+  story.run.desk.end_input()
+  story.audit.note_end_of_input()
+  story.run_for(1h)
+  expect story.run.desk.is_finished() and story.run.desk.unanswered() == story.audit.waiting()
+
   story.run.down.clear()
+  story.restart()
   story.run_for(1h)
   expect story.audit.waiting() == 0 and story.run.desk.unanswered() == 0
 }
