@@ -13,7 +13,8 @@ fn Receipt.arrived_lapsed(self) -> Bool { @judgment.valid_until is some(end) and
 
 fn Receipt.is_a_pass(self) -> Bool { @judgment.has_passed and not @arrived_lapsed() }
 
-// `troubles` has when each check's latest call ended, if that brought no answer.
+// `troubles` has when each check's latest call ended, if that brought no answer. `longest`
+// is the most time that this submission's open checks could have needed, one after another.
 data Account {
   application: Application,
   due: Moment,
@@ -21,6 +22,7 @@ data Account {
   is_delayed: Bool = false,
   receipts: Map<Text, Receipt> = Map(),
   troubles: Map<Text, Moment> = Map(),
+  longest: Duration = 0s,
 }
 
 data Tally { calls: Int = 0, cents: Int = 0, passes: Int = 0, failures: Int = 0 }
@@ -160,6 +162,8 @@ fn Audit.review(edit self, applicant: Str, now: Moment) -> List<Text> {
   if not account.is_waiting { return [] }
 
   Prospects { answer, open } = account.prospects(@policy, now)
+  in_turn = open.sum(check => (@policy.checks[check].timeout + 50ms).ms())
+  account.longest = max(account.longest, Duration.from_ms(in_turn))
   if answer is some(qualifies) {
     @told.push("{if qualifies { "approved" } else { "needs_fix" }} {account.label()}")
     account.is_waiting = false
@@ -180,13 +184,16 @@ fn Audit.calls_for(self, applicant: Str) -> List<Text> {
   @calls.values().filter(call => call.applicant == applicant).map(call => call.check)
 }
 
-fn Audit.note_call(edit self, request: Request, open: [Text]) {
+fn Audit.note_call(edit self, request: Request, open: [Text], now: Moment) {
   // Nothing is bought that's pointless, on file or already on its way.
   expect open.has(request.check) and not @calls_for(request.applicant).has(request.check)
   expect @has_room(request.check) and not @ids.has(request.id)
 
-  // A question's key comes from these two, and so changes only when a result has expired.
+  // It goes beside another only while the promise stands, and could be missed otherwise.
   account = @accounts[request.applicant]
+  expect @calls_for(request.applicant).is_empty() or 0s < account.due - now <= account.longest
+
+  // A question's key comes from these two, and so changes only when a result has expired.
   documents = account.application.documents
   expect request.inputs
     == Map.of(@policy.checks[request.check].reads, name => (name, documents[name]))
@@ -224,6 +231,6 @@ pub fn Audit.follow(edit self, round: Round) {
   expect round.effects.notices.map(summary).sorted() == replace(edit @told, []).sorted()
   expect round.effects.canceled.sorted() == replace(edit @canceled, []).sorted()
 
-  for request in round.effects.requests { @note_call(request, open[request.applicant]) }
+  for request in round.effects.requests { @note_call(request, open[request.applicant], round.at) }
   for applicant, checks in open { @expect_progress(applicant, checks, round.at) }
 }

@@ -44,7 +44,11 @@ pub fn Case.note_setback(edit self, check: Str, now: Moment) {
 
 pub fn Case.forget_setback(edit self, check: Str) { @setbacks.swap_remove(check) }
 
-pub fn Case.forget_all_setbacks(edit self) { @setbacks.clear() }
+// A new submission has a new promise, so the calls that haven't been sent are planned again.
+pub fn Case.start_afresh(edit self) {
+  @setbacks.clear()
+  @calls.retain((_, call) => call is :sent(_, _))
+}
 
 fn Case.tries(self, check: Str) -> Int { @setbacks.get(check)?.tries else 0 }
 

@@ -132,7 +132,7 @@ pub fn Desk.submit(edit self, application: Application, now: Moment) {
     file.dossier.resubmit(application)
     file.due = now + @policy.promise
     file.stage = :open
-    @cases.get_or_insert(applicant, Case()).forget_all_setbacks()
+    @cases.get_or_insert(applicant, Case()).start_afresh()
   }
 
   @effects.notices.push(:received(Received { id: application.id, applicant, answer_by: file.due }))

@@ -75,6 +75,40 @@ test "a new submission doesn't wait out the old one's pause" {
   expect run.flights.size == 1
 }
 
+// Bob has the registration service's only call, and Ann and then Cy are in line for it.
+fn in_line_for_registration() -> Rehearsal {
+  var policy = samples.policy()
+  policy.checks["registration"].max_calls = 1
+  var run = Rehearsal(policy)
+  for rider in ["bob", "ann", "cy"] { run.submit(application(rider, "scooter")) }
+  run
+}
+
+fn Rehearsal.checks_of(self, applicant: Str) -> List<Text> {
+  @sent.filter(request => request.applicant == applicant).map(request => request.check)
+}
+
+test "a resubmission's new promise ends the old one's hurry" {
+  var run = in_line_for_registration()
+  run.now += 55s
+  run.settle()
+  expect run.checks_of("ann") == ["license", "insurance"]
+
+  run.submit(application("ann", "scooter", id: "2"))
+  run.run_for(0s)
+  expect run.checks_of("ann") == ["license", "insurance"]
+    and run.checks_of("cy").has("registration")
+  run.run_for(1m)
+  expect run.notices.has(:approved(notices.submission(application("ann", "scooter", id: "2"))))
+}
+
+test "a resubmission keeps its place in line for its next check" {
+  var run = in_line_for_registration()
+  run.submit(application("ann", "scooter", id: "2"))
+  run.run_for(1s)
+  expect run.checks_of("ann") == ["registration"] and run.checks_of("cy").is_empty()
+}
+
 test "a judgment fails if it has lapsed when it arrives, and is asked for again if it lapses later" {
   (lapses_in, statuses, calls) = each((0s, "received needs_fix", 1), (1us, "received approved", 2))
   var run = Rehearsal(samples.policy())
