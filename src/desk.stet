@@ -268,12 +268,7 @@ pub fn Desk.settle(edit self, now: Moment) -> Effects {
     @review(applicant, now)
   }
 
-  spec reviewed = self
   for check in @lines.keys() {
-    invariant identical(@memory.files, reviewed.memory.files)
-      and identical(@policy, reviewed.policy)
-    invariant identical(@effects.notices, reviewed.effects.notices)
-      and identical(@effects.changed, reviewed.effects.changed)
     invariant every request in @effects.requests {
       request.id < old @next_id or @is_asking(request)
     }

@@ -106,9 +106,7 @@ proof fn pointless_together(requirements: [Requirement], findings: Findings, mor
     without_it = findings.passed.keys() + more[..more.size - 1]
     prove could_be(findings, with_it)
     prove qualifies(requirements, findings.vehicle, with_it)
-    prove every other in with_it { other == more[more.size - 1] or without_it.has(other) }
     prove qualifies(requirements, findings.vehicle, without_it)
-    prove qualifies_with(requirements, findings, more[..more.size - 1])
     pointless_together(requirements, findings, more[..more.size - 1])
   }
 }
