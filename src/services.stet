@@ -82,6 +82,14 @@ fn reply_from(sent: web.SendResult) -> Reply {
       and judgment.valid_until == answer.valid_until
   }
 
+  // No such answer is thrown away, to be paid for again.
+  claim if sent is :response(response)
+      and response.status == 200
+      and response.body.utf8() is some(body)
+      and json.try_decode<Answer>(body) is some(answer) {
+    result is :judged(judgment) and judgment.reason == answer.reason
+  }
+
   if sent is :timed_out { return :timed_out }
   :response(response) = sent else return :unusable(sent.describe())
   if response.status != 200 { return :unusable("status {response.status}") }

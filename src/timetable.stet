@@ -21,6 +21,7 @@ pub data Situation {
 pub fn Situation.busy_for(self) -> Int {
   claim result >= 0
   claim result == 0 or any call in @running { call.left == result }
+  claim every call in @running { (call.left else 0) <= result }
 
   var longest = 0
   for call in @running {
