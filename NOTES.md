@@ -9,12 +9,13 @@ None.
 3. Replacing a document invalidates exactly the checks that read it. Every other result is reused until it expires.
 4. Checks run side by side only when the promised answer time demands it.
 5. A check that can no longer change the answer isn't started, and is canceled if it's running.
-6. An application that was acknowledged is never lost. It gets an approval or a specific fix, unless a resubmission replaces it first.
+6. An application that was acknowledged is never lost. It gets an approval or a specific fix, unless a resubmission replaces it first. An answer has its own submission's `id`, and a fix names only documents that are missing or that a failed check read.
 7. Nobody is approved on a result that has lapsed.
 8. Once a service has answered, lapsed papers aren't paid for again while that failure can be reused.
+9. A reply counts only for the applicant, the check and the documents that it was asked for.
 
 ## Other rules
-- The promise counts from when the worker reads the line. A resubmission gets a new promise, but an identical repeat of an unanswered submission keeps the old one, and is only acknowledged again.
+- The promise counts from when the worker reads the line. A resubmission gets a new promise, and its calls that are still in line for a busy service are planned again by it. An identical repeat of an unanswered submission keeps the old one, and is only acknowledged again.
 - If the promised time passes with no answer, the work goes on one check at a time, since running them side by side can no longer keep the promise.
 - A failure is reused like a pass. Sending the same papers again costs nothing and gets the same answer.
 - A document that a resubmission leaves out is withdrawn. Changing only the vehicle invalidates nothing, since services aren't told it.

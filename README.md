@@ -51,21 +51,41 @@ A service gets a POST of `{"applicant","check","documents"}`, with an `Idempoten
 - If it's later, the result is reused until then at most, and is asked for again when it's next needed.
 
 ## How the order is chosen
+A check is open if some outcome of the others would leave it to decide the answer, and otherwise it's pointless. Finding that out is exact, and takes time that can double with each requirement whose alternatives all share checks with the same other one.
+
 With up to ten checks open, it searches every order for the lowest expected bill, taking the checks' failures to be independent. With more, it uses a rule of thumb until ten are left. It plans again after each result. If the rest no longer fit one after another, it looks for cheap start times that still keep the promise. That search is a local one, and may miss the very cheapest.
 
 ## What's proved
+Each proof is about one step of the work, for the calls that return. None says that the worker gets as far as an answer.
+
+**Who qualifies**
 - An approval or a request for a fix is the verdict that running every check would give, whichever ones were run. Until there's a verdict, some check is still worth running.
-- Nobody could qualify thanks to a check that's dropped as pointless. An application's next step starts only checks that aren't, and cancels a call that's been sent exactly when its check is no longer needed.
 - Only a missing document, or a service's own answer with status 200, counts against an applicant, and that answer has to say "failed" or have lapsed when it arrived. A timeout or an error changes neither their results nor the check's failure rate.
-- Every answer about the documents on offer settles its check when it arrives. One that has lapsed is a failure, and adds one to the check's failures and none to its passes.
-- Nobody is approved on a result that has lapsed by the time of the decision.
+- Every well-formed answer with status 200 is read as a judgment, and one about the documents on offer settles its check when it arrives. One that has lapsed is a failure, and adds one to the check's failures and none to its passes.
+- Nobody is approved on a result that, at the time of the decision, has lapsed, is past its `valid_days` or is about other documents than theirs.
 - A resubmission drops exactly the results that read a replaced or withdrawn document. A result is used exactly while it's unexpired and about the documents on offer. One that arrived lapsed expires only by `valid_days`.
+
+**Which calls are made**
+- A check with no result is dropped as pointless exactly when no outcome of the others would let it change the verdict.
+- An application's next step starts only open checks, and none while it keeps a call for it. It takes a pointless check out of line, and cancels a call that's been sent exactly when its check is no longer open. Carrying out that step is only tested.
 - A plan starts a check beside another only if the rest, by the estimates that it's given, leave no time to spare one after another. It never puts a check off past its last chance to end in time.
+
+**Where a reply goes**
+- A call has just the documents of its own applicant that its check reads, and an id that no other call in that run gets. Its question goes to the client that's kept for that check, and the judgment comes back under that id.
+- A judgment is filed under the applicant, the check and the documents of the call with its id. It changes no other result, and no other check's record. A second reply, or one to a call that's no longer on the books, changes nothing.
+- Each file is under its own applicant's name, even when it's read back from the journal.
+
+**What applicants are told**
+- An acknowledgment, a delay and an answer each have the `id` and `applicant` of the submission on file, and `replaced` has those of the one that it replaced.
+- There's a fix for each requirement that can't be met, and no other. It has a remedy for each alternative that the vehicle may use, which names exactly the documents that are missing from it or that one of its failed checks read.
+- What's acknowledged is on file, and marked to be saved. The end of a round stops it waiting only along with its answer, and a submission replaces it only with a notice to say so.
 - Each round is saved before its output is printed or its calls are made, and output is marked as delivered only after it's printed.
 
 ## What's only tested
-- The code that joins those rules: giving each reply to the right applicant with the time that it arrived, feeding the plan its estimates, carrying out its steps, the retries and the lines for busy services. Generated stories of resubmissions, lapsed papers and outages compare the answers with a plain model.
-- That lapsed papers are paid for once, and raise the failure rate.
+- The code that joins those rules: feeding the plan its estimates, carrying out its steps, canceling a call whose document was replaced, the retries, the lines for busy services, and taking up the work after a restart. In [long drawn stories](src/stories.tests), [a slow model](src/audit.tests) follows every notice, call and cancellation, through resubmissions, expiry, outages, restarts and changes of policy, with checks that share documents.
+- By those stories, that every submission gets one answer, that no result is paid for again while it can be reused, even a lapsed one, and that a call goes beside another only if the open checks' timeouts together could miss the promise. Other tests hold that last rule to the delays that were learned.
+- That each check's client has that check's URL, and that the queues between the tasks hand on a reply as it was, with the time that it arrived. In one test, 24 riders' replies overtake each other.
+- That lapsed papers raise the failure rate.
 - That the order is the cheapest, against a slow model, and that the estimates follow the services. The promise is kept only as far as a service keeps to its estimate and has room for the calls.
 - That no acknowledged application is lost, and no question gets a second key, through simulated kills, power cuts and failing disks, and a real kill during a burst of 5,000.
 - The wording of the fixes, the policy file, the report and the exit codes.
