@@ -15,7 +15,12 @@ shared type Bureau {
   charged: Set<Text> = Set(),
   scripts: Map<Text, List<FakeResponse>> = Map(),
   is_uneven: Bool = false,
+  is_replaying: Bool = false,
+  first_responses: Map<Text, FakeResponse> = Map(),
 }
+
+// Has each key get the same response for ever.
+fn Bureau.replay_responses(edit self) { @is_replaying = true }
 
 // Has each call take its own time, so that the replies overtake each other.
 fn Bureau.vary_delays(edit self) { @is_uneven = true }
@@ -32,16 +37,22 @@ Bureau is Peers {
     if check != "passport" { expect not request.body.contains("passport") }
 
     @asked.push(check)
-    @charged.add(request.header("idempotency-key") else panic("a call has no key"))
-    if edit @scripts.get(check) is some(script) {
-      return if script.size > 1 { script.remove(0) } else { script[0] }
-    }
-
-    result = if request.body.contains(`"bad"`) { "failed" } else { "passed" }
-    reason = "{check} of {request.text_at("applicant")}"
-    body = json.object().put("result", result).put("reason", reason).finish()
-    FakeResponse { body, delay_ms: if @is_uneven { 10 * Sim.below(100) } else { 300 } }
+    key = request.header("idempotency-key") else panic("a call has no key")
+    @charged.add(key)
+    response = @judge(check, request)
+    if @is_replaying { @first_responses.get_or_insert(key, response) } else { response }
   }
+}
+
+fn Bureau.judge(edit self, check: Str, request: PeerRequest) -> FakeResponse {
+  if edit @scripts.get(check) is some(script) {
+    return if script.size > 1 { script.remove(0) } else { script[0] }
+  }
+
+  result = if request.body.contains(`"bad"`) { "failed" } else { "passed" }
+  reason = "{check} of {request.text_at("applicant")}"
+  body = json.object().put("result", result).put("reason", reason).finish()
+  FakeResponse { body, delay_ms: if @is_uneven { 10 * Sim.below(100) } else { 300 } }
 }
 
 with Peers = Bureau {}
@@ -317,6 +328,20 @@ test "an error, or a date that isn't one, is asked about again under the same ke
     expect statuses(run_command(command, input: bob("b1", "i")).stdout, "b1") == "received approved"
     expect record_of("insurance") == "3 3.60 1 0 0 2 0 33%"
     expect Peers.charged.size == 3  // One key for each of the three checks.
+  })
+}
+
+test "a rider who goes back to a withdrawn paper isn't approved on its service's old answer" {
+  with_bureau_in_2027(() => {
+    Peers.replay_responses()
+    expect statuses(run_command(command, input: bob("b1", "i")).stdout, "b1") == "received approved"
+    by_bicycle = bob("b2", "i").replace("scooter", "bicycle").replace(`,"insurance":"i"`, "")
+    expect statuses(run_command(command, input: by_bicycle).stdout, "b2") == "received approved"
+
+    // An insurance result is good for 30 days.
+    scenarios.move_clock(24h * 31)
+    Peers.script("insurance", [FakeResponse { body: cover_ended }])
+    expect_insurance_fix(run_command(command, input: bob("b3", "i")), "b3", "the cover has ended")
   })
 }
 
