@@ -27,13 +27,25 @@ data Account {
 
 data Tally { calls: Int = 0, cents: Int = 0, passes: Int = 0, failures: Int = 0 }
 
+// What a question's idempotency key is made from.
+data QuestionKey { applicant: Text, check: Text, documents: List<(Text, Text)>, replaces: Moment? }
+
+fn key_of(request: Request) -> QuestionKey {
+  Request { applicant, check, inputs, replaces, .. } = request
+  documents = inputs.map((name, reference) => (name, reference)).sorted()
+  QuestionKey { applicant, check, documents, replaces }
+}
+
 // `calls` are the ones under way. `told` and `canceled` are what this round should come to.
+// `unanswered` has the keys that were sent since their applicant's last answer from their check.
 pub type Audit {
   policy: Policy,
   accounts: Map<Text, Account> = Map(),
   calls: Map<Int, Request> = Map(),
   ids: Set<Int> = Set(),
   tallies: Map<Text, Tally> = Map(),
+  answered: Set<QuestionKey> = Set(),
+  unanswered: Set<QuestionKey> = Set(),
   is_input_over: Bool = false,
   told: List<Text> = [],
   canceled: List<Int> = [],
@@ -46,7 +58,7 @@ pub fn Audit.waiting(self) -> Int { @accounts.count((_, account) => account.is_w
 pub fn Audit.note_end_of_input(edit self) { @is_input_over = true }
 
 pub fn Audit.note_restart(edit self, policy: Policy) {
-  self = Audit { policy, accounts: @accounts, tallies: @tallies }
+  self = Audit { policy, accounts: @accounts, tallies: @tallies, answered: @answered, unanswered: @unanswered }
   for applicant in @accounts.keys() { @accounts[applicant].troubles.clear() }
 }
 
@@ -151,6 +163,8 @@ fn Audit.note_reply(edit self, id: Int, reply: Reply, at: Moment) {
     if receipt.is_a_pass() { tally.passes += 1 } else { tally.failures += 1 }
     account.receipts[request.check] = receipt
     account.troubles.swap_remove(request.check)
+    @answered.add(key_of(request))
+    @unanswered.retain(key => key.applicant != request.applicant or key.check != request.check)
   } else {
     account.troubles[request.check] = at
   }
@@ -193,11 +207,15 @@ fn Audit.note_call(edit self, request: Request, open: [Text], now: Moment) {
   account = @accounts[request.applicant]
   expect @calls_for(request.applicant).is_empty() or 0s < account.due - now <= account.longest
 
-  // A question's key comes from these two, and so changes only when a result has expired.
   documents = account.application.documents
   expect request.inputs
     == Map.of(@policy.checks[request.check].reads, name => (name, documents[name]))
-  expect request.replaces == account.receipts.get(request.check)?.at
+
+  // A service can't replay an answer that the worker has had, or charge again for one that it hasn't.
+  key = key_of(request)
+  expect not @answered.has(key)
+  expect @unanswered.all(sent => sent == key or QuestionKey { ..sent, replaces: key.replaces } != key)
+  @unanswered.add(key)
 
   @calls[request.id] = request
   @ids.add(request.id)
