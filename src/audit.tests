@@ -58,7 +58,14 @@ pub fn Audit.waiting(self) -> Int { @accounts.count((_, account) => account.is_w
 pub fn Audit.note_end_of_input(edit self) { @is_input_over = true }
 
 pub fn Audit.note_restart(edit self, policy: Policy) {
-  self = Audit { policy, accounts: @accounts, tallies: @tallies, answered: @answered, unanswered: @unanswered }
+  self = Audit {
+    policy,
+    accounts: @accounts,
+    tallies: @tallies,
+    answered: @answered,
+    unanswered: @unanswered,
+  }
+
   for applicant in @accounts.keys() { @accounts[applicant].troubles.clear() }
 }
 
@@ -211,10 +218,13 @@ fn Audit.note_call(edit self, request: Request, open: [Text], now: Moment) {
   expect request.inputs
     == Map.of(@policy.checks[request.check].reads, name => (name, documents[name]))
 
-  // A service can't replay an answer that the worker has had, or charge again for one that it hasn't.
+  // A service can't replay an answer that the worker has had, or charge again for one that it
+  // hasn't.
   key = key_of(request)
   expect not @answered.has(key)
-  expect @unanswered.all(sent => sent == key or QuestionKey { ..sent, replaces: key.replaces } != key)
+  expect @unanswered.all(
+    sent => sent == key or QuestionKey { ..sent, replaces: key.replaces } != key
+  )
   @unanswered.add(key)
 
   @calls[request.id] = request

@@ -24,7 +24,7 @@ pub spec fn Memory.is_filed_right(self) -> Bool {
   every applicant, file in @files { file.dossier.application.applicant == applicant }
 }
 
-// A call to make. `replaces` is the time of the result that's on file but can't be used, if any.
+// A call to make. `replaces` is the time of this check's last answer about the applicant, if any.
 pub data Request { id: Int, applicant: Text, check: Text, inputs: Documents, replaces: Moment? }
 
 // What to do after a round of events. `changed` lists the applicants whose files have to be saved.
@@ -367,7 +367,7 @@ fn Desk.serve_line(edit self, name: Str, now: Moment) {
       applicant,
       check: name,
       inputs: check.inputs(dossier.application.documents),
-      replaces: dossier.results.get(name)?.at,
+      replaces: dossier.last_answered(name),
     }
 
     @next_id += 1

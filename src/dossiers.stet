@@ -8,9 +8,11 @@ import ./requirements { Findings }
 pub data CheckResult { judgment: Judgment, inputs: Documents, at: Moment }
 pub CheckResult is Bytes
 
+// `dropped` has when each check's last result to be dropped by a resubmission had arrived.
 pub type Dossier {
   pub readonly application: Application,
   pub readonly results: Map<Text, CheckResult> = Map(),
+  dropped: Map<Text, Moment> = Map(),
 }
 
 pub Dossier is Bytes
@@ -20,6 +22,11 @@ pub fn Dossier.new(take application: Application) -> Dossier { Dossier { applica
 // Whether every document in `inputs` is still the one that the applicant is offering.
 pub fn are_current(inputs: Documents, documents: Documents) -> Bool {
   inputs.all((name, reference) => documents.get(name) == reference)
+}
+
+// When a check's service last answered, even if that result has been dropped since.
+pub fn Dossier.last_answered(self, check: Str) -> Moment? {
+  @results.get(check)?.at else @dropped.get(check)
 }
 
 pub fn Dossier.resubmit(edit self, application: Application) {
@@ -35,6 +42,10 @@ pub fn Dossier.resubmit(edit self, application: Application) {
   }
 
   claim every check, _ in @results { (old @results).has(check) }
+
+  for check, kept in @results {
+    if not are_current(kept.inputs, application.documents) { @dropped[check] = kept.at }
+  }
 
   @results.retain((_, kept) => are_current(kept.inputs, application.documents))
   @application = application
