@@ -145,6 +145,19 @@ test "a busy service has a line, and one that hangs holds up nobody else" {
   expect run.notices.last() == Notice.approved(notices.submission(application("ann", "bicycle")))
 }
 
+test "a crowd isn't kept in line for a service that hangs, when another would do" {
+  var run = Rehearsal(samples.policy(promise: each(5s, 1h)))
+  run.down.add("passport")
+  run.delays["license"] = 50ms
+  _ = run.checks_for(application("ann", "bicycle", "license"))
+  for i in 0..300 { run.hand_in(application("rider {i}", "bicycle")) }
+  run.settle()
+
+  // It takes one timeout to find out, and a second for those who try the passport service again.
+  run.run_for(25s)
+  expect run.desk.unanswered() == 0
+}
+
 test "at the end of the input, a run finishes even if a service stays down" {
   var run = Rehearsal(samples.policy())
   run.down.add("insurance")
