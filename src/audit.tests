@@ -46,6 +46,7 @@ pub type Audit {
   tallies: Map<Text, Tally> = Map(),
   answered: Set<QuestionKey> = Set(),
   unanswered: Set<QuestionKey> = Set(),
+  timeouts_in_a_row: Map<Text, Int> = Map(),
   is_input_over: Bool = false,
   told: List<Text> = [],
   canceled: List<Int> = [],
@@ -163,6 +164,12 @@ fn Audit.note_submission(edit self, application: Application, at: Moment) {
 
 fn Audit.note_reply(edit self, id: Int, reply: Reply, at: Moment) {
   request = @calls.swap_remove(id) else return
+  if reply is :timed_out {
+    @timeouts_in_a_row.increment(request.check)
+  } else {
+    @timeouts_in_a_row.swap_remove(request.check)
+  }
+
   edit account = @accounts[request.applicant]
   if reply is :judged(judgment) {
     receipt = Receipt { request, judgment, at }
@@ -234,16 +241,28 @@ fn Audit.note_call(edit self, request: Request, open: [Text], now: Moment) {
   tally.cents += @policy.checks[request.check].price
 }
 
+fn Audit.is_hanging(self, check: Str) -> Bool {
+  (@timeouts_in_a_row.get(check) else 0) >= max(@policy.checks[check].max_calls, 3)
+}
+
 // An application is idle only while a service that it needs is full or resting, or once it's late
 // and has been left for the next run.
 fn Audit.expect_progress(self, applicant: Str, open: [Text], now: Moment) {
   if open.is_empty() or not @calls_for(applicant).is_empty() { return }
   account = @accounts[applicant]
   may_be_left = @is_input_over and now >= account.due
-  expect open.any(check => {
-    not @has_room(check)
-      or (account.troubles.get(check) is some(at) and (now < at + 5m or may_be_left))
+  resting = open.filter(check => {
+    account.troubles.get(check) is some(at) and (now < at + 5m or may_be_left)
   })
+
+  expect not resting.is_empty() or open.any(check => not @has_room(check))
+
+  // The checks that an expiry opens during the wait needn't start until the wait is over.
+  if account.receipts.any((check, _) => account.standing(check, @policy, now) is none) { return }
+
+  // Only the line for a service that's answering is worth leaving another such service idle.
+  answering = open.filter(check => not @is_hanging(check))
+  expect answering.any(check => not @has_room(check)) or answering.all(check => resting.has(check))
 }
 
 pub fn Audit.follow(edit self, round: Round) {

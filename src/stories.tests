@@ -157,3 +157,21 @@ test "through resubmissions, restarts, expiry and outages, just the right calls 
   story.run_for(1h)
   expect story.audit.waiting() == 0 and story.run.desk.unanswered() == 0
 }
+
+test "as services hang and come back under a crowd, just the right calls are made" (_run: Int) {
+  set_time_limit(120s)
+  var story = Story()
+  for wave in 0..3 {
+    story.run.down = Set.of(draw_some(check_names, 2))
+    for i in 0..6 {
+      rider = "rider {wave}.{i}"
+      story.run.hand_in(samples.application(rider, sim.one_of(vehicles), document_names.join(" ")))
+    }
+
+    story.run_for(sim.one_of([10s, 35s, 1m]))
+  }
+
+  story.run.down.clear()
+  story.run_for(1h)
+  expect story.audit.waiting() == 0 and story.run.desk.unanswered() == 0
+}
