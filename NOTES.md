@@ -22,6 +22,7 @@ None.
 - A missing document costs no call. It rules out the alternatives that need it, and is asked for if no other is left.
 - The work stops at the first requirement that can't be met. So which fix an applicant hears of first can depend on the order, and a resubmission may turn up another.
 - After a call with no answer, that check rests for a second, doubling up to five minutes, while other checks and alternatives go ahead. There's no last try. So a service that can't read a document has to say "failed", and not send an error.
+- A service is hanging once `max_calls` of its calls in a row have timed out, and at least three. It still gets the calls that it has room for, but nobody waits in its line who has another check or alternative to go on with, even a dearer one.
 - Once the input has ended, a late application's check gets three tries in all, and is then left for the next run.
 - An answer arrives when its call ends, by the worker's clock, however long the worker then takes to get to it.
 - A service that hasn't been heard from is expected to take its whole timeout, so the first applications may run more checks side by side.

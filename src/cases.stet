@@ -20,10 +20,12 @@ data Setback { tries: Int, pause: Duration, retry_at: Moment }
 
 pub type Case { pub calls: Map<Text, Call> = Map(), setbacks: Map<Text, Setback> = Map() }
 
-// What every case's next step depends on. `records` has each of the policy's checks.
+// What every case's next step depends on. `records` has each of the policy's checks. `stuck` has
+// those whose service is full of calls that only time out.
 pub data Conditions {
   policy: read Policy,
   records: read Map<Text, TrackRecord>,
+  stuck: List<Text> = [],
   now: Moment,
   is_input_over: Bool,
 }
@@ -64,9 +66,13 @@ fn Conditions.allowance(self, check: Str) -> Duration {
 }
 
 // Returns the calls that should go on. Once the promise is missed there's no reason to pay for two
-// at once, so a call that's still in line keeps its place only if it's the case's next one.
-fn Case.calls_to_keep(self, open: [Text], is_late: Bool) -> List<Text> {
-  useful = @calls.keys().filter(check => open.has(check))
+// at once, so a call that's still in line keeps its place only if it's the case's next one. One
+// that's in a stuck line is always planned again.
+fn Case.calls_to_keep(self, open: [Text], stuck: [Text], is_late: Bool) -> List<Text> {
+  useful = @calls.keys().filter(check => {
+    open.has(check) and (@calls[check] is :sent(_, _) or not stuck.has(check))
+  })
+
   if not is_late { return useful }
 
   sent = useful.filter(check => @calls[check] is :sent(_, _))
@@ -105,7 +111,7 @@ pub fn Case.next_step(self, findings: Findings, due: Moment, conditions: Conditi
   time_left = (due - now).ms()
   is_late = now >= due
   open = requirements.open_checks(conditions.policy.requirements, findings)
-  kept = @calls_to_keep(open, is_late)
+  kept = @calls_to_keep(open, conditions.stuck, is_late)
 
   needs = order.needs_of(conditions.policy.requirements, findings, open)
   odds = estimates(conditions.policy, conditions.records, open)
@@ -125,6 +131,10 @@ pub fn Case.next_step(self, findings: Findings, due: Moment, conditions: Conditi
       ready.push(Ready { check, allowance: conditions.allowance(name).ms() })
     }
   }
+
+  // A stuck line is only for someone who has nothing else to go on with.
+  moving = ready.filter(each => not conditions.stuck.has(open[each.check]))
+  if not moving.is_empty() or not running.is_empty() { ready = moving }
 
   plan = pacing.plan(Situation { needs, estimates: odds, ready, running, time_left })
   if plan.review_in is some(wait) { alarms.push(now + Duration.from_ms(wait)) }

@@ -3,7 +3,7 @@
 import bytes { Bytes }
 import ./applications { Application, Documents }
 import ./cases { Case, Conditions }
-import ./checks { Reply }
+import ./checks { Check, Reply }
 import ./dossiers { CheckResult, Dossier }
 import ./learning { TrackRecord }
 import ./notices { Delayed, Notice, Received, Submission }
@@ -36,7 +36,19 @@ pub data Effects {
 }
 
 // The applicants who are waiting for one service. Some may have left the line since they joined it.
-type Line { calls_out: Int = 0, waiting: Deque<Text> = Deque() }
+type Line { calls_out: Int = 0, waiting: Deque<Text> = Deque(), timeouts_in_a_row: Int = 0 }
+
+// Fewer timeouts than this could be down to a document or two, however few calls a service takes.
+const fewest_timeouts_of_an_outage = 3
+
+fn Line.is_hanging(self, check: Check) -> Bool {
+  @timeouts_in_a_row >= max(check.max_calls, fewest_timeouts_of_an_outage)
+}
+
+// A service that hangs still gets the calls that it has room for, which show when it's back.
+fn Line.is_stuck(self, check: Check) -> Bool {
+  @is_hanging(check) and @calls_out + @waiting.size >= check.max_calls
+}
 
 data Alarm { at: Moment, applicant: Text }
 
@@ -180,7 +192,7 @@ pub fn Desk.take_reply(edit self, id: Int, reply: Reply, took: Duration, arrived
 
   // A reply can cross with its call's cancellation.
   Request { applicant, check, inputs, .. } = @requests.swap_remove(id) else return
-  @lines[check].calls_out -= 1
+  @note_end_of_call(check, reply)
   @memory.records[check].learn(reply, took, arrived_at)
   @memory.files[applicant].dossier.record(check, inputs, reply, arrived_at)
 
@@ -194,6 +206,16 @@ pub fn Desk.take_reply(edit self, id: Int, reply: Reply, took: Duration, arrived
 
   @effects.changed.add(applicant)
   @to_review.add(applicant)
+}
+
+// When a service starts or stops hanging, anyone may be in the wrong line.
+fn Desk.note_end_of_call(edit self, name: Str, reply: Reply) {
+  check = @policy.checks[name]
+  edit line = @lines[name]
+  was_hanging = line.is_hanging(check)
+  line.calls_out -= 1
+  line.timeouts_in_a_row = if reply is :timed_out { line.timeouts_in_a_row + 1 } else { 0 }
+  if line.is_hanging(check) != was_hanging { @to_review.extend(@cases.keys()) }
 }
 
 pub fn Desk.end_input(edit self) {
@@ -308,6 +330,7 @@ fn Desk.review(edit self, applicant: Str, now: Moment) {
   conditions = Conditions {
     policy: @policy,
     records: @memory.records,
+    stuck: @stuck_checks(),
     now,
     is_input_over: @is_input_over,
   }
@@ -329,6 +352,14 @@ fn Desk.review(edit self, applicant: Str, now: Moment) {
     @review_times[applicant] = at
     if last_time != at { @alarms.push(Alarm { at, applicant }, rings_first) }
   }
+}
+
+fn Desk.stuck_checks(self) -> List<Text> {
+  @lines.filter_map((name, line) => if line.is_stuck(@policy.checks[name]) {
+    copy name
+  } else {
+    none
+  })
 }
 
 fn Desk.announce(edit self, applicant: Str, stage: Stage, take notice: Notice) {

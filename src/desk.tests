@@ -158,6 +158,21 @@ test "a crowd isn't kept in line for a service that hangs, when another would do
   expect run.desk.unanswered() == 0
 }
 
+test "a service that has stopped hanging gets its line back" {
+  var run = Rehearsal(samples.policy(promise: 1h))
+  run.down.add("passport")
+  for i in 0..40 { run.hand_in(application("early {i}", "bicycle")) }
+  run.settle()
+  run.run_for(1m)
+
+  run.down.clear()
+  expect run.checks_for(application("ann", "bicycle")) == "passport"
+  for i in 0..40 { run.hand_in(application("late {i}", "bicycle")) }
+  run.settle()
+  run.run_for(1m)
+  expect run.desk.unanswered() == 0 and run.sent.all(request => request.check == "passport")
+}
+
 test "at the end of the input, a run finishes even if a service stays down" {
   var run = Rehearsal(samples.policy())
   run.down.add("insurance")
