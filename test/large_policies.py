@@ -1,5 +1,6 @@
 #!/usr/bin/env python3
 # Times the built program, $PROGRAM, on bursts under policies with as many checks as it will search.
+import itertools
 import json
 import os
 import pathlib
@@ -52,4 +53,10 @@ def expect_a_quick_burst(requirements, promise):
     assert spent < MOST_CPU_SECONDS, f"{spent:.0f} s of CPU for {requirements}, promised in {promise} s"
 
 
-expect_a_quick_burst([["ab", "cb", "d"], ["ce", "fg", "ah"], ["ei", "gj", "dh"]], 3600)
+all_of = [[name] for name in CHECKS]
+overlapping = [["ab", "cb", "d"], ["ce", "fg", "ah"], ["ei", "gj", "dh"]]
+two_of_each_five = [list(itertools.combinations(five, 2)) for five in (CHECKS[:5], CHECKS[5:])]
+
+# Ten timeouts don't fit in a minute, so that promise has each rider's start times searched too.
+for requirements, promise in itertools.product([overlapping, two_of_each_five, all_of], [3600, 60]):
+    expect_a_quick_burst(requirements, promise)
