@@ -53,7 +53,7 @@ A service gets a POST of `{"applicant","check","documents"}`, with an `Idempoten
 ## How the order is chosen
 A check is open if some outcome of the others would leave it to decide the answer, and otherwise it's pointless. Finding that out is exact, and takes time that can double with each requirement whose alternatives all share checks with the same other one.
 
-With up to ten checks open, it searches every order for the lowest expected bill, taking the checks' failures to be independent. With more, it uses a rule of thumb until ten are left. It plans again after each result. If the rest no longer fit one after another, it looks for cheap start times that still keep the promise. That search is a local one, and may miss the very cheapest.
+With up to ten checks open, it searches every order for the lowest expected bill, taking the checks' failures to be independent. That can take 30 ms, so applicants who are at the same point at the same time share one search. With more, it uses a rule of thumb until ten are left. It plans again after each result. If the rest no longer fit one after another, it looks for cheap start times that still keep the promise. That search is a local one, and may miss the very cheapest.
 
 ## What's proved
 Each proof is about one step of the work, for the calls that return. None says that the worker gets as far as an answer.

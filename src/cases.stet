@@ -1,6 +1,6 @@
 // The work on one unanswered application: which calls are under way, and what to do next.
 import ./learning { TrackRecord }
-import ./order { Estimate }
+import ./order { Estimate, Rankings }
 import ./pacing
 import ./policies { Policy }
 import ./requirements { Findings }
@@ -86,7 +86,13 @@ fn Case.time_to_go(self, check: Str, conditions: Conditions) -> Int? {
   if left > 0 { left } else { none }
 }
 
-pub fn Case.next_step(self, findings: Findings, due: Moment, conditions: Conditions) -> Step {
+pub fn Case.next_step(
+  self,
+  findings: Findings,
+  due: Moment,
+  conditions: Conditions,
+  edit rankings: Rankings,
+) -> Step {
   // Only a check that could change the answer is started.
   claim every check in result.start {
     requirements.open_checks(conditions.policy.requirements, findings).has(check)
@@ -119,7 +125,7 @@ pub fn Case.next_step(self, findings: Findings, due: Moment, conditions: Conditi
 
   // A service that hasn't let this applicant down goes ahead of one that has, so that an
   // alternative gets its turn however long the other keeps timing out.
-  for check in order.rank(needs, odds).sorted_by(check => @tries(open[check])) {
+  for check in rankings.rank(needs, odds).sorted_by(check => @tries(open[check])) {
     name = open[check]
     if kept.has(name) {
       running.push(Running { check, left: @time_to_go(name, conditions) })

@@ -7,7 +7,8 @@ const due = start + 60s
 fn step_at(case: Case, findings: Findings, now: Moment, is_input_over: Bool = false) -> Step {
   policy = samples.policy()
   records = Map.of(policy.checks.keys(), name => (name, TrackRecord()))
-  case.next_step(findings, due, Conditions { policy, records, now, is_input_over })
+  var rankings = Rankings()
+  case.next_step(findings, due, Conditions { policy, records, now, is_input_over }, edit rankings)
 }
 
 fn riding(vehicle: Str) -> Findings { Findings { vehicle } }

@@ -7,6 +7,7 @@ import ./checks { Check, Reply }
 import ./dossiers { CheckResult, Dossier }
 import ./learning { TrackRecord }
 import ./notices { Delayed, Notice, Received, Submission }
+import ./order { Rankings }
 import ./policies { Policy }
 import ./requirements
 
@@ -281,13 +282,14 @@ pub fn Desk.settle(edit self, now: Moment) -> Effects {
     if @review_times.get(alarm.applicant) == alarm.at { @to_review.add(alarm.applicant) }
   }
 
+  var rankings = Rankings()
   for applicant in replace(edit @to_review, Set()) {
     invariant @accounts_for(@effects, old @memory, now) and @effects.includes(old @effects)
     invariant every notice in @effects.notices {
       (old @effects.notices).has(notice) or @is_due(notice, now)
     }
 
-    @review(applicant, now)
+    @review(applicant, now, edit rankings)
   }
 
   for check in @lines.keys() {
@@ -311,7 +313,7 @@ pub fn Desk.is_finished(self) -> Bool {
 
 pub fn Desk.unanswered(self) -> Int { @cases.size }
 
-fn Desk.review(edit self, applicant: Str, now: Moment) {
+fn Desk.review(edit self, applicant: Str, now: Moment, edit rankings: Rankings) {
   claim identical(@effects.requests, old @effects.requests) and identical(@policy, old @policy)
   claim @accounts_for(@effects, old @memory, now) and @effects.includes(old @effects)
   claim every notice in @effects.notices {
@@ -335,7 +337,7 @@ fn Desk.review(edit self, applicant: Str, now: Moment) {
     is_input_over: @is_input_over,
   }
 
-  step = @cases[applicant].next_step(findings, file.due, conditions)
+  step = @cases[applicant].next_step(findings, file.due, conditions, edit rankings)
   if file.stage is :open and now >= file.due {
     waiting_for = requirements.open_checks(@policy.requirements, findings)
     delayed = Delayed { id: file.dossier.application.id, applicant, waiting_for }

@@ -81,6 +81,17 @@ pub fn rank(needs: Needs, estimates: [Estimate]) -> List<Int> {
   costs.sorted_by(((check, cost)) => (cost, estimates[check].price)).map(((check, _)) => check)
 }
 
+// A search can take tens of milliseconds, so applicants who have the same needs at the same odds
+// share one.
+pub type Rankings { known: Map<(Needs, List<(u64, u64)>), List<Int>> = Map() }
+
+pub fn Rankings.new() -> Rankings { Rankings {} }
+
+pub fn Rankings.rank(edit self, needs: Needs, estimates: [Estimate]) -> List<Int> {
+  odds = estimates.map(each => (each.price.bits(), each.failure_rate.bits()))
+  @known.get_or_insert_by((copy needs, odds), () => rank(needs, estimates))
+}
+
 // Some checks in a fixed order: what running them is expected to cost, and the chance that they
 // come out against the applicant.
 data Sequence { checks: List<Int>, cost: F64, failure_rate: F64 }

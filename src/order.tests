@@ -73,3 +73,17 @@ test "no other first check is cheaper" (
       <= model_cost(needs, estimates, [0; 4], other) + 1e-9
   }
 }
+
+test "a shared ranking is the one that its own needs and odds would get" (
+  questions: List<(Bool, [Bool; 3], [Bool; 3])>,
+) {
+  var rankings = Rankings()
+  for (needs_all, are_dear, are_risky) in questions {
+    needs: Needs = if needs_all { [[[0, 1, 2]]] } else { [[[0], [1], [2]]] }
+    estimates = List.filled_by(3, i => {
+      odds(if are_dear[i] { 90 } else { 10 }, if are_risky[i] { 60 } else { 5 })
+    })
+
+    expect rankings.rank(needs, estimates) == rank(needs, estimates)
+  }
+}
