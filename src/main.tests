@@ -180,6 +180,14 @@ test "a policy with a mistake stops the worker before it reads anything" {
   })
 }
 
+test "a misspelled tokens file stops the worker before it reads anything" {
+  with_bureau(() => {
+    result = run_command("{command} --tokens tokns", input: ann)
+    expect result.exit_code == 2 and result.stdout == "" and result.stderr.contains("tokns")
+    expect Peers.asked.is_empty()
+  })
+}
+
 // ## Across runs
 
 test "a later run reuses the results of an earlier one" {
