@@ -6,8 +6,10 @@ import datetime
 import json
 import os
 import pathlib
+import shlex
 import subprocess
 import sys
+import tempfile
 import time
 
 demo = pathlib.Path(__file__).resolve().parent.parent / "demo"
@@ -63,6 +65,18 @@ def test_demo_with_a_token():
 
     report = run([program, "report", "--policy", "policy.json", "--state", "demo"], "")
     assert "Applicants: 4. Waiting for an answer: 0." in report, report
+
+
+def test_whatever_holds_the_tokens_no_call_goes_without_one():
+    pathlib.Path("tokens").write_text(f"{origin} placeholder-token\n")
+    os.symlink("tokens", "link")
+    os.symlink("nowhere", "broken-link")
+    for source in ["tokens", "link", "<(cat tokens)", "broken-link", "nowhere", "/dev/null", "."]:
+        line = f"{shlex.join(command(tempfile.mkdtemp(dir='.'), 30))} --tokens {source}"
+        worker = subprocess.run(["bash", "-c", line], input=scooter("gus"), capture_output=True, text=True, timeout=100)
+        sent = [headers["Authorization"] for _, headers in server.calls]
+        expected = (0, ["Bearer placeholder-token"] * 3) if source in ("tokens", "link") else (2, [])
+        assert (worker.returncode, sent) == expected, (source, worker.returncode, sent)
 
 
 def test_a_pointless_call_is_hung_up_on_while_the_worker_goes_on():
@@ -132,6 +146,7 @@ def test_a_burst_survives_a_kill():
 
 
 test_demo_with_a_token()
+test_whatever_holds_the_tokens_no_call_goes_without_one()
 test_a_pointless_call_is_hung_up_on_while_the_worker_goes_on()
 test_a_result_that_lapses_while_the_worker_is_held_up_is_asked_for_again()
 test_a_burst_survives_a_kill()
