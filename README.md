@@ -44,7 +44,7 @@ Each line of output is an object with a `status`, and the submission's `id` and 
 | `valid_days` | How long a result can be reused. The default is no limit |
 | `max_calls` | How many calls the service takes at once. The default is 16 |
 
-A service gets a POST of `{"applicant","check","documents"}`, with an `Idempotency-Key`. A question that got no answer is repeated under the same key, and once a check has answered about an applicant, its next question has a new one. It answers 200 with `{"result":"passed"}` or `{"result":"failed"}`, and may add a `reason` and an RFC 3339 `valid_until`. Anything else is no answer, and is tried again, which includes a `valid_until` that isn't a time. For bearer tokens, give `run` the option `--tokens FILE`, with lines such as `https://checks.example TOKEN`.
+A service gets a POST of `{"applicant","check","documents"}`, with an `Idempotency-Key`. A question that got no answer is repeated under the same key, and once a check has answered about an applicant, its next question has a new one. It answers 200 with `{"result":"passed"}` or `{"result":"failed"}`, and may add a `reason` and an RFC 3339 `valid_until`. Anything else is no answer, and is tried again, which includes a `valid_until` that isn't a time. For bearer tokens, give `run` the option `--tokens FILE`, with lines such as `https://checks.example TOKEN`. That has to be a regular file, and not a pipe.
 
 `valid_until` is when the documents that the check read lapse.
 - If it's at or before the moment that the answer arrives, the check has failed, even if the service said `passed`, and the report counts it so. The remedy has the check's `fix`, and then the service's reason after `failed`, or `(expired on 2026-12-01)`, with the date in UTC, after `passed`. That failure is reused until a document that it read is replaced, or the check's `valid_days` run out.

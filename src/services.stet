@@ -1,5 +1,7 @@
 // Calls to the outside services that run the checks.
 import codec
+import error
+import io
 import json { Json }
 import sha256
 import web
@@ -18,6 +20,11 @@ pub type Services { clients: Map<Text, web.Client> }
 
 // `tokens` is a file with a line for each origin that wants a bearer token.
 pub fn Services.new(policy: Policy, urls: [(Text, Url)], tokens: Path?) -> Services {
+  // It's read once for each check, and would seem to have no tokens if it were missing or drained.
+  if tokens is some(file) and io.stat(file)?.kind is not some(:file) {
+    fail error.other("the tokens have to be in a regular file, and {file.display()} isn't one")
+  }
+
   var clients = Map<Text, web.Client>()
   for (check, url) in urls {
     auth = if tokens is some(file) {
