@@ -145,8 +145,22 @@ def test_a_burst_survives_a_kill():
     assert not server.calls
 
 
+def test_a_report_works_while_the_journal_is_being_compacted():
+    # These riders have no documents, so the journal fills as fast as the worker can answer them.
+    riders = [{"id": "x" * 500, "applicant": str(n % 10_000), "vehicle": "bicycle", "documents": {}} for n in range(100_000)]
+    pathlib.Path("riders.jsonl").write_text("".join(json.dumps(rider) + "\n" for rider in riders))
+    arguments = command("compacted", 60)
+    run(arguments, "")
+    with open("riders.jsonl") as source, subprocess.Popen(arguments, stdin=source, stdout=subprocess.DEVNULL) as worker:
+        while worker.poll() is None:
+            assert "Applicants: " in run([program, "report", *arguments[2:]], "")
+
+    assert worker.returncode == 0
+
+
 test_demo_with_a_token()
 test_whatever_holds_the_tokens_no_call_goes_without_one()
 test_a_pointless_call_is_hung_up_on_while_the_worker_goes_on()
 test_a_result_that_lapses_while_the_worker_is_held_up_is_asked_for_again()
 test_a_burst_survives_a_kill()
+test_a_report_works_while_the_journal_is_being_compacted()
