@@ -1,4 +1,5 @@
 // Keeps the desk's memory on disk, so that a later run carries on where this one stopped.
+import backoff
 import bytes { Bytes }
 import server/wal
 import ./desk { File, Memory }
@@ -54,6 +55,17 @@ pub fn Journal.compact_if_due(edit self, memory: Memory) {
 
 // Reads without changing anything, even while a worker is running.
 pub fn read(folder: Path) -> Memory {
+  // A read is busy if the worker compacts the log under it.
+  backoff.retry(
+    () => read_once(folder),
+    should_retry: e => e.cause is :busy,
+    max_attempts: 30,
+    first_delay: 10ms,
+    max_delay: 200ms,
+  )
+}
+
+fn read_once(folder: Path) -> Memory {
   var saved = Saved {}
   wal.read(folder, log_name, encoded => saved.replay(encoded))
   saved.memory
