@@ -1,4 +1,5 @@
 import ./rehearsal { Rehearsal }
+import ./requirements { Alternative }
 import ./samples { application }
 
 test "the report has each check's record, and each vehicle's order" {
@@ -22,4 +23,14 @@ test "the report has each check's record, and each vehicle's order" {
 
     """
   expect render(samples.policy(), run.desk.memory) == expected
+}
+
+test "the report has the order for the vehicles that the policy doesn't name" {
+  var policy = samples.policy()
+  policy.requirements[1].any_of[1] = Alternative {
+    checks: ["license", "registration", "insurance"],
+  }
+
+  expect render(policy, Memory {})
+    .contains("  bicycle: passport\n  any other vehicle: registration, license, insurance\n")
 }
