@@ -1,6 +1,7 @@
 import ./rehearsal { Rehearsal }
 import ./requirements { Alternative }
 import ./samples { application }
+import ./stories
 
 test "the report has each check's record, and each vehicle's order" {
   var run = Rehearsal(samples.policy())
@@ -33,4 +34,31 @@ test "the report has the order for the vehicles that the policy doesn't name" {
 
   expect render(policy, Memory {})
     .contains("  bicycle: passport\n  any other vehicle: registration, license, insurance\n")
+}
+
+fn order_shown(report: Str, vehicle: Str) -> Text? {
+  line = try report.lines().first_where(line => line.starts_with("  {vehicle}: "))
+  line.trim_prefix("  {vehicle}: ")
+}
+
+test "whatever the policy, the report says what a rider with good papers goes through" (_run: Int) {
+  policy = Policy { ..stories.draw_policy(), promise: 1h }
+  report = render(policy, Memory {})
+  for vehicle in ["bicycle", "scooter", "van"] {
+    var run = Rehearsal(policy)
+    called = run.checks_for(application("ann", vehicle, "{samples.all_documents} selfie"))
+    expected = if run.statuses() == "received needs_fix" {
+      "can't qualify"
+    } else if called == "" {
+      "no checks"
+    } else {
+      called.replace(" ", ", ")
+    }
+
+    shown = order_shown(report, vehicle)
+      else order_shown(report, "any other vehicle")
+      else order_shown(report, "any vehicle")
+      else "can't qualify"
+    expect shown == expected
+  }
 }

@@ -25,7 +25,7 @@ fn draw_alternative() -> Alternative {
   }
 }
 
-fn draw_policy() -> Policy {
+pub fn draw_policy() -> Policy {
   var policy = samples.policy(sim.one_of([3s, 15s, 30s, 1m, 5m]))
   if Sim.below(2) == 0 {
     // As in the demo, two checks share the selfie, and two the registration.
