@@ -9,6 +9,9 @@ import ./requirements { Findings }
 
 const headings = "check price calls spent passed failed timeouts errors canceled fail-rate delay"
 
+// No application has this vehicle, so a policy has no reason to name it.
+const unnamed_vehicle = ""
+
 pub fn render(policy: Policy, memory: Memory) -> Text {
   records =
     Map.of(policy.checks.keys(), name => (name, memory.records.get(name) else TrackRecord()))
@@ -19,11 +22,14 @@ pub fn render(policy: Policy, memory: Memory) -> Text {
   var text = unicode.format_table(rows, alignments)
   text.add("\nThe order for a complete application, for as long as its checks pass:\n")
   ways = policy.requirements.flat_map(requirement => requirement.any_of)
-  var vehicles = Set.of(ways.flat_map(way => way.vehicles)).keys()
-  if vehicles.is_empty() { vehicles.push("any vehicle") }
+  vehicles = Set.of(ways.flat_map(way => way.vehicles))
   for vehicle in vehicles {
-    checks = passing_order(policy, records, vehicle)
-    text.add("  {vehicle}: {if checks.is_empty() { "no checks" } else { checks.join(", ") }}\n")
+    checks = passing_order(policy, records, vehicle) else "can't qualify"
+    text.add("  {vehicle}: {checks}\n")
+  }
+
+  if passing_order(policy, records, unnamed_vehicle) is some(checks) {
+    text.add("  {if vehicles.is_empty() { "any" } else { "any other" }} vehicle: {checks}\n")
   }
 
   waiting = memory.files.count((_, file) => file.stage is not :answered)
@@ -49,7 +55,8 @@ fn row(name: Str, price: Int, record: TrackRecord) -> List<Text> {
 
 fn money(cents: Int) -> Text { "{cents / 100}.{(cents % 100).zero_pad(2)}" }
 
-fn passing_order(policy: Policy, records: Map<Text, TrackRecord>, vehicle: Str) -> List<Text> {
+// Returns none if the vehicle alone rules an applicant out.
+fn passing_order(policy: Policy, records: Map<Text, TrackRecord>, vehicle: Str) -> Text? {
   var findings = Findings { vehicle }
   while requirements.verdict(policy.requirements, findings) is :undecided {
     open = requirements.open_checks(policy.requirements, findings)
@@ -57,5 +64,6 @@ fn passing_order(policy: Policy, records: Map<Text, TrackRecord>, vehicle: Str) 
     findings.passed.add(open[order.rank(needs, cases.estimates(policy, records, open))[0]])
   }
 
-  findings.passed.keys()
+  if requirements.verdict(policy.requirements, findings) is :needs_fix { return none }
+  if findings.passed.is_empty() { "no checks" } else { findings.passed.keys().join(", ") }
 }
