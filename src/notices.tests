@@ -39,6 +39,12 @@ test "a lapsed failure keeps the service's reason, or its lack of one, and a lap
     .contains(json.quote("Send another passport.{ending}"))
 }
 
+test "a blank reason adds nothing to a fix" {
+  judgment = Judgment { has_passed: false, reason: each("", " ") }
+  expect answer_with(samples.application("ann", "bicycle", "passport"), [("passport", judgment)])
+    .contains(`"Send another passport."`)
+}
+
 test "missing documents are asked for together, with no check run" {
   expect answer_with(samples.application("ann", "scooter", "license"))
     .contains("Add what's missing: registration, insurance.")
