@@ -182,7 +182,11 @@ fn remedy_for(way: Alternative, policy: Policy, dossier: Dossier, now: Moment) -
     if dossier.judgment(name, check, now) is some(judgment) and not judgment.has_passed {
       rejected.extend(check.reads)
       sentences.push_unique(
-        if judgment.reason is some(reason) { "{check.fix} ({reason})" } else { check.fix }
+        if judgment.reason is some(reason) and not reason.is_blank() {
+          "{check.fix} ({reason})"
+        } else {
+          check.fix
+        }
       )
     }
   }
