@@ -69,6 +69,11 @@ fn Conditions.allowance(self, check: Str) -> Duration {
 // at once, so a call that's still in line keeps its place only if it's the case's next one. One
 // that's in a stuck line is always planned again.
 fn Case.calls_to_keep(self, open: [Text], stuck: [Text], is_late: Bool) -> List<Text> {
+  claim every check in result { open.has(check) }
+  claim every check, call in @calls {
+    if call is :sent(_, _) and open.has(check) { result.has(check) }
+  }
+
   useful = @calls.keys().filter(check => {
     open.has(check) and (@calls[check] is :sent(_, _) or not stuck.has(check))
   })
