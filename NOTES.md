@@ -1,7 +1,14 @@
 # Notes
 
 ## Open questions
-None.
+Each says what the worker does today, and what it could do in its place.
+1. **How long do the services keep an `Idempotency-Key`?** A call that was canceled or got no answer is repeated under its key, even months later. A service that still had its answer would replay it, and `valid_days` would count from the replay. The key could change after a day, at the risk of a second charge.
+2. **Should a check that's known to be too slow for the promise be started beside others?** It is. With a promise of 1 s, a passport check of 1.5 s and a license check of 50 ms, every rider pays for both, and the passport's call is always canceled. Trying the license alone would save that, and answer later when it fails.
+3. **Should a new worker's first burst wait to learn the delays?** It doesn't, and calls that are in line stay there once the delays are known. With timeouts of 10 s and a promise of 5 s, 500 riders cost 4,948 calls where 1,500 would have done. Planning them again would save most of those, at more risk to the first promises.
+4. **Should an applicant who is always met with an error be given up on, or shown to a person?** They aren't. A service that answers 422 to a document is called every five minutes for as long as the worker runs, and the applicant hears only `delayed`.
+5. **Should a failure expire if its check has no `valid_days`?** It doesn't. So if the check reads no documents, as a background check might, nothing that the applicant sends can have it run again.
+6. **Should an old submission that's sent again be ignored?** It isn't, since ids have no order. It replaces the newer one, and drops the results about the newer documents.
+7. **How long should an applicant's file be kept?** It's kept for ever, with its document references, and nothing erases one.
 
 ## Rules that must always hold
 1. The order of the checks never changes who qualifies.
@@ -28,6 +35,7 @@ None.
 - A service that hasn't been heard from is expected to take its whole timeout, so the first applications may run more checks side by side.
 - Failure rates follow about the last 200 results, and delays the last 20. A check that's never needed is never tried just to learn about it.
 - After a crash, the last lines of output may be printed again.
+- A journal that was cut short, as by an unfinished copy, is used up to the cut, and the rest is lost, perhaps with no warning.
 - Results and records belong to a check's name, and outlast a change of its URL or price. Rename a check to start afresh. Unanswered applications are judged by the policy of the run that answers them.
 - The report's `spent` counts every call at its full price, even one that was canceled or repeated.
 - Every applicant's file is kept, on disk and in memory, where 50,000 sent in one burst take about 120 MB.

@@ -60,15 +60,15 @@ Each proof is about one step of the work, for the calls that return. None says t
 
 **Who qualifies**
 - An approval or a request for a fix is the verdict that running every check would give, whichever ones were run. Until there's a verdict, some check is still worth running.
-- Only a missing document, or a service's own answer with status 200, counts against an applicant, and that answer has to say "failed" or have lapsed when it arrived. A timeout or an error changes neither their results nor the check's failure rate.
+- A check fails only by a missing document, or a service's own answer with status 200, and that answer has to say "failed" or have lapsed when it arrived. A timeout or an error changes neither their results nor the check's failure rate.
 - Every well-formed answer with status 200 is read as a judgment, and one about the documents on offer settles its check when it arrives. One that has lapsed is a failure, and adds one to the check's failures and none to its passes.
-- Nobody is approved on a result that, at the time of the decision, has lapsed, is past its `valid_days` or is about other documents than theirs.
+- Nobody is approved on a result that, at the time of the decision, has lapsed, is past its `valid_days` or is about other documents than theirs. A result's age counts from when it arrived.
 - A resubmission drops exactly the results that read a replaced or withdrawn document. A result is used exactly while it's unexpired and about the documents on offer. One that arrived lapsed expires only by `valid_days`.
 
 **Which calls are made**
 - A check with no result is dropped as pointless exactly when no outcome of the others would let it change the verdict.
 - An application's next step starts only open checks, and none while it keeps a call for it. It takes a pointless check out of line, and cancels a call that's been sent exactly when its check is no longer open. Carrying out that step is only tested.
-- A plan starts a check beside another only if the rest, by the estimates that it's given, leave no time to spare one after another. It never puts a check off past its last chance to end in time.
+- A plan starts a check beside another only if the rest, by the estimates that it's given, leave no time to spare one after another. It never puts a check off past its last chance to end in time. That leaves out a check that's resting after a call with no answer, or whose service hangs, and any wait in line.
 
 **Where a reply goes**
 - A call has just the documents of its own applicant that its check reads, and an id that no other call in that run gets. Its question goes to the client that's kept for that check, and the judgment comes back under that id.
@@ -79,13 +79,14 @@ Each proof is about one step of the work, for the calls that return. None says t
 - An acknowledgment, a delay and an answer each have the `id` and `applicant` of the submission on file, and `replaced` has those of the one that it replaced.
 - There's a fix for each requirement that can't be met, and no other. It has a remedy for each alternative that the vehicle may use, which names exactly the documents that are missing from it or that one of its failed checks read.
 - What's acknowledged is on file, and marked to be saved. The end of a round stops it waiting only along with its answer, and a submission replaces it only with a notice to say so.
-- Each round is saved before its output is printed or its calls are made, and output is marked as delivered only after it's printed.
+- Each round is saved before its output is printed or its calls are made, and output is marked as delivered only after it's printed. That the save holds the round's changes is only tested.
 
 ## What's only tested
-- The code that joins those rules: feeding the plan its estimates, carrying out its steps, canceling a call whose document was replaced, the retries, the lines for busy services, and taking up the work after a restart. In [long drawn stories](src/stories.tests), [a slow model](src/audit.tests) follows every notice, call and cancellation, through resubmissions, expiry, outages, restarts and changes of policy, with checks that share documents.
+- The code that joins those rules: feeding the plan its estimates, carrying out its steps, canceling a call whose document was replaced, the retries, the lines for busy or hanging services, and taking up the work after a restart. In [long drawn stories](src/stories.tests), [a slow model](src/audit.tests) follows every notice, call and cancellation, through resubmissions, expiry, outages, restarts and changes of policy, with checks that share documents.
 - By those stories, that every submission gets one answer, that no result is paid for again while it can be reused, even a lapsed one, and that a call goes beside another only if the open checks' timeouts together could miss the promise. Other tests hold that last rule to the delays that were learned.
-- That each check's client has that check's URL, and that the queues between the tasks hand on a reply as it was, with the time that it arrived. In one test, 24 riders' replies overtake each other.
+- By those stories too, that a key which has been answered is never sent again.
+- That each check's client has that check's URL and token, and that the queues between the tasks hand on a reply as it was, with the time that it arrived. In one test, 24 riders' replies overtake each other.
 - That lapsed papers raise the failure rate.
-- That the order is the cheapest, against a slow model, and that the estimates follow the services. The promise is kept only as far as a service keeps to its estimate and has room for the calls.
+- That the order is the cheapest, against a slow model, that a shared search gives the same order, and that the estimates follow the services. The promise is kept only as far as a service keeps to its estimate and has room for the calls.
 - That no acknowledged application is lost, and no question gets a second key, through simulated kills, power cuts and failing disks, and a real kill during a burst of 5,000.
 - The wording of the fixes, the policy file, the report and the exit codes.
