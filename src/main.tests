@@ -385,3 +385,42 @@ test "with no call made, a null document and a zero valid_days are refused, and 
     expect refused.exit_code == 2 and refused.stdout == "" and refused.stderr.contains("valid_days")
   })
 }
+
+// ## Old submissions
+
+// Returns each line's status and id, in order.
+fn transcript(output: Str) -> Text {
+  lines = output.lines().map(line => {
+    notice = json.parse(line) catch e { panic("a line isn't JSON: {e}") }
+    "{notice.at("status").as_text() else ""} {notice.at("id").as_text() else ""}"
+  })
+
+  lines.join(", ")
+}
+
+test "an old submission that's sent again is only told that it was replaced, in any later run" {
+  with_bureau_in_2027(() => {
+    first = bob("1", "bad")
+    second = bob("2", "renewed")
+    process = start_command(command)
+    process.type_text(first)
+    expect becomes_true(5s, () => transcript(process.stdout()) == "received 1, needs_fix 1")
+    process.type_text(second + first)
+    process.close_input()
+    expect process.wait_for_exit(5s) == 0
+    expect transcript(process.stdout())
+      == "received 1, needs_fix 1, received 2, replaced 1, approved 2"
+
+    reordered = first.replace(`"passport":"p","selfie":"s"`, `"selfie":"s","passport":"p"`)
+    expect run_command(command, input: reordered)
+      == CommandResult { stdout: `{"status":"replaced","id":"1","applicant":"bob"}` + "\n" }
+    expect transcript(run_command(command, input: second).stdout) == "received 2, approved 2"
+
+    // An id that's used again doesn't make a line old.
+    by_bicycle = bob("1", "renewed").replace("scooter", "bicycle")
+    expect transcript(run_command(command, input: by_bicycle).stdout) == "received 1, approved 1"
+    expect transcript(run_command(command, input: second + first).stdout)
+      == "replaced 2, replaced 1"
+    expect Peers.asked.sorted() == ["insurance", "insurance", "license", "registration"]
+  })
+}
