@@ -38,9 +38,11 @@ fn key_of(request: Request) -> QuestionKey {
 
 // `calls` are the ones under way. `told` and `canceled` are what this round should come to.
 // `unanswered` has the keys that were sent since their applicant's last answer from their check.
+// `submissions` has all that were ever acknowledged.
 pub type Audit {
   policy: Policy,
   accounts: Map<Text, Account> = Map(),
+  submissions: List<Application> = [],
   calls: Map<Int, Request> = Map(),
   ids: Set<Int> = Set(),
   tallies: Map<Text, Tally> = Map(),
@@ -62,6 +64,7 @@ pub fn Audit.note_restart(edit self, policy: Policy) {
   self = Audit {
     policy,
     accounts: @accounts,
+    submissions: @submissions,
     tallies: @tallies,
     answered: @answered,
     unanswered: @unanswered,
@@ -151,6 +154,11 @@ fn Audit.cancel_where(edit self, applicant: Str, is_unwanted: fn(Request) -> Boo
 
 fn Audit.note_submission(edit self, application: Application, at: Moment) {
   edit account = @accounts.get_or_insert(application.applicant, Account { application, due: at })
+  if account.application != application and @submissions.has(application) {
+    return @told.push("replaced {application.id} {application.applicant}")
+  }
+
+  @submissions.push(application)
   if not account.is_waiting or account.application != application {
     if account.is_waiting { @told.push("replaced {account.label()}") }
     var receipts = account.receipts

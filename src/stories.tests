@@ -61,8 +61,14 @@ fn draw_paper(edit application: Application, document: Str) {
   application = Application { ..application, documents }
 }
 
-// `latest` is what each rider sent last.
-type Story { policy: Policy, run: Rehearsal, audit: Audit, latest: Map<Text, Application> = Map() }
+// `latest` is what each rider filled in last, and `lines` is all that their centers have sent.
+type Story {
+  policy: Policy,
+  run: Rehearsal,
+  audit: Audit,
+  latest: Map<Text, Application> = Map(),
+  lines: List<Application> = [],
+}
 
 fn Story.new() -> Story {
   policy = draw_policy()
@@ -87,8 +93,22 @@ fn Story.draw_application(edit self, id: Str) -> Application {
     else => draw_paper(edit application, sim.one_of(document_names))
   }
 
-  application.id = id
+  if Sim.below(4) > 0 { application.id = id }
   application
+}
+
+fn Story.submit(edit self, id: Str) {
+  application = @draw_application(id)
+  @run.hand_in(application)
+  @lines.push(application)
+}
+
+// A center sends any line again, with its documents in another order.
+fn Story.resend(edit self) {
+  if @lines.is_empty() { return }
+  line = sim.one_of(@lines)
+  documents = Map.of(line.documents.keys().reversed(), name => (name, line.documents[name]))
+  @run.hand_in(Application { ..line, documents })
 }
 
 // Answers a call that has ended or was canceled, which has to count for nothing.
@@ -117,6 +137,7 @@ fn Story.restart(edit self) {
 // Only `wait` and `restart` end a round, so the others can come together in any order.
 table Happening | weight: Size {
   submit        | 4
+  resend        | 1
   wait          | 5
   stall         | 1
   land          | 1
@@ -128,7 +149,8 @@ table Happening | weight: Size {
 
 fn Story.go_on(edit self, number: Int) {
   match sim.one_of(Happening.all.flat_map(happening => List.filled(happening.weight, happening))) {
-    :submit => @run.hand_in(@draw_application("{number}"))
+    :submit => @submit("{number}")
+    :resend => @resend()
     :wait => @run_for(sim.one_of([0s, 500ms, 2s, 10s, 30s, 5m]))
     :stall => @run.now += sim.one_of([1s, 10s, 5m, 24h])
     :land => @run.land_flights()
@@ -144,7 +166,7 @@ test "through resubmissions, restarts, expiry and outages, just the right calls 
 ) {
   set_time_limit(120s)
   var story = Story()
-  for number in 0..60 { story.go_on(number) }
+  for number in 0..64 { story.go_on(number) }
 
   // The run ends even if a service stays down, and the next one answers whatever it left.
   story.run.desk.end_input()
