@@ -7,8 +7,7 @@ Each says what the worker does today, and what it could do in its place.
 3. **Should a new worker's first burst wait to learn the delays?** It doesn't, and calls that are in line stay there once the delays are known. With timeouts of 10 s and a promise of 5 s, 500 riders cost 4,948 calls where 1,500 would have done. Planning them again would save most of those, at more risk to the first promises.
 4. **Should an applicant who is always met with an error be given up on, or shown to a person?** They aren't. A service that answers 422 to a document is called every five minutes for as long as the worker runs, and the applicant hears only `delayed`.
 5. **Should a failure expire if its check has no `valid_days`?** It doesn't. So if the check reads no documents, as a background check might, nothing that the applicant sends can have it run again.
-6. **Should an old submission that's sent again be ignored?** It isn't, since ids have no order. It replaces the newer one, and drops the results about the newer documents.
-7. **How long should an applicant's file be kept?** It's kept for ever, with its document references, and nothing erases one.
+6. **How long should an applicant's file be kept?** It's kept for ever, with its document references, and nothing erases one.
 
 ## Rules that must always hold
 1. The order of the checks never changes who qualifies.
@@ -20,9 +19,11 @@ Each says what the worker does today, and what it could do in its place.
 7. Nobody is approved on a result that has lapsed.
 8. Once a service has answered, lapsed papers aren't paid for again while that failure can be reused.
 9. A reply counts only for the applicant, the check and the documents that it was asked for.
+10. Sending an old submission again never undoes a newer one.
 
 ## Other rules
 - The promise counts from when the worker reads the line. A resubmission gets a new promise, and its calls that are still in line for a busy service are planned again by it. An identical repeat of an unanswered submission keeps the old one, and is only acknowledged again.
+- To go back to earlier papers, a rider needs a new `id`, or the line is old. If an `id` was used twice, the old line's `replaced` has the same `id` as the newer one, which still gets its own answer.
 - If the promised time passes with no answer, the work goes on one check at a time, since running them side by side can no longer keep the promise.
 - A failure is reused like a pass. Sending the same papers again costs nothing and gets the same answer.
 - A document that a resubmission leaves out is withdrawn. Changing only the vehicle invalidates nothing, since services aren't told it.

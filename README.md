@@ -22,12 +22,14 @@ Each line of output is an object with a `status`, and the submission's `id` and 
 
 | `status` | Meaning |
 |-|-|
-| `received` | It's saved, and an answer is promised by `answer_by`. Send again whatever never gets this |
+| `received` | It's saved, and an answer is promised by `answer_by`. Send again whatever gets neither this nor `replaced` |
 | `delayed` | That time has passed, and it's still `waiting_for` these checks. The work goes on |
 | `approved` | Every requirement is met |
 | `needs_fix` | Each of `fixes` names a `requirement`, and `any_of` its remedies: a `message`, and the `documents` concerned |
-| `replaced` | A resubmission came before the answer did |
+| `replaced` | A resubmission came before the answer did, or this line is old |
 | `invalid` | Input `line` isn't an application, because of `error`. This one has no `id` or `applicant` |
+
+A line is old if its `id`, `vehicle` and `documents` all equal those of an earlier submission of that applicant, other than their latest. It gets `replaced` alone, and changes no result, call, promise or exit code, even after a restart. Ids have no order, so a line that the worker never received counts as new, and so does one that was superseded under a build that didn't yet keep old submissions.
 
 `run` exits with 0 if all were answered, 1 if some lines were invalid, 2 if it couldn't start, 3 if some are left waiting for a service, and 4 if it couldn't read, print or save. The highest that applies wins.
 

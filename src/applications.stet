@@ -16,6 +16,18 @@ pub data Application { id: Name, applicant: Name, vehicle: Name, documents: Docu
 pub Application is Json
 pub Application is Bytes
 
+// An application in a form that a Set can hold. The order of its documents makes no difference.
+pub data Identity { id: Text, applicant: Text, vehicle: Text, documents: List<(Text, Text)> }
+pub Identity is Bytes
+
+pub fn Application.identity(self) -> Identity {
+  Identity { id: @id, applicant: @applicant, vehicle: @vehicle, documents: in_order(@documents) }
+}
+
+pub fn in_order(documents: Documents) -> List<(Text, Text)> {
+  documents.map((name, reference) => (name, reference)).sorted()
+}
+
 test "an application with a blank name or document is refused" {
   good = `{"id":"1","applicant":"ann","vehicle":"bicycle","documents":{"passport":"p1"}}`
   expect json.decode<Application>(good).documents["passport"] == "p1"

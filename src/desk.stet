@@ -1,7 +1,7 @@
 // All of the worker's state. It's told what has happened and what time it is, and says what should
 // be done. It uses no ports, so a test can play the services and the clock.
 import bytes { Bytes }
-import ./applications { Application, Documents }
+import ./applications { Application, Documents, Identity }
 import ./cases { Case, Conditions }
 import ./checks { Check, Reply }
 import ./dossiers { CheckResult, Dossier }
@@ -17,8 +17,14 @@ pub type Stage = open | delayed | answered
 pub data File { dossier: Dossier, due: Moment, stage: Stage }
 pub File is Bytes
 
-// What outlasts a run. The files are by applicant, and the records by check.
-pub data Memory { files: Map<Text, File> = Map(), records: Map<Text, TrackRecord> = Map() }
+// What outlasts a run. The files are by applicant, and the records by check. `superseded` has each
+// submission that another has followed. It's apart from the files, which are saved whole at every
+// change.
+pub data Memory {
+  files: Map<Text, File> = Map(),
+  records: Map<Text, TrackRecord> = Map(),
+  superseded: Set<Identity> = Set(),
+}
 
 // Whether each file is under its own applicant's name.
 pub spec fn Memory.is_filed_right(self) -> Bool {
@@ -28,9 +34,11 @@ pub spec fn Memory.is_filed_right(self) -> Bool {
 // A call to make. `replaces` is the time of this check's last answer about the applicant, if any.
 pub data Request { id: Int, applicant: Text, check: Text, inputs: Documents, replaces: Moment? }
 
-// What to do after a round of events. `changed` lists the applicants whose files have to be saved.
+// What to do after a round of events. The files of the `changed` applicants have to be saved, and
+// so do the newly `superseded` submissions.
 pub data Effects {
   changed: Set<Text> = Set(),
+  superseded: List<Identity> = [],
   notices: List<Notice> = [],
   requests: List<Request> = [],
   canceled: List<Int> = [],
@@ -71,6 +79,11 @@ pub type Desk {
 }
   claim @memory.is_filed_right()
 
+  // A submission that's old stays old.
+  claim every method {
+    every identity in old @memory.superseded { @memory.superseded.has(identity) }
+  }
+
   // A reply finds its request by its id, and no id is ever given to a second request.
   claim every id, request in @requests { request.id == id and id < @next_id }
   claim every request in @effects.requests {
@@ -104,19 +117,33 @@ pub fn Desk.new(take policy: Policy, take memory: Memory) -> Desk {
 }
 
 pub fn Desk.submit(edit self, application: Application, now: Moment) {
-  // What's acknowledged is on file, waiting for its answer, and due to be saved.
-  claim @memory.files.get(application.applicant) is some(file)
-    and file.dossier.application == application
-    and file.stage is not :answered
-    and @effects.changed.has(application.applicant)
-    and @effects.notices.last() == :received(Received {
-      id: application.id,
-      applicant: application.applicant,
-      answer_by: file.due,
+  spec is_old = (old @memory.superseded).has(application.identity())
+
+  // An old submission is told that it was replaced, and nothing else happens.
+  claim if is_old {
+    replaced = Submission { id: application.id, applicant: application.applicant }
+    @effects.notices == old @effects.notices + [:replaced(replaced)] and identical(self, Desk {
+      ..old self,
+      effects: Effects { ..old @effects, notices: @effects.notices },
     })
+  }
+
+  // Any other is acknowledged, and is on file, waiting for its answer, and due to be saved.
+  claim if not is_old {
+    @memory.files.get(application.applicant) is some(file)
+      and file.dossier.application == application
+      and file.stage is not :answered
+      and @effects.changed.has(application.applicant)
+      and @effects.notices.last() == :received(Received {
+        id: application.id,
+        applicant: application.applicant,
+        answer_by: file.due,
+      })
+  }
 
   // Only a different submission from the same applicant replaces one, and its sender is told.
-  claim if (old @memory.files).get(application.applicant) is some(before)
+  claim if not is_old
+      and (old @memory.files).get(application.applicant) is some(before)
       and before.stage is not :answered
       and before.dossier.application != application {
     replaced = Submission { id: before.dossier.application.id, applicant: application.applicant }
@@ -125,15 +152,38 @@ pub fn Desk.submit(edit self, application: Application, now: Moment) {
     @effects.notices[..@effects.notices.size - 1] == old @effects.notices
   }
 
+  // A submission becomes old just when another takes its place, and that's due to be saved.
+  claim if not is_old
+      and (old @memory.files).get(application.applicant) is some(before)
+      and before.dossier.application != application {
+    displaced = before.dossier.application.identity()
+    @effects.superseded == old @effects.superseded + [displaced] and every identity: Identity {
+      @memory.superseded.has(identity)
+        == (identity == displaced or (old @memory.superseded).has(identity))
+    }
+  } else {
+    identical(@memory.superseded, old @memory.superseded)
+  }
+
   claim every other: Text {
     other == application.applicant
       or identical(@memory.files.get(other), (old @memory.files).get(other))
+  }
+
+  if @memory.superseded.has(application.identity()) {
+    return @effects.notices.push(:replaced(notices.submission(application)))
   }
 
   applicant = application.applicant
   edit file = @memory.files.get_or_insert_by(applicant, () => {
     File { dossier: Dossier(application), due: now, stage: :answered }
   })
+
+  if file.dossier.application != application {
+    displaced = file.dossier.application.identity()
+    @memory.superseded.add(displaced)
+    @effects.superseded.push(displaced)
+  }
 
   // A sender that repeats itself is acknowledged again, and its promise stands.
   is_open = file.stage is not :answered

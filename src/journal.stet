@@ -2,7 +2,8 @@
 import backoff
 import bytes { Bytes }
 import server/wal
-import ./desk { File, Memory }
+import ./applications { Identity }
+import ./desk { Effects, File, Memory }
 import ./learning { TrackRecord }
 
 const log_name = "journal"
@@ -13,6 +14,7 @@ pub data Entry {
   files: List<File> = [],
   records: Map<Text, TrackRecord> = Map(),
   unsent: Text = "",
+  superseded: List<Identity> = [],
 }
 
 pub Entry is Bytes { is_saved = true }
@@ -21,9 +23,10 @@ pub type Saved { pub readonly memory: Memory = Memory {}, pub readonly unsent: T
   claim @memory.is_filed_right()
 
 fn Saved.replay(edit self, encoded: [u8]) -> Bool {
-  Entry { files, records, unsent } = bytes.try_decode<Entry>(encoded) else return false
+  Entry { files, records, unsent, superseded } = bytes.try_decode<Entry>(encoded) else return false
   for file in files { @memory.files[file.dossier.application.applicant] = file }
   for check, record in records { @memory.records[check] = record }
+  @memory.superseded.extend(superseded)
   @unsent = unsent
   true
 }
@@ -37,10 +40,11 @@ pub fn open(folder: Path) -> (Journal, Saved) {
   (Journal { log }, saved)
 }
 
-// Saves the files of the `changed` applicants, and returns once they're on disk.
-pub fn Journal.save(edit self, memory: Memory, changed: Set<Text>, unsent: Str) {
-  files = changed.map(applicant => memory.files[applicant])
-  @log.append(bytes.encode(Entry { files, records: memory.records, unsent }))
+// Saves what a round has changed, and returns once it's on disk.
+pub fn Journal.save(edit self, memory: Memory, effects: Effects, unsent: Str) {
+  files = effects.changed.map(applicant => memory.files[applicant])
+  entry = Entry { files, records: memory.records, unsent, superseded: effects.superseded }
+  @log.append(bytes.encode(entry))
 }
 
 pub fn Journal.note_delivered(edit self) { @log.append(bytes.encode(Entry {})) }
@@ -49,6 +53,7 @@ pub fn Journal.note_delivered(edit self) { @log.append(bytes.encode(Entry {})) }
 pub fn Journal.compact_if_due(edit self, memory: Memory) {
   @log.checkpoint_if_due(put => {
     for _, file in memory.files { put(bytes.encode(Entry { files: [file] })) }
+    for identity in memory.superseded { put(bytes.encode(Entry { superseded: [identity] })) }
     put(bytes.encode(Entry { records: memory.records }))
   })
 }

@@ -398,6 +398,21 @@ fn transcript(output: Str) -> Text {
   lines.join(", ")
 }
 
+test "whatever fails, a submission that was acknowledged isn't undone by an older one" {
+  set_time_limit(120s)
+  with_bureau(() => {
+    older = bob("1", "bad")
+    _ = run_command(command, input: older)
+    first = simulate(() => run_command(command, input: bob("2", "renewed")))
+    second = run_command(command, input: older)
+    told = "{statuses(first.stdout, "2")} {statuses(second.stdout, "2")}"
+    expect second.exit_code == 0 and not told.contains("replaced")
+    expect told.contains("received") == told.contains("approved")
+    expect statuses(second.stdout, "1")
+      == if told.contains("received") { "replaced" } else { "received needs_fix" }
+  })
+}
+
 test "an old submission that's sent again is only told that it was replaced, in any later run" {
   with_bureau_in_2027(() => {
     first = bob("1", "bad")

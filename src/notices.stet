@@ -5,7 +5,8 @@ import ./dossiers { Dossier }
 import ./policies { Policy }
 import ./requirements { Alternative, Requirement }
 
-// A submission gets `received`, perhaps `delayed`, and then one of the next three.
+// A submission gets `received`, perhaps `delayed`, and then one of the next three. An old one
+// that's sent again gets only `replaced`.
 pub type Notice =
   | received(Received)
   | delayed(Delayed)

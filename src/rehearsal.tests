@@ -46,6 +46,7 @@ pub fn Rehearsal.submit(edit self, application: Application) {
 pub fn Rehearsal.settle(edit self) {
   effects = @desk.settle(@now)
   for applicant in effects.changed { @saved.files[applicant] = @desk.memory.files[applicant] }
+  @saved.superseded.extend(effects.superseded)
   if effects != Effects {} { @saved.records = @desk.memory.records }
   @notices.extend(effects.notices)
   for id in effects.canceled {

@@ -111,7 +111,7 @@ fn carry_out(effects: Effects, memory: Memory, edit journal: Journal) {
   for id in effects.canceled { _ = Calls.hang_up(id) }
 
   output = effects.notices.map(notice => "{json.encode(notice)}\n").join("")
-  journal.save(memory, effects.changed, output)
+  journal.save(memory, effects, output)
   for request in effects.requests { Calls.place(request) }
   deliver(output, edit journal)
   journal.compact_if_due(memory)

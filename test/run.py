@@ -158,9 +158,19 @@ def test_a_report_works_while_the_journal_is_being_compacted():
     assert worker.returncode == 0
 
 
+def test_a_long_history_outlasts_the_journal_being_compacted():
+    ids = [f"{n:0200}" for n in range(100_000)]
+    lines = "".join(json.dumps({"id": id, "applicant": "hal", "vehicle": "bicycle", "documents": {}}) + "\n" for id in ids)
+    arguments = command("history", 60)
+    run(arguments, lines)
+    told = [(notice["status"], notice["id"]) for notice in map(json.loads, run(arguments, lines).splitlines())]
+    assert told == [("replaced", id) for id in ids[:-1]] + [("received", ids[-1]), ("needs_fix", ids[-1])]
+
+
 test_demo_with_a_token()
 test_whatever_holds_the_tokens_no_call_goes_without_one()
 test_a_pointless_call_is_hung_up_on_while_the_worker_goes_on()
 test_a_result_that_lapses_while_the_worker_is_held_up_is_asked_for_again()
 test_a_burst_survives_a_kill()
 test_a_report_works_while_the_journal_is_being_compacted()
+test_a_long_history_outlasts_the_journal_being_compacted()
