@@ -14,6 +14,7 @@ shared type Bureau {
   asked: List<Text> = [],
   charged: Set<Text> = Set(),
   scripts: Map<Text, List<FakeResponse>> = Map(),
+  delays_ms: Map<Text, Int> = Map(),
   is_uneven: Bool = false,
   is_replaying: Bool = false,
   first_responses: Map<Text, FakeResponse> = Map(),
@@ -21,6 +22,8 @@ shared type Bureau {
 
 // Has each key get the same response for ever.
 fn Bureau.replay_responses(edit self) { @is_replaying = true }
+
+fn Bureau.set_delay(edit self, check: Str, delay: Duration) { @delays_ms[check] = delay.ms() }
 
 // Has each call take its own time, so that the replies overtake each other.
 fn Bureau.vary_delays(edit self) { @is_uneven = true }
@@ -52,7 +55,8 @@ fn Bureau.judge(edit self, check: Str, request: PeerRequest) -> FakeResponse {
   result = if request.body.contains(`"bad"`) { "failed" } else { "passed" }
   reason = "{check} of {request.text_at("applicant")}"
   body = json.object().put("result", result).put("reason", reason).finish()
-  FakeResponse { body, delay_ms: if @is_uneven { 10 * Sim.below(100) } else { 300 } }
+  delay_ms = if @is_uneven { 10 * Sim.below(100) } else { @delays_ms.get(check) else 300 }
+  FakeResponse { body, delay_ms }
 }
 
 with Peers = Bureau {}
@@ -437,5 +441,32 @@ test "an old submission that's sent again is only told that it was replaced, in 
     expect transcript(run_command(command, input: second + first).stdout)
       == "replaced 2, replaced 1"
     expect Peers.asked.sorted() == ["insurance", "insurance", "license", "registration"]
+  })
+}
+
+// ## Calls side by side
+
+// `papers` is what the rider has besides a selfie, as JSON.
+fn cyclist(name: Str, papers: Str) -> Text {
+  `{"id":"N","applicant":"N","vehicle":"bicycle","documents":{"selfie":"s",`.replace("N", name)
+    + papers
+    + "}}\n"
+}
+
+const both_papers = `"passport":"p","license":"l"`
+
+test "a new worker's first burst stops buying licenses once it knows the delays" {
+  set_time_limit(120s)
+  with_bureau(() => {
+    timeout = `"timeout_seconds": `
+    write_file("policy.json", policy_text().replace("{timeout}2", "{timeout}10"))
+    for check in ["passport", "license"] { Peers.set_delay(check, 50ms) }
+    riders = List.filled_by(500, n => {
+      cyclist("{n}", if n % 10 == 0 { both_papers.replace(`"p"`, `"bad"`) } else { both_papers })
+    })
+
+    result = run_command(command, input: riders.join(""))
+    expect result.stdout.count(`"approved"`) == 500 and result.stdout.count(`"delayed"`) == 0
+    expect Peers.asked.count(check => check == "license") <= 150
   })
 }
