@@ -13,8 +13,7 @@ fn Receipt.arrived_lapsed(self) -> Bool { @judgment.valid_until is some(end) and
 
 fn Receipt.is_a_pass(self) -> Bool { @judgment.has_passed and not @arrived_lapsed() }
 
-// `troubles` has when each check's latest call ended, if that brought no answer. `longest`
-// is the most time that this submission's open checks could have needed, one after another.
+// `troubles` has when each check's latest call ended, if that brought no answer.
 data Account {
   application: Application,
   due: Moment,
@@ -22,7 +21,6 @@ data Account {
   is_delayed: Bool = false,
   receipts: Map<Text, Receipt> = Map(),
   troubles: Map<Text, Moment> = Map(),
-  longest: Duration = 0s,
 }
 
 data Tally { calls: Int = 0, cents: Int = 0, passes: Int = 0, failures: Int = 0 }
@@ -198,8 +196,6 @@ fn Audit.review(edit self, applicant: Str, now: Moment) -> List<Text> {
   if not account.is_waiting { return [] }
 
   Prospects { answer, open } = account.prospects(@policy, now)
-  in_turn = open.sum(check => (@policy.checks[check].timeout + 50ms).ms())
-  account.longest = max(account.longest, Duration.from_ms(in_turn))
   if answer is some(qualifies) {
     @told.push("{if qualifies { "approved" } else { "needs_fix" }} {account.label()}")
     account.is_waiting = false
@@ -220,14 +216,17 @@ fn Audit.calls_for(self, applicant: Str) -> List<Text> {
   @calls.values().filter(call => call.applicant == applicant).map(call => call.check)
 }
 
-fn Audit.note_call(edit self, request: Request, open: [Text], now: Moment) {
+fn Audit.note_call(edit self, request: Request, open: [Text], round: Round) {
   // Nothing is bought that's pointless, on file or already on its way.
   expect open.has(request.check) and not @calls_for(request.applicant).has(request.check)
   expect @has_room(request.check) and not @ids.has(request.id)
 
-  // It goes beside another only while the promise stands, and could be missed otherwise.
+  // It goes beside another only while the promise stands, and could be missed otherwise, by the
+  // delays that are known as it's sent.
   account = @accounts[request.applicant]
-  expect @calls_for(request.applicant).is_empty() or 0s < account.due - now <= account.longest
+  in_turn = open.sum(check => round.records[check].allowance(@policy.checks[check].timeout).ms())
+  expect @calls_for(request.applicant).is_empty()
+    or 0s < account.due - round.at <= Duration.from_ms(in_turn)
 
   documents = account.application.documents
   expect request.inputs
@@ -286,6 +285,6 @@ pub fn Audit.follow(edit self, round: Round) {
   expect round.effects.notices.map(summary).sorted() == replace(edit @told, []).sorted()
   expect round.effects.canceled.sorted() == replace(edit @canceled, []).sorted()
 
-  for request in round.effects.requests { @note_call(request, open[request.applicant], round.at) }
+  for request in round.effects.requests { @note_call(request, open[request.applicant], round) }
   for applicant, checks in open { @expect_progress(applicant, checks, round.at) }
 }

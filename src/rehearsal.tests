@@ -2,6 +2,7 @@
 import ./applications { Application }
 import ./checks { Judgment, Reply }
 import ./desk { Desk, Effects, Memory, Request }
+import ./learning { TrackRecord }
 import ./notices { Notice }
 import ./policies { Policy }
 
@@ -9,8 +10,9 @@ pub data Flight { request: Request, sent_at: Moment, ends_at: Moment }
 
 pub type Event = submitted(Application, at: Moment) | replied(id: Int, Reply, at: Moment)
 
-// All that a desk was told between two calls of `settle`, and what it did about it.
-pub data Round { events: List<Event>, at: Moment, effects: Effects }
+// All that a desk was told between two calls of `settle`, what it had learned by then, and what it
+// did about it.
+pub data Round { events: List<Event>, at: Moment, records: Map<Text, TrackRecord>, effects: Effects }
 
 // A service passes any documents but those whose reference begins with "bad". It says that "lapsed"
 // ran out a day ago, that "dated" has a day to go, and that "brief" has five minutes. It takes 1 s
@@ -67,7 +69,8 @@ pub fn Rehearsal.settle(edit self) {
   }
 
   @most_at_once = max(@most_at_once, @flights.size)
-  @rounds.push(Round { events: replace(edit @events, []), at: @now, effects })
+  records = @desk.memory.records
+  @rounds.push(Round { events: replace(edit @events, []), at: @now, records, effects })
 }
 
 // Starts a new desk from what the journal would hold. The calls that were under way are lost, and

@@ -61,6 +61,12 @@ fn draw_paper(edit application: Application, document: Str) {
   application = Application { ..application, documents }
 }
 
+fn draw_newcomer(rider: Str) -> Application {
+  var application = samples.application(rider, sim.one_of(vehicles), document_names.join(" "))
+  for _ in 0..3 { draw_paper(edit application, sim.one_of(document_names)) }
+  application
+}
+
 // `latest` is what each rider filled in last, and `lines` is all that their centers have sent.
 type Story {
   policy: Policy,
@@ -80,12 +86,7 @@ fn Story.new() -> Story {
 // A rider mostly sends what they sent before, with one thing changed or nothing.
 fn Story.draw_application(edit self, id: Str) -> Application {
   rider = sim.one_of(["ann", "bob", "cy"])
-  edit application = @latest.get_or_insert_by(rider, () => {
-    var first = samples.application(rider, sim.one_of(vehicles), document_names.join(" "))
-    for _ in 0..3 { draw_paper(edit first, sim.one_of(document_names)) }
-    first
-  })
-
+  edit application = @latest.get_or_insert_by(rider, () => draw_newcomer(rider))
   match Sim.below(6) {
     0 => return application
     1 => {}
@@ -194,6 +195,24 @@ test "as services hang and come back under a crowd, just the right calls are mad
   }
 
   story.run.down.clear()
+  story.run_for(1h)
+  expect story.audit.waiting() == 0 and story.run.desk.unanswered() == 0
+}
+
+test "as delays are learned and change under a crowd, just the right calls are made" (_run: Int) {
+  set_time_limit(120s)
+  var story = Story()
+  for wave in 0..3 {
+    // Lines that move at the same pace bring a rider's turns together.
+    usual = sim.one_of([50ms, 300ms, 1s])
+    for name in check_names {
+      story.run.delays[name] = sim.one_of([usual, usual, usual, 4s, 9s])
+    }
+
+    for i in 0..6 { story.run.hand_in(draw_newcomer("rider {wave}.{i}")) }
+    story.run_for(sim.one_of([1s, 10s, 1m]))
+  }
+
   story.run_for(1h)
   expect story.audit.waiting() == 0 and story.run.desk.unanswered() == 0
 }
