@@ -57,6 +57,8 @@ A check is open if some outcome of the others would leave it to decide the answe
 
 With up to ten checks open, it searches every order for the lowest expected bill, taking the checks' failures to be independent. That can take 30 ms, so applicants who are at the same point at the same time share one search. With more, it uses a rule of thumb until ten are left. It plans again after each result. If the rest no longer fit one after another, it looks for cheap start times that still keep the promise. That search is a local one, and may miss the very cheapest.
 
+A call that's in line for a busy service has cost nothing yet. It's sent beside another only if the promise demands that by the delays that are known when its turn comes, and otherwise it waits until it's needed.
+
 ## What's proved
 Each proof is about one step of the work, for the calls that return. None says that the worker gets as far as an answer.
 
@@ -85,7 +87,7 @@ Each proof is about one step of the work, for the calls that return. None says t
 
 ## What's only tested
 - The code that joins those rules: feeding the plan its estimates, carrying out its steps, canceling a call whose document was replaced, the retries, the lines for busy or hanging services, and taking up the work after a restart. In [long drawn stories](src/stories.tests), [a slow model](src/audit.tests) follows every notice, call and cancellation, through resubmissions, expiry, outages, restarts and changes of policy, with checks that share documents.
-- By those stories, that every submission gets one answer, that no result is paid for again while it can be reused, even a lapsed one, and that a call goes beside another only if the open checks' timeouts together could miss the promise. Other tests hold that last rule to the delays that were learned.
+- By those stories, that every submission gets one answer, that no result is paid for again while it can be reused, even a lapsed one, and that a call goes beside another only if the open checks together could miss the promise, by the delays that are known as it's sent.
 - By those stories too, that a key which has been answered is never sent again.
 - That each check's client has that check's URL and token, and that the queues between the tasks hand on a reply as it was, with the time that it arrived. In one test, 24 riders' replies overtake each other.
 - That lapsed papers raise the failure rate.

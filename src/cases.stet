@@ -65,24 +65,31 @@ fn Conditions.allowance(self, check: Str) -> Duration {
   @records[check].allowance(@policy.checks[check].timeout)
 }
 
-// Returns the calls that should go on. Once the promise is missed there's no reason to pay for two
-// at once, so a call that's still in line keeps its place only if it's the case's next one. One
-// that's in a stuck line is always planned again.
-fn Case.calls_to_keep(self, open: [Text], stuck: [Text], is_late: Bool) -> List<Text> {
+// Returns the calls that go on whatever the plan: those that have been paid for, or else the case's
+// next one. Any other is still in line, and is planned again, as one in a stuck line always is.
+fn Case.calls_to_keep(
+  self,
+  open: [Text],
+  ranked: [Int],
+  conditions: Conditions,
+  is_late: Bool,
+) -> List<Text> {
   claim every check in result { open.has(check) }
   claim every check, call in @calls {
     if call is :sent(_, _) and open.has(check) { result.has(check) }
   }
 
-  useful = @calls.keys().filter(check => {
-    open.has(check) and (@calls[check] is :sent(_, _) or not stuck.has(check))
-  })
-
-  if not is_late { return useful }
-
+  useful = @calls.keys().filter(check => open.has(check))
   sent = useful.filter(check => @calls[check] is :sent(_, _))
-  if sent.is_empty() { copy useful.first_items(1) } else { sent }
+  if not sent.is_empty() { return sent }
+
+  moving = useful.filter(check => not conditions.stuck.has(check))
+  if is_late { return copy moving.first_items(1) }
+  copy ranked.map(check => open[check]).filter(check => moving.has(check)).first_items(1)
 }
+
+// Whether a call that's in line has to be planned again before it's sent.
+pub fn Case.is_in_doubt(self) -> Bool { @calls.size > 1 }
 
 // How much longer a call is expected to take, in milliseconds.
 fn Case.time_to_go(self, check: Str, conditions: Conditions) -> Int? {
@@ -104,7 +111,7 @@ pub fn Case.next_step(
   }
 
   // No check is started while it has a call, and a pointless one gives up its place in line.
-  claim every check in result.start { not @calls.has(check) or result.cancel.has(check) }
+  claim every check in result.start { not @calls.has(check) }
   claim every check, _ in @calls {
     result.cancel.has(check)
       or requirements.open_checks(conditions.policy.requirements, findings).has(check)
@@ -122,15 +129,16 @@ pub fn Case.next_step(
   time_left = (due - now).ms()
   is_late = now >= due
   open = requirements.open_checks(conditions.policy.requirements, findings)
-  kept = @calls_to_keep(open, conditions.stuck, is_late)
-
   needs = order.needs_of(conditions.policy.requirements, findings, open)
   odds = estimates(conditions.policy, conditions.records, open)
-  var ready = List<Ready>(), running = List<Running>(), alarms = List<Moment>()
 
   // A service that hasn't let this applicant down goes ahead of one that has, so that an
   // alternative gets its turn however long the other keeps timing out.
-  for check in rankings.rank(needs, odds).sorted_by(check => @tries(open[check])) {
+  ranked = rankings.rank(needs, odds).sorted_by(check => @tries(open[check]))
+  kept = @calls_to_keep(open, ranked, conditions, is_late)
+
+  var ready = List<Ready>(), running = List<Running>(), alarms = List<Moment>()
+  for check in ranked {
     name = open[check]
     if kept.has(name) {
       running.push(Running { check, left: @time_to_go(name, conditions) })
@@ -151,9 +159,10 @@ pub fn Case.next_step(
   if plan.review_in is some(wait) { alarms.push(now + Duration.from_ms(wait)) }
   if not is_late { alarms.push(due) }
 
+  wanted = plan.start_now.map(check => open[check])
   Step {
-    cancel: @calls.keys().filter(check => not kept.has(check)),
-    start: plan.start_now.map(check => open[check]),
+    cancel: @calls.keys().filter(check => not kept.has(check) and not wanted.has(check)),
+    start: wanted.filter(check => not @calls.has(check)),
     review_at: alarms.min(),
   }
 }

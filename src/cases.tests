@@ -57,3 +57,14 @@ test "a late case gives up its extra places in line, but not the calls that it h
   for check in ["license", "insurance"] { case.calls[check] = :sent(1, start) }
   expect step_at(case, riding("scooter"), due).cancel == ["registration"]
 }
+
+test "a case in several lines keeps just its best place, unless the promise demands more" {
+  var case = Case()
+  for check in ["insurance", "license", "registration"] { case.calls[check] = :in_line }
+  expect step_at(case, riding("scooter"), start)
+    == Step { cancel: ["insurance", "license"], start: [], review_at: due - 20_100ms }
+  expect step_at(case, riding("scooter"), due - 20s).cancel == ["insurance"]
+
+  case.calls["license"] = :sent(1, start)
+  expect step_at(case, riding("scooter"), start).cancel == ["insurance", "registration"]
+}

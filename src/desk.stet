@@ -332,14 +332,23 @@ pub fn Desk.settle(edit self, now: Moment) -> Effects {
     if @review_times.get(alarm.applicant) == alarm.at { @to_review.add(alarm.applicant) }
   }
 
-  var rankings = Rankings()
-  for applicant in replace(edit @to_review, Set()) {
+  var rankings = Rankings(), reviewed = replace(edit @to_review, Set())
+  for applicant in reviewed {
     invariant @accounts_for(@effects, old @memory, now) and @effects.includes(old @effects)
     invariant every notice in @effects.notices {
       (old @effects.notices).has(notice) or @is_due(notice, now)
     }
 
     @review(applicant, now, edit rankings)
+  }
+
+  for check in @lines.keys() {
+    invariant @accounts_for(@effects, old @memory, now) and @effects.includes(old @effects)
+    invariant every notice in @effects.notices {
+      (old @effects.notices).has(notice) or @is_due(notice, now)
+    }
+
+    @review_turns(check, now, edit rankings, edit reviewed)
   }
 
   for check in @lines.keys() {
@@ -404,6 +413,40 @@ fn Desk.review(edit self, applicant: Str, now: Moment, edit rankings: Rankings) 
     @review_times[applicant] = at
     if last_time != at { @alarms.push(Alarm { at, applicant }, rings_first) }
   }
+}
+
+// A call may have joined its line before the delays were known. So each that's about to be sent
+// goes by a plan from this round, which may have it leave the line to the next.
+fn Desk.review_turns(
+  edit self,
+  name: Str,
+  now: Moment,
+  edit rankings: Rankings,
+  edit reviewed: Set<Text>,
+) {
+  claim identical(@effects.requests, old @effects.requests) and identical(@policy, old @policy)
+  claim @accounts_for(@effects, old @memory, now) and @effects.includes(old @effects)
+  claim every notice in @effects.notices {
+    (old @effects.notices).has(notice) or @is_due(notice, now)
+  }
+
+  room = @policy.checks[name].max_calls - @lines[name].calls_out
+  var place = 0, next_up = Set<Text>()
+  while next_up.size < room and place < @lines[name].waiting.size {
+    applicant = @lines[name].waiting[place]
+    place += 1
+    if not @is_in_line(applicant, name) { continue }
+    if not reviewed.has(applicant) and @cases[applicant].is_in_doubt() {
+      reviewed.add(applicant)
+      @review(applicant, now, edit rankings)
+    }
+
+    if @is_in_line(applicant, name) { next_up.add(applicant) }
+  }
+}
+
+fn Desk.is_in_line(self, applicant: Str, check: Str) -> Bool {
+  @cases.get(applicant) is some(case) and case.calls.get(check) is some(:in_line)
 }
 
 fn Desk.stuck_checks(self) -> List<Text> {

@@ -212,6 +212,20 @@ test "checks stop running side by side once their services are seen to be quick"
   expect run.most_at_once == 1
 }
 
+test "a call in line is sent beside another just if the delays known at its turn demand it" {
+  (delay, most_at_once) = each((100ms, 1), (1s, 2))
+  var policy = samples.policy(promise: 2_500ms)
+  for check in ["license", "insurance"] { policy.checks[check].max_calls = 1 }
+  policy.requirements[1].any_of[1].checks = ["license", "insurance"]
+  var run = Rehearsal(policy)
+  for check in ["license", "insurance"] { run.delays[check] = delay }
+  for rider in ["ann", "bob"] { run.submit(application(rider, "scooter")) }
+  run.run_for(delay)
+  expect run.flights.size == most_at_once
+  run.run_for(1m)
+  expect run.statuses() == "received received approved approved"
+}
+
 // ## Generated stories
 
 type Paper = good | dated | bad | lapsed | missing

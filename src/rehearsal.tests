@@ -12,7 +12,12 @@ pub type Event = submitted(Application, at: Moment) | replied(id: Int, Reply, at
 
 // All that a desk was told between two calls of `settle`, what it had learned by then, and what it
 // did about it.
-pub data Round { events: List<Event>, at: Moment, records: Map<Text, TrackRecord>, effects: Effects }
+pub data Round {
+  events: List<Event>,
+  at: Moment,
+  records: Map<Text, TrackRecord>,
+  effects: Effects,
+}
 
 // A service passes any documents but those whose reference begins with "bad". It says that "lapsed"
 // ran out a day ago, that "dated" has a day to go, and that "brief" has five minutes. It takes 1 s
