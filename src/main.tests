@@ -470,3 +470,33 @@ test "a new worker's first burst stops buying licenses once it knows the delays"
     expect Peers.asked.count(check => check == "license") <= 150
   })
 }
+
+test "a check that's too slow for the promise is bought only when the other has failed" {
+  set_time_limit(120s)
+  with_bureau(() => {
+    promise = `"answer_within_seconds": `
+    write_file("policy.json", policy_text().replace("{promise}5", "{promise}1"))
+    Peers.set_delay("passport", 1_500ms)
+    Peers.set_delay("license", 50ms)
+    for i, paper in [`"passport":"p"`, `"license":"l"`] {
+      riders = List.filled_by(20, n => cyclist("{i}.{n}", paper))
+      expect run_command(command, input: riders.join("")).stdout.count(`"approved"`) == 20
+    }
+
+    process = start_command(command)
+    for n in 0..100 {
+      process.type_text(cyclist("{n}", both_papers))
+      expect becomes_true(2s, () => process.stdout().count(`"approved"`) == n + 1)
+    }
+
+    expect Peers.asked[40..] == List<Text>.filled(100, "license")
+    expect not process.stdout().contains("delayed")
+
+    process.type_text(cyclist("last", both_papers.replace(`"l"`, `"bad"`)))
+    scenarios.wait(45ms)
+    expect Peers.asked[140..] == ["license"]
+    process.close_input()
+    expect process.wait_for_exit(5s) == 0 and Peers.asked[140..] == ["license", "passport"]
+    expect statuses(process.stdout(), "last") == "received delayed approved"
+  })
+}
