@@ -252,6 +252,23 @@ fn Audit.is_hanging(self, check: Str) -> Bool {
   (@timeouts_in_a_row.get(check) else 0) >= max(@policy.checks[check].max_calls, 3)
 }
 
+// While the promise stands, a check that takes longer than all of it is a last resort. It goes
+// alone, and only if each quicker one is resting or hanging.
+fn Audit.expect_no_vain_hurry(self, request: Request, open: [Text], round: Round) {
+  account = @accounts[request.applicant]
+  too_slow = open.filter(check => {
+    round.records[check].typical_delay() is some(delay) and delay > @policy.promise
+  })
+
+  if round.at >= account.due or not too_slow.has(request.check) { return }
+  expect @calls_for(request.applicant) == [request.check]
+  expect open.all(check => {
+    too_slow.has(check)
+      or @is_hanging(check)
+      or (account.troubles.get(check) is some(at) and round.at < at + 5m)
+  })
+}
+
 // An application is idle only while a service that it needs is full or resting, or once it's late
 // and has been left for the next run.
 fn Audit.expect_progress(self, applicant: Str, open: [Text], now: Moment) {
@@ -286,5 +303,9 @@ pub fn Audit.follow(edit self, round: Round) {
   expect round.effects.canceled.sorted() == replace(edit @canceled, []).sorted()
 
   for request in round.effects.requests { @note_call(request, open[request.applicant], round) }
+  for request in round.effects.requests {
+    @expect_no_vain_hurry(request, open[request.applicant], round)
+  }
+
   for applicant, checks in open { @expect_progress(applicant, checks, round.at) }
 }
