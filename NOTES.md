@@ -3,10 +3,9 @@
 ## Open questions
 Each says what the worker does today, and what it could do in its place.
 1. **How long do the services keep an `Idempotency-Key`?** A call that was canceled or got no answer is repeated under its key, even months later. A service that still had its answer would replay it, and `valid_days` would count from the replay. The key could change after a day, at the risk of a second charge.
-2. **Should a check that's known to be too slow for the promise be started beside others?** It is. With a promise of 1 s, a passport check of 1.5 s and a license check of 50 ms, every rider pays for both, and the passport's call is always canceled. Trying the license alone would save that, and answer later when it fails.
-3. **Should an applicant who is always met with an error be given up on, or shown to a person?** They aren't. A service that answers 422 to a document is called every five minutes for as long as the worker runs, and the applicant hears only `delayed`.
-4. **Should a failure expire if its check has no `valid_days`?** It doesn't. So if the check reads no documents, as a background check might, nothing that the applicant sends can have it run again.
-5. **How long should an applicant's file be kept?** It's kept for ever, with its document references, and nothing erases one.
+2. **Should an applicant who is always met with an error be given up on, or shown to a person?** They aren't. A service that answers 422 to a document is called every five minutes for as long as the worker runs, and the applicant hears only `delayed`.
+3. **Should a failure expire if its check has no `valid_days`?** It doesn't. So if the check reads no documents, as a background check might, nothing that the applicant sends can have it run again.
+4. **How long should an applicant's file be kept?** It's kept for ever, with its document references, and nothing erases one.
 
 ## Rules that must always hold
 1. The order of the checks never changes who qualifies.
@@ -24,6 +23,7 @@ Each says what the worker does today, and what it could do in its place.
 - The promise counts from when the worker reads the line. A resubmission gets a new promise, and its calls that are still in line for a busy service are planned again by it. An identical repeat of an unanswered submission keeps the old one, and is only acknowledged again.
 - To go back to earlier papers, a rider needs a new `id`, or the line is old. If an `id` was used twice, the old line's `replaced` has the same `id` as the newer one, which still gets its own answer.
 - An application that's in several lines, with no call sent, keeps its place for its best check. A call that gives up its turn goes to the back of the line when it's needed.
+- A check that's too slow also waits for one that's in line for a busy service. It doesn't wait for one that's resting, or whose service hangs and is full. If only checks that are too slow are left, they go one at a time.
 - If the promised time passes with no answer, the work goes on one check at a time, since running them side by side can no longer keep the promise.
 - A failure is reused like a pass. Sending the same papers again costs nothing and gets the same answer.
 - A document that a resubmission leaves out is withdrawn. Changing only the vehicle invalidates nothing, since services aren't told it.

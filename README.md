@@ -59,6 +59,8 @@ With up to ten checks open, it searches every order for the lowest expected bill
 
 A call that's in line for a busy service has cost nothing yet. It's sent beside another only if the promise demands that by the delays that are known when its turn comes, and otherwise it waits until it's needed.
 
+A check is too slow while its delay in the report is longer than the whole promise, as a hanging service's may be. One with no delay yet never is. Until the promised time passes, a check that's too slow starts only when no other check of that application is running or can go ahead. So the answer is late if the quicker one fails. The report's orders take no account of this.
+
 ## What's proved
 Each proof is about one step of the work, for the calls that return. None says that the worker gets as far as an answer.
 
@@ -72,7 +74,8 @@ Each proof is about one step of the work, for the calls that return. None says t
 **Which calls are made**
 - A check with no result is dropped as pointless exactly when no outcome of the others would let it change the verdict.
 - An application's next step starts only open checks, and none while it keeps a call for it. It takes a pointless check out of line, and cancels a call that's been sent exactly when its check is no longer open. Carrying out that step is only tested.
-- A plan starts a check beside another only if the rest, by the estimates that it's given, leave no time to spare one after another. It never puts a check off past its last chance to end in time. That leaves out a check that's resting after a call with no answer, or whose service hangs, and any wait in line.
+- A plan starts a check beside another only if the rest, by the estimates that it's given, leave no time to spare one after another. It never puts a check off past its last chance to end in time. That leaves out a check that's resting after a call with no answer, whose service hangs or that's too slow, and any wait in line.
+- Until the promised time, a step starts a check that's too slow, or leaves it in line, only as that application's one call. That it lets a quicker check go first is only tested.
 
 **Where a reply goes**
 - A call has just the documents of its own applicant that its check reads, and an id that no other call in that run gets. Its question goes to the client that's kept for that check, and the judgment comes back under that id.
@@ -88,7 +91,7 @@ Each proof is about one step of the work, for the calls that return. None says t
 ## What's only tested
 - The code that joins those rules: feeding the plan its estimates, carrying out its steps, canceling a call whose document was replaced, the retries, the lines for busy or hanging services, and taking up the work after a restart. In [long drawn stories](src/stories.tests), [a slow model](src/audit.tests) follows every notice, call and cancellation, through resubmissions, expiry, outages, restarts and changes of policy, with checks that share documents.
 - By those stories, that every submission gets one answer, that no result is paid for again while it can be reused, even a lapsed one, and that a call goes beside another only if the open checks together could miss the promise, by the delays that are known as it's sent.
-- By those stories too, that a key which has been answered is never sent again.
+- By those stories too, that a check that's too slow is only a last resort, and that a key which has been answered is never sent again.
 - That each check's client has that check's URL and token, and that the queues between the tasks hand on a reply as it was, with the time that it arrived. In one test, 24 riders' replies overtake each other.
 - That lapsed papers raise the failure rate.
 - That the order is the cheapest, against a slow model, that a shared search gives the same order, and that the estimates follow the services. The promise is kept only as far as a service keeps to its estimate and has room for the calls.

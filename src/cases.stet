@@ -65,8 +65,11 @@ fn Conditions.allowance(self, check: Str) -> Duration {
   @records[check].allowance(@policy.checks[check].timeout)
 }
 
+fn Conditions.is_too_slow(self, check: Str) -> Bool { @records[check].is_too_slow(@policy.promise) }
+
 // Returns the calls that go on whatever the plan: those that have been paid for, or else the case's
-// next one. Any other is still in line, and is planned again, as one in a stuck line always is.
+// next one. Any other is still in line, and is planned again. So is one in a stuck line, and one
+// that's too slow for a promise that still stands.
 fn Case.calls_to_keep(
   self,
   open: [Text],
@@ -85,17 +88,21 @@ fn Case.calls_to_keep(
 
   moving = useful.filter(check => not conditions.stuck.has(check))
   if is_late { return copy moving.first_items(1) }
-  copy ranked.map(check => open[check]).filter(check => moving.has(check)).first_items(1)
-}
 
-// Whether a call that's in line has to be planned again before it's sent.
-pub fn Case.is_in_doubt(self) -> Bool { @calls.size > 1 }
+  quick = moving.filter(check => not conditions.is_too_slow(check))
+  copy ranked.map(check => open[check]).filter(check => quick.has(check)).first_items(1)
+}
 
 // How much longer a call is expected to take, in milliseconds.
 fn Case.time_to_go(self, check: Str, conditions: Conditions) -> Int? {
   :sent(_, at) = @calls[check] else return none
   left = (at + conditions.allowance(check) - conditions.now).ms()
   if left > 0 { left } else { none }
+}
+
+// Whether the case has a call for this check, sent or in line, once it has taken the step.
+spec fn Case.is_left_with(self, check: Str, step: Step) -> Bool {
+  step.start.has(check) or (@calls.has(check) and not step.cancel.has(check))
 }
 
 pub fn Case.next_step(
@@ -122,6 +129,17 @@ pub fn Case.next_step(
     if call is :sent(_, _) {
       result.cancel.has(check)
         == not requirements.open_checks(conditions.policy.requirements, findings).has(check)
+    }
+  }
+
+  // Until the promised time, a check that's too slow is left in line only as the case's one call.
+  claim every check: Text, other: Text {
+    if conditions.now < due
+        and conditions.is_too_slow(check)
+        and @is_left_with(check, result)
+        and @calls.get(check) is not some(:sent(_, _))
+        and @is_left_with(other, result) {
+      other == check
     }
   }
 
@@ -154,6 +172,18 @@ pub fn Case.next_step(
   // A stuck line is only for someone who has nothing else to go on with.
   moving = ready.filter(each => not conditions.stuck.has(open[each.check]))
   if not moving.is_empty() or not running.is_empty() { ready = moving }
+
+  // A check that's too slow can't keep the promise, so it goes last, and alone. One that's in line
+  // keeps its place.
+  if not is_late {
+    quick = ready.filter(each => not conditions.is_too_slow(open[each.check]))
+    if quick.is_empty() and running.is_empty() {
+      ready.sort_by(each => not @calls.has(open[each.check]))
+      ready.truncate(1)
+    } else {
+      ready = quick
+    }
+  }
 
   plan = pacing.plan(Situation { needs, estimates: odds, ready, running, time_left })
   if plan.review_in is some(wait) { alarms.push(now + Duration.from_ms(wait)) }

@@ -436,7 +436,7 @@ fn Desk.review_turns(
     applicant = @lines[name].waiting[place]
     place += 1
     if not @is_in_line(applicant, name) { continue }
-    if not reviewed.has(applicant) and @cases[applicant].is_in_doubt() {
+    if not reviewed.has(applicant) and @is_in_doubt(applicant, name, now) {
       reviewed.add(applicant)
       @review(applicant, now, edit rankings)
     }
@@ -447,6 +447,12 @@ fn Desk.review_turns(
 
 fn Desk.is_in_line(self, applicant: Str, check: Str) -> Bool {
   @cases.get(applicant) is some(case) and case.calls.get(check) is some(:in_line)
+}
+
+// Whether what has been learned could hold back a call that's in line.
+fn Desk.is_in_doubt(self, applicant: Str, check: Str, now: Moment) -> Bool {
+  now < @memory.files[applicant].due
+    and (@cases[applicant].calls.size > 1 or @memory.records[check].is_too_slow(@policy.promise))
 }
 
 fn Desk.stuck_checks(self) -> List<Text> {

@@ -226,6 +226,55 @@ test "a call in line is sent beside another just if the delays known at its turn
   expect run.statuses() == "received received approved approved"
 }
 
+// Each of these checks has been seen to take its delay, and nothing is known of the others.
+fn having_learned(policy: Policy, delays: [(Str, Duration)]) -> Rehearsal {
+  var run = Rehearsal(policy)
+  for (check, delay) in delays {
+    run.delays[check] = delay
+    run.saved.records[check] = TrackRecord()
+    run.saved.records[check].learn(:judged(Judgment { has_passed: true }), delay, run.now)
+  }
+
+  run.restart(policy)
+  run
+}
+
+test "a check is too slow only if its delay is longer than the whole promise" {
+  (delay, checks) = each((1s, "passport license"), (1_001ms, "license"))
+  var run = having_learned(samples.policy(promise: 1s), [("passport", delay), ("license", 600ms)])
+  expect run.checks_for(application("ann", "bicycle")) == checks
+}
+
+test "checks that are too slow go last, and one at a time" {
+  var run = having_learned(samples.policy(promise: 2s), [
+    ("registration", 3s),
+    ("license", 3s),
+    ("insurance", 50ms),
+  ])
+  expect run.checks_for(application("ann", "scooter")) == "insurance registration license"
+  expect run.most_at_once == 1 and run.statuses() == "received delayed approved"
+}
+
+test "a check that's too slow goes ahead while the quick one rests" {
+  var run = having_learned(samples.policy(promise: 2s), [("passport", 3s), ("license", 50ms)])
+  run.submit(application("ann", "bicycle"))
+  run.reply(run.flights.remove(0).request.id, :unusable("status 503"), 1ms)
+  run.settle()
+  expect run.checks_of("ann") == ["license", "passport"]
+}
+
+test "a check that turns out too slow loses the call that was in line for it" {
+  var policy = samples.policy(promise: 3s)
+  policy.checks["passport"].max_calls = 1
+  var run = having_learned(policy, [("passport", 50ms), ("license", 50ms)])
+  run.delays["passport"] = 9s
+  run.submit(application("ann", "bicycle", "passport"))
+  run.run_for(8s)
+  run.submit(application("bob", "bicycle"))
+  run.run_for(1m)
+  expect run.checks_of("bob") == ["license"]
+}
+
 // ## Generated stories
 
 type Paper = good | dated | bad | lapsed | missing

@@ -88,6 +88,11 @@ pub fn TrackRecord.typical_delay(self) -> Duration? {
   if @delays() == 0 { none } else { from_ms(@mean_ms) }
 }
 
+// A service that hasn't been heard from is never too slow.
+pub fn TrackRecord.is_too_slow(self, promise: Duration) -> Bool {
+  @typical_delay() is some(delay) and delay > promise
+}
+
 // How long to allow for a call when planning, which few calls should exceed. A service that hasn't
 // been heard from gets its whole timeout.
 pub fn TrackRecord.allowance(self, timeout: Duration) -> Duration {
