@@ -12,6 +12,7 @@ with scenarios
 // once for each idempotency key.
 shared type Bureau {
   asked: List<Text> = [],
+  keys: List<Text> = [],
   charged: Set<Text> = Set(),
   scripts: Map<Text, List<FakeResponse>> = Map(),
   delays_ms: Map<Text, Int> = Map(),
@@ -41,9 +42,11 @@ Bureau is Peers {
 
     @asked.push(check)
     key = request.header("idempotency-key") else panic("a call has no key")
+    @keys.push(key)
     @charged.add(key)
     response = @judge(check, request)
-    if @is_replaying { @first_responses.get_or_insert(key, response) } else { response }
+    if not @is_replaying { return response }
+    FakeResponse { ..@first_responses.get_or_insert(key, response), delay_ms: response.delay_ms }
   }
 }
 
@@ -264,14 +267,20 @@ test "a report says so if no worker has run" {
 const cover_ended =
   `{"result":"failed","reason":"the cover has ended","valid_until":"2026-12-01T00:00:00Z"}`
 
+fn set_clock(to: Moment) {
+  scenarios.move_clock(to - Moment.from_ms(scenarios.checkpoint().at))
+}
+
+fn set_promise(seconds: Int) {
+  promise = `"answer_within_seconds": `
+  write_file("policy.json", policy_text().replace("{promise}5", "{promise}{seconds}"))
+}
+
 // It's 8 January 2027, and the promise is a minute.
 fn with_bureau_in_2027(scene: fn()) {
   with_bureau(() => {
-    scenarios.move_clock(
-      Moment.from_seconds(1_799_366_400) - Moment.from_ms(scenarios.checkpoint().at)
-    )
-    promise = `"answer_within_seconds": `
-    write_file("policy.json", policy_text().replace("{promise}5", "{promise}60"))
+    set_clock(Moment.from_seconds(1_799_366_400))
+    set_promise(60)
     scene()
   })
 }
@@ -474,8 +483,7 @@ test "a new worker's first burst stops buying licenses once it knows the delays"
 test "a check that's too slow for the promise is bought only when the other has failed" {
   set_time_limit(120s)
   with_bureau(() => {
-    promise = `"answer_within_seconds": `
-    write_file("policy.json", policy_text().replace("{promise}5", "{promise}1"))
+    set_promise(1)
     Peers.set_delay("passport", 1_500ms)
     Peers.set_delay("license", 50ms)
     for i, paper in [`"passport":"p"`, `"license":"l"`] {
@@ -498,5 +506,54 @@ test "a check that's too slow for the promise is bought only when the other has 
     process.close_input()
     expect process.wait_for_exit(5s) == 0 and Peers.asked[140..] == ["license", "passport"]
     expect statuses(process.stdout(), "last") == "received delayed approved"
+  })
+}
+
+// ## Old keys
+
+// 23:00 UTC on Monday, 11 January 2027.
+const monday_night = Moment.from_seconds(1_799_708_400)
+
+// Bob's insurance is first asked about on Monday night, and its service never answers.
+fn with_bob_unanswered(scene: fn()) {
+  with_bureau(() => {
+    set_promise(1)
+    set_clock(monday_night)
+    Peers.script("insurance", [FakeResponse { status: 503 }])
+    expect run_command(command, input: bob("b1", "i")).exit_code == 3
+    scene()
+  })
+}
+
+// Returns the one key that a later run's tries have.
+fn key_at(time: Moment) -> Text {
+  set_clock(time)
+  before = Peers.keys.size
+  expect run_command(command).exit_code == 3
+  expect Set.of(Peers.keys[before..]).size == 1
+  Peers.keys[before]
+}
+
+test "an unanswered question keeps each key for 24 hours" {
+  with_bob_unanswered(() => {
+    first = Peers.keys[Peers.keys.size - 1]
+    expect key_at(monday_night + 24h - 1m) == first
+
+    // The first run took a moment to start.
+    second = key_at(monday_night + 24h + 1s)
+    expect second != first and key_at(monday_night + 48h - 1m) == second
+  })
+}
+
+test "a rider isn't approved on an old pass that never reached the worker" {
+  with_bureau(() => {
+    Peers.replay_responses()
+    Peers.set_delay("insurance", 1m)
+    expect run_command(command, input: bob("b1", "i")).exit_code == 3
+
+    // An insurance result is good for 30 days.
+    scenarios.move_clock(24h * 31)
+    Peers.script("insurance", [FakeResponse { body: cover_ended }])
+    expect statuses(run_command(command).stdout, "b1") == "needs_fix"
   })
 }
