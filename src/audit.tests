@@ -1,11 +1,13 @@
 // A slow model that follows a desk round by round, and says which notices, calls and cancellations
 // the rules allow. It's written from README.md and NOTES.md, and calls none of the desk's helpers.
+// It takes the keys and the learned delays as they come, and checks what's done with them.
 import ./applications { Application }
 import ./checks { Judgment, Reply }
 import ./desk { Memory, Request }
 import ./notices { Notice }
 import ./policies { Policy }
 import ./rehearsal { Round }
+import ./services
 
 data Receipt { request: Request, judgment: Judgment, at: Moment }
 
@@ -25,17 +27,35 @@ data Account {
 
 data Tally { calls: Int = 0, cents: Int = 0, passes: Int = 0, failures: Int = 0 }
 
-// What a question's idempotency key is made from.
-data QuestionKey { applicant: Text, check: Text, documents: List<(Text, Text)>, replaces: Moment? }
+// What a service is asked.
+data Topic { applicant: Text, check: Text, documents: List<(Text, Text)> }
 
-fn key_of(request: Request) -> QuestionKey {
-  Request { applicant, check, inputs, replaces, .. } = request
-  documents = inputs.map((name, reference) => (name, reference)).sorted()
-  QuestionKey { applicant, check, documents, replaces }
+fn topic_of(request: Request) -> Topic {
+  documents = request.inputs.map((name, reference) => (name, reference)).sorted()
+  Topic { applicant: request.applicant, check: request.check, documents }
+}
+
+// The keys that the services have seen. `unanswered` has the last one for each topic, until an
+// answer comes.
+type KeyBook {
+  first_sent: Map<Text, Moment> = Map(),
+  unanswered: Map<Topic, Text> = Map(),
+}
+
+// A service can't replay an answer that the worker has had, or one that's a day old. Nor can it
+// charge twice in a day for one that the worker hasn't had.
+fn KeyBook.note_call(edit self, request: Request, now: Moment) {
+  key = services.idempotency_key(request)
+  if @unanswered.get(topic_of(request)) is some(last) and now - @first_sent[last] < 24h {
+    expect key == last
+  } else {
+    expect not @first_sent.has(key)
+    @first_sent[key] = now
+    @unanswered[topic_of(request)] = key
+  }
 }
 
 // `calls` are the ones under way. `told` and `canceled` are what this round should come to.
-// `unanswered` has the keys that were sent since their applicant's last answer from their check.
 // `submissions` has all that were ever acknowledged.
 pub type Audit {
   policy: Policy,
@@ -44,8 +64,7 @@ pub type Audit {
   calls: Map<Int, Request> = Map(),
   ids: Set<Int> = Set(),
   tallies: Map<Text, Tally> = Map(),
-  answered: Set<QuestionKey> = Set(),
-  unanswered: Set<QuestionKey> = Set(),
+  keys: KeyBook = KeyBook {},
   timeouts_in_a_row: Map<Text, Int> = Map(),
   is_input_over: Bool = false,
   told: List<Text> = [],
@@ -64,8 +83,7 @@ pub fn Audit.note_restart(edit self, policy: Policy) {
     accounts: @accounts,
     submissions: @submissions,
     tallies: @tallies,
-    answered: @answered,
-    unanswered: @unanswered,
+    keys: @keys,
   }
 
   for applicant in @accounts.keys() { @accounts[applicant].troubles.clear() }
@@ -183,8 +201,7 @@ fn Audit.note_reply(edit self, id: Int, reply: Reply, at: Moment) {
     if receipt.is_a_pass() { tally.passes += 1 } else { tally.failures += 1 }
     account.receipts[request.check] = receipt
     account.troubles.swap_remove(request.check)
-    @answered.add(key_of(request))
-    @unanswered.retain(key => key.applicant != request.applicant or key.check != request.check)
+    @keys.unanswered.swap_remove(topic_of(request))
   } else {
     account.troubles[request.check] = at
   }
@@ -232,15 +249,7 @@ fn Audit.note_call(edit self, request: Request, open: [Text], round: Round) {
   expect request.inputs
     == Map.of(@policy.checks[request.check].reads, name => (name, documents[name]))
 
-  // A service can't replay an answer that the worker has had, or charge again for one that it
-  // hasn't.
-  key = key_of(request)
-  expect not @answered.has(key)
-  expect @unanswered.all(
-    sent => sent == key or QuestionKey { ..sent, replaces: key.replaces } != key
-  )
-  @unanswered.add(key)
-
+  @keys.note_call(request, round.at)
   @calls[request.id] = request
   @ids.add(request.id)
   edit tally = @tallies.get_or_insert(request.check, Tally {})

@@ -41,7 +41,7 @@ pub fn Services.new(policy: Policy, urls: [(Text, Url)], tokens: Path?) -> Servi
 
 // The same question has the same key in every try and every run, so that a service can charge for
 // it once. Asking again after an answer is a new question, or it could replay that answer.
-fn idempotency_key(request: Request) -> Text {
+pub fn idempotency_key(request: Request) -> Text {
   documents = applications.in_order(request.inputs)
   identity = json.encode((request.applicant, request.check, documents, request.replaces))
   codec.hex(sha256.sha256(identity))

@@ -216,3 +216,18 @@ test "as delays are learned and change under a crowd, just the right calls are m
   story.run_for(1h)
   expect story.audit.waiting() == 0 and story.run.desk.unanswered() == 0
 }
+
+test "as a rider goes back and forth between papers for days, just the right keys are sent" (
+  _run: Int,
+) {
+  set_time_limit(120s)
+  var story = Story()
+  for number in 0..20 {
+    papers = document_names.map(name => "{name}={sim.one_of(["good", "renewed"])}")
+    story.run.hand_in(samples.application("ann", "scooter", papers.join(" "), id: "{number}"))
+    story.run.down = Set.of(draw_some(check_names, 4))
+    story.run_for(sim.one_of([0s, 0s, 10s]))
+    story.run.now += sim.one_of([0s, 0s, 12h, 24h - 1us])
+    if Sim.below(3) == 0 { story.restart() }
+  }
+}
