@@ -2,10 +2,9 @@
 
 ## Open questions
 Each says what the worker does today, and what it could do in its place.
-1. **How long do the services keep an `Idempotency-Key`?** A call that was canceled or got no answer is repeated under its key, even months later. A service that still had its answer would replay it, and `valid_days` would count from the replay. The key could change after a day, at the risk of a second charge.
-2. **Should an applicant who is always met with an error be given up on, or shown to a person?** They aren't. A service that answers 422 to a document is called every five minutes for as long as the worker runs, and the applicant hears only `delayed`.
-3. **Should a failure expire if its check has no `valid_days`?** It doesn't. So if the check reads no documents, as a background check might, nothing that the applicant sends can have it run again.
-4. **How long should an applicant's file be kept?** It's kept for ever, with its document references, and nothing erases one.
+1. **Should an applicant who is always met with an error be given up on, or shown to a person?** They aren't. A service that answers 422 to a document is called every five minutes for as long as the worker runs, and the applicant hears only `delayed`.
+2. **Should a failure expire if its check has no `valid_days`?** It doesn't. So if the check reads no documents, as a background check might, nothing that the applicant sends can have it run again.
+3. **How long should an applicant's file be kept?** It's kept for ever, with its document references, and nothing erases one.
 
 ## Rules that must always hold
 1. The order of the checks never changes who qualifies.
@@ -18,6 +17,7 @@ Each says what the worker does today, and what it could do in its place.
 8. Once a service has answered, lapsed papers aren't paid for again while that failure can be reused.
 9. A reply counts only for the applicant, the check and the documents that it was asked for.
 10. Sending an old submission again never undoes a newer one.
+11. A key is never sent 24 hours or more after it was first sent, or once it has been answered.
 
 ## Other rules
 - The promise counts from when the worker reads the line. A resubmission gets a new promise, and its calls that are still in line for a busy service are planned again by it. An identical repeat of an unanswered submission keeps the old one, and is only acknowledged again.
@@ -32,6 +32,8 @@ Each says what the worker does today, and what it could do in its place.
 - After a call with no answer, that check rests for a second, doubling up to five minutes, while other checks and alternatives go ahead. There's no last try. So a service that can't read a document has to say "failed", and not send an error.
 - A service is hanging once `max_calls` of its calls in a row have timed out, and at least three. It still gets the calls that it has room for, but nobody waits in its line who has another check or alternative to go on with, even a dearer one.
 - Once the input has ended, a late application's check gets three tries in all, and is then left for the next run.
+- A key's 24 hours count from when the worker decides on its first call, by the worker's clock. If they run out between deciding on a later call and making it, that call isn't made. It counts as an error, and the next try has a new key.
+- An unanswered question keeps its key even if the same check answers about other documents in between.
 - An answer arrives when its call ends, by the worker's clock, however long the worker then takes to get to it.
 - A service that hasn't been heard from is expected to take its whole timeout, so the first applications may run more checks side by side. A canceled call teaches nothing of its delay.
 - Failure rates follow about the last 200 results, and delays the last 20. A check that's never needed is never tried just to learn about it.

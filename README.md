@@ -46,7 +46,7 @@ A line is old if its `id`, `vehicle` and `documents` all equal those of an earli
 | `valid_days` | How long a result can be reused. The default is no limit |
 | `max_calls` | How many calls the service takes at once. The default is 16 |
 
-A service gets a POST of `{"applicant","check","documents"}`, with an `Idempotency-Key`. A question that got no answer is repeated under the same key, and once a check has answered about an applicant, its next question has a new one. It answers 200 with `{"result":"passed"}` or `{"result":"failed"}`, and may add a `reason` and an RFC 3339 `valid_until`. Anything else is no answer, and is tried again, which includes a `valid_until` that isn't a time. For bearer tokens, give `run` the option `--tokens FILE`, with lines such as `https://checks.example TOKEN`. That has to be a regular file, and not a pipe.
+A service gets a POST of `{"applicant","check","documents"}`, with an `Idempotency-Key`. A question that was canceled or got no answer is repeated under the same key, through kills and restarts, until 24 hours after that key was first sent. Then it gets a new key, even if that means a second charge, as it does once it has been answered. The service answers 200 with `{"result":"passed"}` or `{"result":"failed"}`, and may add a `reason` and an RFC 3339 `valid_until`. Anything else is no answer, and is tried again, which includes a `valid_until` that isn't a time. For bearer tokens, give `run` the option `--tokens FILE`, with lines such as `https://checks.example TOKEN`. That has to be a regular file, and not a pipe.
 
 `valid_until` is when the documents that the check read lapse.
 - If it's at or before the moment that the answer arrives, the check has failed, even if the service said `passed`, and the report counts it so. The remedy has the check's `fix`, and then the service's reason after `failed`, or `(expired on 2026-12-01)`, with the date in UTC, after `passed`. That failure is reused until a document that it read is replaced, or the check's `valid_days` run out.
@@ -79,6 +79,7 @@ Each proof is about one step of the work, for the calls that return. None says t
 
 **Where a reply goes**
 - A call has just the documents of its own applicant that its check reads, and an id that no other call in that run gets. Its question goes to the client that's kept for that check, and the judgment comes back under that id.
+- The desk never asks for a call under a key that it first used 24 hours or more before. Asking a question forgets no younger key that's unanswered, and uses the question's own if it has one. Making the key, and keeping it across runs, are only tested.
 - A judgment is filed under the applicant, the check and the documents of the call with its id. It changes no other result, and no other check's record. A second reply, or one to a call that's no longer on the books, changes nothing.
 - Each file is under its own applicant's name, even when it's read back from the journal.
 
@@ -91,9 +92,9 @@ Each proof is about one step of the work, for the calls that return. None says t
 ## What's only tested
 - The code that joins those rules: feeding the plan its estimates, carrying out its steps, canceling a call whose document was replaced, the retries, the lines for busy or hanging services, and taking up the work after a restart. In [long drawn stories](src/stories.tests), [a slow model](src/audit.tests) follows every notice, call and cancellation, through resubmissions, expiry, outages, restarts and changes of policy, with checks that share documents.
 - By those stories, that every submission gets one answer, that no result is paid for again while it can be reused, even a lapsed one, and that a call goes beside another only if the open checks together could miss the promise, by the delays that are known as it's sent.
-- By those stories too, that a check that's too slow is only a last resort, and that a key which has been answered is never sent again.
+- By those stories too, that a check that's too slow is only a last resort, and that a key is sent again just while it's unanswered and under 24 hours old.
 - That each check's client has that check's URL and token, and that the queues between the tasks hand on a reply as it was, with the time that it arrived. In one test, 24 riders' replies overtake each other.
 - That lapsed papers raise the failure rate.
 - That the order is the cheapest, against a slow model, that a shared search gives the same order, and that the estimates follow the services. The promise is kept only as far as a service keeps to its estimate and has room for the calls.
-- That no acknowledged application is lost, and no question gets a second key, through simulated kills, power cuts and failing disks, and a real kill during a burst of 5,000.
+- That no acknowledged application is lost, and no question gets a second key within a day, through simulated kills, power cuts and failing disks, and a real kill during a burst of 5,000.
 - The wording of the fixes, the policy file, the report and the exit codes.

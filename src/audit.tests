@@ -37,10 +37,7 @@ fn topic_of(request: Request) -> Topic {
 
 // The keys that the services have seen. `unanswered` has the last one for each topic, until an
 // answer comes.
-type KeyBook {
-  first_sent: Map<Text, Moment> = Map(),
-  unanswered: Map<Topic, Text> = Map(),
-}
+type KeyBook { first_sent: Map<Text, Moment> = Map(), unanswered: Map<Topic, Text> = Map() }
 
 // A service can't replay an answer that the worker has had, or one that's a day old. Nor can it
 // charge twice in a day for one that the worker hasn't had.

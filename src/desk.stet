@@ -9,12 +9,13 @@ import ./learning { TrackRecord }
 import ./notices { Delayed, Notice, Received, Submission }
 import ./order { Rankings }
 import ./policies { Policy }
+import ./questions { Asking, Unanswered }
 import ./requirements
 
 pub type Stage = open | delayed | answered
 
 // What's saved of one applicant. `due` is when the latest submission's answer was promised.
-pub data File { dossier: Dossier, due: Moment, stage: Stage }
+pub data File { dossier: Dossier, due: Moment, stage: Stage, questions: Unanswered = Unanswered() }
 pub File is Bytes
 
 // What outlasts a run. The files are by applicant, and the records by check. `superseded` has each
@@ -31,8 +32,16 @@ pub spec fn Memory.is_filed_right(self) -> Bool {
   every applicant, file in @files { file.dossier.application.applicant == applicant }
 }
 
-// A call to make. `replaces` is the time of this check's last answer about the applicant, if any.
-pub data Request { id: Int, applicant: Text, check: Text, inputs: Documents, replaces: Moment? }
+// A call to make. `replaces` and `first_sent` tell its key from those of the same question at other
+// times.
+pub data Request {
+  id: Int,
+  applicant: Text,
+  check: Text,
+  inputs: Documents,
+  replaces: Moment?,
+  first_sent: Moment,
+}
 
 // What to do after a round of events. The files of the `changed` applicants have to be saved, and
 // so do the newly `superseded` submissions.
@@ -251,6 +260,7 @@ pub fn Desk.take_reply(edit self, id: Int, reply: Reply, took: Duration, arrived
   case.calls.swap_remove(check)
   if reply is :judged(_) {
     case.forget_setback(check)
+    @memory.files[applicant].questions.note_answer(check, inputs)
   } else {
     case.note_setback(check, arrived_at)
   }
@@ -274,8 +284,9 @@ pub fn Desk.end_input(edit self) {
   @to_review.extend(@cases.keys())
 }
 
-spec fn Desk.is_asking(self, request: Request) -> Bool {
+spec fn Desk.is_asking(self, request: Request, now: Moment) -> Bool {
   @requests.get(request.id) == request
+    and now - request.first_sent < 24h
     and @memory.files.get(request.applicant) is some(file)
     and @policy.checks.get(request.check) is some(check)
     and every name: Text {
@@ -295,14 +306,14 @@ spec fn Desk.is_due(self, notice: Notice, now: Moment) -> Bool {
   }
 }
 
-// Whether only the files' stages have changed, each change is due to be saved, and an application
-// has stopped waiting only if its answer is going out.
+// Whether only the files' stages and questions have changed, each change is due to be saved, and an
+// application has stopped waiting only if its answer is going out.
 spec fn Desk.accounts_for(self, effects: Effects, earlier: Memory, now: Moment) -> Bool {
   every applicant, before in earlier.files {
     @memory.files.get(applicant) is some(file)
       and identical(file.dossier, before.dossier)
       and file.due == before.due
-      and (file.stage == before.stage or effects.changed.has(applicant))
+      and (identical(file, before) or effects.changed.has(applicant))
       and (file.stage is not :answered
         or before.stage is :answered
         or (notices.answer(@policy, file.dossier, now) is some(answer)
@@ -317,8 +328,9 @@ spec fn Effects.includes(self, earlier: Effects) -> Bool {
 
 // Ends a round of events, and returns all that has to be done about them.
 pub fn Desk.settle(edit self, now: Moment) -> Effects {
-  // Each new call has its own applicant's documents, and is the request that its reply will find.
-  claim every request in result.requests { request.id < old @next_id or @is_asking(request) }
+  // Each new call has its own applicant's documents and a key that's under a day old, and is the
+  // request that its reply will find.
+  claim every request in result.requests { request.id < old @next_id or @is_asking(request, now) }
 
   // No notice is made up, and no application, notice or change is lost.
   claim every notice in result.notices {
@@ -353,7 +365,7 @@ pub fn Desk.settle(edit self, now: Moment) -> Effects {
 
   for check in @lines.keys() {
     invariant every request in @effects.requests {
-      request.id < old @next_id or @is_asking(request)
+      request.id < old @next_id or @is_asking(request, now)
     }
 
     @serve_line(check, now)
@@ -479,12 +491,20 @@ fn Desk.cancel(edit self, applicant: Str, check: Str) {
 }
 
 fn Desk.serve_line(edit self, name: Str, now: Moment) {
-  claim identical(@memory.files, old @memory.files) and identical(@policy, old @policy)
-  claim identical(@effects.notices, old @effects.notices)
-    and identical(@effects.changed, old @effects.changed)
+  claim identical(@effects.notices, old @effects.notices) and identical(@policy, old @policy)
+  claim every applicant in old @effects.changed { @effects.changed.has(applicant) }
+
+  // Only a file's questions change, and they're due to be saved.
+  claim every applicant, before in old @memory.files {
+    @memory.files.get(applicant) is some(file)
+      and identical(file, File { ..before, questions: file.questions })
+      and (identical(file, before) or @effects.changed.has(applicant))
+  }
+
   claim every id, _ in old @requests { @requests.has(id) }
   claim every request in @effects.requests {
-    (any earlier in old @effects.requests { identical(earlier, request) }) or @is_asking(request)
+    (any earlier in old @effects.requests { identical(earlier, request) })
+      or @is_asking(request, now)
   }
 
   check = @policy.checks[name]
@@ -493,20 +513,18 @@ fn Desk.serve_line(edit self, name: Str, now: Moment) {
     edit case = @cases.get(applicant) else continue
     if case.calls.get(name) is not some(:in_line) { continue }
 
-    dossier = @memory.files[applicant].dossier
-    request = Request {
-      id: @next_id,
-      applicant,
-      check: name,
-      inputs: check.inputs(dossier.application.documents),
-      replaces: dossier.last_answered(name),
-    }
+    edit file = @memory.files[applicant]
+    inputs = check.inputs(file.dossier.application.documents)
+    Asking { replaces, first_sent, .. } =
+      file.questions.ask(name, inputs, file.dossier.last_answered(name), now)
+    request = Request { id: @next_id, applicant, check: name, inputs, replaces, first_sent }
 
     @next_id += 1
     line.calls_out += 1
     case.calls[name] = :sent(request.id, now)
     @memory.records[name].count_call(check.price)
     @requests[request.id] = request
+    @effects.changed.add(applicant)
     @effects.requests.push(request)
   }
 }

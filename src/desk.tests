@@ -1,6 +1,7 @@
 import ./checks { Judgment }
 import ./rehearsal { Rehearsal }
 import ./samples { application }
+import ./services
 
 test "each rider gets only the checks that they need, one at a time" {
   var run = Rehearsal(samples.policy())
@@ -187,6 +188,19 @@ test "at the end of the input, a run finishes even if a service stays down" {
   next.settle()
   next.run_for(1m)
   expect next.statuses() == "approved" and next.sent.size == 1
+}
+
+test "a canceled question keeps its key for just 24 hours, whatever is asked in between" {
+  (gap, is_same) = each((24h - 1us, true), (24h, false))
+  var run = Rehearsal(samples.policy())
+  run.submit(application("ann", "bicycle", "passport"))
+  first = run.sent[0]
+  expect run.checks_for(application("ann", "bicycle", "passport=other", id: "2")) == "passport"
+
+  run.restart(samples.policy())
+  run.now += gap - 1h
+  expect run.checks_for(application("ann", "bicycle", "passport", id: "3")) == "passport"
+  expect (services.idempotency_key(run.sent[0]) == services.idempotency_key(first)) == is_same
 }
 
 // ## Learning

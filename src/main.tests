@@ -557,3 +557,22 @@ test "a rider isn't approved on an old pass that never reached the worker" {
     expect statuses(run_command(command).stdout, "b1") == "needs_fix"
   })
 }
+
+test "a key that runs out while its round is being saved isn't sent" {
+  with_bob_unanswered(() => {
+    first = Peers.keys[Peers.keys.size - 1]
+    before = Peers.keys.size
+    set_clock(monday_night + 24h - 5s)
+    process = start_command(command)
+    scenarios.wait(500ms)
+    expect Peers.keys[before..] == [first]
+
+    // The next try is planned after a second's rest.
+    scenarios.set_disk_fault(:slow(10s))
+    scenarios.wait(1m)
+    scenarios.set_disk_fault(:ok)
+    process.close_input()
+    expect process.wait_for_exit(1m) == 3
+    expect Peers.keys.size > before + 1 and not Peers.keys[before + 1..].has(first)
+  })
+}

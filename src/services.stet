@@ -39,11 +39,13 @@ pub fn Services.new(policy: Policy, urls: [(Text, Url)], tokens: Path?) -> Servi
   Services { clients }
 }
 
-// The same question has the same key in every try and every run, so that a service can charge for
-// it once. Asking again after an answer is a new question, or it could replay that answer.
+// The same question has the same key in every try and every run for a day, so that a service can
+// charge for it once. Asking again after an answer is a new question, or it could replay that
+// answer.
 pub fn idempotency_key(request: Request) -> Text {
   documents = applications.in_order(request.inputs)
-  identity = json.encode((request.applicant, request.check, documents, request.replaces))
+  times = (request.replaces, request.first_sent)
+  identity = json.encode((request.applicant, request.check, documents, times))
   codec.hex(sha256.sha256(identity))
 }
 

@@ -4,6 +4,7 @@ const request = Request {
   check: "passport",
   inputs: Map.of_pairs([("passport", "p1"), ("selfie", "s1")]),
   replaces: none,
+  first_sent: Moment.from_seconds(1_800_000_000),
 }
 
 fn reply_to(status: u16, body: Str) -> Reply {
@@ -36,4 +37,5 @@ test "a question's key changes only with the question" {
   expect idempotency_key(Request { ..request, check: "license" }) != key
   expect idempotency_key(Request { ..request, inputs: Map() }) != key
   expect idempotency_key(Request { ..request, replaces: Moment.epoch() }) != key
+  expect idempotency_key(Request { ..request, first_sent: request.first_sent + 24h }) != key
 }

@@ -8,6 +8,7 @@ import ./checks { Reply }
 import ./desk { Desk, Effects, Memory, Request }
 import ./journal { Journal }
 import ./notices { Invalid, Notice }
+import ./questions
 import ./services { Services }
 
 // The most events that are handled in one round. A burst of input then can't hold up the replies.
@@ -169,8 +170,15 @@ fn make_call(services: Services, request: Request) {
 
   // The desk waits for every call that it hasn't canceled, so even one that panics has a reply.
   reply = tasks.cancel_when(
-    () => tasks.isolated(() => services.ask(request)) catch tasks.StopReport(_) {
-      Reply.unusable("the call was stopped")
+    () => {
+      // The round took time to save.
+      if not questions.may_send(request.first_sent, Clock.now()) {
+        return Reply.unusable("its key ran out before the call was made")
+      }
+
+      tasks.isolated(() => services.ask(request)) catch tasks.StopReport(_) {
+        Reply.unusable("the call was stopped")
+      }
     },
     () => {
       _ = hung_up.derive(request.id).wait_until(forever, () => not Calls.is_wanted(request.id))
