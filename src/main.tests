@@ -172,6 +172,23 @@ test "a service that's slow or broken never fails an applicant" {
   })
 }
 
+test "each line about a call with no answer says whose it was" {
+  with_bureau(() => {
+    (response, line) = each(
+      (
+        FakeResponse { status: 422 },
+        `the insurance service gave no answer about bob: "status 422"`,
+      ),
+      (FakeResponse { delay_ms: 60_000 }, "the insurance service timed out on a call about bob"),
+    )
+    set_promise(1)
+    Peers.script("insurance", [response])
+    result = run_command(command, input: bob("b1", "i"))
+    expect statuses(result.stdout, "b1") == "received delayed" and result.exit_code == 3
+    expect result.stderr.lines().filter(each => each.contains("insurance")) == [line, line, line]
+  })
+}
+
 test "a policy with a mistake stops the worker before it reads anything" {
   with_bureau(() => {
     (right, wrong, message) = each(
