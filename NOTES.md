@@ -2,9 +2,8 @@
 
 ## Open questions
 Each says what the worker does today, and what it could do in its place.
-1. **Should an applicant who is always met with an error be given up on, or shown to a person?** They aren't. A service that answers 422 to a document is called every five minutes for as long as the worker runs, and the applicant hears only `delayed`.
-2. **Should a failure expire if its check has no `valid_days`?** It doesn't. So if the check reads no documents, as a background check might, nothing that the applicant sends can have it run again.
-3. **How long should an applicant's file be kept?** It's kept for ever, with its document references, and nothing erases one.
+1. **Should a check that's too slow be tried now and then?** It isn't, so it's seen to be quick again only through applicants who have nothing else. After an outage of a cheap service, those with a dearer alternative may go on paying for that. An occasional trial would end this sooner, at the price of a call or a late answer.
+2. **Should a call that's always canceled count as slow?** It doesn't, since it teaches no delay. If every rider has both papers, and a quick license always passes before a slow passport call ends, the passport is never heard from. It's then bought beside the license whenever its timeout could miss the promise. The time that a canceled call had run could count as the least that its service takes.
 
 ## Rules that must always hold
 1. The order of the checks never changes who qualifies.
@@ -29,7 +28,7 @@ Each says what the worker does today, and what it could do in its place.
 - A document that a resubmission leaves out is withdrawn. Changing only the vehicle invalidates nothing, since services aren't told it.
 - A missing document costs no call. It rules out the alternatives that need it, and is asked for if no other is left.
 - The work stops at the first requirement that can't be met. So which fix an applicant hears of first can depend on the order, and a resubmission may turn up another.
-- After a call with no answer, that check rests for a second, doubling up to five minutes, while other checks and alternatives go ahead. There's no last try. So a service that can't read a document has to say "failed", and not send an error.
+- After a call with no answer, that check rests for a second, doubling up to five minutes, while other checks and alternatives go ahead.
 - A service is hanging once `max_calls` of its calls in a row have timed out, and at least three. It still gets the calls that it has room for, but nobody waits in its line who has another check or alternative to go on with, even a dearer one.
 - Once the input has ended, a late application's check gets three tries in all, and is then left for the next run.
 - A key's 24 hours count from when the worker decides on its first call, by the worker's clock. If they run out between deciding on a later call and making it, that call isn't made. It counts as an error, and the next try has a new key.
@@ -41,4 +40,4 @@ Each says what the worker does today, and what it could do in its place.
 - A journal that was cut short, as by an unfinished copy, is used up to the cut, and the rest is lost, perhaps with no warning.
 - Results and records belong to a check's name, and outlast a change of its URL or price. Rename a check to start afresh. Unanswered applications are judged by the policy of the run that answers them.
 - The report's `spent` counts every call at its full price, even one that was canceled or repeated.
-- Every applicant's file is kept, on disk and in memory, where 50,000 sent in one burst take about 120 MB.
+- Every applicant's file and old submissions are kept in memory as well as on disk. 50,000 applicants sent in one burst take about 120 MB.

@@ -52,6 +52,11 @@ A service gets a POST of `{"applicant","check","documents"}`, with an `Idempoten
 - If it's at or before the moment that the answer arrives, the check has failed, even if the service said `passed`, and the report counts it so. The remedy has the check's `fix`, and then the service's reason after `failed`, or `(expired on 2026-12-01)`, with the date in UTC, after `passed`. That failure is reused until a document that it read is replaced, or the check's `valid_days` run out.
 - If it's later, the result is reused until then at most, and is asked for again when it's next needed.
 
+## What has no end
+- An applicant who is always met with an error is never given up on, and hears only `delayed`. So a service that can't read a document has to say "failed". Each timeout or unusable answer gets a line on standard error that names the check and the applicant.
+- A failure doesn't expire if its check has no `valid_days`, unless the service gave a `valid_until` that was still to come. Give `valid_days` to any check that reads no documents, since nothing that the applicant sends can have it run again.
+- Applicants' files are kept for ever, with the document references of every submission.
+
 ## How the order is chosen
 A check is open if some outcome of the others would leave it to decide the answer, and otherwise it's pointless. Finding that out is exact, and takes time that can double with each requirement whose alternatives all share checks with the same other one.
 
@@ -84,13 +89,14 @@ Each proof is about one step of the work, for the calls that return. None says t
 - Each file is under its own applicant's name, even when it's read back from the journal.
 
 **What applicants are told**
-- An acknowledgment, a delay and an answer each have the `id` and `applicant` of the submission on file, and `replaced` has those of the one that it replaced.
+- An acknowledgment, a delay and an answer each have the `id` and `applicant` of the submission on file, and `replaced` has those of the one that it replaced, or of the old line.
+- A submission becomes old exactly when a different one takes its place, and stays old for the rest of the run. An old one gets `replaced`, and changes nothing else. Matching a line to it, whatever the order of its documents, and keeping it across runs, are only tested.
 - There's a fix for each requirement that can't be met, and no other. It has a remedy for each alternative that the vehicle may use, which names exactly the documents that are missing from it or that one of its failed checks read.
 - What's acknowledged is on file, and marked to be saved. The end of a round stops it waiting only along with its answer, and a submission replaces it only with a notice to say so.
 - Each round is saved before its output is printed or its calls are made, and output is marked as delivered only after it's printed. That the save holds the round's changes is only tested.
 
 ## What's only tested
-- The code that joins those rules: feeding the plan its estimates, carrying out its steps, canceling a call whose document was replaced, the retries, the lines for busy or hanging services, and taking up the work after a restart. In [long drawn stories](src/stories.tests), [a slow model](src/audit.tests) follows every notice, call and cancellation, through resubmissions, expiry, outages, restarts and changes of policy, with checks that share documents.
+- The code that joins those rules: feeding the plan its estimates, carrying out its steps, canceling a call whose document was replaced, the retries, the lines for busy or hanging services, and taking up the work after a restart. In [long drawn stories](src/stories.tests), [a slow model](src/audit.tests) follows every notice, call and cancellation, through resubmissions, old lines, expiry, outages, restarts and changes of policy, with checks that share documents.
 - By those stories, that every submission gets one answer, that no result is paid for again while it can be reused, even a lapsed one, and that a call goes beside another only if the open checks together could miss the promise, by the delays that are known as it's sent.
 - By those stories too, that a check that's too slow is only a last resort, and that a key is sent again just while it's unanswered and under 24 hours old.
 - That each check's client has that check's URL and token, and that the queues between the tasks hand on a reply as it was, with the time that it arrived. In one test, 24 riders' replies overtake each other.

@@ -593,3 +593,44 @@ test "a key that runs out while its round is being saved isn't sent" {
     expect Peers.keys.size > before + 1 and not Peers.keys[before + 1..].has(first)
   })
 }
+
+// ## What needs no service
+
+test "with no call made, a repeated invalid line is refused twice, and a check may read nothing" {
+  policy = `{"answer_within_seconds": 1, "checks": {"passport": {`
+    + `"url": "http://127.0.0.1:8741/passport", "reads": ["passport"], "price_cents": 40, `
+    + `"fix": "Send it again.", "timeout_seconds": 10}, "license": {`
+    + `"url": "http://127.0.0.1:8741/license", "reads": ["license"], "price_cents": 90, `
+    + `"fix": "Send it again.", "timeout_seconds": 0.5}}, "requirements": [`
+    + `{"name": "identity", "any_of": [{"checks": ["passport"]}, {"checks": ["license"]}]}]}`
+  reading_nothing = `{"answer_within_seconds": 60, "checks": {"background": {`
+    + `"url": "http://127.0.0.1:8741/background", "reads": [], "price_cents": 300, `
+    + `"fix": "Send it again."}}, "requirements": [`
+    + `{"name": "record", "any_of": [{"checks": ["background"]}]}]}`
+  report = """
+    check     price  calls  spent  passed  failed  timeouts  errors  canceled  fail-rate  delay
+    passport   0.40      0   0.00       0       0         0       0         0          -      -
+    license    0.90      0   0.00       0       0         0       0         0          -      -
+
+    The order for a complete application, for as long as its checks pass:
+      any vehicle: passport
+
+    Applicants: 0. Waiting for an answer: 0.
+
+    """
+  scenarios.run(main, autostart: false, files: [("policy.json", policy)], () => {
+    line = `{"id":"1","applicant":"bob","vehicle":"bicycle","documents":{"passport":null}}` + "\n"
+    refusal = `{"status":"invalid","line":N,"error":"documents.passport is null"}` + "\n"
+    refused = run_command(command, input: line + line)
+    expect refused.exit_code == 1
+    expect refused.stdout == refusal.replace("N", "1") + refusal.replace("N", "2")
+    expect run_command(report_command) == CommandResult { stdout: report }
+
+    stopped = run_command("{command} --tokens tokens.txt")
+    expect stopped.exit_code == 2 and stopped.stdout == "" and stopped.stderr.contains("tokens")
+
+    write_file("policy.json", reading_nothing)
+    idle = run_command("run --policy policy.json --state fresh")
+    expect idle.exit_code == 0 and idle.stdout == ""
+  })
+}

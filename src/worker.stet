@@ -190,8 +190,10 @@ fn make_call(services: Services, request: Request) {
   arrived_at = Clock.now()
   match reply {
     :judged(_) => {}
-    :timed_out => Log.line("the {request.check} service timed out on a call about {request.applicant}")
-    :unusable(why) => Log.line("the {request.check} service gave no answer about {request.applicant}: {why}")
+    :timed_out =>
+      Log.line("the {request.check} service timed out on a call about {request.applicant}")
+    :unusable(why) =>
+      Log.line("the {request.check} service gave no answer about {request.applicant}: {why}")
   }
 
   _ = queue.put(inbox, :replied(request.id, reply, Clock.monotonic() - started, arrived_at))
