@@ -65,7 +65,9 @@ fn Conditions.allowance(self, check: Str) -> Duration {
   @records[check].allowance(@policy.checks[check].timeout)
 }
 
-fn Conditions.is_too_slow(self, check: Str) -> Bool { @records[check].is_too_slow(@policy.promise) }
+fn Conditions.is_too_slow(self, check: Str) -> Bool {
+  @records.get(check) is some(record) and record.is_too_slow(@policy.promise)
+}
 
 // Returns the calls that go on whatever the plan: those that have been paid for, or else the case's
 // next one. Any other is still in line, and is planned again. So is one in a stuck line, and one
@@ -82,6 +84,10 @@ fn Case.calls_to_keep(
     if call is :sent(_, _) and open.has(check) { result.has(check) }
   }
 
+  claim every check in result {
+    is_late or @calls.get(check) is some(:sent(_, _)) or not conditions.is_too_slow(check)
+  }
+
   useful = @calls.keys().filter(check => open.has(check))
   sent = useful.filter(check => @calls[check] is :sent(_, _))
   if not sent.is_empty() { return sent }
@@ -91,6 +97,24 @@ fn Case.calls_to_keep(
 
   quick = moving.filter(check => not conditions.is_too_slow(check))
   copy ranked.map(check => open[check]).filter(check => quick.has(check)).first_items(1)
+}
+
+// A check that's too slow can't keep the promise, so it goes last, and alone. Among such checks,
+// one that's in line keeps its place.
+fn Case.worth_starting(
+  self,
+  ready: [Ready],
+  open: [Text],
+  kept: [Text],
+  conditions: Conditions,
+) -> List<Ready> {
+  claim every each in result { ready.has(each) }
+  claim (kept.is_empty() and result.size <= 1)
+    or every each in result { not conditions.is_too_slow(open[each.check]) }
+
+  quick = ready.filter(each => not conditions.is_too_slow(open[each.check]))
+  if not quick.is_empty() or not kept.is_empty() { return quick }
+  copy ready.sorted_by(each => not @calls.has(open[each.check])).first_items(1)
 }
 
 // How much longer a call is expected to take, in milliseconds.
@@ -132,7 +156,7 @@ pub fn Case.next_step(
     }
   }
 
-  // Until the promised time, a check that's too slow is left in line only as the case's one call.
+  // Until the promised time, a check that's too slow is to be sent only as the case's one call.
   claim every check: Text, other: Text {
     if conditions.now < due
         and conditions.is_too_slow(check)
@@ -172,27 +196,31 @@ pub fn Case.next_step(
   // A stuck line is only for someone who has nothing else to go on with.
   moving = ready.filter(each => not conditions.stuck.has(open[each.check]))
   if not moving.is_empty() or not running.is_empty() { ready = moving }
+  if not is_late { ready = @worth_starting(ready, open, kept, conditions) }
 
-  // A check that's too slow can't keep the promise, so it goes last, and alone. One that's in line
-  // keeps its place.
-  if not is_late {
-    quick = ready.filter(each => not conditions.is_too_slow(open[each.check]))
-    if quick.is_empty() and running.is_empty() {
-      ready.sort_by(each => not @calls.has(open[each.check]))
-      ready.truncate(1)
-    } else {
-      ready = quick
-    }
-  }
-
+  spec offered = ready
   plan = pacing.plan(Situation { needs, estimates: odds, ready, running, time_left })
   if plan.review_in is some(wait) { alarms.push(now + Duration.from_ms(wait)) }
   if not is_late { alarms.push(due) }
 
   wanted = plan.start_now.map(check => open[check])
-  Step {
+  prove every check in wanted {
+    any each in offered { open[each.check] == check }
+  }
+
+  prove is_late
+    or (kept.is_empty() and every check in wanted { check == open[offered[0].check] })
+    or every check in wanted { not conditions.is_too_slow(check) }
+
+  step = Step {
     cancel: @calls.keys().filter(check => not kept.has(check) and not wanted.has(check)),
     start: wanted.filter(check => not @calls.has(check)),
     review_at: alarms.min(),
   }
+
+  prove every check: Text {
+    not @is_left_with(check, step) or kept.has(check) or wanted.has(check)
+  }
+
+  step
 }
