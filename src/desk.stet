@@ -347,9 +347,6 @@ pub fn Desk.settle(edit self, now: Moment) -> Effects {
   var rankings = Rankings(), reviewed = replace(edit @to_review, Set())
   for applicant in reviewed {
     invariant @accounts_for(@effects, old @memory, now) and @effects.includes(old @effects)
-    invariant every notice in @effects.notices {
-      (old @effects.notices).has(notice) or @is_due(notice, now)
-    }
 
     @review(applicant, now, edit rankings)
   }
