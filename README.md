@@ -80,17 +80,17 @@ Each proof is about one step of the work, for the calls that return. None says t
 - A check with no result is dropped as pointless exactly when no outcome of the others would let it change the verdict.
 - An application's next step starts only open checks, and none while it keeps a call for it. It takes a pointless check out of line, and cancels a call that's been sent exactly when its check is no longer open. Carrying out that step is only tested.
 - A plan starts a check beside another only if the rest, by the estimates that it's given, leave no time to spare one after another. It never puts a check off past its last chance to end in time. That leaves out a check that's resting after a call with no answer, whose service hangs or that's too slow, and any wait in line.
-- Until the promised time, a step starts a check that's too slow, or leaves it in line, only as that application's one call. That it lets a quicker check go first is only tested.
+- Until the promised time, a step starts a check that's too slow, or leaves it in line, only as that application's one call. Which checks are too slow, and that they let a quicker one go first, are only tested.
 
 **Where a reply goes**
 - A call has just the documents of its own applicant that its check reads, and an id that no other call in that run gets. Its question goes to the client that's kept for that check, and the judgment comes back under that id.
-- The desk never asks for a call under a key that it first used 24 hours or more before. Asking a question forgets no younger key that's unanswered, and uses the question's own if it has one. Making the key, and keeping it across runs, are only tested.
+- A call is asked for only with a key that's dated less than 24 hours before. Asking a question uses its own unanswered key if it has one that young, dates a new one from now if not, and forgets no other that young. Making the key from that date, and keeping it across runs, are only tested.
 - A judgment is filed under the applicant, the check and the documents of the call with its id. It changes no other result, and no other check's record. A second reply, or one to a call that's no longer on the books, changes nothing.
 - Each file is under its own applicant's name, even when it's read back from the journal.
 
 **What applicants are told**
 - An acknowledgment, a delay and an answer each have the `id` and `applicant` of the submission on file, and `replaced` has those of the one that it replaced, or of the old line.
-- A submission becomes old exactly when a different one takes its place, and stays old for the rest of the run. An old one gets `replaced`, and changes nothing else. Matching a line to it, whatever the order of its documents, and keeping it across runs, are only tested.
+- A line makes old just the submission whose place it takes, which stays old for the rest of the run. An old one gets `replaced`, and changes nothing else. Matching a line to it, whatever the order of its documents, and keeping it across runs, are only tested.
 - There's a fix for each requirement that can't be met, and no other. It has a remedy for each alternative that the vehicle may use, which names exactly the documents that are missing from it or that one of its failed checks read.
 - What's acknowledged is on file, and marked to be saved. The end of a round stops it waiting only along with its answer, and a submission replaces it only with a notice to say so.
 - Each round is saved before its output is printed or its calls are made, and output is marked as delivered only after it's printed. That the save holds the round's changes is only tested.

@@ -31,6 +31,7 @@ pub fn Unanswered.ask(
 
   // A key is never a day old, and until then it's neither forgotten nor changed.
   claim now - result.first_sent < 24h
+  claim (old @askings).has(result) or result.first_sent == now
   claim every earlier in old @askings {
     if now - earlier.first_sent < 24h {
       @askings.has(earlier) and (not earlier.is_of(check, inputs) or (old @askings).has(result))
