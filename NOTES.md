@@ -2,8 +2,9 @@
 
 ## Open questions
 Each says what the worker does today, and what it could do in its place.
-1. **Should a check that's too slow be tried now and then?** It isn't, so it's seen to be quick again only through applicants who have nothing else. After an outage of a cheap service, those with a dearer alternative may go on paying for that. An occasional trial would end this sooner, at the price of a call or a late answer.
-2. **Should a call that's always canceled count as slow?** It doesn't, since it teaches no delay. If every rider has both papers, and a quick license always passes before a slow passport call ends, the passport is never heard from. It's then bought beside the license whenever its timeout could miss the promise. The time that a canceled call had run could count as the least that its service takes.
+1. **Should failing a check that the policy has added end an approval at once?** It doesn't. The renewal fails, and the approval stands up to its `until`, since none of the passes that it rests on was replaced. It could end when that answer arrives.
+2. **Is an exact repeat of the approved line a resubmission?** It isn't, since it has no new `id`. It's answered again as before, but doesn't stop the renewal, and doesn't bring a second `renewal_failed` for the same `until`. It could start the approval afresh.
+3. **Which policy were couriers approved by, before approvals were kept?** Their files don't say, or even what the answer was. So one counts as approved if their latest submission was answered, and their passes on file meet the policy of the first run that sees them, leaving expiry aside. A policy that has changed since can add or miss a courier, and one whose latest submission isn't approved has no earlier approval. The centers' own records could settle those.
 
 ## Rules that must always hold
 1. The order of the checks never changes who qualifies.
@@ -17,6 +18,10 @@ Each says what the worker does today, and what it could do in its place.
 9. A reply counts only for the applicant, the check and the documents that it was asked for.
 10. Sending an old submission again never undoes a newer one.
 11. A key is never sent 24 hours or more after it was first sent, or once it has been answered.
+12. Nobody stays on the roster past the end of the passes that their approval rests on.
+13. A renewal never pays for a pass that's still good enough, or twice for one answer.
+14. A service that times out never fails a renewal or shortens an approval.
+15. A change of policy alone never moves an approval's `until`, and nor does a resubmission that isn't approved.
 
 ## Other rules
 - The promise counts from when the worker reads the line. A resubmission gets a new promise, and its calls that are still in line for a busy service are planned again by it. An identical repeat of an unanswered submission keeps the old one, and is only acknowledged again.
@@ -36,6 +41,15 @@ Each says what the worker does today, and what it could do in its place.
 - An answer arrives when its call ends, by the worker's clock, however long the worker then takes to get to it.
 - A service that hasn't been heard from is expected to take its whole timeout, so the first applications may run more checks side by side. A canceled call teaches nothing of its delay.
 - Failure rates follow about the last 200 results, and delays the last 20. A check that's never needed is never tried just to learn about it.
+- `until` always has a fraction of a second, as `answer_by` does.
+- A renewal has to outlast the `until` that `approved` or `renewed` gave, even once an answer has brought it forward. A later answer can put it back as far as that, unless it has already come.
+- If a renewal's answer ends the approval while another alternative is left, the courier gets `lapsed`, and then `renewed` if that one passes.
+- After a change of policy, only an answer that replaces a pass brings `until` forward, and never to before that answer's own end.
+- A late renewal buys again a pass that outlasted `until` but has ended since.
+- A renewal that's due as soon as its approval is given starts at once, and one that's due as soon as another ends follows it. So passes that end close together each get their own `renewed`.
+- A call that's been sent goes on if a resubmission or a renewal that takes over needs it too, even if that leaves a renewal with more than one.
+- A renewal that falls due after the input has ended is left for the next run, and doesn't affect the exit code. `lapsed` is printed for as long as the run lasts.
+- If the policy gains `renew_before_seconds`, approvals that ended without it get their `lapsed` and their renewal then.
 - After a crash, the last lines of output may be printed again.
 - A journal that was cut short, as by an unfinished copy, is used up to the cut, and the rest is lost, perhaps with no warning.
 - Results and records belong to a check's name, and outlast a change of its URL or price. Rename a check to start afresh. Unanswered applications are judged by the policy of the run that answers them.
