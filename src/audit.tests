@@ -138,15 +138,35 @@ fn Account.prospects(self, policy: Policy, now: Moment) -> Prospects {
   Prospects { answer: if open.is_empty() { qualifies[0] } else { none }, open: open.sorted() }
 }
 
+// Tries each moment at which a pass could end, for the first that leaves a requirement unmet.
+fn Account.covered_until(self, policy: Policy, now: Moment) -> Moment? {
+  var moments: List<Moment> = [now]
+  for name, receipt in @receipts {
+    if receipt.judgment.valid_until is some(end) { moments.push(end) }
+    if policy.checks[name].valid_for is some(span) { moments.push(receipt.at + span) }
+  }
+
+  moments.sorted().first_where(
+    at => at >= now and not policy.requirements.all(requirement => {
+      requirement.any_of.any(way => {
+        (way.vehicles == [] or way.vehicles.has(@application.vehicle))
+          and way.checks.all(name => @standing(name, policy, at) == true)
+      })
+    })
+  )
+}
+
 // ## Following a round
 
 fn Account.label(self) -> Text { "{@application.id} {@application.applicant}" }
+
+fn shown(until: Moment?) -> Text { until.map(end => "{end}") else "for ever" }
 
 fn summary(notice: Notice) -> Text {
   match notice {
     :received(to) => "received {to.id} {to.applicant} {to.answer_by}"
     :delayed(to) => "delayed {to.id} {to.applicant} {to.waiting_for.sorted()}"
-    :approved(to) => "approved {to.id} {to.applicant}"
+    :approved(to) => "approved {to.id} {to.applicant} {shown(to.until)}"
     :replaced(to) => "replaced {to.id} {to.applicant}"
     :invalid(_) => "invalid"
     :needs_fix(to) => {
@@ -211,7 +231,10 @@ fn Audit.review(edit self, applicant: Str, now: Moment) -> List<Text> {
 
   Prospects { answer, open } = account.prospects(@policy, now)
   if answer is some(qualifies) {
-    @told.push("{if qualifies { "approved" } else { "needs_fix" }} {account.label()}")
+    until = shown(account.covered_until(@policy, now))
+    @told.push(
+      if qualifies { "approved {account.label()} {until}" } else { "needs_fix {account.label()}" }
+    )
     account.is_waiting = false
   } else if now >= account.due and not account.is_delayed {
     @told.push("delayed {account.label()} {open}")

@@ -100,7 +100,9 @@ test "a resubmission's new promise ends the old one's hurry" {
   expect run.checks_of("ann") == ["license", "insurance"]
     and run.checks_of("cy").has("registration")
   run.run_for(1m)
-  expect run.notices.has(:approved(notices.submission(application("ann", "scooter", id: "2"))))
+  expect run.notices.any(
+    notice => notice is :approved(to) and (to.id, to.applicant) == ("2", "ann")
+  )
 }
 
 test "a resubmission keeps its place in line for its next check" {
@@ -143,7 +145,8 @@ test "a busy service has a line, and one that hangs holds up nobody else" {
 
   run.submit(application("ann", "bicycle"))
   run.run_for(1s)
-  expect run.notices.last() == Notice.approved(notices.submission(application("ann", "bicycle")))
+  expect run.notices.last()
+    == Notice.approved(notices.Approved { id: "1", applicant: "ann", until: run.now + 720h })
 }
 
 test "a crowd isn't kept in line for a service that hangs, when another would do" {

@@ -77,10 +77,22 @@ pub fn Dossier.record(edit self, check: Str, inputs: Documents, reply: Reply, at
 }
 
 // The inputs are compared again here, since the policy may have changed what the check reads.
+fn CheckResult.is_about(self, check: Check, documents: Documents) -> Bool {
+  check.reads.all(name => @inputs.get(name) == documents.get(name))
+}
+
 fn CheckResult.is_valid(self, check: Check, documents: Documents, now: Moment) -> Bool {
   if @judgment.on_arrival(@at).valid_until is some(end) and now >= end { return false }
   if check.valid_for is some(span) and now - @at >= span { return false }
-  check.reads.all(name => @inputs.get(name) == documents.get(name))
+  @is_about(check, documents)
+}
+
+// Returns a check's result if it's a pass of the documents on offer, even one that has ended.
+pub fn Dossier.pass(self, name: Str, check: Check) -> read CheckResult? {
+  kept = try @results.get(name)
+  if not check.reads.all(document => @application.documents.has(document)) { return none }
+  if not kept.is_about(check, @application.documents) { return none }
+  if kept.judgment.on_arrival(kept.at).has_passed { kept } else { none }
 }
 
 // Returns what the judgment that's on file for a check counts as, if it can still be used.

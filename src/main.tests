@@ -90,6 +90,10 @@ fn bob(id: Str, insurance: Str) -> Text {
     + "\n"
 }
 
+fn passed_until(date: Str) -> FakeResponse {
+  FakeResponse { body: `{"result":"passed","valid_until":"DT00:00:00Z"}`.replace("D", date) }
+}
+
 // Returns the statuses that one submission was given, in order.
 fn statuses(output: Str, id: Str) -> Text {
   var found = List<Text>()
@@ -229,8 +233,10 @@ test "an application that an outage left waiting is answered by the next run" {
     set_peer("bureau", :status(503))
     expect run_command(command, input: ann).exit_code == 3
     set_peer("bureau", :ok)
-    expect run_command(command)
-      == CommandResult { stdout: `{"status":"approved","id":"a1","applicant":"ann"}` + "\n" }
+    Peers.script("passport", [passed_until("2027-12-01")])
+    approval =
+      `{"status":"approved","id":"a1","applicant":"ann","until":"2027-12-01T00:00:00.000Z"}`
+    expect run_command(command) == CommandResult { stdout: approval + "\n" }
   })
 }
 

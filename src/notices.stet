@@ -1,6 +1,7 @@
 // What the sign-up centers are told.
 import json { Json }
 import ./applications { Application }
+import ./approvals
 import ./dossiers { Dossier }
 import ./policies { Policy }
 import ./requirements { Alternative, Requirement }
@@ -10,7 +11,7 @@ import ./requirements { Alternative, Requirement }
 pub type Notice =
   | received(Received)
   | delayed(Delayed)
-  | approved(Submission)
+  | approved(Approved)
   | needs_fix(NeedsFix)
   | replaced(Submission)
   | invalid(Invalid)
@@ -20,6 +21,7 @@ pub Notice is Json { tag = :member("status") }
 pub data Submission { id: Text, applicant: Text }
 pub data Received { id: Text, applicant: Text, answer_by: Moment }
 pub data Delayed { id: Text, applicant: Text, waiting_for: List<Text> }
+pub data Approved { id: Text, applicant: Text, until: Moment? }
 pub data NeedsFix { id: Text, applicant: Text, fixes: List<Fix> }
 pub data Invalid { line: Int, error: Text }
 
@@ -136,7 +138,11 @@ pub fn answer(policy: Policy, dossier: Dossier, now: Moment) -> Notice? {
   findings = dossier.findings(policy.checks, now)
   match requirements.verdict(policy.requirements, findings) {
     :undecided => none
-    :approved => :approved(submission(dossier.application))
+    :approved => :approved(Approved {
+      id: dossier.application.id,
+      applicant: dossier.application.applicant,
+      until: approvals.end_of_passes(policy, dossier, now),
+    })
     :needs_fix => {
       unmet = policy.requirements.filter(requirement => not requirement.is_possible(findings))
       fixes = unmet.map(requirement => fix_for(requirement, policy, dossier, now))

@@ -12,11 +12,18 @@ fn answer_with(application: Application, judgments: [(Str, Judgment)] = []) -> T
   json.encode(answer(policy, dossier, Moment.epoch()) else return "no answer")
 }
 
-test "an approval names the submission" {
+test "an approval names the submission, and says when it ends" {
   rider = samples.application("ann", "bicycle")
   expect answer_with(rider) == "no answer"
   expect answer_with(rider, [("passport", Judgment { has_passed: true })])
-    == `{"status":"approved","id":"1","applicant":"ann"}`
+    == `{"status":"approved","id":"1","applicant":"ann","until":"1970-01-31T00:00:00.000Z"}`
+}
+
+test "an approval that never ends has no until" {
+  var policy = samples.policy()
+  policy.requirements.remove(0)
+  notice = answer(policy, Dossier(samples.application("ann", "bicycle")), Moment.epoch())
+  expect json.encode(notice) == `{"status":"approved","id":"1","applicant":"ann"}`
 }
 
 test "a fix has the policy's advice and the service's reason, for each alternative" {

@@ -1,0 +1,47 @@
+// How long an approval lasts. An end is a `Moment?`, which is none if it never comes.
+import ./dossiers { Dossier }
+import ./policies { Policy }
+import ./requirements { Alternative, Requirement }
+
+fn sooner(a: Moment?, b: Moment?) -> Moment? {
+  first = a else return b
+  min(first, b else first)
+}
+
+fn later(a: Moment?, b: Moment?) -> Moment? { max(try a, try b) }
+
+// Each of these returns the first moment, from `from` on, at which the passes on file won't do.
+
+fn end_of_pass(name: Str, policy: Policy, dossier: Dossier, from: Moment) -> Moment? {
+  check = policy.checks[name]
+  pass = dossier.pass(name, check) else return from
+  later(from, sooner(pass.judgment.valid_until, check.valid_for.map(span => pass.at + span)))
+}
+
+fn end_of_way(way: Alternative, policy: Policy, dossier: Dossier, from: Moment) -> Moment? {
+  if not way.allows(dossier.application.vehicle) { return from }
+
+  var end: Moment? = none
+  for name in way.checks { end = sooner(end, end_of_pass(name, policy, dossier, from)) }
+  end
+}
+
+fn end_of_requirement(
+  requirement: Requirement,
+  policy: Policy,
+  dossier: Dossier,
+  from: Moment,
+) -> Moment? {
+  var end: Moment? = from
+  for way in requirement.any_of { end = later(end, end_of_way(way, policy, dossier, from)) }
+  end
+}
+
+pub fn end_of_passes(policy: Policy, dossier: Dossier, from: Moment) -> Moment? {
+  var end: Moment? = none
+  for requirement in policy.requirements {
+    end = sooner(end, end_of_requirement(requirement, policy, dossier, from))
+  }
+
+  end
+}
