@@ -1,7 +1,21 @@
-// How long an approval lasts. An end is a `Moment?`, which is none if it never comes.
+// An approval, and how long it lasts. An end is a `Moment?`, which is none if it never comes.
+import bytes { Bytes }
+import ./applications { Application }
 import ./dossiers { Dossier }
 import ./policies { Policy }
 import ./requirements { Alternative, Requirement }
+
+// It outlasts its submission and its results, which a resubmission may replace.
+pub data Approval { id: Text, vehicle: Text, until: Moment? }
+pub Approval is Bytes
+
+pub fn Approval.new(application: Application, until: Moment?) -> Approval {
+  Approval { id: application.id, vehicle: application.vehicle, until }
+}
+
+pub fn Approval.stands(self, now: Moment) -> Bool { is_before(now, @until) }
+
+fn is_before(at: Moment, end: Moment?) -> Bool { not (end is some(last) and last <= at) }
 
 fn sooner(a: Moment?, b: Moment?) -> Moment? {
   first = a else return b

@@ -2,6 +2,7 @@
 // be done. It uses no ports, so a test can play the services and the clock.
 import bytes { Bytes }
 import ./applications { Application, Documents, Identity }
+import ./approvals { Approval }
 import ./cases { Case, Conditions }
 import ./checks { Check, Reply }
 import ./dossiers { CheckResult, Dossier }
@@ -15,7 +16,15 @@ import ./requirements
 pub type Stage = open | delayed | answered
 
 // What's saved of one applicant. `due` is when the latest submission's answer was promised.
-pub data File { dossier: Dossier, due: Moment, stage: Stage, questions: Unanswered = Unanswered() }
+// `approval` is the last that they were given, which may be an earlier submission's.
+pub data File {
+  dossier: Dossier,
+  due: Moment,
+  stage: Stage,
+  questions: Unanswered = Unanswered(),
+  approval: Approval? = none,
+}
+
 pub File is Bytes
 
 // What outlasts a run. The files are by applicant, and the records by check. `superseded` has each
@@ -393,6 +402,10 @@ fn Desk.review(edit self, applicant: Str, now: Moment, edit rankings: Rankings) 
   if notices.answer(@policy, file.dossier, now) is some(answer) {
     for check in @cases[applicant].calls.keys() { @cancel(applicant, check) }
     @cases.swap_remove(applicant)
+    if answer is :approved(to) {
+      @memory.files[applicant].approval = Approval(file.dossier.application, to.until)
+    }
+
     return @announce(applicant, :answered, answer)
   }
 

@@ -1,5 +1,6 @@
 // courier-checks run --policy FILE --state FOLDER [--tokens FILE]
 // courier-checks report --policy FILE --state FOLDER
+// courier-checks roster --policy FILE --state FOLDER
 //
 // Reads courier applications from standard input, has outside services check them, and writes the
 // answers to standard output.
@@ -7,10 +8,11 @@ import cli
 import client
 import io
 import settings
-import ./desk { Desk }
+import ./desk { Desk, Memory }
 import ./journal
 import ./policies { Policy, PolicyFile }
 import ./report
+import ./roster
 import ./services { Services }
 import ./worker
 
@@ -24,6 +26,7 @@ data Options {
 type Command =
   | run(RunOptions)  // answer the applications on standard input
   | report           // show what has been learned, and the order that follows from it
+  | roster           // list the couriers whose approval stands now
 
 data RunOptions {
   tokens: cli.File?,  // a line for each service that wants a token: its origin, and the token
@@ -72,14 +75,15 @@ fn run(state: Path, tokens: Path?) -> u8 {
   if summary.invalid_lines > 0 { exit_invalid_input } else { 0 }
 }
 
-fn show_report(state: Path) -> u8 {
+// Prints a view of the state, and changes nothing.
+fn show(state: Path, render: fn(Policy, Memory) -> Text) -> u8 {
   policy = read_policy_file().policy() catch e { return stop(exit_cannot_start, "{e}") }
   memory = journal.read(state) catch e {
     if e.cause is not :missing { return stop(exit_cannot_start, "{e}") }
     return stop(exit_cannot_start, "no worker has run in {state.display()} yet")
   }
 
-  text = report.render(policy, memory)
+  text = render(policy, memory)
   io.write_stdout(text) catch e { return stop(exit_interrupted, "{e}") }
   0
 }
@@ -88,6 +92,7 @@ fn main() -> u8 {
   options = cli.read<Options>("courier-checks") catch e { return cli.report(e) }
   match options.command {
     :run(run_options) => run(options.state.path(), run_options.tokens?.path())
-    :report => show_report(options.state.path())
+    :report => show(options.state.path(), report.render)
+    :roster => show(options.state.path(), (_, memory) => roster.render(memory, Clock.now()))
   }
 }

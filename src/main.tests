@@ -1,6 +1,7 @@
 // These tests run the real main against fake services, on a simulated machine.
 import json
 import sim
+import time
 import server/scenarios {
   Behavior, CommandResult, FakeResponse, PeerRequest, Peers, becomes_true, peer_address,
   run_command, set_peer, set_peer_behavior, start_command, write_file,
@@ -76,6 +77,7 @@ fn with_bureau(scene: fn()) {
 
 const command = "run --policy policy.json --state state"
 const report_command = "report --policy policy.json --state state"
+const roster_command = "roster --policy policy.json --state state"
 
 const ann = `{"id":"a1","applicant":"ann","vehicle":"bicycle",`
   + `"documents":{"passport":"p","selfie":"s"}}`
@@ -278,9 +280,9 @@ test "whatever fails, no acknowledged application is lost, misjudged or charged 
   })
 }
 
-test "a report says so if no worker has run" {
+test "a report or a roster says so if no worker has run" {
   with_bureau(() => {
-    expect run_command(report_command)
+    expect run_command(each(report_command, roster_command))
       == CommandResult { exit_code: 2, stderr: "courier-checks: no worker has run in state yet\n" }
   })
 }
@@ -638,5 +640,51 @@ test "with no call made, a repeated invalid line is refused twice, and a check m
     write_file("policy.json", reading_nothing)
     idle = run_command("run --policy policy.json --state fresh")
     expect idle.exit_code == 0 and idle.stdout == ""
+  })
+}
+
+// ## Approvals that end
+
+// Midnight UTC on a day of 2027, such as "03-24".
+fn on(day: Str) -> Moment {
+  time.parse("2027-{day}T00:00:00Z") else panic("it isn't a date")
+}
+
+// Returns each line's values, apart from a promise or fixes, and with just the day of its `until`.
+fn digest(output: Str) -> List<Text> {
+  output.lines().map(line => {
+    parsed = json.parse(line) catch e { panic("a line isn't JSON: {e}") }
+    var words = ["status", "applicant", "id", "vehicle"].filter_map(name => {
+      parsed.at(name).as_text().map(word => copy word)
+    })
+
+    if parsed.at("until").as_text() is some(until) { words.push(copy until[5..10]) }
+    words.join(" ")
+  })
+}
+
+fn roster_now() -> List<Text> {
+  result = run_command(roster_command)
+  expect result.exit_code == 0 and result.stderr == ""
+  digest(result.stdout)
+}
+
+test "a courier leaves the roster when their papers run out, with or without a worker" {
+  with_bureau(() => {
+    set_promise(60)
+    set_clock(on("03-01"))
+    Peers.script("insurance", [passed_until("2027-03-20")])
+    worker = start_command(command)
+    worker.type_text(bob("1", "i"))
+    scenarios.wait(5s)
+    if each(true, false) { worker.close_input() }
+
+    set_clock(on("03-20") - 5s)
+    line = `{"applicant":"bob","id":"1","vehicle":"scooter","until":"2027-03-20T00:00:00.000Z"}`
+    expect run_command(roster_command) == CommandResult { stdout: line + "\n" }
+    scenarios.wait(10s)
+    expect roster_now() == []
+    expect digest(worker.stdout()) == ["received bob 1", "approved bob 1 03-20"]
+    expect Peers.asked.size == 3
   })
 }

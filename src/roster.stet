@@ -1,0 +1,26 @@
+// Lists the couriers whose approval stands.
+import json { Json }
+import ./desk { Memory }
+
+data Courier is Json { applicant: Text, id: Text, vehicle: Text, until: Moment? }
+
+fn couriers(memory: Memory, now: Moment) -> List<Courier> {
+  var listed = List<Courier>()
+  for applicant, file in memory.files {
+    if file.approval is some(approval) and approval.stands(now) {
+      listed.push(Courier {
+        applicant,
+        id: approval.id,
+        vehicle: approval.vehicle,
+        until: approval.until,
+      })
+    }
+  }
+
+  listed.sort_by(courier => courier.applicant[..])
+  listed
+}
+
+pub fn render(memory: Memory, now: Moment) -> Text {
+  couriers(memory, now).map(courier => "{json.encode(courier)}\n").join("")
+}
