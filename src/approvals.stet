@@ -13,6 +13,12 @@ pub fn Approval.new(application: Application, until: Moment?) -> Approval {
   Approval { id: application.id, vehicle: application.vehicle, until }
 }
 
+// Returns the approval that the passes on file add up to, even if it has ended.
+pub fn from_passes(policy: Policy, dossier: Dossier) -> Approval? {
+  until = end_of_passes(policy, dossier, Moment.epoch())
+  if until == Moment.epoch() { none } else { Approval(dossier.application, until) }
+}
+
 pub fn Approval.stands(self, now: Moment) -> Bool { is_before(now, @until) }
 
 fn is_before(at: Moment, end: Moment?) -> Bool { not (end is some(last) and last <= at) }

@@ -16,16 +16,25 @@ import ./requirements
 pub type Stage = open | delayed | answered
 
 // What's saved of one applicant. `due` is when the latest submission's answer was promised.
-// `approval` is the last that they were given, which may be an earlier submission's.
+// `approval` is the last that they were given, which may be an earlier submission's. It isn't known
+// in a file that was saved before approvals were kept.
 pub data File {
   dossier: Dossier,
   due: Moment,
   stage: Stage,
   questions: Unanswered = Unanswered(),
   approval: Approval? = none,
+  is_approval_known: Bool = false,
 }
 
 pub File is Bytes
+
+// An older file doesn't say what its answer was, but only an approval leaves passes that meet every
+// requirement.
+pub fn File.last_approval(self, policy: Policy) -> Approval? {
+  if @is_approval_known { return @approval }
+  if @stage is :answered { approvals.from_passes(policy, @dossier) } else { none }
+}
 
 // What outlasts a run. The files are by applicant, and the records by check. `superseded` has each
 // submission that another has followed. It's apart from the files, which are saved whole at every
@@ -124,7 +133,15 @@ pub fn Desk.new(take policy: Policy, take memory: Memory) -> Desk {
     if not desk.memory.records.has(name) { desk.memory.records[name] = TrackRecord() }
   }
 
-  for applicant, file in desk.memory.files {
+  for applicant in desk.memory.files.keys() {
+    // This is saved, so that no later policy changes it.
+    edit file = desk.memory.files[applicant]
+    if not file.is_approval_known {
+      file.approval = file.last_approval(desk.policy)
+      file.is_approval_known = true
+      desk.effects.changed.add(applicant)
+    }
+
     if file.stage is not :answered {
       desk.cases[applicant] = Case()
       desk.to_review.add(applicant)
@@ -194,7 +211,7 @@ pub fn Desk.submit(edit self, application: Application, now: Moment) {
 
   applicant = application.applicant
   edit file = @memory.files.get_or_insert_by(applicant, () => {
-    File { dossier: Dossier(application), due: now, stage: :answered }
+    File { dossier: Dossier(application), due: now, stage: :answered, is_approval_known: true }
   })
 
   if file.dossier.application != application {

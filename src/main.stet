@@ -93,6 +93,7 @@ fn main() -> u8 {
   match options.command {
     :run(run_options) => run(options.state.path(), run_options.tokens?.path())
     :report => show(options.state.path(), report.render)
-    :roster => show(options.state.path(), (_, memory) => roster.render(memory, Clock.now()))
+    :roster =>
+      show(options.state.path(), (policy, memory) => roster.render(policy, memory, Clock.now()))
   }
 }

@@ -688,3 +688,30 @@ test "a courier leaves the roster when their papers run out, with or without a w
     expect Peers.asked.size == 3
   })
 }
+
+// The last build that kept no approvals wrote this on 1 March. It approved Bob, and refused Cy's
+// insurance.
+const before_approvals = embed "before_approvals/"
+
+fn with_older_state(scene: fn()) {
+  with_bureau(() => {
+    for (name, contents) in before_approvals { write_file("state/{name}", contents) }
+    scene()
+  })
+}
+
+test "an older build's approval ends with its passes, which the first run fixes for good" {
+  with_older_state(() => {
+    set_clock(on("03-10"))
+    journal = scenarios.read_file_bytes("state/journal.0")
+    expect roster_now() == ["bob 1 scooter 03-31"]
+    expect scenarios.read_file_bytes("state/journal.0") == journal
+
+    first = run_command(command)
+    expect first.exit_code == 0 and first.stdout == "" and Peers.asked.is_empty()
+    write_file("policy.json", policy_text().replace(`"valid_days": 30`, `"valid_days": 60`))
+    expect roster_now() == ["bob 1 scooter 03-31"]
+    set_clock(on("04-05"))
+    expect roster_now() == []
+  })
+}

@@ -1,13 +1,14 @@
 // Lists the couriers whose approval stands.
 import json { Json }
 import ./desk { Memory }
+import ./policies { Policy }
 
 data Courier is Json { applicant: Text, id: Text, vehicle: Text, until: Moment? }
 
-fn couriers(memory: Memory, now: Moment) -> List<Courier> {
+fn couriers(policy: Policy, memory: Memory, now: Moment) -> List<Courier> {
   var listed = List<Courier>()
   for applicant, file in memory.files {
-    if file.approval is some(approval) and approval.stands(now) {
+    if file.last_approval(policy) is some(approval) and approval.stands(now) {
       listed.push(Courier {
         applicant,
         id: approval.id,
@@ -21,6 +22,6 @@ fn couriers(memory: Memory, now: Moment) -> List<Courier> {
   listed
 }
 
-pub fn render(memory: Memory, now: Moment) -> Text {
-  couriers(memory, now).map(courier => "{json.encode(courier)}\n").join("")
+pub fn render(policy: Policy, memory: Memory, now: Moment) -> Text {
+  couriers(policy, memory, now).map(courier => "{json.encode(courier)}\n").join("")
 }
