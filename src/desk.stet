@@ -1,6 +1,7 @@
 // All of the worker's state. It's told what has happened and what time it is, and says what should
 // be done. It uses no ports, so a test can play the services and the clock.
 import bytes { Bytes }
+import ./agenda { Agenda }
 import ./applications { Application, Documents, Identity }
 import ./approvals { Approval }
 import ./cases { Case, Conditions }
@@ -86,10 +87,6 @@ fn Line.is_stuck(self, check: Check) -> Bool {
   @is_hanging(check) and @calls_out + @waiting.size >= check.max_calls
 }
 
-data Alarm { at: Moment, applicant: Text }
-
-fn rings_first(a: Alarm, b: Alarm) -> Bool { a.at < b.at }
-
 pub type Desk {
   policy: Policy,
   pub readonly memory: Memory,
@@ -97,9 +94,7 @@ pub type Desk {
   requests: Map<Int, Request> = Map(),
   next_id: Int = 0,
   lines: Map<Text, Line> = Map(),
-  // An entry in `alarms` counts only while it's its applicant's time in `review_times`.
-  alarms: Heap<Alarm> = Heap(),
-  review_times: Map<Text, Moment> = Map(),
+  case_reviews: Agenda = Agenda(),
   to_review: Set<Text> = Set(),
   is_input_over: Bool = false,
   effects: Effects = Effects {},
@@ -365,11 +360,7 @@ pub fn Desk.settle(edit self, now: Moment) -> Effects {
 
   claim @accounts_for(result, old @memory, now) and result.includes(old @effects)
 
-  while @alarms.peek() is some(first) and first.at <= now {
-    alarm = @alarms.pop(rings_first) else panic("it was just there")
-    if @review_times.get(alarm.applicant) == alarm.at { @to_review.add(alarm.applicant) }
-  }
-
+  @to_review.extend(@case_reviews.take_due(now))
   var rankings = Rankings(), reviewed = replace(edit @to_review, Set())
   for applicant in reviewed {
     invariant @accounts_for(@effects, old @memory, now) and @effects.includes(old @effects)
@@ -398,11 +389,11 @@ pub fn Desk.settle(edit self, now: Moment) -> Effects {
 }
 
 // When to call `settle` again if nothing happens first.
-pub fn Desk.next_alarm(self) -> Moment? { @alarms.peek()?.at }
+pub fn Desk.next_alarm(self) -> Moment? { @case_reviews.next_alarm() }
 
 // Whether a run whose input is over has done all that it can.
 pub fn Desk.is_finished(self) -> Bool {
-  @is_input_over and @requests.is_empty() and @review_times.is_empty()
+  @is_input_over and @requests.is_empty() and @case_reviews.is_empty()
 }
 
 pub fn Desk.unanswered(self) -> Int { @cases.size }
@@ -414,11 +405,11 @@ fn Desk.review(edit self, applicant: Str, now: Moment, edit rankings: Rankings) 
     (old @effects.notices).has(notice) or @is_due(notice, now)
   }
 
-  last_time = @review_times.swap_remove(applicant)
   file = @memory.files[applicant]
   if notices.answer(@policy, file.dossier, now) is some(answer) {
     for check in @cases[applicant].calls.keys() { @cancel(applicant, check) }
     @cases.swap_remove(applicant)
+    @case_reviews.set(applicant, none)
     if answer is :approved(to) {
       @memory.files[applicant].approval = Approval(file.dossier.application, to.until)
     }
@@ -448,10 +439,7 @@ fn Desk.review(edit self, applicant: Str, now: Moment, edit rankings: Rankings) 
     @lines[check].waiting.push_back(applicant)
   }
 
-  if step.review_at is some(at) {
-    @review_times[applicant] = at
-    if last_time != at { @alarms.push(Alarm { at, applicant }, rings_first) }
-  }
+  @case_reviews.set(applicant, step.review_at)
 }
 
 // A call may have joined its line before the delays were known. So each that's about to be sent
