@@ -715,3 +715,40 @@ test "an older build's approval ends with its passes, which the first run fixes 
     expect roster_now() == []
   })
 }
+
+test "with no call made, the roster is empty, and renew_before_seconds has its limits" {
+  policy = `{"answer_within_seconds": 60, "renew_before_seconds": 604800, "checks": {"license": {`
+    + `"url": "http://127.0.0.1:8741/license", "reads": ["license"], "price_cents": 90, `
+    + `"fix": "Send a current license."}, "insurance": {`
+    + `"url": "http://127.0.0.1:8741/insurance", "reads": ["insurance"], "price_cents": 120, `
+    + `"valid_days": 30, "fix": "Send a current certificate."}}, "requirements": [`
+    + `{"name": "cover", "any_of": [{"vehicles": ["bicycle"]}, `
+    + `{"vehicles": ["scooter"], "checks": ["license", "insurance"]}]}]}`
+  report = """
+    check      price  calls  spent  passed  failed  timeouts  errors  canceled  fail-rate  delay
+    license     0.90      0   0.00       0       0         0       0         0          -      -
+    insurance   1.20      0   0.00       0       0         0       0         0          -      -
+
+    The order for a complete application, for as long as its checks pass:
+      bicycle: no checks
+      scooter: license, insurance
+
+    Applicants: 0. Waiting for an answer: 0.
+
+    """
+  scenarios.run(main, autostart: false, files: [("policy.json", policy)], () => {
+    input = `{"id":"1","applicant":"bob","vehicle":"scooter","documents":{"insurance":null}}`
+    refusal = `{"status":"invalid","line":1,"error":"documents.insurance is null"}`
+    first = run_command(command, input: input + "\n")
+    expect first.exit_code == 1 and first.stdout == refusal + "\n"
+    expect run_command(roster_command) == CommandResult {}
+    expect run_command(report_command) == CommandResult { stdout: report }
+
+    for (seconds, exit_code) in [("2591999", 0), ("0.001", 0), ("2592000", 2), ("0", 2)] {
+      write_file("policy.json", policy.replace("604800", seconds))
+      result = run_command("run --policy policy.json --state {seconds}")
+      expect result.exit_code == exit_code and result.stdout == ""
+      expect result.stderr.contains("renew_before_seconds") == (exit_code == 2)
+    }
+  })
+}

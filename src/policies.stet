@@ -7,8 +7,14 @@ import ./applications { Name }
 import ./checks { Cents, Check }
 import ./requirements { Requirement }
 
-// Every check that a requirement names is in `checks`.
-pub data Policy { promise: Duration, checks: Map<Text, Check>, requirements: List<Requirement> }
+// Every check that a requirement names is in `checks`. `renew_before` is how long before its end an
+// approval is renewed, if it is at all.
+pub data Policy {
+  promise: Duration,
+  renew_before: Duration? = none,
+  checks: Map<Text, Check>,
+  requirements: List<Requirement>,
+}
 
 type Span = time.Seconds where 1ms <= it <= 8760h, "must be from a millisecond to a year"
 type Positive = Int where 1 <= it <= 1_000_000
@@ -25,6 +31,7 @@ data CheckEntry is Json {
 
 pub type PolicyFile {
   answer_within_seconds: Span,
+  renew_before_seconds: Span? = none,
   checks: Map<Text, CheckEntry>,
   requirements: List<Requirement>,
 }
@@ -37,6 +44,7 @@ pub table Mistake   | message: LogLine {
   empty_alternative | "an alternative has no vehicles and no checks, so everyone would meet it"
   unknown_check     | "a requirement names this check, but it isn't in \"checks\""
   bad_url           | "its url isn't an http or https address"
+  renewed_too_soon  | "renew_before_seconds has to be shorter than its valid_days"
 }
 
 // `subject` is the requirement or the check that has the mistake.
@@ -64,6 +72,13 @@ fn validate(policy: Policy) {
       }
     }
   }
+
+  // Otherwise a pass would be due for renewal as soon as it was bought.
+  for name, check in policy.checks {
+    if policy.renew_before is some(lead) and check.valid_for is some(span) and lead >= span {
+      fail BadPolicy { subject: name, mistake: :renewed_too_soon }
+    }
+  }
 }
 
 fn CheckEntry.check(self) -> Check {
@@ -80,6 +95,7 @@ fn CheckEntry.check(self) -> Check {
 pub fn PolicyFile.policy(self) -> Policy {
   policy = Policy {
     promise: @answer_within_seconds,
+    renew_before: @renew_before_seconds,
     checks: Map.of_pairs(@checks.map((name, entry) => (name, entry.check()))),
     requirements: @requirements,
   }
