@@ -5,8 +5,9 @@ import ./dossiers { Dossier }
 import ./policies { Policy }
 import ./requirements { Alternative, Requirement }
 
-// It outlasts its submission and its results, which a resubmission may replace.
-pub data Approval { id: Text, vehicle: Text, until: Moment? }
+// It outlasts its submission and its results, which a resubmission may replace. `has_lapsed` is
+// whether its end has been announced.
+pub data Approval { id: Text, vehicle: Text, until: Moment?, has_lapsed: Bool = false }
 pub Approval is Bytes
 
 pub fn Approval.new(application: Application, until: Moment?) -> Approval {
@@ -19,11 +20,16 @@ pub fn from_passes(policy: Policy, dossier: Dossier) -> Approval? {
   if until == Moment.epoch() { none } else { Approval(dossier.application, until) }
 }
 
-pub fn Approval.stands(self, now: Moment) -> Bool { is_before(now, @until) }
+pub fn Approval.stands(self, now: Moment) -> Bool { not @has_lapsed and is_before(now, @until) }
+
+// When the clock alone will next call for something to be done.
+pub fn Approval.next_date(self) -> Moment? {
+  if @has_lapsed { none } else { @until }
+}
 
 fn is_before(at: Moment, end: Moment?) -> Bool { not (end is some(last) and last <= at) }
 
-fn sooner(a: Moment?, b: Moment?) -> Moment? {
+pub fn sooner(a: Moment?, b: Moment?) -> Moment? {
   first = a else return b
   min(first, b else first)
 }

@@ -1,12 +1,14 @@
 // A slow model that follows a desk round by round, and says which notices, calls and cancellations
 // the rules allow. It's written from README.md and NOTES.md, and calls none of the desk's helpers.
 // It takes the keys and the learned delays as they come, and checks what's done with them.
+import json
 import ./applications { Application }
 import ./checks { Judgment, Reply }
 import ./desk { Memory, Request }
 import ./notices { Notice }
 import ./policies { Policy }
 import ./rehearsal { Round }
+import ./roster
 import ./services
 
 data Receipt { request: Request, judgment: Judgment, at: Moment }
@@ -14,6 +16,9 @@ data Receipt { request: Request, judgment: Judgment, at: Moment }
 fn Receipt.arrived_lapsed(self) -> Bool { @judgment.valid_until is some(end) and end <= @at }
 
 fn Receipt.is_a_pass(self) -> Bool { @judgment.has_passed and not @arrived_lapsed() }
+
+// An approval, and whether its end has been announced.
+data Badge { id: Text, vehicle: Text, until: Moment?, has_lapsed: Bool = false }
 
 // `troubles` has when each check's latest call ended, if that brought no answer.
 data Account {
@@ -23,6 +28,7 @@ data Account {
   is_delayed: Bool = false,
   receipts: Map<Text, Receipt> = Map(),
   troubles: Map<Text, Moment> = Map(),
+  badge: Badge? = none,
 }
 
 data Tally { calls: Int = 0, cents: Int = 0, passes: Int = 0, failures: Int = 0 }
@@ -92,6 +98,22 @@ pub fn Audit.expect_records(self, memory: Memory) {
     expect (record.calls, record.spent_cents) == (tally.calls, tally.cents)
     expect (record.passes, record.failures) == (tally.passes, tally.failures)
   }
+}
+
+pub fn Audit.expect_roster(self, memory: Memory, now: Moment) {
+  var lines = ""
+  for applicant in @accounts.keys().sorted() {
+    badge = @accounts[applicant].badge else continue
+    if badge.until is some(end) and end <= now { continue }
+    line =
+      json.object().put("applicant", applicant).put("id", badge.id).put("vehicle", badge.vehicle)
+    lines.add(
+      if badge.until is some(end) { line.put("until", end).finish() } else { line.finish() }
+    )
+    lines.add("\n")
+  }
+
+  expect roster.render(@policy, memory, now) == lines
 }
 
 // ## What's known of an applicant
@@ -168,6 +190,7 @@ fn summary(notice: Notice) -> Text {
     :delayed(to) => "delayed {to.id} {to.applicant} {to.waiting_for.sorted()}"
     :approved(to) => "approved {to.id} {to.applicant} {shown(to.until)}"
     :replaced(to) => "replaced {to.id} {to.applicant}"
+    :lapsed(to) => "lapsed {to.id} {to.applicant}"
     :invalid(_) => "invalid"
     :needs_fix(to) => {
       expect to.fixes.all(fix => fix.any_of.all(remedy => not remedy.message.is_blank()))
@@ -196,7 +219,13 @@ fn Audit.note_submission(edit self, application: Application, at: Moment) {
     if account.is_waiting { @told.push("replaced {account.label()}") }
     var receipts = account.receipts
     receipts.retain((_, receipt) => not is_outdated(receipt.request, application))
-    account = Account { application, due: at + @policy.promise, is_waiting: true, receipts }
+    account = Account {
+      application,
+      due: at + @policy.promise,
+      is_waiting: true,
+      receipts,
+      badge: account.badge,
+    }
   }
 
   @told.push("received {account.label()} {account.due}")
@@ -227,13 +256,32 @@ fn Audit.note_reply(edit self, id: Int, reply: Reply, at: Moment) {
 // Returns the checks that the applicant is still waiting for.
 fn Audit.review(edit self, applicant: Str, now: Moment) -> List<Text> {
   edit account = @accounts[applicant]
+  if @policy.renew_before is not none and edit account.badge is some(badge) {
+    if badge.until is some(end) and end <= now and not badge.has_lapsed {
+      @told.push("lapsed {badge.id} {applicant}")
+      badge.has_lapsed = true
+    }
+  }
+
   if not account.is_waiting { return [] }
 
   Prospects { answer, open } = account.prospects(@policy, now)
   if answer is some(qualifies) {
-    until = shown(account.covered_until(@policy, now))
+    until = account.covered_until(@policy, now)
+    if qualifies {
+      account.badge = Badge {
+        id: account.application.id,
+        vehicle: account.application.vehicle,
+        until,
+      }
+    }
+
     @told.push(
-      if qualifies { "approved {account.label()} {until}" } else { "needs_fix {account.label()}" }
+      if qualifies {
+        "approved {account.label()} {shown(until)}"
+      } else {
+        "needs_fix {account.label()}"
+      }
     )
     account.is_waiting = false
   } else if now >= account.due and not account.is_delayed {

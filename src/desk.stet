@@ -94,7 +94,9 @@ pub type Desk {
   requests: Map<Int, Request> = Map(),
   next_id: Int = 0,
   lines: Map<Text, Line> = Map(),
+  // A run whose input is over waits for the first of these, and not for the second.
   case_reviews: Agenda = Agenda(),
+  approval_reviews: Agenda = Agenda(),
   to_review: Set<Text> = Set(),
   is_input_over: Bool = false,
   effects: Effects = Effects {},
@@ -118,7 +120,7 @@ pub type Desk {
     }
   }
 
-// Takes up the applications that an earlier run left unanswered.
+// Takes up the applications that an earlier run left unanswered, and the approvals that it gave.
 pub fn Desk.new(take policy: Policy, take memory: Memory) -> Desk {
   proved require memory.is_filed_right()
 
@@ -139,6 +141,8 @@ pub fn Desk.new(take policy: Policy, take memory: Memory) -> Desk {
 
     if file.stage is not :answered {
       desk.cases[applicant] = Case()
+      desk.to_review.add(applicant)
+    } else if desk.policy.renew_before is not none and file.approval is not none {
       desk.to_review.add(applicant)
     }
   }
@@ -361,6 +365,7 @@ pub fn Desk.settle(edit self, now: Moment) -> Effects {
   claim @accounts_for(result, old @memory, now) and result.includes(old @effects)
 
   @to_review.extend(@case_reviews.take_due(now))
+  @to_review.extend(@approval_reviews.take_due(now))
   var rankings = Rankings(), reviewed = replace(edit @to_review, Set())
   for applicant in reviewed {
     invariant @accounts_for(@effects, old @memory, now) and @effects.includes(old @effects)
@@ -389,7 +394,9 @@ pub fn Desk.settle(edit self, now: Moment) -> Effects {
 }
 
 // When to call `settle` again if nothing happens first.
-pub fn Desk.next_alarm(self) -> Moment? { @case_reviews.next_alarm() }
+pub fn Desk.next_alarm(self) -> Moment? {
+  approvals.sooner(@case_reviews.next_alarm(), @approval_reviews.next_alarm())
+}
 
 // Whether a run whose input is over has done all that it can.
 pub fn Desk.is_finished(self) -> Bool {
@@ -405,6 +412,26 @@ fn Desk.review(edit self, applicant: Str, now: Moment, edit rankings: Rankings) 
     (old @effects.notices).has(notice) or @is_due(notice, now)
   }
 
+  @review_lapse(applicant, now)
+  if @memory.files[applicant].stage is not :answered {
+    @review_application(applicant, now, edit rankings)
+  }
+
+  if @policy.renew_before is not none and @memory.files[applicant].approval is some(approval) {
+    @approval_reviews.set(applicant, approval.next_date())
+  }
+}
+
+fn Desk.review_lapse(edit self, applicant: Str, now: Moment) {
+  edit approval = @memory.files[applicant].approval else return
+  if @policy.renew_before is none or approval.has_lapsed or approval.stands(now) { return }
+
+  approval.has_lapsed = true
+  @effects.changed.add(applicant)
+  @effects.notices.push(:lapsed(Submission { id: approval.id, applicant }))
+}
+
+fn Desk.review_application(edit self, applicant: Str, now: Moment, edit rankings: Rankings) {
   file = @memory.files[applicant]
   if notices.answer(@policy, file.dossier, now) is some(answer) {
     for check in @cases[applicant].calls.keys() { @cancel(applicant, check) }

@@ -370,6 +370,7 @@ test "whatever the prices, delays and outages, each submission gets one answer, 
       :needs_fix(to) => expect unanswered.swap_remove(to.id) == false
       :replaced(to) => expect unanswered.swap_remove(to.id) is not none
       :received(_) | :delayed(_) | :invalid(_) => {}
+      :lapsed(_) => panic("this policy has no renewals")
     }
   }
 

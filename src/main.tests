@@ -3,8 +3,8 @@ import json
 import sim
 import time
 import server/scenarios {
-  Behavior, CommandResult, FakeResponse, PeerRequest, Peers, becomes_true, peer_address,
-  run_command, set_peer, set_peer_behavior, start_command, write_file,
+  Behavior, CommandResult, FakeResponse, HostProcess, PeerRequest, Peers, becomes_true,
+  peer_address, run_command, set_peer, set_peer_behavior, start_command, write_file,
 }
 
 with scenarios
@@ -750,5 +750,49 @@ test "with no call made, the roster is empty, and renew_before_seconds has its l
       expect result.exit_code == exit_code and result.stdout == ""
       expect result.stderr.contains("renew_before_seconds") == (exit_code == 2)
     }
+  })
+}
+
+// The demo's policy, with a promise of a minute, and renewals seven days ahead.
+fn set_renewals() {
+  terms = `"answer_within_seconds": 60, "renew_before_seconds": 604800`
+  write_file("policy.json", policy_text().replace(`"answer_within_seconds": 5`, terms))
+}
+
+// Moves the date on to a minute after midnight, and gives a worker time to notice.
+fn go_to(day: Str) {
+  set_clock(on(day) + 1m)
+  scenarios.wait(5s)
+}
+
+// Returns a worker that read this line on 1 March, and is still running.
+fn worker_with(line: Str) -> HostProcess {
+  set_renewals()
+  set_clock(on("03-01"))
+  worker = start_command(command)
+  worker.type_text(line)
+  scenarios.wait(5s)
+  worker
+}
+
+test "an approval whose resubmission needs a fix lapses once, on its day or in the next run" {
+  with_bureau(() => {
+    worker = worker_with(bob("1", "i"))
+    worker.type_text(bob("2", "bad"))
+    go_to("03-30")
+    expect roster_now() == ["bob 1 scooter 03-31"]
+    before = worker.stdout()
+    expect digest(before)[2..] == ["received bob 2", "needs_fix bob 2"]
+
+    is_running = each(true, false)
+    if not is_running { worker.signal(:kill) }
+    go_to("03-31")
+    worker.signal(:kill)
+    _ = worker.wait_for_exit(1s)
+    line = `{"status":"lapsed","id":"1","applicant":"bob"}` + "\n"
+    expect (worker.stdout(), run_command(command).stdout)
+      == if is_running { (before + line, "") } else { (before, line) }
+    expect run_command(command) == CommandResult {}
+    expect roster_now() == [] and Peers.asked.size == 4
   })
 }

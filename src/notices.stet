@@ -7,13 +7,14 @@ import ./policies { Policy }
 import ./requirements { Alternative, Requirement }
 
 // A submission gets `received`, perhaps `delayed`, and then one of the next three. An old one
-// that's sent again gets only `replaced`.
+// that's sent again gets only `replaced`. An approved one may get `lapsed` later.
 pub type Notice =
   | received(Received)
   | delayed(Delayed)
   | approved(Approved)
   | needs_fix(NeedsFix)
   | replaced(Submission)
+  | lapsed(Submission)
   | invalid(Invalid)
 
 pub Notice is Json { tag = :member("status") }

@@ -138,6 +138,7 @@ pub fn Rehearsal.statuses(self) -> Text {
     :approved(_) => "approved"
     :needs_fix(_) => "needs_fix"
     :replaced(_) => "replaced"
+    :lapsed(_) => "lapsed"
     :invalid(_) => "invalid"
   })
 

@@ -49,6 +49,7 @@ pub fn draw_policy() -> Policy {
     check.valid_for = if Sim.below(3) == 0 { none } else { 24h * (1 + Sim.below(2)) }
   }
 
+  if Sim.below(3) > 0 { policy.renew_before = sim.one_of([1m, 1h, 24h - 1m]) }
   policy
 }
 
@@ -124,6 +125,7 @@ fn Story.run_for(edit self, span: Duration) {
   @run.run_for(span)
   for round in replace(edit @run.rounds, []) { @audit.follow(round) }
   @audit.expect_records(@run.saved)
+  @audit.expect_roster(@run.saved, @run.now)
 }
 
 // The worker is killed, and now and then the next one has another policy.

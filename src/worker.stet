@@ -14,6 +14,9 @@ import ./services { Services }
 // The most events that are handled in one round. A burst of input then can't hold up the replies.
 const round_size = 64
 
+// An alarm can be weeks away, and a wait doesn't notice if the clock is set or the machine sleeps.
+const longest_wait = 1s
+
 type Event =
   | submitted(Application)
   | unreadable(Invalid)
@@ -70,7 +73,7 @@ fn manage(edit desk: Desk, edit journal: Journal) -> Summary {
     carry_out(effects, desk.memory, edit journal)
     if desk.is_finished() { break }
 
-    wait = desk.next_alarm().map(at => at - Clock.now()) else forever
+    wait = desk.next_alarm().map(at => min(at - Clock.now(), longest_wait)) else forever
     _ = tasks.limit_waits(max(wait, 1ms), () => queue.wait_for_item(inbox))
     for event in queue.drain(inbox) {
       match event {
