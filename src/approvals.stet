@@ -5,13 +5,29 @@ import ./dossiers { Dossier }
 import ./policies { Policy }
 import ./requirements { Alternative, Requirement }
 
+// A renewal is `to_come` even while it's under way. A resubmission has it `stopped`.
+pub type Renewal = to_come | failed | stopped
+
 // It outlasts its submission and its results, which a resubmission may replace. `has_lapsed` is
 // whether its end has been announced.
-pub data Approval { id: Text, vehicle: Text, until: Moment?, has_lapsed: Bool = false }
+pub data Approval {
+  id: Text,
+  vehicle: Text,
+  until: Moment?,
+  renewal: Renewal = :to_come,
+  has_lapsed: Bool = false,
+}
+
 pub Approval is Bytes
 
 pub fn Approval.new(application: Application, until: Moment?) -> Approval {
   Approval { id: application.id, vehicle: application.vehicle, until }
+}
+
+// A line that's only repeated, and is given the same end, doesn't have its renewal fail twice.
+pub fn Approval.after(last: Approval?, application: Application, until: Moment?) -> Approval {
+  has_failed = last is some(before) and before.renewal is :failed and before.until == until
+  Approval { ..Approval(application, until), renewal: if has_failed { :failed } else { :to_come } }
 }
 
 // Returns the approval that the passes on file add up to, even if it has ended.
@@ -22,9 +38,18 @@ pub fn from_passes(policy: Policy, dossier: Dossier) -> Approval? {
 
 pub fn Approval.stands(self, now: Moment) -> Bool { not @has_lapsed and is_before(now, @until) }
 
+fn Approval.renewal_date(self, policy: Policy) -> Moment? {
+  if @renewal is :to_come { (try @until) - (try policy.renew_before) } else { none }
+}
+
+// Returns the time that a renewal has to outlast, if one is due by `now`.
+pub fn Approval.to_outlast(self, policy: Policy, now: Moment) -> Moment? {
+  if is_before(now, @renewal_date(policy)) { none } else { @until }
+}
+
 // When the clock alone will next call for something to be done.
-pub fn Approval.next_date(self) -> Moment? {
-  if @has_lapsed { none } else { @until }
+pub fn Approval.next_date(self, policy: Policy, now: Moment) -> Moment? {
+  [@renewal_date(policy), @until].filter_map(date => date).filter(date => date > now).min()
 }
 
 fn is_before(at: Moment, end: Moment?) -> Bool { not (end is some(last) and last <= at) }

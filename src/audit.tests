@@ -17,10 +17,18 @@ fn Receipt.arrived_lapsed(self) -> Bool { @judgment.valid_until is some(end) and
 
 fn Receipt.is_a_pass(self) -> Bool { @judgment.has_passed and not @arrived_lapsed() }
 
-// An approval, and whether its end has been announced.
-data Badge { id: Text, vehicle: Text, until: Moment?, has_lapsed: Bool = false }
+// An approval, whether its end has been announced, and what has become of its renewal.
+data Badge {
+  id: Text,
+  vehicle: Text,
+  until: Moment?,
+  has_lapsed: Bool = false,
+  has_failed: Bool = false,
+  is_stopped: Bool = false,
+}
 
-// `troubles` has when each check's latest call ended, if that brought no answer.
+// `troubles` has when each check's latest call ended, if that brought no answer. `outlasting` is
+// the time that a renewal's passes have to outlast, while one is under way.
 data Account {
   application: Application,
   due: Moment,
@@ -29,6 +37,7 @@ data Account {
   receipts: Map<Text, Receipt> = Map(),
   troubles: Map<Text, Moment> = Map(),
   badge: Badge? = none,
+  outlasting: Moment? = none,
 }
 
 data Tally { calls: Int = 0, cents: Int = 0, passes: Int = 0, failures: Int = 0 }
@@ -69,7 +78,7 @@ pub type Audit {
   tallies: Map<Text, Tally> = Map(),
   keys: KeyBook = KeyBook {},
   timeouts_in_a_row: Map<Text, Int> = Map(),
-  is_input_over: Bool = false,
+  input_ended_at: Moment? = none,
   told: List<Text> = [],
   canceled: List<Int> = [],
 }
@@ -78,7 +87,11 @@ pub fn Audit.new(policy: Policy) -> Audit { Audit { policy } }
 
 pub fn Audit.waiting(self) -> Int { @accounts.count((_, account) => account.is_waiting) }
 
-pub fn Audit.note_end_of_input(edit self) { @is_input_over = true }
+pub fn Audit.renewing(self) -> Int {
+  @accounts.count((_, account) => account.outlasting is not none)
+}
+
+pub fn Audit.note_end_of_input(edit self, at: Moment) { @input_ended_at = at }
 
 pub fn Audit.note_restart(edit self, policy: Policy) {
   self = Audit {
@@ -135,13 +148,25 @@ fn Account.standing(self, name: Str, policy: Policy, now: Moment) -> Bool? {
   receipt.is_a_pass()
 }
 
+// The same, by the stricter rules of a renewal if one is under way.
+fn Account.counts_as(self, name: Str, policy: Policy, now: Moment) -> Bool? {
+  if @outlasting is some(until)
+      and @receipts.get(name) is some(receipt)
+      and @standing(name, policy, receipt.at) == true {
+    if receipt.judgment.valid_until is some(end) and end <= until { return false }
+    return @standing(name, policy, max(now, until))
+  }
+
+  @standing(name, policy, now)
+}
+
 // `answer` is whether they qualify, if that's sure. `open` has the checks that could change it.
 data Prospects { answer: Bool?, open: List<Text> }
 
 // Tries every way that the unknown checks could turn out.
 fn Account.prospects(self, policy: Policy, now: Moment) -> Prospects {
-  passed = policy.checks.keys().filter(name => @standing(name, policy, now) == true)
-  unknown = policy.checks.keys().filter(name => @standing(name, policy, now) is none)
+  passed = policy.checks.keys().filter(name => @counts_as(name, policy, now) == true)
+  unknown = policy.checks.keys().filter(name => @counts_as(name, policy, now) is none)
   qualifies = List.filled_by(1 << unknown.size, bits => {
     policy.requirements.all(requirement => requirement.any_of.any(way => {
       (way.vehicles == [] or way.vehicles.has(@application.vehicle)) and way.checks.all(name => {
@@ -180,6 +205,9 @@ fn Account.covered_until(self, policy: Policy, now: Moment) -> Moment? {
 
 // ## Following a round
 
+// A renewal has no promise.
+fn Account.is_promised(self, now: Moment) -> Bool { @is_waiting and now < @due }
+
 fn Account.label(self) -> Text { "{@application.id} {@application.applicant}" }
 
 fn shown(until: Moment?) -> Text { until.map(end => "{end}") else "for ever" }
@@ -190,6 +218,11 @@ fn summary(notice: Notice) -> Text {
     :delayed(to) => "delayed {to.id} {to.applicant} {to.waiting_for.sorted()}"
     :approved(to) => "approved {to.id} {to.applicant} {shown(to.until)}"
     :replaced(to) => "replaced {to.id} {to.applicant}"
+    :renewed(to) => "renewed {to.id} {to.applicant} {shown(to.until)}"
+    :renewal_failed(to) => {
+      expect not to.fixes.is_empty()
+      "renewal_failed {to.id} {to.applicant} {shown(to.until)}"
+    }
     :lapsed(to) => "lapsed {to.id} {to.applicant}"
     :invalid(_) => "invalid"
     :needs_fix(to) => {
@@ -215,6 +248,10 @@ fn Audit.note_submission(edit self, application: Application, at: Moment) {
   }
 
   @submissions.push(application)
+  if account.application != application and edit account.badge is some(badge) {
+    badge = Badge { ..badge, has_failed: false, is_stopped: true }
+  }
+
   if not account.is_waiting or account.application != application {
     if account.is_waiting { @told.push("replaced {account.label()}") }
     var receipts = account.receipts
@@ -253,9 +290,14 @@ fn Audit.note_reply(edit self, id: Int, reply: Reply, at: Moment) {
   }
 }
 
+fn Account.approve(edit self, until: Moment?) {
+  @badge = Badge { id: @application.id, vehicle: @application.vehicle, until }
+}
+
 // Returns the checks that the applicant is still waiting for.
 fn Audit.review(edit self, applicant: Str, now: Moment) -> List<Text> {
   edit account = @accounts[applicant]
+  account.outlasting = none
   if @policy.renew_before is not none and edit account.badge is some(badge) {
     if badge.until is some(end) and end <= now and not badge.has_lapsed {
       @told.push("lapsed {badge.id} {applicant}")
@@ -263,34 +305,54 @@ fn Audit.review(edit self, applicant: Str, now: Moment) -> List<Text> {
     }
   }
 
-  if not account.is_waiting { return [] }
+  var open = if account.is_waiting { @review_application(applicant, now) } else { [] }
+  if not @accounts[applicant].is_waiting { open = @review_renewal(applicant, now) }
+  @cancel_where(applicant, call => not open.has(call.check))
+  open
+}
 
+fn Audit.review_application(edit self, applicant: Str, now: Moment) -> List<Text> {
+  edit account = @accounts[applicant]
   Prospects { answer, open } = account.prospects(@policy, now)
-  if answer is some(qualifies) {
+  if answer == true {
     until = account.covered_until(@policy, now)
-    if qualifies {
-      account.badge = Badge {
-        id: account.application.id,
-        vehicle: account.application.vehicle,
-        until,
-      }
+    @told.push("approved {account.label()} {shown(until)}")
+    if not (account.badge is some(badge) and badge.has_failed and badge.until == until) {
+      account.approve(until)
     }
-
-    @told.push(
-      if qualifies {
-        "approved {account.label()} {shown(until)}"
-      } else {
-        "needs_fix {account.label()}"
-      }
-    )
-    account.is_waiting = false
+  } else if answer == false {
+    @told.push("needs_fix {account.label()}")
   } else if now >= account.due and not account.is_delayed {
     @told.push("delayed {account.label()} {open}")
     account.is_delayed = true
   }
 
-  @cancel_where(applicant, call => not open.has(call.check))
+  account.is_waiting = answer is none
   open
+}
+
+fn Audit.review_renewal(edit self, applicant: Str, now: Moment) -> List<Text> {
+  edit account = @accounts[applicant]
+  account.outlasting = none
+  lead = @policy.renew_before else return []
+  badge = account.badge else return []
+  end = badge.until else return []
+  if badge.has_failed or badge.is_stopped or now + lead < end { return [] }
+  if @input_ended_at is some(at) and at + lead < end { return [] }
+
+  account.outlasting = end
+  Prospects { answer, open } = account.prospects(@policy, now)
+  if answer is none { return open }
+  if answer == true {
+    until = account.covered_until(@policy, now)
+    @told.push("renewed {account.label()} {shown(until)}")
+    account.approve(until)
+  } else {
+    @told.push("renewal_failed {account.label()} {shown(badge.until)}")
+    account.badge = Badge { ..badge, has_failed: true }
+  }
+
+  @review_renewal(applicant, now)
 }
 
 fn Audit.has_room(self, check: Str) -> Bool {
@@ -311,7 +373,7 @@ fn Audit.note_call(edit self, request: Request, open: [Text], round: Round) {
   account = @accounts[request.applicant]
   in_turn = open.sum(check => round.records[check].allowance(@policy.checks[check].timeout).ms())
   expect @calls_for(request.applicant).is_empty()
-    or 0s < account.due - round.at <= Duration.from_ms(in_turn)
+    or (account.is_promised(round.at) and account.due - round.at <= Duration.from_ms(in_turn))
 
   documents = account.application.documents
   expect request.inputs
@@ -337,7 +399,7 @@ fn Audit.expect_no_vain_hurry(self, request: Request, open: [Text], round: Round
     round.records[check].typical_delay() is some(delay) and delay > @policy.promise
   })
 
-  if round.at >= account.due or not too_slow.has(request.check) { return }
+  if not account.is_promised(round.at) or not too_slow.has(request.check) { return }
   expect @calls_for(request.applicant) == [request.check]
   expect open.all(check => {
     too_slow.has(check)
@@ -346,12 +408,12 @@ fn Audit.expect_no_vain_hurry(self, request: Request, open: [Text], round: Round
   })
 }
 
-// An application is idle only while a service that it needs is full or resting, or once it's late
-// and has been left for the next run.
+// An application or a renewal is idle only while a service that it needs is full or resting, or
+// once it's late and has been left for the next run.
 fn Audit.expect_progress(self, applicant: Str, open: [Text], now: Moment) {
   if open.is_empty() or not @calls_for(applicant).is_empty() { return }
   account = @accounts[applicant]
-  may_be_left = @is_input_over and now >= account.due
+  may_be_left = @input_ended_at is not none and not account.is_promised(now)
   resting = open.filter(check => {
     account.troubles.get(check) is some(at) and (now < at + 5m or may_be_left)
   })
@@ -359,7 +421,7 @@ fn Audit.expect_progress(self, applicant: Str, open: [Text], now: Moment) {
   expect not resting.is_empty() or open.any(check => not @has_room(check))
 
   // The checks that an expiry opens during the wait needn't start until the wait is over.
-  if account.receipts.any((check, _) => account.standing(check, @policy, now) is none) { return }
+  if account.receipts.any((check, _) => account.counts_as(check, @policy, now) is none) { return }
 
   // Only the line for a service that's answering is worth leaving another such service idle.
   answering = open.filter(check => not @is_hanging(check))

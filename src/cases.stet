@@ -1,4 +1,4 @@
-// The work on one unanswered application: which calls are under way, and what to do next.
+// The work on one application or renewal: which calls are under way, and what to do next.
 import ./learning { TrackRecord }
 import ./order { Estimate, Rankings }
 import ./pacing

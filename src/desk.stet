@@ -12,7 +12,7 @@ import ./notices { Delayed, Notice, Received, Submission }
 import ./order { Rankings }
 import ./policies { Policy }
 import ./questions { Asking, Unanswered }
-import ./requirements
+import ./requirements { Findings }
 
 pub type Stage = open | delayed | answered
 
@@ -98,7 +98,7 @@ pub type Desk {
   case_reviews: Agenda = Agenda(),
   approval_reviews: Agenda = Agenda(),
   to_review: Set<Text> = Set(),
-  is_input_over: Bool = false,
+  input_ended_at: Moment? = none,
   effects: Effects = Effects {},
 }
   claim @memory.is_filed_right()
@@ -217,6 +217,7 @@ pub fn Desk.submit(edit self, application: Application, now: Moment) {
     displaced = file.dossier.application.identity()
     @memory.superseded.add(displaced)
     @effects.superseded.push(displaced)
+    if edit file.approval is some(approval) { approval.renewal = :stopped }
   }
 
   // A sender that repeats itself is acknowledged again, and its promise stands.
@@ -304,8 +305,9 @@ fn Desk.note_end_of_call(edit self, name: Str, reply: Reply) {
   if line.is_hanging(check) != was_hanging { @to_review.extend(@cases.keys()) }
 }
 
-pub fn Desk.end_input(edit self) {
-  @is_input_over = true
+// No renewal that falls due after `now` will be started.
+pub fn Desk.end_input(edit self, now: Moment) {
+  @input_ended_at = now
   @to_review.extend(@cases.keys())
 }
 
@@ -400,10 +402,15 @@ pub fn Desk.next_alarm(self) -> Moment? {
 
 // Whether a run whose input is over has done all that it can.
 pub fn Desk.is_finished(self) -> Bool {
-  @is_input_over and @requests.is_empty() and @case_reviews.is_empty()
+  @input_ended_at is not none and @requests.is_empty() and @case_reviews.is_empty()
 }
 
-pub fn Desk.unanswered(self) -> Int { @cases.size }
+pub fn Desk.unanswered(self) -> Int { @cases.size - @unrenewed() }
+
+pub fn Desk.unrenewed(self) -> Int { @cases.count((applicant, _) => @is_answered(applicant)) }
+
+// The case of an applicant who has been answered is a renewal.
+fn Desk.is_answered(self, applicant: Str) -> Bool { @memory.files[applicant].stage is :answered }
 
 fn Desk.review(edit self, applicant: Str, now: Moment, edit rankings: Rankings) {
   claim identical(@effects.requests, old @effects.requests) and identical(@policy, old @policy)
@@ -413,12 +420,10 @@ fn Desk.review(edit self, applicant: Str, now: Moment, edit rankings: Rankings) 
   }
 
   @review_lapse(applicant, now)
-  if @memory.files[applicant].stage is not :answered {
-    @review_application(applicant, now, edit rankings)
-  }
-
+  if not @is_answered(applicant) { @review_application(applicant, now, edit rankings) }
+  if @is_answered(applicant) { @review_renewal(applicant, now, edit rankings) }
   if @policy.renew_before is not none and @memory.files[applicant].approval is some(approval) {
-    @approval_reviews.set(applicant, approval.next_date())
+    @approval_reviews.set(applicant, approval.next_date(@policy, now))
   }
 }
 
@@ -432,34 +437,72 @@ fn Desk.review_lapse(edit self, applicant: Str, now: Moment) {
 }
 
 fn Desk.review_application(edit self, applicant: Str, now: Moment, edit rankings: Rankings) {
-  file = @memory.files[applicant]
+  edit file = @memory.files[applicant]
   if notices.answer(@policy, file.dossier, now) is some(answer) {
-    for check in @cases[applicant].calls.keys() { @cancel(applicant, check) }
-    @cases.swap_remove(applicant)
-    @case_reviews.set(applicant, none)
     if answer is :approved(to) {
-      @memory.files[applicant].approval = Approval(file.dossier.application, to.until)
+      file.approval = Approval.after(file.approval, file.dossier.application, to.until)
     }
 
+    @cases[applicant].start_afresh()
     return @announce(applicant, :answered, answer)
   }
 
   findings = file.dossier.findings(@policy.checks, now)
-  conditions = Conditions {
-    policy: @policy,
-    records: @memory.records,
-    stuck: @stuck_checks(),
-    now,
-    is_input_over: @is_input_over,
-  }
-
-  step = @cases[applicant].next_step(findings, file.due, conditions, edit rankings)
-  if file.stage is :open and now >= file.due {
+  due = file.due
+  if file.stage is :open and now >= due {
     waiting_for = requirements.open_checks(@policy.requirements, findings)
     delayed = Delayed { id: file.dossier.application.id, applicant, waiting_for }
     @announce(applicant, :delayed, :delayed(delayed))
   }
 
+  @take_step(applicant, findings, due, now, edit rankings)
+}
+
+// A renewal takes over the calls that were sent for the answer before it, and may be followed by
+// another at once. If none is due, the case is closed.
+fn Desk.review_renewal(edit self, applicant: Str, now: Moment, edit rankings: Rankings) {
+  while @memory.files[applicant].approval is some(approval)
+      and approval.to_outlast(@policy, min(now, @input_ended_at else now)) is some(end) {
+    counted = @memory.files[applicant].dossier.outlasting(end, @policy.checks, now)
+    answer = notices.renewal_answer(@policy, counted, approval.until, now) else {
+      if not @cases.has(applicant) { @cases[applicant] = Case() }
+
+      // It has no promise, so it goes as an application does once its promised time has come.
+      return @take_step(applicant, counted.findings(@policy.checks, now), now, now, edit rankings)
+    }
+
+    @memory.files[applicant].approval = if answer is :renewed(to) {
+      Approval(counted.application, to.until)
+    } else {
+      Approval { ..approval, renewal: :failed }
+    }
+
+    @announce(applicant, :answered, answer)
+  }
+
+  if not @cases.has(applicant) { return }
+  for check in @cases[applicant].calls.keys() { @cancel(applicant, check) }
+  @cases.swap_remove(applicant)
+  @case_reviews.set(applicant, none)
+}
+
+fn Desk.take_step(
+  edit self,
+  applicant: Str,
+  findings: Findings,
+  due: Moment,
+  now: Moment,
+  edit rankings: Rankings,
+) {
+  conditions = Conditions {
+    policy: @policy,
+    records: @memory.records,
+    stuck: @stuck_checks(),
+    now,
+    is_input_over: @input_ended_at is not none,
+  }
+
+  step = @cases[applicant].next_step(findings, due, conditions, edit rankings)
   for check in step.cancel { @cancel(applicant, check) }
   for check in step.start {
     @cases[applicant].calls[check] = :in_line

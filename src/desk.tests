@@ -181,7 +181,7 @@ test "at the end of the input, a run finishes even if a service stays down" {
   var run = Rehearsal(samples.policy())
   run.down.add("insurance")
   run.submit(application("ann", "scooter"))
-  run.desk.end_input()
+  run.desk.end_input(run.now)
   run.run_for(59s)
   expect not run.desk.is_finished()
   run.run_for(1m)
@@ -370,7 +370,7 @@ test "whatever the prices, delays and outages, each submission gets one answer, 
       :needs_fix(to) => expect unanswered.swap_remove(to.id) == false
       :replaced(to) => expect unanswered.swap_remove(to.id) is not none
       :received(_) | :delayed(_) | :invalid(_) => {}
-      :lapsed(_) => panic("this policy has no renewals")
+      :renewed(_) | :renewal_failed(_) | :lapsed(_) => panic("this policy has no renewals")
     }
   }
 

@@ -1,5 +1,6 @@
 // One applicant's latest application, and the results that are on file for it.
 import bytes { Bytes }
+import time
 import ./applications { Application, Documents }
 import ./checks { Check, Judgment, Reply }
 import ./requirements { Findings }
@@ -120,6 +121,23 @@ pub fn Dossier.judgment(self, name: Str, check: Check, now: Moment) -> Judgment?
   kept = try @results.get(name)
   if not kept.is_valid(check, @application.documents, now) { return none }
   kept.judgment.on_arrival(kept.at)
+}
+
+// Returns the dossier as a renewal sees it now, where only passes that outlast `until` count. One
+// whose papers run out by then is a failure, and one that's just too old has to be bought again.
+pub fn Dossier.outlasting(self, until: Moment, checks: Map<Text, Check>, now: Moment) -> Dossier {
+  var seen = self
+  for name, check in checks {
+    pass = @pass(name, check) else continue
+    if pass.judgment.valid_until is some(end) and end <= until {
+      judgment = Judgment { has_passed: false, reason: "valid until {time.date(end)}" }
+      seen.results[name] = CheckResult { judgment, inputs: pass.inputs, at: now }
+    } else if check.valid_for is some(span) and until - pass.at >= span {
+      seen.results.swap_remove(name)
+    }
+  }
+
+  seen
 }
 
 // A check whose documents are missing can't pass, so it counts as failed without being run.

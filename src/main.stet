@@ -68,11 +68,17 @@ fn run(state: Path, tokens: Path?) -> u8 {
     }
   }
 
+  var exit_code: u8 = if summary.invalid_lines > 0 { exit_invalid_input } else { 0 }
   if summary.unanswered > 0 {
-    return stop(exit_unanswered, "applications left waiting for a service: {summary.unanswered}")
+    exit_code =
+      stop(exit_unanswered, "applications left waiting for a service: {summary.unanswered}")
   }
 
-  if summary.invalid_lines > 0 { exit_invalid_input } else { 0 }
+  if summary.unrenewed > 0 {
+    exit_code = stop(exit_unanswered, "renewals left waiting for a service: {summary.unrenewed}")
+  }
+
+  exit_code
 }
 
 // Prints a view of the state, and changes nothing.

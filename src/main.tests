@@ -796,3 +796,160 @@ test "an approval whose resubmission needs a fix lapses once, on its day or in t
     expect roster_now() == [] and Peers.asked.size == 4
   })
 }
+
+// ## Renewals
+
+// Returns what a worker has printed since its first approval.
+fn since_approval(worker: HostProcess) -> List<Text> { copy digest(worker.stdout())[2..] }
+
+test "an approval is renewed a week before its end, for just the pass that falls short" {
+  with_bureau(() => {
+    worker = worker_with(bob("1", "i"))
+    set_clock(on("03-24") - 5s)
+    scenarios.wait(4s)
+    expect digest(worker.stdout()) == ["received bob 1", "approved bob 1 03-31"]
+    expect Peers.asked.size == 3
+
+    scenarios.wait(5s)
+    expect since_approval(worker) == ["renewed bob 1 04-23"]
+    expect Peers.asked[3..] == ["insurance"] and Peers.charged.size == 4
+    expect roster_now() == ["bob 1 scooter 04-23"]
+
+    go_to("04-16")
+    expect since_approval(worker) == ["renewed bob 1 04-23", "renewed bob 1 05-16"]
+    expect Peers.asked[3..] == ["insurance", "insurance"] and Peers.charged.size == 5
+  })
+}
+
+// Kills a worker, and returns the next.
+fn restarted(worker: HostProcess) -> HostProcess {
+  worker.signal(:kill)
+  _ = worker.wait_for_exit(1s)
+  start_command(command)
+}
+
+test "papers that are running out fail their renewal with no call, and each line comes once" {
+  with_bureau(() => {
+    Peers.script("insurance", [passed_until("2027-03-20")])
+    first = worker_with(bob("1", "i"))
+    go_to("03-13")
+    expect first.stdout().lines()[1..] == [
+      `{"status":"approved","id":"1","applicant":"bob","until":"2027-03-20T00:00:00.000Z"}`,
+      `{"status":"renewal_failed","id":"1","applicant":"bob","until":"2027-03-20T00:00:00.000Z",`
+        + `"fixes":[{"requirement":"vehicle","any_of":[{"documents":["insurance","registration"],`
+        + `"message":"Send an insurance certificate that covers deliveries on this scooter. `
+        + `(valid until 2027-03-20)"}]}]}`,
+    ]
+
+    go_to("03-14")
+    second = restarted(first)
+    go_to("03-19")
+    expect second.stdout() == "" and roster_now() == ["bob 1 scooter 03-20"]
+    go_to("03-20")
+    expect digest(second.stdout()) == ["lapsed bob 1"] and roster_now() == []
+
+    go_to("03-21")
+    third = restarted(second)
+    third.close_input()
+    expect third.wait_for_exit(5s) == 0 and third.stdout() == ""
+    expect record_of("insurance") == "1 1.20 1 0 0 0 0 33%" and Peers.asked.size == 3
+  })
+}
+
+test "a new certificate that fails leaves the old approval, and one that passes takes over" {
+  with_bureau(() => {
+    Peers.script("insurance", [
+      passed_until("2027-03-20"),
+      FakeResponse { body: `{"result":"failed"}` },
+      FakeResponse { body: `{"result":"passed"}` },
+    ])
+    worker = worker_with(bob("1", "i"))
+    go_to("03-15")
+    worker.type_text(bob("2", "blurred"))
+    go_to("03-16")
+    expect roster_now() == ["bob 1 scooter 03-20"]
+    worker.type_text(bob("3", "clear"))
+    scenarios.wait(5s)
+    go_to("03-20")
+    expect roster_now() == ["bob 3 scooter 04-15"]
+    expect since_approval(worker) == [
+      "renewal_failed bob 1 03-20",
+      "received bob 2",
+      "needs_fix bob 2",
+      "received bob 3",
+      "approved bob 3 04-15",
+    ]
+  })
+}
+
+test "a passport that's running out gives the license its turn" {
+  with_bureau(() => {
+    Peers.script("passport", [passed_until("2027-03-20")])
+    worker = worker_with(cyclist("ann", both_papers))
+    go_to("03-13")
+    expect digest(worker.stdout())[1..] == ["approved ann ann 03-20", "renewed ann ann 09-09"]
+    expect Peers.asked == ["passport", "license"]
+  })
+}
+
+test "an insurer that times out neither fails a renewal nor shortens the approval" {
+  with_bureau(() => {
+    worker = worker_with(bob("1", "i"))
+    Peers.set_delay("insurance", 1m)
+    for day in ["03-24", "03-30"] { go_to(day) }
+    expect since_approval(worker) == [] and roster_now() == ["bob 1 scooter 03-31"]
+    go_to("03-31")
+    expect since_approval(worker) == ["lapsed bob 1"] and roster_now() == []
+
+    Peers.set_delay("insurance", 300ms)
+    go_to("04-02")
+    expect since_approval(worker) == ["lapsed bob 1", "renewed bob 1 05-02"]
+    expect roster_now() == ["bob 1 scooter 05-02"]
+  })
+}
+
+fn approve_bob_and_stop() {
+  worker = worker_with(bob("1", "i"))
+  worker.close_input()
+  expect worker.wait_for_exit(1s) == 0
+}
+
+test "a run with no input gives a renewal three tries, and waits for none that isn't due" {
+  with_bureau(() => {
+    approve_bob_and_stop()
+    Peers.set_delay("insurance", 1m)
+    go_to("03-23")
+    expect run_command(command) == CommandResult {}
+    go_to("03-25")
+    result = run_command(command)
+    expect result.exit_code == 3 and result.stdout == ""
+    expect result.stderr.ends_with("courier-checks: renewals left waiting for a service: 1\n")
+    expect Peers.asked[3..] == ["insurance", "insurance", "insurance"] and Peers.charged.size == 4
+    expect run_command(report_command).stdout.ends_with("Waiting for an answer: 0.\n")
+  })
+}
+
+test "an older build's approval that has ended lapses and is renewed in the first run" {
+  with_older_state(() => {
+    set_renewals()
+    set_clock(on("04-05"))
+    expect roster_now() == []
+    first = run_command(command)
+    expect digest(first.stdout) == ["lapsed bob 1", "renewed bob 1 05-05"] and first.exit_code == 0
+    expect run_command(command) == CommandResult {} and Peers.asked == ["insurance"]
+  })
+}
+
+test "whatever fails, a lapse and a renewal are each announced, and the insurer is paid once" {
+  set_time_limit(120s)
+  with_bureau(() => {
+    approve_bob_and_stop()
+    go_to("04-05")
+    first = simulate(() => run_command(command))
+    second = run_command(command)
+    var told = digest(first.stdout + second.stdout)
+    told.dedup()
+    expect told == ["lapsed bob 1", "renewed bob 1 05-05"] and second.exit_code == 0
+    expect Peers.charged.size == 4 and roster_now() == ["bob 1 scooter 05-05"]
+  })
+}

@@ -7,13 +7,15 @@ import ./policies { Policy }
 import ./requirements { Alternative, Requirement }
 
 // A submission gets `received`, perhaps `delayed`, and then one of the next three. An old one
-// that's sent again gets only `replaced`. An approved one may get `lapsed` later.
+// that's sent again gets only `replaced`. An approved one may get the three after that.
 pub type Notice =
   | received(Received)
   | delayed(Delayed)
   | approved(Approved)
   | needs_fix(NeedsFix)
   | replaced(Submission)
+  | renewed(Approved)
+  | renewal_failed(RenewalFailed)
   | lapsed(Submission)
   | invalid(Invalid)
 
@@ -24,6 +26,7 @@ pub data Received { id: Text, applicant: Text, answer_by: Moment }
 pub data Delayed { id: Text, applicant: Text, waiting_for: List<Text> }
 pub data Approved { id: Text, applicant: Text, until: Moment? }
 pub data NeedsFix { id: Text, applicant: Text, fixes: List<Fix> }
+pub data RenewalFailed { id: Text, applicant: Text, until: Moment?, fixes: List<Fix> }
 pub data Invalid { line: Int, error: Text }
 
 // A requirement that isn't met, and the ways to put that right.
@@ -153,6 +156,17 @@ pub fn answer(policy: Policy, dossier: Dossier, now: Moment) -> Notice? {
         fixes,
       })
     }
+  }
+}
+
+// Returns how a renewal ends, or none if the results that it counts don't settle it. `until` is
+// when the approval ends without it.
+pub fn renewal_answer(policy: Policy, counted: Dossier, until: Moment?, now: Moment) -> Notice? {
+  match try answer(policy, counted, now) {
+    :approved(to) => :renewed(to)
+    :needs_fix(NeedsFix { id, applicant, fixes }) =>
+      :renewal_failed(RenewalFailed { id, applicant, until, fixes })
+    else => panic("an answer is an approval or a fix")
   }
 }
 

@@ -138,6 +138,8 @@ pub fn Rehearsal.statuses(self) -> Text {
     :approved(_) => "approved"
     :needs_fix(_) => "needs_fix"
     :replaced(_) => "replaced"
+    :renewed(_) => "renewed"
+    :renewal_failed(_) => "renewal_failed"
     :lapsed(_) => "lapsed"
     :invalid(_) => "invalid"
   })

@@ -42,7 +42,7 @@ fn order_shown(report: Str, vehicle: Str) -> Text? {
 }
 
 test "whatever the policy, the report says what a rider with good papers goes through" (_run: Int) {
-  policy = Policy { ..stories.draw_policy(), promise: 1h }
+  policy = Policy { ..stories.draw_policy(), promise: 1h, renew_before: none }
   report = render(policy, Memory {})
   for vehicle in ["bicycle", "scooter", "van"] {
     var run = Rehearsal(policy)

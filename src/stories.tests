@@ -172,10 +172,11 @@ test "through resubmissions, restarts, expiry and outages, just the right calls 
   for number in 0..64 { story.go_on(number) }
 
   // The run ends even if a service stays down, and the next one answers whatever it left.
-  story.run.desk.end_input()
-  story.audit.note_end_of_input()
+  story.run.desk.end_input(story.run.now)
+  story.audit.note_end_of_input(story.run.now)
   story.run_for(1h)
   expect story.run.desk.is_finished() and story.run.desk.unanswered() == story.audit.waiting()
+  expect story.run.desk.unrenewed() == story.audit.renewing()
 
   story.run.down.clear()
   story.restart()

@@ -52,7 +52,7 @@ fn Switchboard.hang_up(edit self, id: Int) -> Bool {
 fn Switchboard.is_wanted(self, id: Int) -> Bool { @wanted.has(id) }
 
 // What was left undone by a run that reached the end of its input.
-pub data Summary { invalid_lines: Int, unanswered: Int }
+pub data Summary { invalid_lines: Int, unanswered: Int, unrenewed: Int }
 
 // `unsent` is output that an earlier run saved, and may not have printed.
 pub fn run(take desk: Desk, services: Services, edit journal: Journal, unsent: Str) -> Summary {
@@ -85,14 +85,14 @@ fn manage(edit desk: Desk, edit journal: Journal) -> Summary {
         }
         :input_ended(failure) => {
           input_failure = failure
-          desk.end_input()
+          desk.end_input(Clock.now())
         }
       }
     }
   }
 
   if input_failure is some(failure) { fail failure }
-  Summary { invalid_lines, unanswered: desk.unanswered() }
+  Summary { invalid_lines, unanswered: desk.unanswered(), unrenewed: desk.unrenewed() }
 }
 
 fn carry_out(effects: Effects, memory: Memory, edit journal: Journal) {
