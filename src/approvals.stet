@@ -8,11 +8,13 @@ import ./requirements { Alternative, Requirement }
 // A renewal is `to_come` even while it's under way. A resubmission has it `stopped`.
 pub type Renewal = to_come | failed | stopped
 
-// It outlasts its submission and its results, which a resubmission may replace. `has_lapsed` is
-// whether its end has been announced.
+// It outlasts its submission and its results, which a resubmission may replace. `given_until` is
+// the end that it was announced with, and `until` is sooner if an answer has brought it forward.
+// `has_lapsed` is whether that end has been announced.
 pub data Approval {
   id: Text,
   vehicle: Text,
+  given_until: Moment?,
   until: Moment?,
   renewal: Renewal = :to_come,
   has_lapsed: Bool = false,
@@ -21,7 +23,7 @@ pub data Approval {
 pub Approval is Bytes
 
 pub fn Approval.new(application: Application, until: Moment?) -> Approval {
-  Approval { id: application.id, vehicle: application.vehicle, until }
+  Approval { id: application.id, vehicle: application.vehicle, given_until: until, until }
 }
 
 // A line that's only repeated, and is given the same end, doesn't have its renewal fail twice.
@@ -39,17 +41,37 @@ pub fn from_passes(policy: Policy, dossier: Dossier) -> Approval? {
 pub fn Approval.stands(self, now: Moment) -> Bool { not @has_lapsed and is_before(now, @until) }
 
 fn Approval.renewal_date(self, policy: Policy) -> Moment? {
-  if @renewal is :to_come { (try @until) - (try policy.renew_before) } else { none }
+  if @renewal is :to_come { (try @given_until) - (try policy.renew_before) } else { none }
 }
 
 // Returns the time that a renewal has to outlast, if one is due by `now`.
 pub fn Approval.to_outlast(self, policy: Policy, now: Moment) -> Moment? {
-  if is_before(now, @renewal_date(policy)) { none } else { @until }
+  if is_before(now, @renewal_date(policy)) { none } else { @given_until }
 }
 
 // When the clock alone will next call for something to be done.
 pub fn Approval.next_date(self, policy: Policy, now: Moment) -> Moment? {
   [@renewal_date(policy), @until].filter_map(date => date).filter(date => date > now).min()
+}
+
+// Follows a check's answer, which arrived `at` that time and is now in the dossier.
+pub fn Approval.note_answer(
+  edit self,
+  check: Str,
+  replaced_a_pass: Bool,
+  policy: Policy,
+  dossier: Dossier,
+  at: Moment,
+) {
+  if @renewal is not :to_come or not @stands(at) { return }
+
+  // The policy may have changed, so that the passes on file didn't meet it before this answer
+  // either. So the end comes forward only as far as the answer itself accounts for.
+  if replaced_a_pass {
+    @until = sooner(@until, end_of_pass(check, policy, dossier, at))
+  }
+
+  @until = later(@until, sooner(@given_until, end_of_passes(policy, dossier, at)))
 }
 
 fn is_before(at: Moment, end: Moment?) -> Bool { not (end is some(last) and last <= at) }

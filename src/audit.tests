@@ -8,6 +8,7 @@ import ./desk { Memory, Request }
 import ./notices { Notice }
 import ./policies { Policy }
 import ./rehearsal { Round }
+import ./requirements { Alternative, Requirement }
 import ./roster
 import ./services
 
@@ -21,7 +22,9 @@ fn Receipt.is_a_pass(self) -> Bool { @judgment.has_passed and not @arrived_lapse
 data Badge {
   id: Text,
   vehicle: Text,
+  given_until: Moment?,
   until: Moment?,
+  has_seen_another_policy: Bool = false,
   has_lapsed: Bool = false,
   has_failed: Bool = false,
   is_stopped: Bool = false,
@@ -94,6 +97,12 @@ pub fn Audit.renewing(self) -> Int {
 pub fn Audit.note_end_of_input(edit self, at: Moment) { @input_ended_at = at }
 
 pub fn Audit.note_restart(edit self, policy: Policy) {
+  for applicant in @accounts.keys() {
+    if policy != @policy and edit @accounts[applicant].badge is some(badge) {
+      badge.has_seen_another_policy = true
+    }
+  }
+
   self = Audit {
     policy,
     accounts: @accounts,
@@ -269,6 +278,29 @@ fn Audit.note_submission(edit self, application: Application, at: Moment) {
   @cancel_where(application.applicant, call => is_outdated(call, application))
 }
 
+// A standing approval follows the passes on file, up to the end that it was given.
+fn Account.take_receipt(edit self, receipt: Receipt, policy: Policy) {
+  name = receipt.request.check
+  had_passed = @receipts.get(name) is some(last) and last.is_a_pass()
+  @receipts[name] = receipt
+  badge = @badge else return
+  if badge.has_failed or badge.is_stopped or badge.has_lapsed { return }
+
+  never_ends = receipt.at + 24h * 365
+  before = badge.until else never_ends
+  if before <= receipt.at { return }
+
+  var until =
+    min(@covered_until(policy, receipt.at) else never_ends, badge.given_until else never_ends)
+  if badge.has_seen_another_policy {
+    only_this = Requirement { name, any_of: [Alternative { checks: [name] }] }
+    own_end = @covered_until(Policy { ..policy, requirements: [only_this] }, receipt.at)
+    until = max(until, if had_passed { min(before, own_end else never_ends) } else { before })
+  }
+
+  @badge = Badge { ..badge, until: if until == never_ends { none } else { until } }
+}
+
 fn Audit.note_reply(edit self, id: Int, reply: Reply, at: Moment) {
   request = @calls.swap_remove(id) else return
   if reply is :timed_out {
@@ -282,7 +314,7 @@ fn Audit.note_reply(edit self, id: Int, reply: Reply, at: Moment) {
     receipt = Receipt { request, judgment, at }
     edit tally = @tallies[request.check]
     if receipt.is_a_pass() { tally.passes += 1 } else { tally.failures += 1 }
-    account.receipts[request.check] = receipt
+    account.take_receipt(receipt, @policy)
     account.troubles.swap_remove(request.check)
     @keys.unanswered.swap_remove(topic_of(request))
   } else {
@@ -291,7 +323,7 @@ fn Audit.note_reply(edit self, id: Int, reply: Reply, at: Moment) {
 }
 
 fn Account.approve(edit self, until: Moment?) {
-  @badge = Badge { id: @application.id, vehicle: @application.vehicle, until }
+  @badge = Badge { id: @application.id, vehicle: @application.vehicle, given_until: until, until }
 }
 
 // Returns the checks that the applicant is still waiting for.
@@ -336,7 +368,7 @@ fn Audit.review_renewal(edit self, applicant: Str, now: Moment) -> List<Text> {
   account.outlasting = none
   lead = @policy.renew_before else return []
   badge = account.badge else return []
-  end = badge.until else return []
+  end = badge.given_until else return []
   if badge.has_failed or badge.is_stopped or now + lead < end { return [] }
   if @input_ended_at is some(at) and at + lead < end { return [] }
 

@@ -280,13 +280,18 @@ pub fn Desk.take_reply(edit self, id: Int, reply: Reply, took: Duration, arrived
   Request { applicant, check, inputs, .. } = @requests.swap_remove(id) else return
   @note_end_of_call(check, reply)
   @memory.records[check].learn(reply, took, arrived_at)
-  @memory.files[applicant].dossier.record(check, inputs, reply, arrived_at)
+  edit file = @memory.files[applicant]
+  had_passed = file.dossier.results.get(check) is some(last) and last.is_a_pass()
+  file.dossier.record(check, inputs, reply, arrived_at)
 
   edit case = @cases[applicant]
   case.calls.swap_remove(check)
   if reply is :judged(_) {
     case.forget_setback(check)
-    @memory.files[applicant].questions.note_answer(check, inputs)
+    file.questions.note_answer(check, inputs)
+    if edit file.approval is some(approval) {
+      approval.note_answer(check, had_passed, @policy, file.dossier, arrived_at)
+    }
   } else {
     case.note_setback(check, arrived_at)
   }

@@ -431,3 +431,113 @@ test "with steady services, a promise that can be kept is, one check at a time i
   if delays.all(delay => delay < promise) { expect not run.statuses().contains("delayed") }
   if delays.sum(delay => delay + 100) < promise { expect run.most_at_once <= 1 }
 }
+
+// ## Renewals
+
+// Each pass lasts 30 days, and an approval is renewed with 7 to go.
+fn renewing() -> Policy { Policy { ..samples.policy(), renew_before: 24h * 7 } }
+
+// Returns a run in which this was approved an hour ago, and nothing has happened since.
+fn approved_run(policy: Policy, approved: Application) -> Rehearsal {
+  var run = Rehearsal(policy)
+  _ = run.checks_for(approved)
+  run.notices.clear()
+  run.sent.clear()
+  run
+}
+
+fn Rehearsal.until(self, applicant: Str) -> Moment {
+  approval = @saved.files[applicant].approval else panic("they weren't approved")
+  approval.until else panic("it never ends")
+}
+
+test "a failure ends an approval at once, and another alternative can then renew it" {
+  var run = approved_run(renewing(), application("ann", "bicycle"))
+  run.verdicts["passport"] = Judgment { has_passed: false }
+  run.run_for(24h * 23)
+  expect run.statuses() == "lapsed renewed" and run.checks_of("ann") == ["passport", "license"]
+}
+
+test "new passes that fall short leave the approval with the better of them" {
+  var run = approved_run(renewing(), application("ann", "bicycle"))
+  given = run.until("ann")
+  (passport, license) = each((given - 48h, given - 24h), (given - 24h, given - 48h))
+  run.verdicts["passport"] = Judgment { has_passed: true, valid_until: passport }
+  run.verdicts["license"] = Judgment { has_passed: true, valid_until: license }
+  run.run_for(24h * 23)
+  expect run.notices is [:renewal_failed(to)] and to.until == given - 24h
+  run.run_for(24h * 6)
+  expect run.statuses() == "renewal_failed lapsed" and run.sent.size == 2
+}
+
+test "a check that the policy has added doesn't shorten an approval, whatever becomes of it" {
+  var policy = renewing(), run = approved_run(policy, application("ann", "bicycle"))
+  given = run.until("ann")
+  policy.requirements[1].any_of[0].checks = ["insurance"]
+  run.restart(policy)
+  run.settle()
+  is_down = each(true, false)
+  if is_down { run.down.add("insurance") }
+  run.verdicts["insurance"] = Judgment { has_passed: false }
+  run.run_for(24h * 23)
+  expect run.statuses() == if is_down { "" } else { "renewal_failed" }
+  expect run.checks_of("ann").has("insurance") and run.until("ann") == given
+}
+
+test "a pass that a new policy keeps for longer is renewed with no call" {
+  var policy = renewing(), run = approved_run(policy, application("ann", "bicycle"))
+  given = run.until("ann")
+  policy.checks["passport"].valid_for = 24h * 60
+  run.restart(policy)
+  run.settle()
+  run.run_for(24h * 23)
+  expect run.statuses() == "renewed" and run.sent.is_empty() and run.until("ann") == given + 720h
+}
+
+test "a renewal that a new policy's passes couldn't finish yet waits, and buys nothing in vain" {
+  var policy = renewing(), run = approved_run(policy, application("ann", "bicycle", "passport"))
+  run.down.add("passport")
+  run.run_for(24h * 23)
+  policy.renew_before = 24h
+  policy.checks["passport"].valid_for = 48h
+  run.restart(policy)
+  run.settle()
+  run.down.clear()
+  run.sent.clear()
+  run.run_for(24h * 6)
+  expect run.statuses() == "renewed" and run.sent.size == 1
+}
+
+test "a repeat of the approved line neither pays for its renewal twice nor has it fail twice" {
+  ann = application("ann", "bicycle", "passport")
+  var run = approved_run(renewing(), ann)
+  run.verdicts["passport"] = Judgment { has_passed: true, valid_until: run.until("ann") }
+  run.run_for(run.until("ann") - 24h * 7 - run.now)
+  expect run.flights.size == 1
+  for _ in 0..2 {
+    run.submit(ann)
+    run.run_for(1h)
+  }
+
+  expect run.statuses() == "received approved renewal_failed received approved"
+  expect run.sent.size == 1
+}
+
+test "a resubmission stops a renewal that's under way, for good" {
+  var run = approved_run(renewing(), application("ann", "bicycle", "passport"))
+  given = run.until("ann")
+  run.run_for(given - 24h * 7 - run.now)
+  run.submit(application("ann", "bicycle", "passport=bad", id: "2"))
+  run.run_for(24h * 60)
+  expect run.statuses() == "received needs_fix lapsed" and run.until("ann") == given
+  expect run.canceled == ["passport"] and run.sent.size == 2
+}
+
+test "a run whose input has ended isn't kept going by renewals that fall due as it works" {
+  policy = Policy { ..samples.policy(), renew_before: 720h - 1ms }
+  var run = Rehearsal(policy)
+  for rider in ["ann", "bob"] { run.submit(application(rider, "scooter")) }
+  run.desk.end_input(run.now)
+  run.run_for(1m)
+  expect run.desk.is_finished() and run.desk.unrenewed() == 0 and run.sent.size == 6
+}

@@ -9,6 +9,8 @@ import ./requirements { Findings }
 pub data CheckResult { judgment: Judgment, inputs: Documents, at: Moment }
 pub CheckResult is Bytes
 
+pub fn CheckResult.is_a_pass(self) -> Bool { @judgment.on_arrival(@at).has_passed }
+
 // `dropped` has when each check's last result to be dropped by a resubmission had arrived.
 pub type Dossier {
   pub readonly application: Application,
@@ -93,7 +95,7 @@ pub fn Dossier.pass(self, name: Str, check: Check) -> read CheckResult? {
   kept = try @results.get(name)
   if not check.reads.all(document => @application.documents.has(document)) { return none }
   if not kept.is_about(check, @application.documents) { return none }
-  if kept.judgment.on_arrival(kept.at).has_passed { kept } else { none }
+  if kept.is_a_pass() { kept } else { none }
 }
 
 // Returns what the judgment that's on file for a check counts as, if it can still be used.

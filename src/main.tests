@@ -892,6 +892,18 @@ test "a passport that's running out gives the license its turn" {
   })
 }
 
+test "an insurer's failure ends the approval when it arrives" {
+  with_bureau(() => {
+    worker = worker_with(bob("1", "i"))
+    Peers.script("insurance", [FakeResponse { body: `{"result":"failed"}` }])
+    go_to("03-24")
+    expect since_approval(worker) == ["lapsed bob 1", "renewal_failed bob 1 03-24"]
+    expect roster_now() == []
+    go_to("06-01")
+    expect since_approval(worker).size == 2 and Peers.asked[3..] == ["insurance"]
+  })
+}
+
 test "an insurer that times out neither fails a renewal nor shortens the approval" {
   with_bureau(() => {
     worker = worker_with(bob("1", "i"))

@@ -21,12 +21,14 @@ pub data Round {
 
 // A service passes any documents but those whose reference begins with "bad". It says that "lapsed"
 // ran out a day ago, that "dated" has a day to go, and that "brief" has five minutes. It takes 1 s
-// unless it's in `delays`, and times out if it's in `down`.
+// unless it's in `delays`, and times out if it's in `down`. One that's in `verdicts` gives that
+// one.
 pub data Rehearsal {
   desk: Desk,
   now: Moment = Moment.from_seconds(1_800_000_000),
   delays: Map<Text, Duration> = Map(),
   down: Set<Text> = Set(),
+  verdicts: Map<Text, Judgment> = Map(),
   flights: List<Flight> = [],
   sent: List<Request> = [],
   canceled: List<Text> = [],
@@ -88,6 +90,7 @@ pub fn Rehearsal.restart(edit self, policy: Policy) {
 
 fn Rehearsal.reply_to(self, request: Request) -> Reply {
   if @down.has(request.check) { return :timed_out }
+  if @verdicts.get(request.check) is some(verdict) { return :judged(verdict) }
   has_passed = not request.inputs.any((_, reference) => reference.starts_with("bad"))
   var judgment = Judgment { has_passed }
   if request.inputs.values().has("dated") { judgment.valid_until = @now + 24h }

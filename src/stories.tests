@@ -234,3 +234,29 @@ test "as a rider goes back and forth between papers for days, just the right key
     if Sim.below(3) == 0 { story.restart() }
   }
 }
+
+test "as approvals end and services change their minds for days, just the right calls are made" (
+  _run: Int,
+) {
+  set_time_limit(120s)
+  var story = Story()
+  for rider in ["ann", "bob", "cy"] {
+    application = samples.application(rider, sim.one_of(vehicles), document_names.join(" "))
+    story.latest[rider] = application
+    story.run.hand_in(application)
+  }
+
+  story.run_for(1m)
+  for number in 0..24 {
+    valid_until = story.run.now + sim.one_of([0s, 30s, 1h, 12h, 48h])
+    match Sim.below(6) {
+      0 => story.run.verdicts[sim.one_of(check_names)] = Judgment { has_passed: false }
+      1 => story.run.verdicts[sim.one_of(check_names)] = Judgment { has_passed: true, valid_until }
+      2 => story.run.verdicts.clear()
+      else => story.go_on(number)
+    }
+
+    story.run.now += sim.one_of([0s, 0s, 1h, 12h, 24h - 30s])
+    story.run_for(sim.one_of([0s, 2s, 1m]))
+  }
+}
