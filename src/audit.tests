@@ -473,10 +473,15 @@ pub fn Audit.follow(edit self, round: Round) {
   expect round.effects.notices.map(summary).sorted() == replace(edit @told, []).sorted()
   expect round.effects.canceled.sorted() == replace(edit @canceled, []).sorted()
 
-  for request in round.effects.requests { @note_call(request, open[request.applicant], round) }
-  for request in round.effects.requests {
-    @expect_no_vain_hurry(request, open[request.applicant], round)
-  }
+  // Applications go ahead of renewals, so a renewal's call in this round is no reason to be idle.
+  for is_application in [true, false] {
+    group = open.keys().filter(applicant => @accounts[applicant].is_waiting == is_application)
+    requests = round.effects.requests.filter(request => group.has(request.applicant))
+    for request in requests { @note_call(request, open[request.applicant], round) }
+    for request in requests {
+      @expect_no_vain_hurry(request, open[request.applicant], round)
+    }
 
-  for applicant, checks in open { @expect_progress(applicant, checks, round.at) }
+    for applicant in group { @expect_progress(applicant, open[applicant], round.at) }
+  }
 }

@@ -72,8 +72,14 @@ pub data Effects {
   canceled: List<Int> = [],
 }
 
-// The applicants who are waiting for one service. Some may have left the line since they joined it.
-type Line { calls_out: Int = 0, waiting: Deque<Text> = Deque(), timeouts_in_a_row: Int = 0 }
+// The applicants who are waiting for one service. All the `applications` go ahead of the
+// `renewals`. Some may have left the line since they joined it.
+type Line {
+  calls_out: Int = 0,
+  applications: Deque<Text> = Deque(),
+  renewals: Deque<Text> = Deque(),
+  timeouts_in_a_row: Int = 0,
+}
 
 // Fewer timeouts than this could be down to a document or two, however few calls a service takes.
 const fewest_timeouts_of_an_outage = 3
@@ -83,8 +89,9 @@ fn Line.is_hanging(self, check: Check) -> Bool {
 }
 
 // A service that hangs still gets the calls that it has room for, which show when it's back.
-fn Line.is_stuck(self, check: Check) -> Bool {
-  @is_hanging(check) and @calls_out + @waiting.size >= check.max_calls
+fn Line.is_stuck(self, check: Check, is_renewal: Bool) -> Bool {
+  ahead = @applications.size + if is_renewal { @renewals.size } else { 0 }
+  @is_hanging(check) and @calls_out + ahead >= check.max_calls
 }
 
 pub type Desk {
@@ -499,10 +506,11 @@ fn Desk.take_step(
   now: Moment,
   edit rankings: Rankings,
 ) {
+  is_renewal = @is_answered(applicant)
   conditions = Conditions {
     policy: @policy,
     records: @memory.records,
-    stuck: @stuck_checks(),
+    stuck: @stuck_checks(is_renewal),
     now,
     is_input_over: @input_ended_at is not none,
   }
@@ -511,7 +519,12 @@ fn Desk.take_step(
   for check in step.cancel { @cancel(applicant, check) }
   for check in step.start {
     @cases[applicant].calls[check] = :in_line
-    @lines[check].waiting.push_back(applicant)
+    edit line = @lines[check]
+    if is_renewal {
+      line.renewals.push_back(applicant)
+    } else {
+      line.applications.push_back(applicant)
+    }
   }
 
   @case_reviews.set(applicant, step.review_at)
@@ -534,8 +547,8 @@ fn Desk.review_turns(
 
   room = @policy.checks[name].max_calls - @lines[name].calls_out
   var place = 0, next_up = Set<Text>()
-  while next_up.size < room and place < @lines[name].waiting.size {
-    applicant = @lines[name].waiting[place]
+  while next_up.size < room and place < @lines[name].applications.size {
+    applicant = @lines[name].applications[place]
     place += 1
     if not @is_in_line(applicant, name) { continue }
     if not reviewed.has(applicant) and @is_in_doubt(applicant, name, now) {
@@ -547,8 +560,11 @@ fn Desk.review_turns(
   }
 }
 
+// Whether an application is in line for this check.
 fn Desk.is_in_line(self, applicant: Str, check: Str) -> Bool {
-  @cases.get(applicant) is some(case) and case.calls.get(check) is some(:in_line)
+  @cases.get(applicant) is some(case)
+    and case.calls.get(check) is some(:in_line)
+    and not @is_answered(applicant)
 }
 
 // Whether what has been learned could hold back a call that's in line.
@@ -557,8 +573,8 @@ fn Desk.is_in_doubt(self, applicant: Str, check: Str, now: Moment) -> Bool {
     and (@cases[applicant].calls.size > 1 or @memory.records[check].is_too_slow(@policy.promise))
 }
 
-fn Desk.stuck_checks(self) -> List<Text> {
-  @lines.filter_map((name, line) => if line.is_stuck(@policy.checks[name]) {
+fn Desk.stuck_checks(self, is_renewal: Bool) -> List<Text> {
+  @lines.filter_map((name, line) => if line.is_stuck(@policy.checks[name], is_renewal) {
     copy name
   } else {
     none
@@ -599,11 +615,16 @@ fn Desk.serve_line(edit self, name: Str, now: Moment) {
 
   check = @policy.checks[name]
   edit line = @lines[name]
-  while line.calls_out < check.max_calls and line.waiting.pop_front() is some(applicant) {
+  while line.calls_out < check.max_calls {
+    is_renewals_turn = line.applications.is_empty()
+    applicant = line.applications.pop_front() else line.renewals.pop_front() else break
     edit case = @cases.get(applicant) else continue
     if case.calls.get(name) is not some(:in_line) { continue }
 
+    // A renewal can't use a place that its application left.
     edit file = @memory.files[applicant]
+    if file.stage is :answered and not is_renewals_turn { continue }
+
     inputs = check.inputs(file.dossier.application.documents)
     Asking { replaces, first_sent, .. } =
       file.questions.ask(name, inputs, file.dossier.last_answered(name), now)

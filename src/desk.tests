@@ -541,3 +541,64 @@ test "a run whose input has ended isn't kept going by renewals that fall due as 
   run.run_for(1m)
   expect run.desk.is_finished() and run.desk.unrenewed() == 0 and run.sent.size == 6
 }
+
+test "an application goes ahead of 200 renewals in a service's line" {
+  var policy = renewing()
+  policy.checks["insurance"].max_calls = 1
+  for name in ["license", "registration"] { policy.checks[name].valid_for = none }
+  var run = Rehearsal(policy)
+  for i in 0..201 { run.hand_in(application("rider {i}", "scooter")) }
+  run.settle()
+  run.run_for(1h)
+
+  run.now += 24h * 23
+  run.delays["insurance"] = 9s
+  run.sent.clear()
+  run.settle()
+  run.submit(application("new", "scooter"))
+  run.run_for(1h)
+  insured = run.sent.filter(request => request.check == "insurance")
+  expect insured.size == 202 and insured[1].applicant == "new"
+  expect run.statuses().count("renewed") == 201
+}
+
+test "a renewal can't use the place in line that its application left" {
+  var policy = renewing()
+  policy.checks["license"].max_calls = 1
+  var run = having_learned(Policy { ..policy, promise: 10s }, [("license", 9s)])
+  run.verdicts["passport"] = Judgment { has_passed: true, valid_until: run.now + 24h }
+  run.submit(application("bob", "bicycle", "license"))
+  run.submit(application("ann", "bicycle"))
+  run.submit(application("cy", "bicycle", "license"))
+  expect run.desk.is_in_line("ann", "license")
+  run.run_for(1m)
+  licensed = run.sent.filter(request => request.check == "license")
+  expect licensed.map(request => request.applicant) == ["bob", "cy", "ann"]
+}
+
+test "renewals aren't kept in line for a service that hangs, when another would do" {
+  var run = Rehearsal(Policy { ..renewing(), promise: 1h })
+  for i in 0..100 { run.hand_in(application("rider {i}", "bicycle")) }
+  run.settle()
+  run.run_for(1m)
+  run.now += 24h * 23
+  run.down.add("passport")
+  run.run_for(30s)
+  expect run.statuses().count("renewed") == 100
+}
+
+test "a renewal's checks go one at a time, cheapest first, however short the promise" {
+  var run = having_learned(Policy { ..renewing(), promise: 2s }, [
+    ("registration", 3s),
+    ("license", 1_500ms),
+    ("insurance", 1_500ms),
+  ])
+  _ = run.checks_for(application("bob", "scooter"))
+  run.now += 720h
+  run.sent.clear()
+  run.notices.clear()
+  run.most_at_once = 0
+  run.run_for(1m)
+  expect run.checks_of("bob") == ["registration", "license", "insurance"] and run.most_at_once == 1
+  expect run.statuses() == "lapsed renewed"
+}

@@ -260,3 +260,22 @@ test "as approvals end and services change their minds for days, just the right 
     story.run_for(sim.one_of([0s, 2s, 1m]))
   }
 }
+
+test "as a crowd's renewals meet new riders and outages, just the right calls are made" (
+  _run: Int,
+) {
+  set_time_limit(120s)
+  var story = Story()
+  for wave in 0..3 {
+    for i in 0..4 {
+      rider = "rider {wave}.{i}"
+      story.run.hand_in(samples.application(rider, sim.one_of(vehicles), document_names.join(" ")))
+      story.run_for(sim.one_of([0s, 1s, 35s]))
+    }
+
+    story.run.down.clear()
+    story.run_for(2m)
+    story.run.now += 24h
+    if Sim.below(2) == 0 { story.run.down = Set.of(draw_some(check_names, 2)) }
+  }
+}
