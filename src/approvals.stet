@@ -63,6 +63,34 @@ pub fn Approval.note_answer(
   dossier: Dossier,
   at: Moment,
 ) {
+  claim identical(self, Approval { ..old self, until: @until })
+
+  // An approval that has ended, or isn't to be renewed, is left alone.
+  claim if @renewal is not :to_come or not (old self).stands(at) { @until == old @until }
+
+  // No answer takes it past the end that it was given, or ends it while the passes on file will do.
+  claim every time: Moment {
+    if at <= time and not (old self).stands(time) and @stands(time) {
+      is_before(time, @given_until) and is_covered(policy, dossier, time)
+    }
+  }
+
+  claim every time: Moment {
+    if at <= time
+        and (old self).stands(time)
+        and is_before(time, @given_until)
+        and is_covered(policy, dossier, time) {
+      @stands(time)
+    }
+  }
+
+  // Once a pass is replaced, it stands only while the new result does, or the passes on file.
+  claim every time: Moment {
+    if replaced_a_pass and @renewal is :to_come and at <= time and @stands(time) {
+      has_pass(check, policy, dossier, time) or is_covered(policy, dossier, time)
+    }
+  }
+
   if @renewal is not :to_come or not @stands(at) { return }
 
   // The policy may have changed, so that the passes on file didn't meet it before this answer
@@ -74,7 +102,7 @@ pub fn Approval.note_answer(
   @until = later(@until, sooner(@given_until, end_of_passes(policy, dossier, at)))
 }
 
-fn is_before(at: Moment, end: Moment?) -> Bool { not (end is some(last) and last <= at) }
+pub fn is_before(at: Moment, end: Moment?) -> Bool { not (end is some(last) and last <= at) }
 
 pub fn sooner(a: Moment?, b: Moment?) -> Moment? {
   first = a else return b
@@ -83,19 +111,54 @@ pub fn sooner(a: Moment?, b: Moment?) -> Moment? {
 
 fn later(a: Moment?, b: Moment?) -> Moment? { max(try a, try b) }
 
+spec fn has_pass(name: Str, policy: Policy, dossier: Dossier, at: Moment) -> Bool {
+  policy.checks.get(name) is some(check) and dossier.has_pass(name, check, at)
+}
+
+spec fn is_way_met(way: Alternative, policy: Policy, dossier: Dossier, at: Moment) -> Bool {
+  way.allows(dossier.application.vehicle)
+    and every name in way.checks { has_pass(name, policy, dossier, at) }
+}
+
+// Whether the passes on file still meet every requirement `at` that time.
+pub spec fn is_covered(policy: Policy, dossier: Dossier, at: Moment) -> Bool {
+  every requirement in policy.requirements {
+    any way in requirement.any_of { is_way_met(way, policy, dossier, at) }
+  }
+}
+
 // Each of these returns the first moment, from `from` on, at which the passes on file won't do.
 
 fn end_of_pass(name: Str, policy: Policy, dossier: Dossier, from: Moment) -> Moment? {
+  claim every at: Moment {
+    is_before(at, result) == (at < from or has_pass(name, policy, dossier, at))
+  }
+
   check = policy.checks[name]
   pass = dossier.pass(name, check) else return from
   later(from, sooner(pass.judgment.valid_until, check.valid_for.map(span => pass.at + span)))
 }
 
 fn end_of_way(way: Alternative, policy: Policy, dossier: Dossier, from: Moment) -> Moment? {
+  claim every at: Moment {
+    if from <= at {
+      is_before(at, result) == is_way_met(way, policy, dossier, at)
+    }
+  }
+
   if not way.allows(dossier.application.vehicle) { return from }
 
   var end: Moment? = none
-  for name in way.checks { end = sooner(end, end_of_pass(name, policy, dossier, from)) }
+  for i, name in way.checks {
+    invariant every at: Moment {
+      if from <= at {
+        is_before(at, end) == every done in way.checks[..i] { has_pass(done, policy, dossier, at) }
+      }
+    }
+
+    end = sooner(end, end_of_pass(name, policy, dossier, from))
+  }
+
   end
 }
 
@@ -105,14 +168,39 @@ fn end_of_requirement(
   dossier: Dossier,
   from: Moment,
 ) -> Moment? {
+  claim every at: Moment {
+    is_before(at, result)
+      == (at < from or any way in requirement.any_of { is_way_met(way, policy, dossier, at) })
+  }
+
   var end: Moment? = from
-  for way in requirement.any_of { end = later(end, end_of_way(way, policy, dossier, from)) }
+  for i, way in requirement.any_of {
+    invariant every at: Moment {
+      is_before(at, end)
+        == (at < from
+          or any done in requirement.any_of[..i] { is_way_met(done, policy, dossier, at) })
+    }
+
+    end = later(end, end_of_way(way, policy, dossier, from))
+  }
+
   end
 }
 
 pub fn end_of_passes(policy: Policy, dossier: Dossier, from: Moment) -> Moment? {
+  claim every at: Moment {
+    is_before(at, result) == (at < from or is_covered(policy, dossier, at))
+  }
+
   var end: Moment? = none
-  for requirement in policy.requirements {
+  for i, requirement in policy.requirements {
+    invariant every at: Moment {
+      is_before(at, end)
+        == (at < from or every done in policy.requirements[..i] {
+          any way in done.any_of { is_way_met(way, policy, dossier, at) }
+        })
+    }
+
     end = sooner(end, end_of_requirement(requirement, policy, dossier, from))
   }
 

@@ -206,6 +206,16 @@ pub fn Desk.submit(edit self, application: Application, now: Moment) {
     identical(@memory.superseded, old @memory.superseded)
   }
 
+  // No line moves an approval's end, and a different submission stops its renewal.
+  claim if not is_old and (old @memory.files).get(application.applicant) is some(before) {
+    @memory.files[application.applicant].approval
+      == if before.dossier.application != application and before.approval is some(approval) {
+        Approval { ..approval, renewal: :stopped }
+      } else {
+        before.approval
+      }
+  }
+
   claim every other: Text {
     other == application.applicant
       or identical(@memory.files.get(other), (old @memory.files).get(other))
@@ -279,6 +289,14 @@ pub fn Desk.take_reply(edit self, id: Int, reply: Reply, took: Duration, arrived
       }
   }
 
+  // A call that brought no judgment changes no approval, and nor does one about somebody else.
+  claim every applicant, before in old @memory.files {
+    (reply is :judged(_)
+        and (old @requests).get(id) is some(request)
+        and request.applicant == applicant)
+      or (@memory.files.get(applicant) is some(file) and file.approval == before.approval)
+  }
+
   // A second reply to a call, or one to a call that was canceled, changes nothing.
   claim not @requests.has(id)
   claim (old @requests).has(id) or identical(self, old self)
@@ -337,16 +355,20 @@ spec fn Desk.is_asking(self, request: Request, now: Moment) -> Bool {
 // Whether this is what some applicant's own file calls for.
 spec fn Desk.is_due(self, notice: Notice, now: Moment) -> Bool {
   any applicant, file in @memory.files {
-    if notice is :delayed(to) {
-      to.applicant == applicant and to.id == file.dossier.application.id and now >= file.due
-    } else {
-      notices.answer(@policy, file.dossier, now) == notice
+    id = file.dossier.application.id
+    has_renewals = @policy.renew_before is not none
+    match notice {
+      :delayed(to) => to.applicant == applicant and to.id == id and now >= file.due
+      :renewed(to) => has_renewals and to.applicant == applicant and to.id == id
+      :renewal_failed(to) => has_renewals and to.applicant == applicant and to.id == id
+      :lapsed(to) => has_renewals and to.applicant == applicant
+      else => notices.answer(@policy, file.dossier, now) == notice
     }
   }
 }
 
-// Whether only the files' stages and questions have changed, each change is due to be saved, and an
-// application has stopped waiting only if its answer is going out.
+// Whether only the files' stages, questions and approvals have changed, each change is due to be
+// saved, and an application has stopped waiting only if its answer is going out.
 spec fn Desk.accounts_for(self, effects: Effects, earlier: Memory, now: Moment) -> Bool {
   every applicant, before in earlier.files {
     @memory.files.get(applicant) is some(file)
@@ -363,6 +385,24 @@ spec fn Desk.accounts_for(self, effects: Effects, earlier: Memory, now: Moment) 
 spec fn Effects.includes(self, earlier: Effects) -> Bool {
   (every notice in earlier.notices { @notices.has(notice) })
     and (every applicant in earlier.changed { @changed.has(applicant) })
+}
+
+// Whether nothing has been bought, made up or lost since `earlier`.
+spec fn Desk.has_only_reviewed(self, earlier: Desk, now: Moment) -> Bool {
+  identical(@effects.requests, earlier.effects.requests)
+    and identical(@policy, earlier.policy)
+    and @accounts_for(@effects, earlier.memory, now)
+    and @effects.includes(earlier.effects)
+    and every notice in @effects.notices {
+      earlier.effects.notices.has(notice) or @is_due(notice, now)
+    }
+}
+
+// Whether only the calls and their records have changed since `earlier`.
+spec fn Desk.has_only_planned(self, earlier: Desk) -> Bool {
+  identical(@effects, Effects { ..earlier.effects, canceled: @effects.canceled })
+    and identical(@policy, earlier.policy)
+    and identical(@memory.files, earlier.memory.files)
 }
 
 // Ends a round of events, and returns all that has to be done about them.
@@ -440,6 +480,20 @@ fn Desk.review(edit self, applicant: Str, now: Moment, edit rankings: Rankings) 
 }
 
 fn Desk.review_lapse(edit self, applicant: Str, now: Moment) {
+  claim @has_only_reviewed(old self, now)
+
+  // An approval's end is announced once it has come, and only once, if the policy has renewals.
+  claim if (old @memory.files)[applicant].approval is some(before)
+      and before.until is some(end)
+      and end <= now
+      and not before.has_lapsed
+      and @policy.renew_before is not none {
+    @effects.notices == old @effects.notices + [:lapsed(Submission { id: before.id, applicant })]
+      and @memory.files[applicant].approval == Approval { ..before, has_lapsed: true }
+  } else {
+    @effects.notices == old @effects.notices
+  }
+
   edit approval = @memory.files[applicant].approval else return
   if @policy.renew_before is none or approval.has_lapsed or approval.stands(now) { return }
 
@@ -449,6 +503,8 @@ fn Desk.review_lapse(edit self, applicant: Str, now: Moment) {
 }
 
 fn Desk.review_application(edit self, applicant: Str, now: Moment, edit rankings: Rankings) {
+  claim @has_only_reviewed(old self, now)
+
   edit file = @memory.files[applicant]
   if notices.answer(@policy, file.dossier, now) is some(answer) {
     if answer is :approved(to) {
@@ -473,8 +529,13 @@ fn Desk.review_application(edit self, applicant: Str, now: Moment, edit rankings
 // A renewal takes over the calls that were sent for the answer before it, and may be followed by
 // another at once. If none is due, the case is closed.
 fn Desk.review_renewal(edit self, applicant: Str, now: Moment, edit rankings: Rankings) {
+  require @is_answered(applicant)
+  claim @has_only_reviewed(old self, now)
+
   while @memory.files[applicant].approval is some(approval)
       and approval.to_outlast(@policy, min(now, @input_ended_at else now)) is some(end) {
+    invariant @has_only_reviewed(old self, now) and @is_answered(applicant)
+
     counted = @memory.files[applicant].dossier.outlasting(end, @policy.checks, now)
     answer = notices.renewal_answer(@policy, counted, approval.until, now) else {
       if not @cases.has(applicant) { @cases[applicant] = Case() }
@@ -492,7 +553,12 @@ fn Desk.review_renewal(edit self, applicant: Str, now: Moment, edit rankings: Ra
     @announce(applicant, :answered, answer)
   }
 
-  if not @cases.has(applicant) { return }
+  if @cases.has(applicant) { @close_case(applicant) }
+}
+
+fn Desk.close_case(edit self, applicant: Str) {
+  claim @has_only_planned(old self)
+
   for check in @cases[applicant].calls.keys() { @cancel(applicant, check) }
   @cases.swap_remove(applicant)
   @case_reviews.set(applicant, none)
@@ -506,6 +572,8 @@ fn Desk.take_step(
   now: Moment,
   edit rankings: Rankings,
 ) {
+  claim @has_only_planned(old self)
+
   is_renewal = @is_answered(applicant)
   conditions = Conditions {
     policy: @policy,

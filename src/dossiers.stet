@@ -90,6 +90,19 @@ fn CheckResult.is_valid(self, check: Check, documents: Documents, now: Moment) -
   @is_about(check, documents)
 }
 
+// Whether a check's result is a pass of the documents on offer, which still hasn't ended `at` then.
+pub spec fn Dossier.has_pass(self, name: Str, check: Check, at: Moment) -> Bool {
+  @results.get(name) is some(kept)
+    and kept.judgment.has_passed
+    and (every document in check.reads {
+      @application.documents.get(document) is some(reference)
+        and kept.inputs.get(document) == reference
+    })
+    and (kept.judgment.valid_until is none
+      or (kept.judgment.valid_until is some(end) and kept.at < end and at < end))
+    and (check.valid_for is none or (check.valid_for is some(span) and at < kept.at + span))
+}
+
 // Returns a check's result if it's a pass of the documents on offer, even one that has ended.
 pub fn Dossier.pass(self, name: Str, check: Check) -> read CheckResult? {
   kept = try @results.get(name)
@@ -128,13 +141,33 @@ pub fn Dossier.judgment(self, name: Str, check: Check, now: Moment) -> Judgment?
 // Returns the dossier as a renewal sees it now, where only passes that outlast `until` count. One
 // whose papers run out by then is a failure, and one that's just too old has to be bought again.
 pub fn Dossier.outlasting(self, until: Moment, checks: Map<Text, Check>, now: Moment) -> Dossier {
+  claim identical(result.application, @application)
+
+  // A pass is left as it is if it outlasts `until`, and no other counts.
+  claim every name, check in checks {
+    if @has_pass(name, check, until) {
+      identical(result.results.get(name), @results.get(name))
+    } else {
+      result.pass(name, check) is none
+    }
+  }
+
+  // The only failure that's added is of a pass whose `valid_until` is too soon.
+  claim every name, counted in result.results {
+    @results.get(name) is some(kept)
+      and (identical(counted, kept)
+        or (kept.judgment.valid_until is some(end)
+          and end <= until
+          and not counted.judgment.has_passed))
+  }
+
   var seen = self
   for name, check in checks {
     pass = @pass(name, check) else continue
     if pass.judgment.valid_until is some(end) and end <= until {
       judgment = Judgment { has_passed: false, reason: "valid until {time.date(end)}" }
       seen.results[name] = CheckResult { judgment, inputs: pass.inputs, at: now }
-    } else if check.valid_for is some(span) and until - pass.at >= span {
+    } else if check.valid_for is some(span) and pass.at + span <= until {
       seen.results.swap_remove(name)
     }
   }

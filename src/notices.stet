@@ -139,6 +139,15 @@ pub fn answer(policy: Policy, dossier: Dossier, now: Moment) -> Notice? {
     }
   }
 
+  // An approval ends just when the passes on file stop meeting every requirement.
+  claim if result is some(:approved(to)) {
+    every at: Moment {
+      if now <= at {
+        approvals.is_before(at, to.until) == approvals.is_covered(policy, dossier, at)
+      }
+    }
+  }
+
   findings = dossier.findings(policy.checks, now)
   match requirements.verdict(policy.requirements, findings) {
     :undecided => none
@@ -162,6 +171,26 @@ pub fn answer(policy: Policy, dossier: Dossier, now: Moment) -> Notice? {
 // Returns how a renewal ends, or none if the results that it counts don't settle it. `until` is
 // when the approval ends without it.
 pub fn renewal_answer(policy: Policy, counted: Dossier, until: Moment?, now: Moment) -> Notice? {
+  // It's renewed only on passes that meet every requirement, and until they stop.
+  claim if result is some(:renewed(to)) {
+    every at: Moment {
+      if now <= at {
+        approvals.is_before(at, to.until) == approvals.is_covered(policy, counted, at)
+      }
+    }
+  }
+
+  claim match requirements.verdict(policy.requirements, counted.findings(policy.checks, now)) {
+    :approved => result is some(:renewed(to))
+      and to.id == counted.application.id
+      and to.applicant == counted.application.applicant
+    :needs_fix => result is some(:renewal_failed(to))
+      and to.id == counted.application.id
+      and to.applicant == counted.application.applicant
+      and to.until == until
+    :undecided => result is none
+  }
+
   match try answer(policy, counted, now) {
     :approved(to) => :renewed(to)
     :needs_fix(NeedsFix { id, applicant, fixes }) =>
