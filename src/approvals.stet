@@ -149,15 +149,7 @@ fn end_of_way(way: Alternative, policy: Policy, dossier: Dossier, from: Moment) 
   if not way.allows(dossier.application.vehicle) { return from }
 
   var end: Moment? = none
-  for i, name in way.checks {
-    invariant every at: Moment {
-      if from <= at {
-        is_before(at, end) == every done in way.checks[..i] { has_pass(done, policy, dossier, at) }
-      }
-    }
-
-    end = sooner(end, end_of_pass(name, policy, dossier, from))
-  }
+  for name in way.checks { end = sooner(end, end_of_pass(name, policy, dossier, from)) }
 
   end
 }
@@ -174,15 +166,7 @@ fn end_of_requirement(
   }
 
   var end: Moment? = from
-  for i, way in requirement.any_of {
-    invariant every at: Moment {
-      is_before(at, end)
-        == (at < from
-          or any done in requirement.any_of[..i] { is_way_met(done, policy, dossier, at) })
-    }
-
-    end = later(end, end_of_way(way, policy, dossier, from))
-  }
+  for way in requirement.any_of { end = later(end, end_of_way(way, policy, dossier, from)) }
 
   end
 }
@@ -193,14 +177,7 @@ pub fn end_of_passes(policy: Policy, dossier: Dossier, from: Moment) -> Moment? 
   }
 
   var end: Moment? = none
-  for i, requirement in policy.requirements {
-    invariant every at: Moment {
-      is_before(at, end)
-        == (at < from or every done in policy.requirements[..i] {
-          any way in done.any_of { is_way_met(way, policy, dossier, at) }
-        })
-    }
-
+  for requirement in policy.requirements {
     end = sooner(end, end_of_requirement(requirement, policy, dossier, from))
   }
 

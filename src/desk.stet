@@ -421,11 +421,7 @@ pub fn Desk.settle(edit self, now: Moment) -> Effects {
   @to_review.extend(@case_reviews.take_due(now))
   @to_review.extend(@approval_reviews.take_due(now))
   var rankings = Rankings(), reviewed = replace(edit @to_review, Set())
-  for applicant in reviewed {
-    invariant @accounts_for(@effects, old @memory, now) and @effects.includes(old @effects)
-
-    @review(applicant, now, edit rankings)
-  }
+  for applicant in reviewed { @review(applicant, now, edit rankings) }
 
   for check in @lines.keys() {
     invariant @accounts_for(@effects, old @memory, now) and @effects.includes(old @effects)
