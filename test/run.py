@@ -22,10 +22,10 @@ server = services.Server(0, services.DELAYS)
 origin = f"http://127.0.0.1:{server.server_port}"
 
 
-def command(state, promise, *options):
+def command(state, promise, *options, **terms):
     """Writes the demo's policy with this promise, and returns the command that runs it."""
     policy = json.loads((demo / "policy.json").read_text().replace("http://127.0.0.1:8741", origin))
-    policy["answer_within_seconds"] = promise
+    policy.update(terms, answer_within_seconds=promise)
     for check in policy["checks"].values():
         check["timeout_seconds"] = 5
     pathlib.Path("policy.json").write_text(json.dumps(policy))
@@ -145,6 +145,33 @@ def test_a_burst_survives_a_kill():
     assert not server.calls
 
 
+def test_a_crowd_of_renewals_survives_a_kill():
+    names = [str(n) for n in range(5000)]
+    server.delays.clear()
+    soon = (datetime.datetime.now(datetime.timezone.utc) + datetime.timedelta(days=3)).isoformat()
+    server.judge = lambda documents: {"result": "passed", "valid_until": soon if "passport" in documents else None}
+
+    rider = {"id": "1", "vehicle": "bicycle", "documents": {"passport": "p", "license": "l", "selfie": "s"}}
+    run(command("renewals", 3600), "".join(json.dumps({**rider, "applicant": name}) + "\n" for name in names))
+    assert {question["check"] for question, _ in server.calls} == {"passport"}
+
+    arguments = command("renewals", 3600, renew_before_seconds=7 * 86400)
+    with open("renewed.jsonl", "w") as sink, subprocess.Popen(arguments, stdin=subprocess.PIPE, stdout=sink) as worker:
+        wait_for(lambda: len(server.calls) > len(names) // 5)
+        worker.kill()
+
+    lines = pathlib.Path("renewed.jsonl").read_text().split("\n")[:-1] + run(arguments, "").splitlines()
+    told = [json.loads(line) for line in set(lines)]
+    assert sorted((notice["applicant"], notice["status"]) for notice in told) == [(name, "renewed") for name in sorted(names)]
+    assert {question["check"] for question, _ in server.calls} == {"license"}
+    assert len({headers["Idempotency-Key"] for _, headers in server.calls}) == len(names)
+
+    roster = [json.loads(line) for line in run([program, "roster", *arguments[2:]], "").splitlines()]
+    assert [(each["applicant"], each["until"]) for each in roster] == sorted((each["applicant"], each["until"]) for each in told)
+    assert run(arguments, "") == ""
+    server.judge = services.judge
+
+
 def test_a_report_works_while_the_journal_is_being_compacted():
     # These riders have no documents, so the journal fills as fast as the worker can answer them.
     riders = [{"id": "x" * 500, "applicant": str(n % 10_000), "vehicle": "bicycle", "documents": {}} for n in range(100_000)]
@@ -172,5 +199,6 @@ test_whatever_holds_the_tokens_no_call_goes_without_one()
 test_a_pointless_call_is_hung_up_on_while_the_worker_goes_on()
 test_a_result_that_lapses_while_the_worker_is_held_up_is_asked_for_again()
 test_a_burst_survives_a_kill()
+test_a_crowd_of_renewals_survives_a_kill()
 test_a_report_works_while_the_journal_is_being_compacted()
 test_a_long_history_outlasts_the_journal_being_compacted()
