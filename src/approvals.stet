@@ -38,7 +38,11 @@ pub fn from_passes(policy: Policy, dossier: Dossier) -> Approval? {
   if until == Moment.epoch() { none } else { Approval(dossier.application, until) }
 }
 
-pub fn Approval.stands(self, now: Moment) -> Bool { not @has_lapsed and is_before(now, @until) }
+pub fn Approval.stands(self, now: Moment) -> Bool {
+  claim result == (not @has_lapsed and (@until is none or (@until is some(end) and now < end)))
+
+  not @has_lapsed and is_before(now, @until)
+}
 
 fn Approval.renewal_date(self, policy: Policy) -> Moment? {
   if @renewal is :to_come { (try @given_until) - (try policy.renew_before) } else { none }
