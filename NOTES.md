@@ -54,4 +54,4 @@ Each says what the worker does today, and what it could do in its place.
 - A journal that was cut short, as by an unfinished copy, is used up to the cut, and the rest is lost, perhaps with no warning.
 - Results and records belong to a check's name, and outlast a change of its URL or price. Rename a check to start afresh. Unanswered applications are judged by the policy of the run that answers them.
 - The report's `spent` counts every call at its full price, even one that was canceled or repeated.
-- Every applicant's file and old submissions are kept in memory as well as on disk. 50,000 applicants sent in one burst take about 130 MB.
+- Every applicant's file and old submissions are kept in memory as well as on disk. 50,000 applicants sent in one burst take about 135 MB. The first run on a state from before approvals were kept saves every file again, and takes two to three times the memory.

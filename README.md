@@ -1,6 +1,6 @@
 # Courier Application Checks
 
-A worker that has courier applications checked by paid outside services, for as little as it can. It learns how often each check fails and how long it takes, runs the cheap, decisive ones first, and runs them side by side only when the promised answer time demands it. Applicants get an approval or a specific fix, and a resubmission pays only for what has changed.
+A worker that has courier applications checked by paid outside services, for as little as it can. It learns how often each check fails and how long it takes, runs the cheap, decisive ones first, and runs them side by side only when the promised answer time demands it. Applicants get an approval or a specific fix, and a resubmission pays only for what has changed. An approval ends with the passes that it rests on, and can be renewed before then.
 
 ## Try it
 
@@ -10,8 +10,9 @@ A worker that has courier applications checked by paid outside services, for as 
     tmp/courier-checks run --policy demo/policy.json --state data < demo/applications.jsonl
     tmp/courier-checks run --policy demo/policy.json --state data < demo/resubmission.jsonl
     tmp/courier-checks report --policy demo/policy.json --state data
+    tmp/courier-checks roster --policy demo/policy.json --state data
 
-`run` works until its input ends, so it can stay on the end of a pipe. It's safe to kill, and the next run with the same `--state` folder carries on. `report` shows each check's record and the order that follows from it, even while a worker runs.
+`run` works until its input ends, so it can stay on the end of a pipe. It's safe to kill, and the next run with the same `--state` folder carries on. `report` shows each check's record and the order that follows from it. `roster` prints a line for each courier whose approval stands now, sorted by `applicant`, with their `id`, `vehicle` and any `until`. Those two change nothing, and work with or without a worker running.
 
 ## Applications and answers
 Each line of input is a whole application. A document is a reference that the services can fetch it by, and a new reference means a new document. To resubmit, use the same `applicant` and a new `id`.
@@ -24,17 +25,20 @@ Each line of output is an object with a `status`, and the submission's `id` and 
 |-|-|
 | `received` | It's saved, and an answer is promised by `answer_by`. Send again whatever gets neither this nor `replaced` |
 | `delayed` | That time has passed, and it's still `waiting_for` these checks. The work goes on |
-| `approved` | Every requirement is met |
+| `approved` | Every requirement is met, `until` the passes on file stop meeting them. That's left out if they never will |
 | `needs_fix` | Each of `fixes` names a `requirement`, and `any_of` its remedies: a `message`, and the `documents` concerned |
 | `replaced` | A resubmission came before the answer did, or this line is old |
+| `renewed` | The approval has a new `until`, if any |
+| `renewal_failed` | It can't be renewed without these `fixes`, and stands up to `until` |
+| `lapsed` | Its `until` has come. The courier is off the roster until they're renewed or approved again |
 | `invalid` | Input `line` isn't an application, because of `error`. This one has no `id` or `applicant` |
 
 A line is old if its `id`, `vehicle` and `documents` all equal those of an earlier submission of that applicant, other than their latest. It gets `replaced` alone, and changes no result, call, promise or exit code, even after a restart. Ids have no order, so a line that the worker never received counts as new, and so does one that was superseded under a build that didn't yet keep old submissions.
 
-`run` exits with 0 if all were answered, 1 if some lines were invalid, 2 if it couldn't start, 3 if some are left waiting for a service, and 4 if it couldn't read, print or save. The highest that applies wins.
+`run` exits with 0 if all were answered, 1 if some lines were invalid, 2 if it couldn't start, 3 if some applications or renewals are left waiting for a service, and 4 if it couldn't read, print or save. The highest that applies wins.
 
 ## The policy
-[demo/policy.json](demo/policy.json) is a whole one. `answer_within_seconds` is the promise. An applicant has to meet all the `requirements`, each by `any_of` its alternatives. An alternative lists `checks` that all have to pass, the `vehicles` that may use it, or both. Each of the `checks` has:
+[demo/policy.json](demo/policy.json) is a whole one. `answer_within_seconds` is the promise, and `renew_before_seconds` turns on [renewals](#renewals). An applicant has to meet all the `requirements`, each by `any_of` its alternatives. An alternative lists `checks` that all have to pass, the `vehicles` that may use it, or both. Each of the `checks` has:
 
 | Field | Meaning |
 |-|-|
@@ -52,8 +56,22 @@ A service gets a POST of `{"applicant","check","documents"}`, with an `Idempoten
 - If it's at or before the moment that the answer arrives, the check has failed, even if the service said `passed`, and the report counts it so. The remedy has the check's `fix`, and then the service's reason after `failed`, or `(expired on 2026-12-01)`, with the date in UTC, after `passed`. That failure is reused until a document that it read is replaced, or the check's `valid_days` run out.
 - If it's later, the result is reused until then at most, and is asked for again when it's next needed.
 
+## Renewals
+A pass ends at its `valid_until` or by its `valid_days`, whichever is sooner. A change of policy alone doesn't move an approval's `until`. Couriers who were approved before approvals had an end get theirs from their passes on file, by the policy of the first run that sees them, so make that run before you change any check or requirement. An earlier build can't read the state after it.
+
+`renew_before_seconds` is from a millisecond to a year, and has to be shorter than every `valid_days`. Without it, couriers still leave the roster, but nothing is renewed, and `renewed`, `renewal_failed` and `lapsed` aren't printed. With it, the approved submission is judged again that long before `until`, or as soon after as a worker runs, by the current policy. Only passes that outlast that `until` count.
+- A pass whose `valid_until` doesn't outlast it fails with no call, and its remedy ends with `(valid until 2027-03-20)`, in UTC. That isn't a failure in the report, or for an application.
+- Any other pass that falls short is bought again if it's needed. Alternatives are tried, and failures reused, as for an application.
+- There's no promise. The checks go one at a time, in the cheapest order, and behind any applications in a service's line.
+- Each answer replaces that check's result, so it can bring `until` forward, even to now. Timeouts and errors are retried, even past `until`.
+- After `renewal_failed`, nothing more is bought for that approval.
+
+A resubmission stops a renewal for good. If it's approved, that approval takes over. Otherwise the earlier one stands up to its `until`, and then lapses.
+
+When its input ends, `run` finishes the renewals that are due by then, with three tries for each check, and waits for no later one. So a nightly run with no input does the job.
+
 ## What has no end
-- An applicant who is always met with an error is never given up on, and hears only `delayed`. So a service that can't read a document has to say "failed". Each timeout or unusable answer gets a line on standard error that names the check and the applicant.
+- An applicant who is always met with an error is never given up on, and hears only `delayed`. Nor is a renewal, though its approval lapses. So a service that can't read a document has to say "failed". Each timeout or unusable answer gets a line on standard error that names the check and the applicant.
 - A failure doesn't expire if its check has no `valid_days`, unless the service gave a `valid_until` that was still to come. Give `valid_days` to any check that reads no documents, since nothing that the applicant sends can have it run again.
 - Applicants' files are kept for ever, with the document references of every submission.
 
@@ -66,6 +84,10 @@ A call that's in line for a busy service has cost nothing yet. It's sent beside 
 
 A check is too slow while its delay in the report is longer than the whole promise, as a hanging service's may be. One with no delay yet never is. Until the promised time passes, a check that's too slow starts only when no other check of that application is running or can go ahead. So the answer is late if the quicker one fails. The report's orders take no account of this.
 
+Two limits follow, and both last only until riders who have just the one paper teach its delay.
+- A check that's too slow is never tried just to see if it has recovered. After an outage of a cheap service, applicants with a dearer alternative may go on paying for that.
+- A canceled call teaches no delay. If every rider has both papers, and a quick license always passes before a slow passport call ends, the passport is never heard from. It's then bought beside the license whenever its timeout could miss the promise.
+
 ## What's proved
 Each proof is about one step of the work, for the calls that return. None says that the worker gets as far as an answer.
 
@@ -75,6 +97,14 @@ Each proof is about one step of the work, for the calls that return. None says t
 - Every well-formed answer with status 200 is read as a judgment, and one about the documents on offer settles its check when it arrives. One that has lapsed is a failure, and adds one to the check's failures and none to its passes.
 - Nobody is approved on a result that, at the time of the decision, has lapsed, is past its `valid_days` or is about other documents than theirs. A result's age counts from when it arrived.
 - A resubmission drops exactly the results that read a replaced or withdrawn document. A result is used exactly while it's unexpired and about the documents on offer. One that arrived lapsed expires only by `valid_days`.
+
+**How long an approval lasts**
+- The `until` of `approved` is exactly when the passes on file stop meeting every requirement. That of `renewed` is the same, for the passes that the renewal counts. Keeping it on file as the approval's end is only tested.
+- The roster has nobody at or after the `until` that's on file for them, and leaves out nobody whose approval stands. Sorting it, and telling who an older build approved, are only tested.
+- A renewal sees every pass that outlasts the time that it's given, and no other. The only failure that it adds is of a pass whose `valid_until` is too soon. Giving it the right time, and starting it when it's due, are only tested.
+- A timeout or an error changes no approval, and nor does an answer about somebody else. Taking in a resubmission marks the renewal as stopped, and moves no `until`.
+- Once an answer has replaced a pass, an approval that's still to be renewed stands only while the new result is a pass, or the passes on file meet every requirement. No answer extends it past the end that it was given, ends it early while those passes will do, or brings it back once it has ended. Telling it which answers replaced a pass is only tested.
+- When the worker looks at an approval, it prints `lapsed` just if the policy has renewals, and the end has come and hasn't been announced. That it looks on time is only tested.
 
 **Which calls are made**
 - A check with no result is dropped as pointless exactly when no outcome of the others would let it change the verdict.
@@ -99,8 +129,9 @@ Each proof is about one step of the work, for the calls that return. None says t
 - The code that joins those rules: feeding the plan its estimates, carrying out its steps, canceling a call whose document was replaced, the retries, the lines for busy or hanging services, and taking up the work after a restart. In [long drawn stories](src/stories.tests), [a slow model](src/audit.tests) follows every notice, call and cancellation, through resubmissions, old lines, expiry, outages, restarts and changes of policy, with checks that share documents.
 - By those stories, that every submission gets one answer, that no result is paid for again while it can be reused, even a lapsed one, and that a call goes beside another only if the open checks together could miss the promise, by the delays that are known as it's sent.
 - By those stories too, that a check that's too slow is only a last resort, and that a key is sent again just while it's unanswered and under 24 hours old.
+- By those stories too, that each renewal starts when it's due, buys only what it needs, one call at a time and behind the applications, and prints each line once, and that the roster is right after every step.
 - That each check's client has that check's URL and token, and that the queues between the tasks hand on a reply as it was, with the time that it arrived. In one test, 24 riders' replies overtake each other.
 - That lapsed papers raise the failure rate.
 - That the order is the cheapest, against a slow model, that a shared search gives the same order, and that the estimates follow the services. The promise is kept only as far as a service keeps to its estimate and has room for the calls.
-- That no acknowledged application is lost, and no question gets a second key within a day, through simulated kills, power cuts and failing disks, and a real kill during a burst of 5,000.
+- That no acknowledged application is lost, and no question gets a second key within a day, through simulated kills, power cuts and failing disks, and a real kill during a burst of 5,000. In the same ways, that a renewal is announced, and paid for under one key.
 - The wording of the fixes, the policy file, the report and the exit codes.
