@@ -2,19 +2,18 @@
 
 ## Open questions
 Each says what the worker does today, and what it could do in its place.
-1. **Should failing a check that the policy has added end an approval at once?** It doesn't. The renewal fails, and the approval stands up to its `until`, since none of the passes that it rests on was replaced. It could end when that answer arrives.
-2. **Is an exact repeat of the approved line a resubmission?** It isn't, since it has no new `id`. It's answered again as before, but doesn't stop the renewal, and doesn't bring a second `renewal_failed` for the same `until`. It could start the approval afresh.
-3. **Which policy were couriers approved by, before approvals were kept?** Their files don't say, or even what the answer was. So one counts as approved if their latest submission was answered, and their passes on file meet the policy of the first run that sees them, leaving expiry aside. A policy that has changed since can add or miss a courier, and one whose latest submission isn't approved has no earlier approval. The centers' own records could settle those.
+1. **Can a line from before a courier left undo a newer submission?** It can't. The ticket has whatever they send handled as if they had never applied, but it doesn't lift rule 10. So if Bob sends `1`, leaves and comes back with `10`, a stray copy of `1` gets `replaced` alone. With nothing newer on file, `1` is a new application. It could be one in both cases, and would then take the place of `10`.
+2. **Should a `left` line that's sent again count, once the courier has come back?** It does, so they're forgotten again. It could be ignored if its `id` had been used to leave before, but a center that reused an `id` would then leave them on the roster.
 
 ## Rules that must always hold
 1. The order of the checks never changes who qualifies.
 2. A service that times out, or gives no usable answer, never counts as the applicant failing.
-3. Replacing a document invalidates exactly the checks that read it. Every other result is reused until it expires.
+3. Replacing a document invalidates exactly the checks that read it. Every other result is reused until it expires, or its courier leaves.
 4. Checks run side by side only when the promised answer time demands it.
 5. A check that can no longer change the answer isn't started, and is canceled if it's running.
-6. An application that was acknowledged is never lost. It gets an approval or a specific fix, unless a resubmission replaces it first. An answer has its own submission's `id`, and a fix names only documents that are missing or that a failed check read.
+6. An application that was acknowledged is never lost. It gets an approval or a specific fix, unless a resubmission replaces it first, or its courier leaves. An answer has its own submission's `id`, and a fix names only documents that are missing or that a failed check read.
 7. Nobody is approved on a result that has lapsed.
-8. Once a service has answered, lapsed papers aren't paid for again while that failure can be reused.
+8. Once a service has answered, lapsed papers aren't paid for again while that failure can be reused, unless their courier has left in between.
 9. A reply counts only for the applicant, the check and the documents that it was asked for.
 10. Sending an old submission again never undoes a newer one.
 11. A key is never sent 24 hours or more after it was first sent, or once it has been answered.
@@ -22,6 +21,8 @@ Each says what the worker does today, and what it could do in its place.
 13. A renewal never pays for a pass that's still good enough, or twice for one answer.
 14. A service that times out never fails a renewal or shortens an approval.
 15. A change of policy alone never moves an approval's `until`, and nor does a resubmission that isn't approved.
+16. A courier who has left is off the roster, and costs nothing, until they apply again.
+17. One courier's leaving changes nobody else's results or approval.
 
 ## Other rules
 - The promise counts from when the worker reads the line. A resubmission gets a new promise, and its calls that are still in line for a busy service are planned again by it. An identical repeat of an unanswered submission keeps the old one, and is only acknowledged again.
@@ -50,8 +51,10 @@ Each says what the worker does today, and what it could do in its place.
 - A call that's been sent goes on if a resubmission or a renewal that takes over needs it too, even if that leaves a renewal with more than one.
 - A renewal that falls due after the input has ended is left for the next run, and doesn't affect the exit code. `lapsed` is printed for as long as the run lasts.
 - If the policy gains `renew_before_seconds`, approvals that ended without it get their `lapsed` and their renewal then.
-- After a crash, the last lines of output may be printed again.
+- A courier who leaves gives up their places in line, and their unanswered keys. If they come back, they join the back of each line.
+- A run starts on the work that's due before it reads any input. So if a courier's `left` line is still to be read, they may get a `lapsed`, and a call may be paid for and canceled.
+- After a crash, the last lines of output may be printed again, even a `left`.
 - A journal that was cut short, as by an unfinished copy, is used up to the cut, and the rest is lost, perhaps with no warning.
 - Results and records belong to a check's name, and outlast a change of its URL or price. Rename a check to start afresh. Unanswered applications are judged by the policy of the run that answers them.
 - The report's `spent` counts every call at its full price, even one that was canceled or repeated.
-- Every applicant's file and old submissions are kept in memory as well as on disk. 50,000 applicants sent in one burst take about 135 MB. The first run on a state from before approvals were kept saves every file again, and takes two to three times the memory.
+- Every applicant's file and old submissions are kept in memory as well as on disk, and leaving drops only the file. 50,000 applicants sent in one burst take about 135 MB. The first run on a state from before approvals were kept saves every file again, and takes two to three times the memory.
