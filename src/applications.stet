@@ -16,6 +16,9 @@ pub data Application { id: Name, applicant: Name, vehicle: Name, documents: Docu
 pub Application is Json
 pub Application is Bytes
 
+// Says that a courier has left. `id` is the sender's own label for this line.
+pub data Departure { id: Name, applicant: Name }
+
 // An application in a form that a Set can hold. The order of its documents makes no difference.
 pub data Identity { id: Text, applicant: Text, vehicle: Text, documents: List<(Text, Text)> }
 pub Identity is Bytes

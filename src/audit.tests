@@ -233,6 +233,7 @@ fn summary(notice: Notice) -> Text {
       "renewal_failed {to.id} {to.applicant} {shown(to.until)}"
     }
     :lapsed(to) => "lapsed {to.id} {to.applicant}"
+    :left(to) => "left {to.id} {to.applicant}"
     :invalid(_) => "invalid"
     :needs_fix(to) => {
       expect to.fixes.all(fix => fix.any_of.all(remedy => not remedy.message.is_blank()))

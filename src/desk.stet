@@ -2,7 +2,7 @@
 // be done. It uses no ports, so a test can play the services and the clock.
 import bytes { Bytes }
 import ./agenda { Agenda }
-import ./applications { Application, Documents, Identity }
+import ./applications { Application, Departure, Documents, Identity }
 import ./approvals { Approval }
 import ./cases { Case, Conditions }
 import ./checks { Check, Reply }
@@ -63,8 +63,10 @@ pub data Request {
 }
 
 // What to do after a round of events. The files of the `changed` applicants have to be saved, and
-// so do the newly `superseded` submissions.
+// so do the newly `superseded` submissions. The saved files of the `departed` have to be dropped
+// first, since they may have applied again.
 pub data Effects {
+  departed: List<Text> = [],
   changed: Set<Text> = Set(),
   superseded: List<Identity> = [],
   notices: List<Notice> = [],
@@ -261,6 +263,24 @@ pub fn Desk.submit(edit self, application: Application, now: Moment) {
       @cancel(applicant, check)
     }
   }
+}
+
+// Drops the courier's file, and all the work on it.
+pub fn Desk.leave(edit self, departure: Departure) {
+  applicant = departure.applicant
+  if @memory.files.swap_remove(applicant) is some(file) {
+    if file.stage is not :answered {
+      @effects.notices.push(:replaced(notices.submission(file.dossier.application)))
+    }
+
+    if @cases.has(applicant) { @close_case(applicant) }
+    @approval_reviews.set(applicant, none)
+    @to_review.swap_remove(applicant)
+    @effects.changed.swap_remove(applicant)
+    @effects.departed.push(applicant)
+  }
+
+  @effects.notices.push(:left(Submission { id: departure.id, applicant }))
 }
 
 pub fn Desk.take_reply(edit self, id: Int, reply: Reply, took: Duration, arrived_at: Moment) {

@@ -371,6 +371,7 @@ test "whatever the prices, delays and outages, each submission gets one answer, 
       :replaced(to) => expect unanswered.swap_remove(to.id) is not none
       :received(_) | :delayed(_) | :invalid(_) => {}
       :renewed(_) | :renewal_failed(_) | :lapsed(_) => panic("this policy has no renewals")
+      :left(_) => panic("nobody leaves in this story")
     }
   }
 
@@ -601,4 +602,63 @@ test "a renewal's checks go one at a time, cheapest first, however short the pro
   run.run_for(1m)
   expect run.checks_of("bob") == ["registration", "license", "insurance"] and run.most_at_once == 1
   expect run.statuses() == "lapsed renewed"
+}
+
+// ## Leaving
+
+test "leaving cancels a courier's calls, and a reply that crosses with it counts for nothing" {
+  var run = Rehearsal(samples.policy(promise: 5s))
+  run.submit(application("bob", "scooter"))
+  run.leave("bob")
+  run.reply(run.sent[0].id, :judged(Judgment { has_passed: true }), 1s)
+  run.settle()
+  run.desk.end_input(run.now)
+  expect run.desk.is_finished() and run.desk.unanswered() == 0
+
+  run.run_for(1h)
+  expect run.statuses() == "received replaced left" and run.saved.files.is_empty()
+  expect run.sent.size == 3 and run.canceled.size == 3
+  for check in run.canceled {
+    record = run.saved.records[check]
+    expect (record.calls, record.canceled, record.passes) == (1, 1, 0)
+  }
+}
+
+test "a courier who leaves makes room for the next in line, and buys nothing from it" {
+  var run = in_line_for_registration()
+  for rider in ["ann", "bob"] { run.leave(rider) }
+  run.settle()
+  expect run.checks_of("cy") == ["registration"]
+  run.run_for(1h)
+  expect run.checks_of("ann").is_empty() and run.checks_of("bob") == ["registration"]
+  expect run.statuses() == "received received received replaced left replaced left approved"
+}
+
+test "a courier who applies and leaves in one round costs nothing" {
+  var run = Rehearsal(samples.policy())
+  run.hand_in(application("bob", "scooter"))
+  for _ in 0..2 { run.leave("bob") }
+  run.run_for(1h)
+  expect run.statuses() == "received replaced left left"
+  expect run.sent.is_empty() and run.saved.files.is_empty()
+}
+
+test "a courier who leaves and applies in one round starts afresh, even after a restart" {
+  var run = approved_run(renewing(), application("ann", "bicycle"))
+  run.leave("ann")
+  run.submit(application("ann", "bicycle", id: "2"))
+  expect run.saved.files["ann"].approval is none
+  run.restart(renewing())
+  run.settle()
+  run.run_for(1h)
+  expect run.statuses() == "left received approved"
+  expect run.checks_of("ann") == ["passport", "passport"]
+}
+
+test "an approval whose courier has left is neither renewed nor lapses" {
+  var run = approved_run(renewing(), application("ann", "bicycle"))
+  run.now += 24h * each(0, 24, 31)
+  run.leave("ann")
+  run.run_for(24h * 60)
+  expect run.statuses() == "left" and run.sent.is_empty()
 }

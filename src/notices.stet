@@ -7,7 +7,8 @@ import ./policies { Policy }
 import ./requirements { Alternative, Requirement }
 
 // A submission gets `received`, perhaps `delayed`, and then one of the next three. An old one
-// that's sent again gets only `replaced`. An approved one may get the three after that.
+// that's sent again gets only `replaced`. An approved one may get the three after that. A departure
+// gets `left`.
 pub type Notice =
   | received(Received)
   | delayed(Delayed)
@@ -17,6 +18,7 @@ pub type Notice =
   | renewed(Approved)
   | renewal_failed(RenewalFailed)
   | lapsed(Submission)
+  | left(Submission)
   | invalid(Invalid)
 
 pub Notice is Json { tag = :member("status") }

@@ -1,5 +1,5 @@
 // Plays the services and the clock for a Desk.
-import ./applications { Application }
+import ./applications { Application, Departure, Name }
 import ./checks { Judgment, Reply }
 import ./desk { Desk, Effects, Memory, Request }
 import ./learning { TrackRecord }
@@ -52,8 +52,12 @@ pub fn Rehearsal.submit(edit self, application: Application) {
   @settle()
 }
 
+// Has a courier leave without ending the round.
+pub fn Rehearsal.leave(edit self, applicant: Name) { @desk.leave(Departure { id: "9", applicant }) }
+
 pub fn Rehearsal.settle(edit self) {
   effects = @desk.settle(@now)
+  for applicant in effects.departed { @saved.files.swap_remove(applicant) }
   for applicant in effects.changed { @saved.files[applicant] = @desk.memory.files[applicant] }
   @saved.superseded.extend(effects.superseded)
   if effects != Effects {} { @saved.records = @desk.memory.records }
@@ -144,6 +148,7 @@ pub fn Rehearsal.statuses(self) -> Text {
     :renewed(_) => "renewed"
     :renewal_failed(_) => "renewal_failed"
     :lapsed(_) => "lapsed"
+    :left(_) => "left"
     :invalid(_) => "invalid"
   })
 
