@@ -9,12 +9,14 @@ import ./learning { TrackRecord }
 const log_name = "journal"
 
 // One round's changes, which are saved together or not at all. `unsent` is the output that reports
-// them. It counts as delivered once another entry follows.
+// them. It counts as delivered once another entry follows. A courier who has `departed` is among
+// the `files` only if they applied again.
 pub data Entry {
   files: List<File> = [],
   records: Map<Text, TrackRecord> = Map(),
   unsent: Text = "",
   superseded: List<Identity> = [],
+  departed: List<Text> = [],
 }
 
 pub Entry is Bytes { is_saved = true }
@@ -23,7 +25,9 @@ pub type Saved { pub readonly memory: Memory = Memory {}, pub readonly unsent: T
   claim @memory.is_filed_right()
 
 fn Saved.replay(edit self, encoded: [u8]) -> Bool {
-  Entry { files, records, unsent, superseded } = bytes.try_decode<Entry>(encoded) else return false
+  Entry { files, records, unsent, superseded, departed } =
+    bytes.try_decode<Entry>(encoded) else return false
+  for applicant in departed { @memory.files.swap_remove(applicant) }
   for file in files { @memory.files[file.dossier.application.applicant] = file }
   for check, record in records { @memory.records[check] = record }
   @memory.superseded.extend(superseded)
@@ -43,7 +47,14 @@ pub fn open(folder: Path) -> (Journal, Saved) {
 // Saves what a round has changed, and returns once it's on disk.
 pub fn Journal.save(edit self, memory: Memory, effects: Effects, unsent: Str) {
   files = effects.changed.map(applicant => memory.files[applicant])
-  entry = Entry { files, records: memory.records, unsent, superseded: effects.superseded }
+  entry = Entry {
+    files,
+    records: memory.records,
+    unsent,
+    superseded: effects.superseded,
+    departed: effects.departed,
+  }
+
   @log.append(bytes.encode(entry))
 }
 

@@ -716,36 +716,39 @@ test "an older build's approval ends with its passes, which the first run fixes 
   })
 }
 
-test "with no call made, the roster is empty, and renew_before_seconds has its limits" {
-  policy = `{"answer_within_seconds": 60, "renew_before_seconds": 604800, "checks": {"license": {`
+const cover_policy =
+  `{"answer_within_seconds": 60, "renew_before_seconds": 604800, "checks": {"license": {`
     + `"url": "http://127.0.0.1:8741/license", "reads": ["license"], "price_cents": 90, `
     + `"fix": "Send a current license."}, "insurance": {`
     + `"url": "http://127.0.0.1:8741/insurance", "reads": ["insurance"], "price_cents": 120, `
     + `"valid_days": 30, "fix": "Send a current certificate."}}, "requirements": [`
     + `{"name": "cover", "any_of": [{"vehicles": ["bicycle"]}, `
     + `{"vehicles": ["scooter"], "checks": ["license", "insurance"]}]}]}`
-  report = """
-    check      price  calls  spent  passed  failed  timeouts  errors  canceled  fail-rate  delay
-    license     0.90      0   0.00       0       0         0       0         0          -      -
-    insurance   1.20      0   0.00       0       0         0       0         0          -      -
 
-    The order for a complete application, for as long as its checks pass:
-      bicycle: no checks
-      scooter: license, insurance
+const empty_cover_report = """
+  check      price  calls  spent  passed  failed  timeouts  errors  canceled  fail-rate  delay
+  license     0.90      0   0.00       0       0         0       0         0          -      -
+  insurance   1.20      0   0.00       0       0         0       0         0          -      -
 
-    Applicants: 0. Waiting for an answer: 0.
+  The order for a complete application, for as long as its checks pass:
+    bicycle: no checks
+    scooter: license, insurance
 
-    """
-  scenarios.run(main, autostart: false, files: [("policy.json", policy)], () => {
+  Applicants: 0. Waiting for an answer: 0.
+
+  """
+
+test "with no call made, the roster is empty, and renew_before_seconds has its limits" {
+  scenarios.run(main, autostart: false, files: [("policy.json", cover_policy)], () => {
     input = `{"id":"1","applicant":"bob","vehicle":"scooter","documents":{"insurance":null}}`
     refusal = `{"status":"invalid","line":1,"error":"documents.insurance is null"}`
     first = run_command(command, input: input + "\n")
     expect first.exit_code == 1 and first.stdout == refusal + "\n"
     expect run_command(roster_command) == CommandResult {}
-    expect run_command(report_command) == CommandResult { stdout: report }
+    expect run_command(report_command) == CommandResult { stdout: empty_cover_report }
 
     for (seconds, exit_code) in [("2591999", 0), ("0.001", 0), ("2592000", 2), ("0", 2)] {
-      write_file("policy.json", policy.replace("604800", seconds))
+      write_file("policy.json", cover_policy.replace("604800", seconds))
       result = run_command("run --policy policy.json --state {seconds}")
       expect result.exit_code == exit_code and result.stdout == ""
       expect result.stderr.contains("renew_before_seconds") == (exit_code == 2)
@@ -963,5 +966,171 @@ test "whatever fails, a lapse and a renewal are each announced, and the insurer 
     told.dedup()
     expect told == ["lapsed bob 1", "renewed bob 1 05-05"] and second.exit_code == 0
     expect Peers.charged.size == 4 and roster_now() == ["bob 1 scooter 05-05"]
+  })
+}
+
+// ## Leaving
+
+const bob_leaves = `{"id":"9","applicant":"bob","left":true}` + "\n"
+const bob_has_left = `{"status":"left","id":"9","applicant":"bob"}` + "\n"
+
+test "someone who isn't known is told that they've left, and the line's other fields are ignored" {
+  scenarios.run(main, autostart: false, files: [("policy.json", cover_policy)], () => {
+    others = each(`"vehicle":"bicycle","documents":{}`, `"vehicle":5,"documents":{"license":null}`)
+    ann_leaves = `{"id":"4","applicant":"ann",` + others + `,"left":true}` + "\n"
+    result = run_command(command, input: bob_leaves + bob_leaves + ann_leaves)
+    expect result.exit_code == 0
+    expect result.stdout
+      == bob_has_left + bob_has_left + `{"status":"left","id":"4","applicant":"ann"}` + "\n"
+    expect run_command(roster_command) == CommandResult {}
+    expect run_command(report_command) == CommandResult { stdout: empty_cover_report }
+  })
+}
+
+test "a departure needs an id and an applicant, and any other line needs a vehicle" {
+  input = [
+    `{"applicant":"bob","left":true}`,
+    `{"id":"9","applicant":" ","left":true}`,
+    `{"id":"9","applicant":"bob","left":false}`,
+    `{"id":"9","applicant":"bob","left":null}`,
+  ]
+  scenarios.run(main, autostart: false, files: [("policy.json", cover_policy)], () => {
+    result = run_command(command, input: input.join("\n") + "\n")
+    expect result.exit_code == 1
+      and result.stdout.lines() == [
+        `{"status":"invalid","line":1,"error":"id is needed"}`,
+        `{"status":"invalid","line":2,"error":"applicant can't be blank"}`,
+        `{"status":"invalid","line":3,"error":"vehicle is needed"}`,
+        `{"status":"invalid","line":4,"error":"vehicle is needed"}`,
+      ]
+  })
+}
+
+fn ann_with_left(value: Str) -> Text { ann.replace(`"vehicle"`, `"left":` + value + `,"vehicle"`) }
+
+test "a left that's null or false is an application, and any other but true is refused" {
+  with_bureau(() => {
+    applied = run_command(command, input: ann_with_left(each("null", "false")))
+    expect transcript(applied.stdout) == "received a1, approved a1"
+
+    refusal = `{"status":"invalid","line":1,"error":"left must be true or false"}` + "\n"
+    for value in [`"true"`, `""`, "1", "0", "[]", `{}`] {
+      expect run_command(command, input: ann_with_left(value))
+        == CommandResult { exit_code: 1, stdout: refusal }
+    }
+
+    expect roster_now().size == 1
+  })
+}
+
+fn scooter_rider(name: Str, id: Str) -> Text {
+  bob(id, "i").replace("bob", name).replace(`"passport":"p",`, "")
+}
+
+fn expect_applicants(count: Int) {
+  expect run_command(report_command).stdout
+    .ends_with("Applicants: {count}. Waiting for an answer: 0.\n")
+}
+
+test "a courier who has left stays forgotten after a kill, and their calls stay on record" {
+  with_bureau(() => {
+    worker = worker_with(scooter_rider("bob", "1") + scooter_rider("cy", "2"))
+    expect roster_now() == ["bob 1 scooter 03-31", "cy 2 scooter 03-31"]
+    go_to("03-10")
+    worker.type_text(bob_leaves)
+    expect becomes_true(1s, () => worker.stdout().ends_with(bob_has_left))
+    worker.signal(:kill)
+    _ = worker.wait_for_exit(1s)
+    expect digest(worker.stdout())[4..] == ["left bob 9"]
+    expect roster_now() == ["cy 2 scooter 03-31"]
+    expect_applicants(1)
+    for check in ["license", "registration", "insurance"] {
+      expect record_of(check).starts_with("2 ")
+    }
+
+    go_to("04-05")
+    expect digest(run_command(command).stdout) == ["lapsed cy 2", "renewed cy 2 05-05"]
+    expect Peers.asked[6..] == ["insurance"]
+  })
+}
+
+test "a submission that's waiting is replaced when its courier leaves, and its call is canceled" {
+  with_bureau(() => {
+    set_renewals()
+    Peers.set_delay("insurance", 1m)
+    worker = start_command(command)
+    worker.type_text(scooter_rider("bob", "1"))
+    expect becomes_true(5s, () => Peers.asked.has("insurance"))
+    worker.type_text(bob_leaves)
+    worker.close_input()
+    expect worker.wait_for_exit(1s) == 0
+    expect transcript(worker.stdout()) == "received 1, replaced 1, left 9"
+    expect record_of("insurance") == "1 1.20 0 0 0 0 1 -"
+    expect_applicants(0)
+
+    calls = Peers.asked.size
+    expect run_command(command) == CommandResult {} and Peers.asked.size == calls
+  })
+}
+
+test "a renewal's call is canceled when its courier leaves, and they hear no more" {
+  with_bureau(() => {
+    worker = worker_with(scooter_rider("bob", "1"))
+    Peers.set_delay("insurance", 1m)
+    set_clock(on("03-24") + 1m)
+    expect becomes_true(5s, () => Peers.asked.size == 4)
+    worker.type_text(bob_leaves)
+    scenarios.wait(5s)
+    expect record_of("insurance") == "2 2.40 1 0 0 0 1 33%" and roster_now() == []
+
+    go_to("03-31")
+    worker.close_input()
+    expect worker.wait_for_exit(1s) == 0
+    expect since_approval(worker) == ["left bob 9"] and Peers.asked.size == 4
+  })
+}
+
+test "a courier who comes back has the same documents checked again, under new keys" {
+  with_bureau(() => {
+    var worker = worker_with(scooter_rider("bob", "1"))
+    go_to("03-10")
+    worker.type_text(bob_leaves)
+    scenarios.wait(1s)
+    if each(true, false) { worker = restarted(worker) }
+
+    go_to("03-12")
+    before = worker.stdout().size
+    worker.type_text(scooter_rider("bob", "10"))
+    scenarios.wait(5s)
+    expect digest(worker.stdout()[before..]) == ["received bob 10", "approved bob 10 04-11"]
+    expect Peers.asked.size == 6 and Peers.charged.size == 6
+    expect roster_now() == ["bob 10 scooter 04-11"]
+  })
+}
+
+test "a courier whom an older build approved can leave" {
+  with_older_state(() => {
+    set_clock(on("03-10"))
+    expect run_command(command, input: bob_leaves).stdout == bob_has_left
+    expect roster_now() == []
+    expect_applicants(1)
+  })
+}
+
+test "whatever fails, a courier is forgotten just if they're told that they've left" {
+  set_time_limit(120s)
+  with_bureau(() => {
+    approve_bob_and_stop()
+    first = simulate(() => run_command(command, input: bob_leaves))
+    go_to("04-05")
+    second = run_command(command)
+    var told = digest(first.stdout + second.stdout)
+    told.dedup()
+    expect second.exit_code == 0
+    if told == ["left bob 9"] {
+      expect roster_now() == [] and Peers.asked.size == 3
+    } else {
+      expect told == ["lapsed bob 1", "renewed bob 1 05-05"] and first.exit_code != 0
+    }
   })
 }

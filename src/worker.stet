@@ -1,9 +1,9 @@
 // The running worker. One task owns the desk, one reads applications, and each call has its own.
 import io
-import json
+import json { Json }
 import queue
 import tasks
-import ./applications { Application }
+import ./applications { Application, Departure }
 import ./checks { Reply }
 import ./desk { Desk, Effects, Memory, Request }
 import ./journal { Journal }
@@ -19,6 +19,7 @@ const longest_wait = 1s
 
 type Event =
   | submitted(Application)
+  | left(Departure)
   | unreadable(Invalid)
   | input_ended(io.Error?)
   | replied(id: Int, reply: Reply, took: Duration, arrived_at: Moment)
@@ -78,6 +79,7 @@ fn manage(edit desk: Desk, edit journal: Journal) -> Summary {
     for event in queue.drain(inbox) {
       match event {
         :submitted(application) => desk.submit(application, Clock.now())
+        :left(departure) => desk.leave(departure)
         :replied(id, reply, took, arrived_at) => desk.take_reply(id, reply, took, arrived_at)
         :unreadable(invalid) => {
           invalid_lines += 1
@@ -143,10 +145,21 @@ fn read_applications() {
   _ = queue.put(inbox, :input_ended(failure))
 }
 
+// The field that tells a departure from an application.
+data LineKind is Json { left: Bool? = none }
+
+fn decode(line: [u8]) -> Event {
+  if json.decode<LineKind>(line).left == true {
+    :left(json.decode<Departure>(line))
+  } else {
+    :submitted(json.decode<Application>(line))
+  }
+}
+
 fn parse(line: [u8], number: Int) -> Event {
-  :submitted(json.decode<Application>(line) catch e {
-    return :unreadable(Invalid { line: number, error: "{e.path} {e.reason}".trim() })
-  })
+  decode(line) catch e {
+    :unreadable(Invalid { line: number, error: "{e.path} {e.reason}".trim() })
+  }
 }
 
 // The desk limits the calls to each service, so the pool doesn't.
