@@ -38,8 +38,8 @@ pub fn File.last_approval(self, policy: Policy) -> Approval? {
 }
 
 // What outlasts a run. The files are by applicant, and the records by check. `superseded` has each
-// submission that another has followed. It's apart from the files, which are saved whole at every
-// change.
+// submission that another line has followed, in the order that they first came. It's apart from the
+// files, which are saved whole at every change.
 pub data Memory {
   files: Map<Text, File> = Map(),
   records: Map<Text, TrackRecord> = Map(),
@@ -49,6 +49,14 @@ pub data Memory {
 // Whether each file is under its own applicant's name.
 pub spec fn Memory.is_filed_right(self) -> Bool {
   every applicant, file in @files { file.dossier.application.applicant == applicant }
+}
+
+// A submission is old if it first came before the one on file. So none is old for a courier who has
+// left, and the one that they come back with may have been superseded before.
+fn Memory.is_old(self, application: Application) -> Bool {
+  place = @superseded.position(application.identity()) else return false
+  file = @files.get(application.applicant) else return false
+  place < (@superseded.position(file.dossier.application.identity()) else @superseded.size)
 }
 
 // A call to make. `replaces` and `first_sent` tell its key from those of the same question at other
@@ -160,7 +168,7 @@ pub fn Desk.new(take policy: Policy, take memory: Memory) -> Desk {
 }
 
 pub fn Desk.submit(edit self, application: Application, now: Moment) {
-  spec is_old = (old @memory.superseded).has(application.identity())
+  spec is_old = (old @memory).is_old(application)
 
   // An old submission is told that it was replaced, and nothing else happens.
   claim if is_old {
@@ -223,7 +231,7 @@ pub fn Desk.submit(edit self, application: Application, now: Moment) {
       or identical(@memory.files.get(other), (old @memory.files).get(other))
   }
 
-  if @memory.superseded.has(application.identity()) {
+  if @memory.is_old(application) {
     return @effects.notices.push(:replaced(notices.submission(application)))
   }
 
@@ -272,6 +280,11 @@ pub fn Desk.leave(edit self, departure: Departure) {
     if file.stage is not :answered {
       @effects.notices.push(:replaced(notices.submission(file.dossier.application)))
     }
+
+    // If they come back with a newer submission, this one mustn't undo it.
+    displaced = file.dossier.application.identity()
+    @memory.superseded.add(displaced)
+    @effects.superseded.push(displaced)
 
     if @cases.has(applicant) { @close_case(applicant) }
     @approval_reviews.set(applicant, none)

@@ -1108,6 +1108,21 @@ test "a courier who comes back has the same documents checked again, under new k
   })
 }
 
+test "a line from before a courier left is new again, unless it would undo a newer one" {
+  with_bureau_in_2027(() => {
+    (first, second, third) = (bob("1", "bad"), bob("2", "i"), bob("10", "i"))
+    _ = run_command(command, input: first + second + bob_leaves)
+    (input, told) = each(
+      (first, "received 1, needs_fix 1"),
+      (second + second, "received 2, received 2, approved 2"),
+      (first + second + first, "received 1, replaced 1, received 2, replaced 1, approved 2"),
+      (second + first, "received 2, replaced 1, approved 2"),
+      (third + first + second, "received 10, replaced 1, replaced 2, approved 10"),
+    )
+    expect transcript(run_command(command, input: input).stdout) == told
+  })
+}
+
 test "a courier whom an older build approved can leave" {
   with_older_state(() => {
     set_clock(on("03-10"))
