@@ -82,12 +82,23 @@ pub data Effects {
   canceled: List<Int> = [],
 }
 
+// A place in a line, and how many times its applicant had left when they took it.
+data Place { applicant: Text, departures: Int }
+
+// How many times each courier has left in this run. That voids their places with no search for
+// them.
+type Departures { counts: Map<Text, Int> = Map() }
+
+fn Departures.count(self, applicant: Str) -> Int { @counts.get(applicant) else 0 }
+
+fn Departures.voids(self, place: Place) -> Bool { @count(place.applicant) != place.departures }
+
 // The applicants who are waiting for one service. All the `applications` go ahead of the
 // `renewals`. Some may have left the line since they joined it.
 type Line {
   calls_out: Int = 0,
-  applications: Deque<Text> = Deque(),
-  renewals: Deque<Text> = Deque(),
+  applications: Deque<Place> = Deque(),
+  renewals: Deque<Place> = Deque(),
   timeouts_in_a_row: Int = 0,
 }
 
@@ -111,6 +122,7 @@ pub type Desk {
   requests: Map<Int, Request> = Map(),
   next_id: Int = 0,
   lines: Map<Text, Line> = Map(),
+  departures: Departures = Departures {},
   // A run whose input is over waits for the first of these, and not for the second.
   case_reviews: Agenda = Agenda(),
   approval_reviews: Agenda = Agenda(),
@@ -287,6 +299,7 @@ pub fn Desk.leave(edit self, departure: Departure) {
     @effects.superseded.push(displaced)
 
     if @cases.has(applicant) { @close_case(applicant) }
+    @departures.counts.increment(applicant)
     @approval_reviews.set(applicant, none)
     @to_review.swap_remove(applicant)
     @effects.changed.swap_remove(applicant)
@@ -617,11 +630,8 @@ fn Desk.take_step(
   for check in step.start {
     @cases[applicant].calls[check] = :in_line
     edit line = @lines[check]
-    if is_renewal {
-      line.renewals.push_back(applicant)
-    } else {
-      line.applications.push_back(applicant)
-    }
+    place = Place { applicant, departures: @departures.count(applicant) }
+    if is_renewal { line.renewals.push_back(place) } else { line.applications.push_back(place) }
   }
 
   @case_reviews.set(applicant, step.review_at)
@@ -643,11 +653,12 @@ fn Desk.review_turns(
   }
 
   room = @policy.checks[name].max_calls - @lines[name].calls_out
-  var place = 0, next_up = Set<Text>()
-  while next_up.size < room and place < @lines[name].applications.size {
-    applicant = @lines[name].applications[place]
-    place += 1
-    if not @is_in_line(applicant, name) { continue }
+  var at = 0, next_up = Set<Text>()
+  while next_up.size < room and at < @lines[name].applications.size {
+    place = @lines[name].applications[at]
+    at += 1
+    applicant = place.applicant
+    if @departures.voids(place) or not @is_in_line(applicant, name) { continue }
     if not reviewed.has(applicant) and @is_in_doubt(applicant, name, now) {
       reviewed.add(applicant)
       @review(applicant, now, edit rankings)
@@ -714,7 +725,10 @@ fn Desk.serve_line(edit self, name: Str, now: Moment) {
   edit line = @lines[name]
   while line.calls_out < check.max_calls {
     is_renewals_turn = line.applications.is_empty()
-    applicant = line.applications.pop_front() else line.renewals.pop_front() else break
+    place = line.applications.pop_front() else line.renewals.pop_front() else break
+    if @departures.voids(place) { continue }
+
+    applicant = place.applicant
     edit case = @cases.get(applicant) else continue
     if case.calls.get(name) is not some(:in_line) { continue }
 

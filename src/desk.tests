@@ -662,3 +662,12 @@ test "an approval whose courier has left is neither renewed nor lapses" {
   run.run_for(24h * 60)
   expect run.statuses() == "left" and run.sent.is_empty()
 }
+
+test "a courier who leaves and comes back joins the back of the line" {
+  var run = in_line_for_registration()
+  run.leave("ann")
+  run.submit(application("ann", "scooter"))
+  run.run_for(1h)
+  registered = run.sent.filter(request => request.check == "registration")
+  expect registered.map(request => request.applicant) == ["bob", "cy", "ann"]
+}
