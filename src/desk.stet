@@ -478,6 +478,8 @@ pub fn Desk.settle(edit self, now: Moment) -> Effects {
     @review_turns(check, now, edit rankings, edit reviewed)
   }
 
+  for applicant in @overtaken_renewals() { @review(applicant, now, edit rankings) }
+
   for check in @lines.keys() {
     invariant every request in @effects.requests {
       request.id < old @next_id or @is_asking(request, now)
@@ -666,6 +668,24 @@ fn Desk.review_turns(
 
     if @is_in_line(applicant, name) { next_up.add(applicant) }
   }
+}
+
+// Returns those whose renewal a hanging service has room for, but for the applications ahead of it.
+// They may have joined its line before those did, when it wasn't stuck.
+fn Desk.overtaken_renewals(self) -> List<Text> {
+  var overtaken = List<Text>()
+  for name, line in @lines {
+    check = @policy.checks[name]
+    if not line.is_hanging(check) { continue }
+
+    room = check.max_calls - line.calls_out
+    for at in max(room - line.applications.size, 0)..min(room, line.renewals.size) {
+      place = line.renewals[at]
+      if not @departures.voids(place) { overtaken.push(place.applicant) }
+    }
+  }
+
+  overtaken
 }
 
 // Whether an application is in line for this check.

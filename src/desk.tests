@@ -588,6 +588,21 @@ test "renewals aren't kept in line for a service that hangs, when another would 
   expect run.statuses().count("renewed") == 100
 }
 
+test "a renewal that an application overtakes at a service that hangs goes on with another" {
+  var policy = renewing()
+  policy.checks["passport"].max_calls = 1
+  var run = approved_run(policy, application("ann", "bicycle"))
+  run.down.add("passport")
+  _ = run.checks_for(application("bob", "bicycle", "passport"))
+  run.submit(application("bob", "bicycle", "", id: "2"))
+
+  // Ann's renewal takes the service's one free call, and Cy's application then takes it from her.
+  run.now += 24h * 23
+  run.hand_in(application("ann", "bicycle"))
+  run.submit(application("cy", "bicycle", "passport"))
+  expect run.checks_of("cy") == ["passport"] and run.checks_of("ann") == ["license"]
+}
+
 test "a renewal's checks go one at a time, cheapest first, however short the promise" {
   var run = having_learned(Policy { ..renewing(), promise: 2s }, [
     ("registration", 3s),
