@@ -2,7 +2,7 @@
 // the rules allow. It's written from README.md and NOTES.md, and calls none of the desk's helpers.
 // It takes the keys and the learned delays as they come, and checks what's done with them.
 import json
-import ./applications { Application }
+import ./applications { Application, Departure }
 import ./checks { Judgment, Reply }
 import ./desk { Memory, Request }
 import ./notices { Notice }
@@ -71,7 +71,7 @@ fn KeyBook.note_call(edit self, request: Request, now: Moment) {
 }
 
 // `calls` are the ones under way. `told` and `canceled` are what this round should come to.
-// `submissions` has all that were ever acknowledged.
+// `submissions` has all that were ever acknowledged, in order, even from couriers who have left.
 pub type Audit {
   policy: Policy,
   accounts: Map<Text, Account> = Map(),
@@ -115,6 +115,7 @@ pub fn Audit.note_restart(edit self, policy: Policy) {
 }
 
 pub fn Audit.expect_records(self, memory: Memory) {
+  expect memory.files.keys().sorted() == @accounts.keys().sorted()
   for check, tally in @tallies {
     record = memory.records[check]
     expect (record.calls, record.spent_cents) == (tally.calls, tally.cents)
@@ -253,7 +254,9 @@ fn Audit.cancel_where(edit self, applicant: Str, is_unwanted: fn(Request) -> Boo
 
 fn Audit.note_submission(edit self, application: Application, at: Moment) {
   edit account = @accounts.get_or_insert(application.applicant, Account { application, due: at })
-  if account.application != application and @submissions.has(application) {
+  if @submissions.find(application) is some(came)
+      and @submissions.find(account.application) is some(latest_came)
+      and came < latest_came {
     return @told.push("replaced {application.id} {application.applicant}")
   }
 
@@ -277,6 +280,17 @@ fn Audit.note_submission(edit self, application: Application, at: Moment) {
 
   @told.push("received {account.label()} {account.due}")
   @cancel_where(application.applicant, call => is_outdated(call, application))
+}
+
+// Their results and keys go with them, and what was spent on them stays.
+fn Audit.note_departure(edit self, departure: Departure) {
+  if @accounts.swap_remove(departure.applicant) is some(account) and account.is_waiting {
+    @told.push("replaced {account.label()}")
+  }
+
+  @told.push("left {departure.id} {departure.applicant}")
+  @cancel_where(departure.applicant, _ => true)
+  @keys.unanswered.retain((topic, _) => topic.applicant != departure.applicant)
 }
 
 // A standing approval follows the passes on file, up to the end that it was given.
@@ -465,6 +479,7 @@ pub fn Audit.follow(edit self, round: Round) {
   for event in round.events {
     match event {
       :submitted(application, at) => @note_submission(application, at)
+      :left(departure) => @note_departure(departure)
       :replied(id, reply, at) => @note_reply(id, reply, at)
     }
   }

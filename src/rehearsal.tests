@@ -8,7 +8,10 @@ import ./policies { Policy }
 
 pub data Flight { request: Request, sent_at: Moment, ends_at: Moment }
 
-pub type Event = submitted(Application, at: Moment) | replied(id: Int, Reply, at: Moment)
+pub type Event =
+  | submitted(Application, at: Moment)
+  | left(Departure)
+  | replied(id: Int, Reply, at: Moment)
 
 // All that a desk was told between two calls of `settle`, what it had learned by then, and what it
 // did about it.
@@ -53,7 +56,11 @@ pub fn Rehearsal.submit(edit self, application: Application) {
 }
 
 // Has a courier leave without ending the round.
-pub fn Rehearsal.leave(edit self, applicant: Name) { @desk.leave(Departure { id: "9", applicant }) }
+pub fn Rehearsal.leave(edit self, applicant: Name) {
+  departure = Departure { id: "9", applicant }
+  @desk.leave(departure)
+  @events.push(:left(departure))
+}
 
 pub fn Rehearsal.settle(edit self) {
   effects = @desk.settle(@now)
@@ -63,7 +70,7 @@ pub fn Rehearsal.settle(edit self) {
   if effects != Effects {} { @saved.records = @desk.memory.records }
   @notices.extend(effects.notices)
   for id in effects.canceled {
-    // Its reply may have come in this round, just after the resubmission that canceled it.
+    // Its reply may have come in this round, just after the line that canceled it.
     if @events.any(event => event is :replied(landed, _, _) and landed == id)
         and not @flights.any(flight => flight.request.id == id) {
       continue

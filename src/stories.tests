@@ -279,3 +279,49 @@ test "as a crowd's renewals meet new riders and outages, just the right calls ar
     if Sim.below(2) == 0 { story.run.down = Set.of(draw_some(check_names, 2)) }
   }
 }
+
+test "as couriers leave and come back, just the right calls are made" (_run: Int) {
+  set_time_limit(120s)
+  var story = Story()
+  for number in 0..64 {
+    if Sim.below(8) == 0 {
+      story.run.leave(sim.one_of(["ann", "bob", "cy"]))
+
+      // A key is dated to the microsecond, and a real round takes longer than that to save.
+      story.run.now += 1us
+      if Sim.below(3) == 0 { story.resend() }
+    } else {
+      story.go_on(number)
+    }
+  }
+
+  story.run.desk.end_input(story.run.now)
+  story.audit.note_end_of_input(story.run.now)
+  story.run_for(1h)
+  expect story.run.desk.is_finished() and story.run.desk.unanswered() == story.audit.waiting()
+  expect story.run.desk.unrenewed() == story.audit.renewing()
+}
+
+test "as a crowd leaves in the middle of its checks and renewals, the rest get the right calls" (
+  _run: Int,
+) {
+  set_time_limit(120s)
+  var story = Story()
+  riders = List.filled_by(6, i => "rider {i}")
+  for _ in 0..12 {
+    for rider in draw_some(riders, 4) {
+      story.run.hand_in(samples.application(rider, "scooter", document_names.join(" ")))
+    }
+
+    story.run_for(sim.one_of([0s, 2s, 35s, 2m]))
+    story.run.down = if Sim.below(3) == 0 { Set.of(draw_some(check_names, 2)) } else { Set() }
+    story.run.now += sim.one_of([1s, 24h - 30s])
+    story.run_for(0s)
+    for rider in draw_some(riders, 2) { story.run.leave(rider) }
+    story.run.now += 1us
+  }
+
+  story.run.down.clear()
+  story.run_for(1h)
+  expect story.audit.waiting() == 0 and story.run.desk.unanswered() == 0
+}
