@@ -172,6 +172,38 @@ def test_a_crowd_of_renewals_survives_a_kill():
     server.judge = services.judge
 
 
+def test_a_crowd_that_leaves_stays_forgotten_through_a_kill_and_compaction():
+    names = [str(n) for n in range(5000)]
+    leavers = names[::2]
+    server.delays.clear()
+    arguments = command("leaving", 3600)
+    run(arguments, "".join(map(scooter, names)))
+    roster = run([program, "roster", *arguments[2:]], "").splitlines()
+    assert len(roster) == len(names)
+
+    with subprocess.Popen(arguments, stdin=subprocess.PIPE, stdout=subprocess.PIPE, text=True) as worker:
+        for start in range(0, len(leavers), 100):
+            batch = [{"id": "9", "applicant": name} for name in leavers[start : start + 100]]
+            print(*(json.dumps({**line, "left": True}) for line in batch), sep="\n", file=worker.stdin, flush=True)
+            assert [json.loads(worker.stdout.readline()) for _ in batch] == [{"status": "left", **line} for line in batch]
+        worker.kill()
+
+    # These lines fill the journal until it's compacted.
+    passing = [{"id": "x" * 500, "applicant": "hal", "vehicle": "bicycle", "documents": {}, "left": n % 2 == 1} for n in range(20_000)]
+    staying = [line for line in roster if int(json.loads(line)["applicant"]) % 2]
+    for lines in [[], passing]:
+        run(arguments, "".join(json.dumps(line) + "\n" for line in lines))
+        assert run([program, "roster", *arguments[2:]], "").splitlines() == staying
+        assert f"Applicants: {len(staying)}. " in run([program, "report", *arguments[2:]], "")
+
+    # When everyone sends their first line again, just those who left are checked, under new keys.
+    keys = {headers["Idempotency-Key"] for _, headers in server.calls}
+    server.calls.clear()
+    assert answers(run(arguments, "".join(map(scooter, names)))) == dict.fromkeys(names, "approved")
+    assert collections.Counter(question["applicant"] for question, _ in server.calls) == dict.fromkeys(leavers, 3)
+    assert keys.isdisjoint(headers["Idempotency-Key"] for _, headers in server.calls)
+
+
 def test_a_report_works_while_the_journal_is_being_compacted():
     # These riders have no documents, so the journal fills as fast as the worker can answer them.
     riders = [{"id": "x" * 500, "applicant": str(n % 10_000), "vehicle": "bicycle", "documents": {}} for n in range(100_000)]
@@ -200,5 +232,6 @@ test_a_pointless_call_is_hung_up_on_while_the_worker_goes_on()
 test_a_result_that_lapses_while_the_worker_is_held_up_is_asked_for_again()
 test_a_burst_survives_a_kill()
 test_a_crowd_of_renewals_survives_a_kill()
+test_a_crowd_that_leaves_stays_forgotten_through_a_kill_and_compaction()
 test_a_report_works_while_the_journal_is_being_compacted()
 test_a_long_history_outlasts_the_journal_being_compacted()
