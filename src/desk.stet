@@ -54,6 +54,15 @@ pub spec fn Memory.is_filed_right(self) -> Bool {
 // A submission is old if it first came before the one on file. So none is old for a courier who has
 // left, and the one that they come back with may have been superseded before.
 fn Memory.is_old(self, application: Application) -> Bool {
+  claim if result {
+    @superseded.has(application.identity()) and @files.has(application.applicant)
+  }
+
+  claim if @files.get(application.applicant) is some(file)
+      and not @superseded.has(file.dossier.application.identity()) {
+    result == @superseded.has(application.identity())
+  }
+
   place = @superseded.position(application.identity()) else return false
   file = @files.get(application.applicant) else return false
   place < (@superseded.position(file.dossier.application.identity()) else @superseded.size)
@@ -132,9 +141,12 @@ pub type Desk {
 }
   claim @memory.is_filed_right()
 
-  // A submission that's old stays old.
+  // A submission that's superseded stays so, and keeps its place in their order.
   claim every method {
-    every identity in old @memory.superseded { @memory.superseded.has(identity) }
+    every identity in old @memory.superseded {
+      @memory.superseded.has(identity)
+        and @memory.superseded.position(identity) == (old @memory.superseded).position(identity)
+    }
   }
 
   // A reply finds its request by its id, and no id is ever given to a second request.
@@ -215,7 +227,7 @@ pub fn Desk.submit(edit self, application: Application, now: Moment) {
     @effects.notices[..@effects.notices.size - 1] == old @effects.notices
   }
 
-  // A submission becomes old just when another takes its place, and that's due to be saved.
+  // A submission is superseded just when another takes its place, and that's due to be saved.
   claim if not is_old
       and (old @memory.files).get(application.applicant) is some(before)
       and before.dossier.application != application {
@@ -226,6 +238,11 @@ pub fn Desk.submit(edit self, application: Application, now: Moment) {
     }
   } else {
     identical(@memory.superseded, old @memory.superseded)
+  }
+
+  // What was old stays old, so it can't undo this one later.
+  claim every earlier: Application {
+    if (old @memory).is_old(earlier) { @memory.is_old(earlier) }
   }
 
   // No line moves an approval's end, and a different submission stops its renewal.
@@ -287,6 +304,44 @@ pub fn Desk.submit(edit self, application: Application, now: Moment) {
 
 // Drops the courier's file, and all the work on it.
 pub fn Desk.leave(edit self, departure: Departure) {
+  // Their file is gone, which is due to be saved, and nobody else's changes.
+  claim not @memory.files.has(departure.applicant)
+  claim if (old @memory.files).has(departure.applicant) {
+    @effects.departed == old @effects.departed + [departure.applicant]
+      and not @cases.has(departure.applicant)
+  }
+
+  claim every other: Text {
+    other == departure.applicant
+      or (identical(@memory.files.get(other), (old @memory.files).get(other))
+        and identical(@cases.get(other), (old @cases).get(other))
+        and @effects.changed.has(other) == (old @effects.changed).has(other))
+  }
+
+  // They're told `left`, after `replaced` if a submission was still waiting.
+  spec left = Notice.left(Submission { id: departure.id, applicant: departure.applicant })
+  claim if (old @memory.files).get(departure.applicant) is some(before)
+      and before.stage is not :answered {
+    replaced = notices.submission(before.dossier.application)
+    @effects.notices == old @effects.notices + [:replaced(replaced), left]
+  } else {
+    @effects.notices == old @effects.notices + [left]
+  }
+
+  // Each call that was sent for their case is canceled, and its reply will find no request.
+  claim if (old @memory.files).has(departure.applicant)
+      and (old @cases).get(departure.applicant) is some(case) {
+    every _, call in case.calls {
+      if call is :sent(id, _) { @effects.canceled.has(id) and not @requests.has(id) }
+    }
+  }
+
+  // What was spent stays on record.
+  claim every check, before in old @memory.records {
+    @memory.records.get(check) is some(record)
+      and (record.calls, record.spent_cents) == (before.calls, before.spent_cents)
+  }
+
   applicant = departure.applicant
   if @memory.files.swap_remove(applicant) is some(file) {
     if file.stage is not :answered {
@@ -457,6 +512,9 @@ pub fn Desk.settle(edit self, now: Moment) -> Effects {
   // request that its reply will find.
   claim every request in result.requests { request.id < old @next_id or @is_asking(request, now) }
 
+  // Nobody gets a file, so a courier who has left costs nothing and hears nothing.
+  claim every applicant, _ in @memory.files { (old @memory.files).has(applicant) }
+
   // No notice is made up, and no application, notice or change is lost.
   claim every notice in result.notices {
     (old @effects.notices).has(notice) or @is_due(notice, now)
@@ -478,7 +536,14 @@ pub fn Desk.settle(edit self, now: Moment) -> Effects {
     @review_turns(check, now, edit rankings, edit reviewed)
   }
 
-  for applicant in @overtaken_renewals() { @review(applicant, now, edit rankings) }
+  for applicant in @overtaken_renewals() {
+    invariant @accounts_for(@effects, old @memory, now) and @effects.includes(old @effects)
+    invariant every notice in @effects.notices {
+      (old @effects.notices).has(notice) or @is_due(notice, now)
+    }
+
+    @review(applicant, now, edit rankings)
+  }
 
   for check in @lines.keys() {
     invariant every request in @effects.requests {
@@ -602,8 +667,22 @@ fn Desk.review_renewal(edit self, applicant: Str, now: Moment, edit rankings: Ra
 
 fn Desk.close_case(edit self, applicant: Str) {
   claim @has_only_planned(old self)
+  claim every _, call in (old @cases)[applicant].calls {
+    if call is :sent(id, _) { @effects.canceled.has(id) and not @requests.has(id) }
+  }
 
-  for check in @cases[applicant].calls.keys() { @cancel(applicant, check) }
+  checks = @cases[applicant].calls.keys()
+  for i, check in checks {
+    invariant @cases.has(applicant) and every name, call in (old @cases)[applicant].calls {
+      if call is :sent(id, _) {
+        (@effects.canceled.has(id) and not @requests.has(id))
+          or (not checks[..i].has(name) and @cases[applicant].calls.get(name) == call)
+      }
+    }
+
+    @cancel(applicant, check)
+  }
+
   @cases.swap_remove(applicant)
   @case_reviews.set(applicant, none)
 }

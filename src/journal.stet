@@ -25,6 +25,14 @@ pub type Saved { pub readonly memory: Memory = Memory {}, pub readonly unsent: T
   claim @memory.is_filed_right()
 
 fn Saved.replay(edit self, encoded: [u8]) -> Bool {
+  // A courier who has left doesn't get their file back.
+  claim if bytes.try_decode<Entry>(encoded) is some(entry) {
+    every applicant, _ in @memory.files {
+      ((old @memory.files).has(applicant) and not entry.departed.has(applicant))
+        or any file in entry.files { file.dossier.application.applicant == applicant }
+    }
+  }
+
   Entry { files, records, unsent, superseded, departed } =
     bytes.try_decode<Entry>(encoded) else return false
   for applicant in departed { @memory.files.swap_remove(applicant) }
