@@ -527,14 +527,7 @@ pub fn Desk.settle(edit self, now: Moment) -> Effects {
   var rankings = Rankings(), reviewed = replace(edit @to_review, Set())
   for applicant in reviewed { @review(applicant, now, edit rankings) }
 
-  for check in @lines.keys() {
-    invariant @accounts_for(@effects, old @memory, now) and @effects.includes(old @effects)
-    invariant every notice in @effects.notices {
-      (old @effects.notices).has(notice) or @is_due(notice, now)
-    }
-
-    @review_turns(check, now, edit rankings, edit reviewed)
-  }
+  for check in @lines.keys() { @review_turns(check, now, edit rankings, edit reviewed) }
 
   for applicant in @overtaken_renewals() {
     invariant @accounts_for(@effects, old @memory, now) and @effects.includes(old @effects)
