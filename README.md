@@ -15,7 +15,7 @@ A worker that has courier applications checked by paid outside services, for as 
 `run` works until its input ends, so it can stay on the end of a pipe. It's safe to kill, and the next run with the same `--state` folder carries on. `report` shows each check's record and the order that follows from it. `roster` prints a line for each courier whose approval stands now, sorted by `applicant`, with their `id`, `vehicle` and any `until`. Those two change nothing, and work with or without a worker running.
 
 ## Applications and answers
-Each line of input is a whole application. A document is a reference that the services can fetch it by, and a new reference means a new document. To resubmit, use the same `applicant` and a new `id`.
+Each line of input is a whole application, unless it says that a courier has [left](#leaving). A document is a reference that the services can fetch it by, and a new reference means a new document. To resubmit, use the same `applicant` and a new `id`.
 
     {"id":"1","applicant":"ann","vehicle":"bicycle","documents":{"passport":"p-1","selfie":"s-1"}}
 
@@ -27,13 +27,14 @@ Each line of output is an object with a `status`, and the submission's `id` and 
 | `delayed` | That time has passed, and it's still `waiting_for` these checks. The work goes on |
 | `approved` | Every requirement is met, `until` the passes on file stop meeting them. That's left out if they never will |
 | `needs_fix` | Each of `fixes` names a `requirement`, and `any_of` its remedies: a `message`, and the `documents` concerned |
-| `replaced` | A resubmission came before the answer did, or this line is old |
+| `replaced` | A resubmission came before the answer did, or the courier left, or this line is old |
 | `renewed` | The approval has a new `until`, if any |
 | `renewal_failed` | It can't be renewed without these `fixes`, and stands up to `until` |
 | `lapsed` | Its `until` has come. The courier is off the roster until they're renewed or approved again |
-| `invalid` | Input `line` isn't an application, because of `error`. This one has no `id` or `applicant` |
+| `left` | It's saved that the courier has left. The `id` is that line's own |
+| `invalid` | Input `line` can't be used, because of `error`. This one has no `id` or `applicant` |
 
-A line is old if its `id`, `vehicle` and `documents` all equal those of an earlier submission of that applicant, other than their latest. It gets `replaced` alone, and changes no result, call, promise or exit code, even after a restart. Ids have no order, so a line that the worker never received counts as new, and so does one that was superseded under a build that didn't yet keep old submissions.
+A line is old if its `id`, `vehicle` and `documents` all equal those of an earlier submission of that applicant, which first came before the one that's on file. It gets `replaced` alone, and changes no result, call, promise or exit code, even after a restart. Ids have no order, so a line that the worker never received counts as new, and so does one that was superseded under a build that didn't yet keep old submissions.
 
 `run` exits with 0 if all were answered, 1 if some lines were invalid, 2 if it couldn't start, 3 if some applications or renewals are left waiting for a service, and 4 if it couldn't read, print or save. The highest that applies wins.
 
@@ -70,10 +71,26 @@ A resubmission stops a renewal for good. If it's approved, that approval takes o
 
 When its input ends, `run` finishes the renewals that are due by then, with three tries for each check, and waits for no later one. So a nightly run with no input does the job.
 
+Three limits:
+- Failing a check that the policy has added fails the renewal, but the approval stands up to its `until`, since none of the passes that it rests on was replaced.
+- An exact repeat of the approved line isn't a resubmission. It's answered again as before, but doesn't stop the renewal, or bring a second `renewal_failed` for the same `until`.
+- A file from before approvals were kept doesn't say what its answer was. Its courier counts as approved if their latest submission was answered, and their passes on file meet the policy of that first run, leaving expiry aside. So a policy that had changed by then can add or miss a courier, and one whose latest submission wasn't approved has no earlier approval.
+
+## Leaving
+    {"id":"9","applicant":"bob","left":true}
+
+This line needs `id` and `applicant`, and its other fields are ignored. A line whose `left` is missing, null or false is an application, and any other value makes it `invalid`. It gets `left` once it's saved, even if the courier isn't known or has already left. Send it again if it doesn't, but not once they've applied again, or they'll leave again.
+
+From then on, through restarts and kills:
+- They're off the roster, and get no `renewed`, `renewal_failed` or `lapsed`.
+- Their calls are canceled, and nothing more is bought. A submission that's still waiting gets `replaced`, just before `left`. Neither it nor a renewal counts toward exit code 3.
+- The report doesn't count them among the applicants, but each check's record keeps their calls.
+- What they send is handled as if they had never applied, so even the same documents are checked again, under new keys. The one exception is a line from before they left that would undo a newer submission. It's still old, and gets `replaced`.
+
 ## What has no end
 - An applicant who is always met with an error is never given up on, and hears only `delayed`. Nor is a renewal, though its approval lapses. So a service that can't read a document has to say "failed". Each timeout or unusable answer gets a line on standard error that names the check and the applicant.
 - A failure doesn't expire if its check has no `valid_days`, unless the service gave a `valid_until` that was still to come. Give `valid_days` to any check that reads no documents, since nothing that the applicant sends can have it run again.
-- Applicants' files are kept for ever, with the document references of every submission.
+- An applicant's file is kept until they leave, and the document references of every submission for ever, so that an old line can be told. Leaving doesn't wipe the disk.
 
 ## How the order is chosen
 A check is open if some outcome of the others would leave it to decide the answer, and otherwise it's pointless. Finding that out is exact, and takes time that can double with each requirement whose alternatives all share checks with the same other one.
@@ -106,6 +123,12 @@ Each proof is about one step of the work, for the calls that return. None says t
 - Once an answer has replaced a pass, an approval that's still to be renewed stands only while the new result is a pass, or the passes on file meet every requirement. No answer extends it past the end that it was given, ends it early while those passes will do, or brings it back once it has ended. Telling it which answers replaced a pass is only tested.
 - When the worker looks at an approval, it prints `lapsed` just if the policy has renewals, and the end has come and hasn't been announced. That it looks on time is only tested.
 
+**When a courier leaves**
+- Their file is dropped, and marked to be dropped on disk, and every call that their application or renewal has out is canceled. They get `left`, after `replaced` just if a submission was waiting. Each check's calls and spending stay on record. That no call is out for them apart from those is only tested.
+- Taking in a departure changes nobody else's file, which has their results and approval, or the work on it.
+- A round starts calls only for those who have a file, and its end gives nobody a file. The roster has only those who have one.
+- Reading back an entry of the journal drops the files of those whom it has as leaving, unless it has a new one for them. Writing them in that entry is only tested.
+
 **Which calls are made**
 - A check with no result is dropped as pointless exactly when no outcome of the others would let it change the verdict.
 - An application's next step starts only open checks, and none while it keeps a call for it. It takes a pointless check out of line, and cancels a call that's been sent exactly when its check is no longer open. Carrying out that step is only tested.
@@ -120,18 +143,19 @@ Each proof is about one step of the work, for the calls that return. None says t
 
 **What applicants are told**
 - An acknowledgment, a delay and an answer each have the `id` and `applicant` of the submission on file, and `replaced` has those of the one that it replaced, or of the old line.
-- A line makes old just the submission whose place it takes, which stays old for the rest of the run. An old one gets `replaced`, and changes nothing else. Matching a line to it, whatever the order of its documents, and keeping it across runs, are only tested.
+- A submission supersedes just the one whose place it takes, and leaves old whatever was old. Only a superseded one is old, and only while its applicant has a file. Then they all are, unless the courier has come back with a line from before they left, and that case is only tested. An old one gets `replaced`, and changes nothing else. Matching a line to it, whatever the order of its documents, and keeping it across runs, are only tested.
 - There's a fix for each requirement that can't be met, and no other. It has a remedy for each alternative that the vehicle may use, which names exactly the documents that are missing from it or that one of its failed checks read.
 - What's acknowledged is on file, and marked to be saved. The end of a round stops it waiting only along with its answer, and a submission replaces it only with a notice to say so.
 - Each round is saved before its output is printed or its calls are made, and output is marked as delivered only after it's printed. That the save holds the round's changes is only tested.
 
 ## What's only tested
-- The code that joins those rules: feeding the plan its estimates, carrying out its steps, canceling a call whose document was replaced, the retries, the lines for busy or hanging services, and taking up the work after a restart. In [long drawn stories](src/stories.tests), [a slow model](src/audit.tests) follows every notice, call and cancellation, through resubmissions, old lines, expiry, outages, restarts and changes of policy, with checks that share documents.
+- The code that joins those rules: feeding the plan its estimates, carrying out its steps, canceling a call whose document was replaced, the retries, the lines for busy or hanging services, and taking up the work after a restart. In [long drawn stories](src/stories.tests), [a slow model](src/audit.tests) follows every notice, call and cancellation, through resubmissions, old lines, couriers who leave and come back, expiry, outages, restarts and changes of policy, with checks that share documents.
 - By those stories, that every submission gets one answer, that no result is paid for again while it can be reused, even a lapsed one, and that a call goes beside another only if the open checks together could miss the promise, by the delays that are known as it's sent.
 - By those stories too, that a check that's too slow is only a last resort, and that a key is sent again just while it's unanswered and under 24 hours old.
 - By those stories too, that each renewal starts when it's due, buys only what it needs, one call at a time and behind the applications, and prints each line once, and that the roster is right after every step.
 - That each check's client has that check's URL and token, and that the queues between the tasks hand on a reply as it was, with the time that it arrived. In one test, 24 riders' replies overtake each other.
 - That lapsed papers raise the failure rate.
 - That the order is the cheapest, against a slow model, that a shared search gives the same order, and that the estimates follow the services. The promise is kept only as far as a service keeps to its estimate and has room for the calls.
-- That no acknowledged application is lost, and no question gets a second key within a day, through simulated kills, power cuts and failing disks, and a real kill during a burst of 5,000. In the same ways, that a renewal is announced, and paid for under one key.
-- The wording of the fixes, the policy file, the report and the exit codes.
+- That no acknowledged application is lost, and no question gets a second key within a day, through simulated kills, power cuts and failing disks, and a real kill during a burst of 5,000. In the same ways, that a renewal is announced, and paid for under one key, and that a courier who is told `left` stays forgotten.
+- That a courier who comes back gets new keys, and joins the back of each line. A key is new by its date, to the microsecond.
+- Telling a departure from an application, the wording of the fixes, the policy file, the report and the exit codes.
