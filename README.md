@@ -106,46 +106,50 @@ Two limits follow, and both last only until riders who have just the one paper t
 - A canceled call teaches no delay. If every rider has both papers, and a quick license always passes before a slow passport call ends, the passport is never heard from. It's then bought beside the license whenever its timeout could miss the promise.
 
 ## What's proved
-Each proof is about one step of the work, for the calls that return. None says that the worker gets as far as an answer.
+Each proof is about one step of the work, if that step finishes. That the worker takes each step at the right time, with the right input, is [only tested](#whats-only-tested), and no proof says that it gets as far as an answer.
+
+Below, a courier's *file* has their latest submission, their results and their approval. The worker goes in *rounds*: it takes in some lines and replies, decides what to do, and saves that in its *journal*.
 
 **Who qualifies**
 - An approval or a request for a fix is the verdict that running every check would give, whichever ones were run. Until there's a verdict, some check is still worth running.
-- A check fails only by a missing document, or a service's own answer with status 200, and that answer has to say "failed" or have lapsed when it arrived. A timeout or an error changes neither their results nor the check's failure rate.
-- Every well-formed answer with status 200 is read as a judgment, and one about the documents on offer settles its check when it arrives. One that has lapsed is a failure, and adds one to the check's failures and none to its passes.
+- An application fails a check only by a missing document, or by the service's own answer with status 200, which has to say "failed" or have lapsed when it arrived. A timeout or an error changes neither the applicant's results nor the check's failure rate.
+- Every well-formed answer with status 200 is read as a pass or a failure. If it's about the applicant's current documents, it settles its check when it arrives. If it has lapsed, it counts as a failure, in the check's record too.
 - Nobody is approved on a result that, at the time of the decision, has lapsed, is past its `valid_days` or is about other documents than theirs. A result's age counts from when it arrived.
-- A resubmission drops exactly the results that read a replaced or withdrawn document. A result is used exactly while it's unexpired and about the documents on offer. One that arrived lapsed expires only by `valid_days`.
+- A resubmission drops exactly the results that read a replaced or withdrawn document. A result is used exactly while it's unexpired and about the applicant's current documents. One that arrived lapsed expires only by `valid_days`.
 
 **How long an approval lasts**
 - The `until` of `approved` is exactly when the passes on file stop meeting every requirement. That of `renewed` is the same, for the passes that the renewal counts. Keeping it on file as the approval's end is only tested.
 - The roster has nobody at or after the `until` that's on file for them, and leaves out nobody whose approval stands. Sorting it, and telling who an older build approved, are only tested.
-- A renewal sees every pass that outlasts the time that it's given, and no other. The only failure that it adds is of a pass whose `valid_until` is too soon. Giving it the right time, and starting it when it's due, are only tested.
+- A renewal counts every pass that outlasts a given time, and no other. The only failure that it adds is of a pass whose `valid_until` is too soon. That this time is the approval's `until`, and that the renewal starts when it's due, are only tested.
 - A timeout or an error changes no approval, and nor does an answer about somebody else. Taking in a resubmission marks the renewal as stopped, and moves no `until`.
-- Once an answer has replaced a pass, an approval that's still to be renewed stands only while the new result is a pass, or the passes on file meet every requirement. No answer extends it past the end that it was given, ends it early while those passes will do, or brings it back once it has ended. Telling it which answers replaced a pass is only tested.
+- When an answer replaces a pass, an approval that's still to be renewed stands only while the new result is a pass, or the passes on file meet every requirement. Telling which answers replace a pass is only tested.
+- A service's answer, short of a finished renewal, never extends an approval past the `until` that was announced, or brings back one that has ended.
+- An answer never ends an approval early while the passes on file meet the current policy. That doesn't protect a courier once the policy asks for more: failing an alternative that they didn't need can then end their approval ([REVIEWS.md](REVIEWS.md), bug 1).
 - When the worker looks at an approval, it prints `lapsed` just if the policy has renewals, and the end has come and hasn't been announced. That it looks on time is only tested.
 
 **When a courier leaves**
 - Their file is dropped, and marked to be dropped on disk, and every call that their application or renewal has out is canceled. They get `left`, after `replaced` just if a submission was waiting. Each check's calls and spending stay on record. That no call is out for them apart from those is only tested.
-- Taking in a departure changes nobody else's file, which has their results and approval, or the work on it.
-- A round starts calls only for those who have a file, and its end gives nobody a file. The roster has only those who have one.
-- Reading back an entry of the journal drops the files of those whom it has as leaving, unless it has a new one for them. Writing them in that entry is only tested.
+- Taking in a departure changes nobody else's results or approval. That their calls go on, and that they keep their places in line and their renewal dates, is only tested.
+- No call is started for someone who has no file, and they aren't on the roster.
+- A departure that's in the journal drops the file again at a restart, unless the courier has applied since. Writing it to the journal is only tested.
 
 **Which calls are made**
 - A check with no result is dropped as pointless exactly when no outcome of the others would let it change the verdict.
-- An application's next step starts only open checks, and none while it keeps a call for it. It takes a pointless check out of line, and cancels a call that's been sent exactly when its check is no longer open. Carrying out that step is only tested.
-- A plan starts a check beside another only if the rest, by the estimates that it's given, leave no time to spare one after another. It never puts a check off past its last chance to end in time. That leaves out a check that's resting after a call with no answer, whose service hangs or that's too slow, and any wait in line.
+- An application's next step starts only open checks, and never one that already has a call for that application. It takes a pointless check out of line, and cancels a call that's been sent exactly when its check is no longer open. Carrying out that step is only tested.
+- A plan starts a check beside another only if, by the delays that it's given, running the rest one after another would leave no time to spare. It never puts a check off past its last chance to end in time. That leaves out a check that's resting after a call with no answer, whose service hangs or that's too slow, and any wait in line.
 - Until the promised time, a step starts a check that's too slow, or leaves it in line, only as that application's one call. Which checks are too slow, and that they let a quicker one go first, are only tested.
 
 **Where a reply goes**
-- A call has just the documents of its own applicant that its check reads, and an id that no other call in that run gets. Its question goes to the client that's kept for that check, and the judgment comes back under that id.
-- A call is asked for only with a key that's dated less than 24 hours before. Asking a question uses its own unanswered key if it has one that young, dates a new one from now if not, and forgets no other that young. Making the key from that date, and keeping it across runs, are only tested.
-- A judgment is filed under the applicant, the check and the documents of the call with its id. It changes no other result, and no other check's record. A second reply, or one to a call that's no longer on the books, changes nothing.
+- A call has just the documents of its own applicant that its check reads, and an id that no other call in that run gets. It goes to the HTTP client that's kept for that check, and the service's answer comes back under that id.
+- When the worker decides on a call, its key is under 24 hours old. An unanswered question keeps its key for that long, whatever is asked in between, and then gets one dated from now. Making the key from that date, and keeping it across runs, are only tested.
+- A service's answer is filed under the applicant, the check and the documents of the call with its id. It changes no other result, and no other check's record. A second reply, or one to a call that was canceled, changes nothing.
 - Each file is under its own applicant's name, even when it's read back from the journal.
 
 **What applicants are told**
 - An acknowledgment, a delay and an answer each have the `id` and `applicant` of the submission on file, and `replaced` has those of the one that it replaced, or of the old line.
-- A submission supersedes just the one whose place it takes, and leaves old whatever was old. Only a superseded one is old, and only while its applicant has a file. Then they all are, unless the courier has come back with a line from before they left, and that case is only tested. An old one gets `replaced`, and changes nothing else. Matching a line to it, whatever the order of its documents, and keeping it across runs, are only tested.
-- There's a fix for each requirement that can't be met, and no other. It has a remedy for each alternative that the vehicle may use, which names exactly the documents that are missing from it or that one of its failed checks read.
-- What's acknowledged is on file, and marked to be saved. The end of a round stops it waiting only along with its answer, and a submission replaces it only with a notice to say so.
+- A resubmission makes the submission before it old, and no other, and what was old stays old. An old line gets `replaced`, and changes nothing else. No line is old for a courier who has left and not come back. Which of their earlier lines are old once they come back is only tested. So are recognizing a line, whatever the order of its documents, and remembering it across runs.
+- `needs_fix` has a fix for each requirement that the results so far rule out, and no other. A fix has a remedy for each alternative that the vehicle may use, which names exactly the documents that are missing from it or that one of its failed checks read. The fixes of `renewal_failed` are only tested.
+- A submission that gets `received` is on file, and marked to be saved. It's marked as answered only along with its answer, and gets `replaced` if a resubmission comes first.
 - Each round is saved before its output is printed or its calls are made, and output is marked as delivered only after it's printed. That the save holds the round's changes is only tested.
 
 ## What's only tested
