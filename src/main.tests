@@ -1149,3 +1149,58 @@ test "whatever fails, a courier is forgotten just if they're told that they've l
     }
   })
 }
+
+// ## Old departures
+
+fn departure(name: Str, id: Str) -> Text { bob_leaves.replace("bob", name).replace("9", id) }
+
+// Gives each line time to be answered before the next, and returns what was printed.
+fn send_in_turn(worker: HostProcess, lines: [Text]) -> Text {
+  before = worker.stdout().size
+  for line in lines {
+    worker.type_text(line)
+    scenarios.wait(2s)
+  }
+
+  worker.stdout()[before..]
+}
+
+test "a departure that's sent again doesn't remove a courier who has come back, even after a kill" {
+  with_bureau(() => {
+    (first, back) = (scooter_rider("bob", "1"), scooter_rider("bob", "10"))
+    killed = start_command(command)
+    before = send_in_turn(killed, [first, bob_leaves, back])
+    expect transcript(before) == "received 1, approved 1, left 9, received 10, approved 10"
+
+    worker = restarted(killed)
+    told = send_in_turn(worker, [first, bob_leaves, back, bob_leaves])
+    expect transcript(told) == "replaced 1, replaced 9, received 10, approved 10, replaced 9"
+    expect told.lines()[3] == before.lines()[4] and Peers.asked.size == 6
+    expect roster_now() is [courier] and courier.starts_with("bob 10 ")
+
+    expect transcript(send_in_turn(worker, [departure("bob", "19"), bob_leaves]))
+      == "left 19, left 9"
+    expect roster_now() == []
+  })
+}
+
+test "a departure that's sent again still counts against a submission that came before it" {
+  with_bureau(() => {
+    lines: List<Text> = [scooter_rider("bob", "1"), bob_leaves]
+    expect transcript(send_in_turn(start_command(command), lines + lines))
+      == "received 1, approved 1, left 9, received 1, approved 1, left 9"
+    expect roster_now() == []
+  })
+}
+
+test "no departure is old while its courier has no submission on file" {
+  scenarios.run(main, autostart: false, files: [("policy.json", cover_policy)], () => {
+    input = bob_leaves + departure("ann", "9") + departure("bob", "19")
+    output = bob_has_left + bob_has_left.replace("bob", "ann") + bob_has_left.replace("9", "19")
+    first = run_command(command, input: input + bob_leaves)
+    expect first.exit_code == 0 and first.stdout == output + bob_has_left
+    expect run_command(command, input: input) == CommandResult { stdout: output }
+    expect run_command(roster_command) == CommandResult {}
+    expect run_command(report_command) == CommandResult { stdout: empty_cover_report }
+  })
+}
