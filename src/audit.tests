@@ -70,12 +70,14 @@ fn KeyBook.note_call(edit self, request: Request, now: Moment) {
   }
 }
 
-// `calls` are the ones under way. `told` and `canceled` are what this round should come to.
-// `submissions` has all that were ever acknowledged, in order, even from couriers who have left.
+type Line = submission(Application) | departure(Departure)
+
+// `calls` are the ones under way. `told` and `canceled` are what this round should come to. `lines`
+// has all that ever came, in order, even from couriers who have left.
 pub type Audit {
   policy: Policy,
   accounts: Map<Text, Account> = Map(),
-  submissions: List<Application> = [],
+  lines: List<Line> = [],
   calls: Map<Int, Request> = Map(),
   ids: Set<Int> = Set(),
   tallies: Map<Text, Tally> = Map(),
@@ -106,7 +108,7 @@ pub fn Audit.note_restart(edit self, policy: Policy) {
   self = Audit {
     policy,
     accounts: @accounts,
-    submissions: @submissions,
+    lines: @lines,
     tallies: @tallies,
     keys: @keys,
   }
@@ -252,15 +254,21 @@ fn Audit.cancel_where(edit self, applicant: Str, is_unwanted: fn(Request) -> Boo
   }
 }
 
+// No line undoes a submission that first came after it did.
+fn Audit.is_old(self, line: Line, applicant: Str) -> Bool {
+  @accounts.get(applicant) is some(account)
+    and @lines.find(line) is some(came)
+    and @lines.find(:submission(account.application)) is some(latest_came)
+    and came < latest_came
+}
+
 fn Audit.note_submission(edit self, application: Application, at: Moment) {
-  edit account = @accounts.get_or_insert(application.applicant, Account { application, due: at })
-  if @submissions.find(application) is some(came)
-      and @submissions.find(account.application) is some(latest_came)
-      and came < latest_came {
+  if @is_old(:submission(application), application.applicant) {
     return @told.push("replaced {application.id} {application.applicant}")
   }
 
-  @submissions.push(application)
+  @lines.push(:submission(application))
+  edit account = @accounts.get_or_insert(application.applicant, Account { application, due: at })
   if account.application != application and edit account.badge is some(badge) {
     badge = Badge { ..badge, has_failed: false, is_stopped: true }
   }
@@ -284,6 +292,11 @@ fn Audit.note_submission(edit self, application: Application, at: Moment) {
 
 // Their results and keys go with them, and what was spent on them stays.
 fn Audit.note_departure(edit self, departure: Departure) {
+  if @is_old(:departure(departure), departure.applicant) {
+    return @told.push("replaced {departure.id} {departure.applicant}")
+  }
+
+  @lines.push(:departure(departure))
   if @accounts.swap_remove(departure.applicant) is some(account) and account.is_waiting {
     @told.push("replaced {account.label()}")
   }

@@ -56,8 +56,8 @@ pub fn Rehearsal.submit(edit self, application: Application) {
 }
 
 // Has a courier leave without ending the round.
-pub fn Rehearsal.leave(edit self, applicant: Name) {
-  departure = Departure { id: "9", applicant }
+pub fn Rehearsal.leave(edit self, applicant: Name, id: Name = "9") {
+  departure = Departure { id, applicant }
   @desk.leave(departure)
   @events.push(:left(departure))
 }

@@ -285,7 +285,7 @@ test "as couriers leave and come back, just the right calls are made" (_run: Int
   var story = Story()
   for number in 0..64 {
     if Sim.below(8) == 0 {
-      story.run.leave(sim.one_of(["ann", "bob", "cy"]))
+      story.run.leave(sim.one_of(["ann", "bob", "cy"]), sim.one_of(["9", "{number}"]))
 
       // A key is dated to the microsecond, and a real round takes longer than that to save.
       story.run.now += 1us
@@ -308,7 +308,7 @@ test "as a crowd leaves in the middle of its checks and renewals, the rest get t
   set_time_limit(120s)
   var story = Story()
   riders = List.filled_by(6, i => "rider {i}")
-  for _ in 0..12 {
+  for number in 0..12 {
     for rider in draw_some(riders, 4) {
       story.run.hand_in(samples.application(rider, "scooter", document_names.join(" ")))
     }
@@ -317,11 +317,31 @@ test "as a crowd leaves in the middle of its checks and renewals, the rest get t
     story.run.down = if Sim.below(3) == 0 { Set.of(draw_some(check_names, 2)) } else { Set() }
     story.run.now += sim.one_of([1s, 24h - 30s])
     story.run_for(0s)
-    for rider in draw_some(riders, 2) { story.run.leave(rider) }
+    for rider in draw_some(riders, 2) { story.run.leave(rider, "{number}") }
     story.run.now += 1us
   }
 
   story.run.down.clear()
   story.run_for(1h)
   expect story.audit.waiting() == 0 and story.run.desk.unanswered() == 0
+}
+
+test "in whatever order a courier's lines are sent again, none undoes a newer submission" (
+  _run: Int,
+) {
+  set_time_limit(120s)
+  var story = Story()
+  for _ in 0..30 {
+    (rider, id) = (sim.one_of(["ann", "bob"]), "{Sim.below(4)}")
+    match Sim.below(8) {
+      0..=2 => story.run.hand_in(samples.application(rider, "bicycle", id: id))
+      3..=5 => story.run.leave(rider, id)
+      6 => story.run_for(sim.one_of([0s, 30s]))
+      else => story.restart()
+    }
+
+    story.run.now += 1us
+  }
+
+  story.run_for(1m)
 }
