@@ -3,7 +3,6 @@
 ## Open questions
 Each says what the worker does today, and what it could do in its place.
 1. **Can a line from before a courier left undo a newer submission?** It can't. The ticket has whatever they send handled as if they had never applied, but it doesn't lift rule 10. So if Bob sends `1`, leaves and comes back with `10`, a stray copy of `1` gets `replaced` alone. With nothing newer on file, `1` is a new application. It could be one in both cases, and would then take the place of `10`.
-2. **Should a `left` line that's sent again count, once the courier has come back?** It does, so they're forgotten again. It could be ignored if its `id` had been used to leave before, but a center that reused an `id` would then leave them on the roster.
 
 ## Rules that must always hold
 1. The order of the checks never changes who qualifies.
@@ -15,7 +14,7 @@ Each says what the worker does today, and what it could do in its place.
 7. Nobody is approved on a result that has lapsed.
 8. Once a service has answered, lapsed papers aren't paid for again while that failure can be reused, unless their courier has left in between.
 9. A reply counts only for the applicant, the check and the documents that it was asked for.
-10. Sending an old submission again never undoes a newer one.
+10. Sending an old line again, even a `left`, never undoes a newer submission.
 11. A key is never sent 24 hours or more after it was first sent, or once it has been answered.
 12. Nobody stays on the roster past the end of the passes that their approval rests on.
 13. A renewal never pays for a pass that's still good enough, or twice for one answer.
@@ -57,4 +56,4 @@ Each says what the worker does today, and what it could do in its place.
 - A journal that was cut short, as by an unfinished copy, is used up to the cut, and the rest is lost, perhaps with no warning.
 - Results and records belong to a check's name, and outlast a change of its URL or price. Rename a check to start afresh. Unanswered applications are judged by the policy of the run that answers them.
 - The report's `spent` counts every call at its full price, even one that was canceled or repeated.
-- Every applicant's file and old submissions are kept in memory as well as on disk, and leaving drops only the file. 50,000 applicants sent in one burst take about 135 MB. The first run on a state from before approvals were kept saves every file again, and takes two to three times the memory.
+- Every applicant's file, old submissions and `left` lines are kept in memory as well as on disk, and leaving drops only the file. 50,000 applicants sent in one burst take about 135 MB. The first run on a state from before approvals were kept saves every file again, and takes two to three times the memory.

@@ -79,9 +79,11 @@ Three limits:
 ## Leaving
     {"id":"9","applicant":"bob","left":true}
 
-This line needs `id` and `applicant`, and its other fields are ignored. A line whose `left` is missing, null or false is an application, and any other value makes it `invalid`. It gets `left` once it's saved, even if the courier isn't known or has already left. Send it again if it doesn't, but not once they've applied again, or they'll leave again.
+This line needs `id` and `applicant`, and its other fields are ignored. A line whose `left` is missing, null or false is an application, and any other value makes it `invalid`. It gets `left` once it's saved, even if the courier isn't known or has already left. Send it again if it doesn't.
 
-From then on, through restarts and kills:
+It's old if that applicant sent one with the same `id` before their submission on file first came, even in an earlier run. It then gets `replaced` alone, and changes nothing. So a courier who has come back needs a new `id` to leave again. One that only an earlier build saw counts as new.
+
+Once they've left, through restarts and kills:
 - They're off the roster, and get no `renewed`, `renewal_failed` or `lapsed`.
 - Their calls are canceled, and nothing more is bought. A submission that's still waiting gets `replaced`, just before `left`. Neither it nor a renewal counts toward exit code 3.
 - The report doesn't count them among the applicants, but each check's record keeps their calls.
@@ -90,7 +92,7 @@ From then on, through restarts and kills:
 ## What has no end
 - An applicant who is always met with an error is never given up on, and hears only `delayed`. Nor is a renewal, though its approval lapses. So a service that can't read a document has to say "failed". Each timeout or unusable answer gets a line on standard error that names the check and the applicant.
 - A failure doesn't expire if its check has no `valid_days`, unless the service gave a `valid_until` that was still to come. Give `valid_days` to any check that reads no documents, since nothing that the applicant sends can have it run again.
-- An applicant's file is kept until they leave, and the document references of every submission for ever, so that an old line can be told. Leaving doesn't wipe the disk.
+- An applicant's file is kept until they leave, and the document references of every submission and the `id` of every `left` line for ever, so that an old line can be told. Leaving doesn't wipe the disk.
 
 ## How the order is chosen
 A check is open if some outcome of the others would leave it to decide the answer, and otherwise it's pointless. Finding that out is exact, and takes time that can double with each requirement whose alternatives all share checks with the same other one.
@@ -128,7 +130,8 @@ Below, a courier's *file* has their latest submission, their results and their a
 - When the worker looks at an approval, it prints `lapsed` just if the policy has renewals, and the end has come and hasn't been announced. That it looks on time is only tested.
 
 **When a courier leaves**
-- Their file is dropped, and marked to be dropped on disk, and every call that their application or renewal has out is canceled. They get `left`, after `replaced` just if a submission was waiting. Each check's calls and spending stay on record. That no call is out for them apart from those is only tested.
+- An old `left` line gets `replaced`, and changes nothing else. One that the worker hasn't seen is never old, and is marked to be saved. No resubmission makes an old one new. Which of those that it has seen are old, and remembering them across runs, are only tested.
+- If the line isn't old, their file is dropped, and marked to be dropped on disk, and every call that their application or renewal has out is canceled. They get `left`, after `replaced` just if a submission was waiting. Each check's calls and spending stay on record. That no call is out for them apart from those is only tested.
 - Taking in a departure changes nobody else's results or approval. That their calls go on, and that they keep their places in line and their renewal dates, is only tested.
 - No call is started for someone who has no file, and they aren't on the roster.
 - A departure that's in the journal drops the file again at a restart, unless the courier has applied since. Writing it to the journal is only tested.

@@ -19,6 +19,7 @@ pub Application is Bytes
 // Says that a courier has left. `id` is the sender's own label for this line.
 pub data Departure { id: Name, applicant: Name }
 pub Departure is Json
+pub Departure is Bytes
 
 // An application in a form that a Set can hold. The order of its documents makes no difference.
 pub data Identity { id: Text, applicant: Text, vehicle: Text, documents: List<(Text, Text)> }

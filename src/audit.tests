@@ -105,13 +105,7 @@ pub fn Audit.note_restart(edit self, policy: Policy) {
     }
   }
 
-  self = Audit {
-    policy,
-    accounts: @accounts,
-    lines: @lines,
-    tallies: @tallies,
-    keys: @keys,
-  }
+  self = Audit { policy, accounts: @accounts, lines: @lines, tallies: @tallies, keys: @keys }
 
   for applicant in @accounts.keys() { @accounts[applicant].troubles.clear() }
 }

@@ -39,11 +39,13 @@ pub fn File.last_approval(self, policy: Policy) -> Approval? {
 
 // What outlasts a run. The files are by applicant, and the records by check. `superseded` has each
 // submission that another line has followed, in the order that they first came. It's apart from the
-// files, which are saved whole at every change.
+// files, which are saved whole at every change. `left_lines` has each departure, and how many of
+// the `superseded` came before it first did.
 pub data Memory {
   files: Map<Text, File> = Map(),
   records: Map<Text, TrackRecord> = Map(),
   superseded: Set<Identity> = Set(),
+  left_lines: Map<Departure, Int> = Map(),
 }
 
 // Whether each file is under its own applicant's name.
@@ -51,8 +53,15 @@ pub spec fn Memory.is_filed_right(self) -> Bool {
   every applicant, file in @files { file.dossier.application.applicant == applicant }
 }
 
-// A submission is old if it first came before the one on file. So none is old for a courier who has
-// left, and the one that they come back with may have been superseded before.
+// Returns where the applicant's submission on file comes in the order of `superseded`. The one that
+// a courier comes back with may have been superseded before.
+fn Memory.place_on_file(self, applicant: Str) -> Int? {
+  file = try @files.get(applicant)
+  @superseded.position(file.dossier.application.identity()) else @superseded.size
+}
+
+// A line is old if it first came before the submission on file. So none is old for a courier who
+// has left.
 fn Memory.is_old(self, application: Application) -> Bool {
   claim if result {
     @superseded.has(application.identity()) and @files.has(application.applicant)
@@ -64,8 +73,12 @@ fn Memory.is_old(self, application: Application) -> Bool {
   }
 
   place = @superseded.position(application.identity()) else return false
-  file = @files.get(application.applicant) else return false
-  place < (@superseded.position(file.dossier.application.identity()) else @superseded.size)
+  @place_on_file(application.applicant) is some(latest) and place < latest
+}
+
+fn Memory.is_old_departure(self, departure: Departure) -> Bool {
+  before_it = @left_lines.get(departure) else return false
+  @place_on_file(departure.applicant) is some(latest) and before_it <= latest
 }
 
 // A call to make. `replaces` and `first_sent` tell its key from those of the same question at other
@@ -80,12 +93,13 @@ pub data Request {
 }
 
 // What to do after a round of events. The files of the `changed` applicants have to be saved, and
-// so do the newly `superseded` submissions. The saved files of the `departed` have to be dropped
-// first, since they may have applied again.
+// so do the new entries of `superseded` and `left_lines`. The saved files of the `departed` have to
+// be dropped first, since they may have applied again.
 pub data Effects {
   departed: List<Text> = [],
   changed: Set<Text> = Set(),
   superseded: List<Identity> = [],
+  left_lines: Map<Departure, Int> = Map(),
   notices: List<Notice> = [],
   requests: List<Request> = [],
   canceled: List<Int> = [],
@@ -146,6 +160,13 @@ pub type Desk {
     every identity in old @memory.superseded {
       @memory.superseded.has(identity)
         and @memory.superseded.position(identity) == (old @memory.superseded).position(identity)
+    }
+  }
+
+  // A departure keeps the place that it first came in.
+  claim every method {
+    every departure, before_it in old @memory.left_lines {
+      @memory.left_lines.get(departure) == before_it
     }
   }
 
@@ -245,6 +266,10 @@ pub fn Desk.submit(edit self, application: Application, now: Moment) {
     if (old @memory).is_old(earlier) { @memory.is_old(earlier) }
   }
 
+  claim every earlier: Departure {
+    if (old @memory).is_old_departure(earlier) { @memory.is_old_departure(earlier) }
+  }
+
   // No line moves an approval's end, and a different submission stops its renewal.
   claim if not is_old and (old @memory.files).get(application.applicant) is some(before) {
     @memory.files[application.applicant].approval
@@ -302,11 +327,29 @@ pub fn Desk.submit(edit self, application: Application, now: Moment) {
   }
 }
 
-// Drops the courier's file, and all the work on it.
+// Drops the courier's file and all the work on it, unless the line is old.
 pub fn Desk.leave(edit self, departure: Departure) {
+  spec is_old = (old @memory).is_old_departure(departure)
+  spec line = Submission { id: departure.id, applicant: departure.applicant }
+
+  // An old departure is told that it was replaced, and nothing else happens.
+  claim if is_old {
+    @effects.notices == old @effects.notices + [:replaced(line)] and identical(self, Desk {
+      ..old self,
+      effects: Effects { ..old @effects, notices: @effects.notices },
+    })
+  }
+
+  // One that's new is remembered, and due to be saved, as coming after every submission so far.
+  claim if not (old @memory.left_lines).has(departure) {
+    not is_old
+      and @memory.left_lines.get(departure) == @memory.superseded.size
+      and @effects.left_lines.get(departure) == @memory.superseded.size
+  }
+
   // Their file is gone, which is due to be saved, and nobody else's changes.
-  claim not @memory.files.has(departure.applicant)
-  claim if (old @memory.files).has(departure.applicant) {
+  claim is_old or not @memory.files.has(departure.applicant)
+  claim if not is_old and (old @memory.files).has(departure.applicant) {
     @effects.departed == old @effects.departed + [departure.applicant]
       and not @cases.has(departure.applicant)
   }
@@ -319,17 +362,18 @@ pub fn Desk.leave(edit self, departure: Departure) {
   }
 
   // They're told `left`, after `replaced` if a submission was still waiting.
-  spec left = Notice.left(Submission { id: departure.id, applicant: departure.applicant })
-  claim if (old @memory.files).get(departure.applicant) is some(before)
+  claim if not is_old
+      and (old @memory.files).get(departure.applicant) is some(before)
       and before.stage is not :answered {
     replaced = notices.submission(before.dossier.application)
-    @effects.notices == old @effects.notices + [:replaced(replaced), left]
+    @effects.notices == old @effects.notices + [:replaced(replaced), :left(line)]
   } else {
-    @effects.notices == old @effects.notices + [left]
+    is_old or @effects.notices == old @effects.notices + [:left(line)]
   }
 
   // Each call that was sent for their case is canceled, and its reply will find no request.
-  claim if (old @memory.files).has(departure.applicant)
+  claim if not is_old
+      and (old @memory.files).has(departure.applicant)
       and (old @cases).get(departure.applicant) is some(case) {
     every _, call in case.calls {
       if call is :sent(id, _) { @effects.canceled.has(id) and not @requests.has(id) }
@@ -343,6 +387,10 @@ pub fn Desk.leave(edit self, departure: Departure) {
   }
 
   applicant = departure.applicant
+  if @memory.is_old_departure(departure) {
+    return @effects.notices.push(:replaced(Submission { id: departure.id, applicant }))
+  }
+
   if @memory.files.swap_remove(applicant) is some(file) {
     if file.stage is not :answered {
       @effects.notices.push(:replaced(notices.submission(file.dossier.application)))
@@ -359,6 +407,11 @@ pub fn Desk.leave(edit self, departure: Departure) {
     @to_review.swap_remove(applicant)
     @effects.changed.swap_remove(applicant)
     @effects.departed.push(applicant)
+  }
+
+  if not @memory.left_lines.has(departure) {
+    @memory.left_lines[departure] = @memory.superseded.size
+    @effects.left_lines[departure] = @memory.superseded.size
   }
 
   @effects.notices.push(:left(Submission { id: departure.id, applicant }))

@@ -2,7 +2,7 @@
 import backoff
 import bytes { Bytes }
 import server/wal
-import ./applications { Identity }
+import ./applications { Departure, Identity }
 import ./desk { Effects, File, Memory }
 import ./learning { TrackRecord }
 
@@ -17,6 +17,7 @@ pub data Entry {
   unsent: Text = "",
   superseded: List<Identity> = [],
   departed: List<Text> = [],
+  left_lines: Map<Departure, Int> = Map(),
 }
 
 pub Entry is Bytes { is_saved = true }
@@ -33,12 +34,13 @@ fn Saved.replay(edit self, encoded: [u8]) -> Bool {
     }
   }
 
-  Entry { files, records, unsent, superseded, departed } =
+  Entry { files, records, unsent, superseded, departed, left_lines } =
     bytes.try_decode<Entry>(encoded) else return false
   for applicant in departed { @memory.files.swap_remove(applicant) }
   for file in files { @memory.files[file.dossier.application.applicant] = file }
   for check, record in records { @memory.records[check] = record }
   @memory.superseded.extend(superseded)
+  for departure, place in left_lines { @memory.left_lines[departure] = place }
   @unsent = unsent
   true
 }
@@ -61,6 +63,7 @@ pub fn Journal.save(edit self, memory: Memory, effects: Effects, unsent: Str) {
     unsent,
     superseded: effects.superseded,
     departed: effects.departed,
+    left_lines: effects.left_lines,
   }
 
   @log.append(bytes.encode(entry))
@@ -73,6 +76,10 @@ pub fn Journal.compact_if_due(edit self, memory: Memory) {
   @log.checkpoint_if_due(put => {
     for _, file in memory.files { put(bytes.encode(Entry { files: [file] })) }
     for identity in memory.superseded { put(bytes.encode(Entry { superseded: [identity] })) }
+    for departure, place in memory.left_lines {
+      put(bytes.encode(Entry { left_lines: Map.of_pairs([(departure, place)]) }))
+    }
+
     put(bytes.encode(Entry { records: memory.records }))
   })
 }

@@ -6,9 +6,9 @@ import ./dossiers { Dossier }
 import ./policies { Policy }
 import ./requirements { Alternative, Requirement }
 
-// A submission gets `received`, perhaps `delayed`, and then one of the next three. An old one
-// that's sent again gets only `replaced`. An approved one may get the three after that. A departure
-// gets `left`.
+// A submission gets `received`, perhaps `delayed`, and then one of the next three. An approved one
+// may get the three after that. A departure gets `left`. An old line of either kind gets only
+// `replaced`.
 pub type Notice =
   | received(Received)
   | delayed(Delayed)

@@ -203,6 +203,12 @@ def test_a_crowd_that_leaves_stays_forgotten_through_a_kill_and_compaction():
     assert collections.Counter(question["applicant"] for question, _ in server.calls) == dict.fromkeys(leavers, 3)
     assert keys.isdisjoint(headers["Idempotency-Key"] for _, headers in server.calls)
 
+    # A late copy of a departure spares just those who have come back with a newer line.
+    newer = leavers[::2]
+    run(arguments, "".join(json.dumps({**json.loads(scooter(name)), "id": "10"}) + "\n" for name in newer))
+    told = run(arguments, "".join(json.dumps({"id": "9", "applicant": name, "left": True}) + "\n" for name in leavers))
+    assert [json.loads(line)["status"] for line in told.splitlines()] == ["replaced", "left"] * len(newer)
+
 
 def test_a_report_works_while_the_journal_is_being_compacted():
     # These riders have no documents, so the journal fills as fast as the worker can answer them.
