@@ -1204,3 +1204,77 @@ test "no departure is old while its courier has no submission on file" {
     expect run_command(report_command) == CommandResult { stdout: empty_cover_report }
   })
 }
+
+// ## A policy that gains a check
+
+const failed = FakeResponse { body: `{"result":"failed"}` }
+
+fn policy_for_a_month() -> Text {
+  policy_text()
+    .replace(`"answer_within_seconds": 5`, `"answer_within_seconds": 60`)
+    .replace(`"valid_days": 365`, `"valid_days": 30`)
+    .replace(`"valid_days": 180`, `"valid_days": 30`)
+}
+
+// Renewals also fall due a second after each pass is bought.
+fn add_background_check() {
+  check =
+    `"background": {"url": "URL/background", "reads": ["selfie"], "price_cents": 500, `.replace(
+      "URL",
+      peer_address("bureau"),
+    ) + `"fix": "Ask for a review."},`
+  requirement = `{"name": "record", "any_of": [{"checks": ["background"]}]},`
+  policy = policy_for_a_month()
+    .replace(`"checks": {`, `"renew_before_seconds": 2591999, "checks": {` + check)
+    .replace(`"requirements": [`, `"requirements": [` + requirement)
+  write_file("policy.json", policy)
+}
+
+// Bob has a pass for each paper, and is approved until the license's ends. Then the policy gains a
+// check, and his passport starts to fail. The scene is given his line on the roster.
+fn with_bob_resting_on_his_license(scene: fn(Str)) {
+  with_bureau(() => {
+    write_file("policy.json", policy_for_a_month())
+    set_clock(on("03-01"))
+    for (id, vehicle) in [("1", "bicycle"), ("2", "scooter"), ("3", "bicycle")] {
+      told = run_command(command, input: bob(id, "i").replace("scooter", vehicle)).stdout
+      expect digest(told) == ["received bob {id}", "approved bob {id} 03-31"]
+    }
+
+    listed = run_command(roster_command).stdout
+    add_background_check()
+    scenarios.wait(2s)
+    Peers.script("passport", [failed])
+    scene(listed)
+  })
+}
+
+test "an alternative that an approval doesn't need can fail, whatever becomes of an added check" {
+  (response, told, exit_code) =
+    each((failed, "renewal_failed 3", 0), (FakeResponse { status: 503 }, "", 3))
+  with_bob_resting_on_his_license(listed => {
+    Peers.script("background", [response])
+    result = run_command(command)
+    expect transcript(result.stdout) == told and result.exit_code == exit_code
+    expect Peers.asked[4..].has("passport") and run_command(roster_command).stdout == listed
+
+    until = json.parse(listed).at("until").as_text() else panic("it has no end")
+    expect told == "" or result.stdout.contains(until)
+  })
+}
+
+test "a courier who passes an added check is renewed with no lapse, though an alternative fails" {
+  with_bob_resting_on_his_license(_ => {
+    result = run_command(command)
+    expect digest(result.stdout) == ["renewed bob 3 03-31"] and result.exit_code == 0
+    expect Peers.asked[4..].has("passport")
+  })
+}
+
+test "a courier whose papers both fail lapses at once, though the policy has gained a check" {
+  with_bob_resting_on_his_license(_ => {
+    Peers.script("license", [failed])
+    expect digest(run_command(command).stdout) == ["lapsed bob 3", "renewal_failed bob 3 03-01"]
+    expect roster_now() == []
+  })
+}
