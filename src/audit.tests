@@ -18,13 +18,30 @@ fn Receipt.arrived_lapsed(self) -> Bool { @judgment.valid_until is some(end) and
 
 fn Receipt.is_a_pass(self) -> Bool { @judgment.has_passed and not @arrived_lapsed() }
 
+// The requirements that an approval was given under, and when each of its passes ends.
+data Footing { requirements: List<Requirement>, ends: Map<Text, Moment> }
+
+// No story lasts until then.
+const never_ends = Moment.from_seconds(4_000_000_000)
+
+// Tries each moment at which a pass ends, for the first that leaves a requirement unmet.
+fn Footing.holds_until(self, vehicle: Str, now: Moment) -> Moment {
+  moments = @ends.values().filter(end => end > now) + [now]
+  moments.sorted().first_where(at => not @requirements.all(requirement => {
+    requirement.any_of.any(way => {
+      (way.vehicles == [] or way.vehicles.has(vehicle))
+        and way.checks.all(name => @ends.get(name) is some(end) and at < end)
+    })
+  })) else never_ends
+}
+
 // An approval, whether its end has been announced, and what has become of its renewal.
 data Badge {
   id: Text,
   vehicle: Text,
   given_until: Moment?,
   until: Moment?,
-  has_seen_another_policy: Bool = false,
+  footing: Footing,
   has_lapsed: Bool = false,
   has_failed: Bool = false,
   is_stopped: Bool = false,
@@ -99,12 +116,6 @@ pub fn Audit.renewing(self) -> Int {
 pub fn Audit.note_end_of_input(edit self, at: Moment) { @input_ended_at = at }
 
 pub fn Audit.note_restart(edit self, policy: Policy) {
-  for applicant in @accounts.keys() {
-    if policy != @policy and edit @accounts[applicant].badge is some(badge) {
-      badge.has_seen_another_policy = true
-    }
-  }
-
   self = Audit { policy, accounts: @accounts, lines: @lines, tallies: @tallies, keys: @keys }
 
   for applicant in @accounts.keys() { @accounts[applicant].troubles.clear() }
@@ -300,27 +311,38 @@ fn Audit.note_departure(edit self, departure: Departure) {
   @keys.unanswered.retain((topic, _) => topic.applicant != departure.applicant)
 }
 
-// A standing approval follows the passes on file, up to the end that it was given.
+// Returns what an approval that was given now would rest on.
+fn Account.footing(self, policy: Policy, now: Moment) -> Footing {
+  ends = Map.of(policy.checks.keys(), name => {
+    only_this = Requirement { name, any_of: [Alternative { checks: [name] }] }
+    (name, @covered_until(Policy { ..policy, requirements: [only_this] }, now) else never_ends)
+  })
+
+  Footing { requirements: policy.requirements, ends }
+}
+
+// A standing approval follows its passes, by the requirements that it was given under, up to the
+// end that it was given. It goes over to the current ones if they'd have it last longer.
 fn Account.take_receipt(edit self, receipt: Receipt, policy: Policy) {
   name = receipt.request.check
-  had_passed = @receipts.get(name) is some(last) and last.is_a_pass()
   @receipts[name] = receipt
   badge = @badge else return
   if badge.has_failed or badge.is_stopped or badge.has_lapsed { return }
+  if badge.until is some(end) and end <= receipt.at { return }
 
-  never_ends = receipt.at + 24h * 365
-  before = badge.until else never_ends
-  if before <= receipt.at { return }
+  current = @footing(policy, receipt.at)
+  var own = badge.footing
+  own.ends[name] = current.ends[name]
+  [by_own, by_current] = [own, current].map(footing => {
+    min(footing.holds_until(badge.vehicle, receipt.at), badge.given_until else never_ends)
+  }) else panic("there are two")
 
-  var until =
-    min(@covered_until(policy, receipt.at) else never_ends, badge.given_until else never_ends)
-  if badge.has_seen_another_policy {
-    only_this = Requirement { name, any_of: [Alternative { checks: [name] }] }
-    own_end = @covered_until(Policy { ..policy, requirements: [only_this] }, receipt.at)
-    until = max(until, if had_passed { min(before, own_end else never_ends) } else { before })
+  until = max(by_own, by_current)
+  @badge = Badge {
+    ..badge,
+    until: if until == never_ends { none } else { until },
+    footing: if by_current > by_own { current } else { own },
   }
-
-  @badge = Badge { ..badge, until: if until == never_ends { none } else { until } }
 }
 
 fn Audit.note_reply(edit self, id: Int, reply: Reply, at: Moment) {
@@ -344,8 +366,9 @@ fn Audit.note_reply(edit self, id: Int, reply: Reply, at: Moment) {
   }
 }
 
-fn Account.approve(edit self, until: Moment?) {
-  @badge = Badge { id: @application.id, vehicle: @application.vehicle, given_until: until, until }
+fn Account.approve(edit self, until: Moment?, policy: Policy, now: Moment) {
+  footing = @footing(policy, now)
+  @badge = Badge { id: @application.id, vehicle: @application.vehicle, given_until: until, until, footing }
 }
 
 // Returns the checks that the applicant is still waiting for.
@@ -372,7 +395,7 @@ fn Audit.review_application(edit self, applicant: Str, now: Moment) -> List<Text
     until = account.covered_until(@policy, now)
     @told.push("approved {account.label()} {shown(until)}")
     if not (account.badge is some(badge) and badge.has_failed and badge.until == until) {
-      account.approve(until)
+      account.approve(until, @policy, now)
     }
   } else if answer == false {
     @told.push("needs_fix {account.label()}")
@@ -400,7 +423,7 @@ fn Audit.review_renewal(edit self, applicant: Str, now: Moment) -> List<Text> {
   if answer == true {
     until = account.covered_until(@policy, now)
     @told.push("renewed {account.label()} {shown(until)}")
-    account.approve(until)
+    account.approve(until, @policy, now)
   } else {
     @told.push("renewal_failed {account.label()} {shown(badge.until)}")
     account.badge = Badge { ..badge, has_failed: true }

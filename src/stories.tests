@@ -345,3 +345,60 @@ test "in whatever order a courier's lines are sent again, none undoes a newer su
 
   story.run_for(1m)
 }
+
+// Leaves a cyclist approved, with a pass for every check. The license's is the latest.
+fn approve_with_spare_passes(edit run: Rehearsal, rider: Str) {
+  for id, vehicle in ["bicycle", "scooter", "bicycle"] {
+    run.submit(samples.application(rider, vehicle, document_names.join(" "), id: "{id}"))
+    run.run_for(1m)
+  }
+}
+
+test "whatever the policy becomes, an approval isn't shortened by checks that it doesn't need" (
+  _run: Int,
+) {
+  set_time_limit(120s)
+  var run = Rehearsal(samples.policy())
+  approve_with_spare_passes(edit run, "bob")
+  given = run.saved.files["bob"].approval?.until else panic("he has no end")
+  for hours_left in [20, 16, 12] {
+    run.now = given - 1h * hours_left
+    for name in ["passport", "registration", "insurance"] {
+      valid_until = run.now + sim.one_of([0s, 1h, 48h])
+      run.verdicts[name] = Judgment { has_passed: Sim.below(2) == 0, valid_until }
+    }
+
+    run.down = Set.of(draw_some(check_names, 2))
+    run.restart(Policy { ..draw_policy(), renew_before: 23h })
+    run.settle()
+    run.run_for(1m)
+    expect run.saved.files["bob"].approval is some(approval) and approval.stands(given - 1us)
+    expect not run.statuses().contains("lapsed")
+  }
+}
+
+test "as policies change under approvals with spare passes, just the right calls are made" (
+  _run: Int,
+) {
+  set_time_limit(120s)
+  var story = Story {
+    policy: samples.policy(),
+    run: Rehearsal(samples.policy()),
+    audit: Audit(samples.policy()),
+  }
+
+  for rider in ["ann", "bob"] { approve_with_spare_passes(edit story.run, rider) }
+  story.run_for(0s)
+  story.run.now += 700h
+  for _ in 0..6 {
+    for name in check_names {
+      valid_until = story.run.now + sim.one_of([1h, 4h, 12h, 48h])
+      story.run.verdicts[name] = Judgment { has_passed: Sim.below(3) > 0, valid_until }
+    }
+
+    story.run.down = Set.of(draw_some(check_names, 2))
+    story.policy = Policy { ..draw_policy(), renew_before: 23h }
+    story.restart()
+    story.run_for(1m)
+  }
+}
