@@ -22,6 +22,7 @@ Each says what the worker does today, and what it could do in its place.
 15. A change of policy alone never moves an approval's `until`, and nor does a resubmission that isn't approved.
 16. A courier who has left is off the roster, and costs nothing, until they apply again.
 17. One courier's leaving changes nobody else's results or approval.
+18. Failing a check that an approval doesn't need never shortens it.
 
 ## Other rules
 - The promise counts from when the worker reads the line. A resubmission gets a new promise, and its calls that are still in line for a busy service are planned again by it. An identical repeat of an unanswered submission keeps the old one, and is only acknowledged again.
@@ -44,7 +45,7 @@ Each says what the worker does today, and what it could do in its place.
 - `until` always has a fraction of a second, as `answer_by` does.
 - A renewal has to outlast the `until` that `approved` or `renewed` gave, even once an answer has brought it forward. A later answer can put it back as far as that, unless it has already come.
 - If a renewal's answer ends the approval while another alternative is left, the courier gets `lapsed`, and then `renewed` if that one passes.
-- After a change of policy, only an answer that replaces a pass brings `until` forward, and never to before that answer's own end.
+- After a change of policy, an approval's passes keep the ends that they had, until an answer replaces them. If the current policy would have it last longer after an answer, it rests on that policy from then on, though never past the `until` that it was given.
 - A late renewal buys again a pass that outlasted `until` but has ended since.
 - A renewal that's due as soon as its approval is given starts at once, and one that's due as soon as another ends follows it. So passes that end close together each get their own `renewed`.
 - A call that's been sent goes on if a resubmission or a renewal that takes over needs it too, even if that leaves a renewal with more than one.

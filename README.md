@@ -64,15 +64,16 @@ A pass ends at its `valid_until` or by its `valid_days`, whichever is sooner. A 
 - A pass whose `valid_until` doesn't outlast it fails with no call, and its remedy ends with `(valid until 2027-03-20)`, in UTC. That isn't a failure in the report, or for an application.
 - Any other pass that falls short is bought again if it's needed. Alternatives are tried, and failures reused, as for an application.
 - There's no promise. The checks go one at a time, in the cheapest order, and behind any applications in a service's line.
-- Each answer replaces that check's result, so it can bring `until` forward, even to now. Timeouts and errors are retried, even past `until`.
+- Each answer replaces that check's result, so it can bring `until` forward, even to now. That goes by the requirements that the approval was given under, so a check that it doesn't need can't shorten it, whatever the policy has become. Timeouts and errors are retried, even past `until`.
 - After `renewal_failed`, nothing more is bought for that approval.
 
 A resubmission stops a renewal for good. If it's approved, that approval takes over. Otherwise the earlier one stands up to its `until`, and then lapses.
 
 When its input ends, `run` finishes the renewals that are due by then, with three tries for each check, and waits for no later one. So a nightly run with no input does the job.
 
-Three limits:
+Four limits:
 - Failing a check that the policy has added fails the renewal, but the approval stands up to its `until`, since none of the passes that it rests on was replaced.
+- An approval from an earlier build doesn't say which requirements it was given under. An answer that replaces one of its passes ends it once that check has no pass, and some requirement of the current policy that names the check isn't met. So until it's renewed, adding a check to one of its alternatives can let another's failure end it.
 - An exact repeat of the approved line isn't a resubmission. It's answered again as before, but doesn't stop the renewal, or bring a second `renewal_failed` for the same `until`.
 - A file from before approvals were kept doesn't say what its answer was. Its courier counts as approved if their latest submission was answered, and their passes on file meet the policy of that first run, leaving expiry aside. So a policy that had changed by then can add or miss a courier, and one whose latest submission wasn't approved has no earlier approval.
 
@@ -124,9 +125,9 @@ Below, a courier's *file* has their latest submission, their results and their a
 - The roster has nobody at or after the `until` that's on file for them, and leaves out nobody whose approval stands. Sorting it, and telling who an older build approved, are only tested.
 - A renewal counts every pass that outlasts a given time, and no other. The only failure that it adds is of a pass whose `valid_until` is too soon. That this time is the approval's `until`, and that the renewal starts when it's due, are only tested.
 - A timeout or an error changes no approval, and nor does an answer about somebody else. Taking in a resubmission marks the renewal as stopped, and moves no `until`.
-- When an answer replaces a pass, an approval that's still to be renewed stands only while the new result is a pass, or the passes on file meet every requirement. Telling which answers replace a pass is only tested.
+- After an answer, an approval that's still to be renewed stands only while its passes, with the new result in place of the old, meet the requirements that it was given under, or those on file meet the current policy. For an earlier build's approval, it's proved that it lasts no longer than [its rule](#renewals) allows. That it lasts that long, and telling which answers replace a pass, are only tested.
 - A service's answer, short of a finished renewal, never extends an approval past the `until` that was announced, or brings back one that has ended.
-- An answer never ends an approval early while the passes on file meet the current policy. That doesn't protect a courier once the policy asks for more: failing an alternative that they didn't need can then end their approval ([REVIEWS.md](REVIEWS.md), bug 1).
+- An answer never ends an approval early while its other passes meet the requirements that it was given under, or the passes on file meet the current policy. Keeping those requirements and passes with the approval, and across runs, is only tested.
 - When the worker looks at an approval, it prints `lapsed` just if the policy has renewals, and the end has come and hasn't been announced. That it looks on time is only tested.
 
 **When a courier leaves**

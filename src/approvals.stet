@@ -8,9 +8,30 @@ import ./requirements { Alternative, Requirement }
 // A renewal is `to_come` even while it's under way. A resubmission has it `stopped`.
 pub type Renewal = to_come | failed | stopped
 
+// The requirements that workers have run under, with one more for each change. The last are the
+// current ones. Approvals share them, since a policy can have hundreds of alternatives.
+pub type Editions = List<List<Requirement>>
+
+// The end of each check's pass.
+type Passes = Map<Text, Moment?>
+
+// What an approval rests on, which no change of policy alters.
+pub type Grounds { edition: Int, passes: Passes }
+pub Grounds is Bytes
+
+pub fn Grounds.new(policy: Policy, editions: Editions, dossier: Dossier) -> Grounds {
+  // It has each pass on file, for just as long as that lasts.
+  claim result.edition == editions.size - 1
+  claim every name: Text, at: Moment {
+    lasts(result.passes, name, at) == has_pass(name, policy, dossier, at)
+  }
+
+  Grounds { edition: editions.size - 1, passes: passes_on_file(policy, dossier) }
+}
+
 // It outlasts its submission and its results, which a resubmission may replace. `given_until` is
 // the end that it was announced with, and `until` is sooner if an answer has brought it forward.
-// `has_lapsed` is whether that end has been announced.
+// `has_lapsed` is whether that end has been announced. An earlier build's has no `grounds`.
 pub data Approval {
   id: Text,
   vehicle: Text,
@@ -18,24 +39,25 @@ pub data Approval {
   until: Moment?,
   renewal: Renewal = :to_come,
   has_lapsed: Bool = false,
+  grounds: Grounds? = none,
 }
 
 pub Approval is Bytes
 
-pub fn Approval.new(application: Application, until: Moment?) -> Approval {
-  Approval { id: application.id, vehicle: application.vehicle, given_until: until, until }
+pub fn Approval.new(application: Application, until: Moment?, take grounds: Grounds?) -> Approval {
+  Approval { id: application.id, vehicle: application.vehicle, given_until: until, until, grounds }
 }
 
 // A line that's only repeated, and is given the same end, doesn't have its renewal fail twice.
-pub fn Approval.after(last: Approval?, application: Application, until: Moment?) -> Approval {
-  has_failed = last is some(before) and before.renewal is :failed and before.until == until
-  Approval { ..Approval(application, until), renewal: if has_failed { :failed } else { :to_come } }
+pub fn Approval.after(take self, last: Approval?) -> Approval {
+  has_failed = last is some(before) and before.renewal is :failed and before.until == @until
+  Approval { ..self, renewal: if has_failed { :failed } else { :to_come } }
 }
 
 // Returns the approval that the passes on file add up to, even if it has ended.
 pub fn from_passes(policy: Policy, dossier: Dossier) -> Approval? {
   until = end_of_passes(policy, dossier, Moment.epoch())
-  if until == Moment.epoch() { none } else { Approval(dossier.application, until) }
+  if until == Moment.epoch() { none } else { Approval(dossier.application, until, none) }
 }
 
 pub fn Approval.stands(self, now: Moment) -> Bool {
@@ -64,10 +86,11 @@ pub fn Approval.note_answer(
   check: Str,
   replaced_a_pass: Bool,
   policy: Policy,
+  editions: Editions,
   dossier: Dossier,
   at: Moment,
 ) {
-  claim identical(self, Approval { ..old self, until: @until })
+  claim identical(self, Approval { ..old self, until: @until, grounds: @grounds })
 
   // An approval that has ended, or isn't to be renewed, is left alone.
   claim if @renewal is not :to_come or not (old self).stands(at) { @until == old @until }
@@ -75,7 +98,8 @@ pub fn Approval.note_answer(
   // No answer takes it past the end that it was given, or ends it while the passes on file will do.
   claim every time: Moment {
     if at <= time and not (old self).stands(time) and @stands(time) {
-      is_before(time, @given_until) and is_covered(policy, dossier, time)
+      is_before(time, @given_until)
+        and (is_covered(policy, dossier, time) or @is_grounded(editions, time))
     }
   }
 
@@ -88,22 +112,76 @@ pub fn Approval.note_answer(
     }
   }
 
-  // Once a pass is replaced, it stands only while the new result does, or the passes on file.
+  // Nor does it end while its other passes will do, whatever the policy now asks.
   claim every time: Moment {
-    if replaced_a_pass and @renewal is :to_come and at <= time and @stands(time) {
-      has_pass(check, policy, dossier, time) or is_covered(policy, dossier, time)
+    if at <= time
+        and (old self).stands(time)
+        and is_before(time, @given_until)
+        and old @grounds is some(grounds)
+        and editions.get(grounds.edition) is some(requirements)
+        and (every requirement in requirements {
+          any way in requirement.any_of {
+            not way.checks.has(check) and meets(grounds.passes, way, @vehicle, time)
+          }
+        }) {
+      @stands(time)
+    }
+  }
+
+  // It then stands only while it has grounds to, which have the new result in place of the old.
+  claim every time: Moment {
+    if @renewal is :to_come and at <= time and @stands(time) and old @grounds is some(before) {
+      is_covered(policy, dossier, time)
+        or (@is_grounded(editions, time)
+          and @grounds is some(grounds)
+          and grounds.edition == before.edition
+          and every name: Text {
+            lasts(grounds.passes, name, time)
+              == if name == check {
+                has_pass(check, policy, dossier, time)
+              } else {
+                lasts(before.passes, name, time)
+              }
+          })
+    }
+  }
+
+  // With no grounds, once a pass is replaced, it stands only while the new result does, or the
+  // passes on file meet each requirement that names that check.
+  claim every time: Moment {
+    if replaced_a_pass
+        and @renewal is :to_come
+        and at <= time
+        and @stands(time)
+        and old @grounds is none {
+      has_pass(check, policy, dossier, time) or every requirement in policy.requirements {
+        not requirement.names(check)
+          or any way in requirement.any_of { is_way_met(way, policy, dossier, time) }
+      }
     }
   }
 
   if @renewal is not :to_come or not @stands(at) { return }
 
-  // The policy may have changed, so that the passes on file didn't meet it before this answer
-  // either. So the end comes forward only as far as the answer itself accounts for.
-  if replaced_a_pass {
-    @until = sooner(@until, end_of_pass(check, policy, dossier, at))
+  current = Grounds(policy, editions, dossier)
+  vehicle = dossier.application.vehicle
+  if edit @grounds is some(grounds) {
+    grounds.passes.swap_remove(check)
+    if current.passes.get(check) is some(end) { grounds.passes[check] = end }
+    @until = sooner(@given_until, end_of(editions[grounds.edition], grounds.passes, @vehicle, at))
+  } else if replaced_a_pass {
+    // The policy may have changed, so only the requirements that this answer bears on can end it.
+    concerned = policy.requirements.filter(requirement => requirement.names(check))
+    met_until = end_of(concerned, current.passes, vehicle, at)
+    @until = sooner(@until, later(end_of_pass(check, current.passes, at), met_until))
   }
 
-  @until = later(@until, sooner(@given_until, end_of_passes(policy, dossier, at)))
+  // It rests on the current policy from now on, if that has it last longer.
+  end = sooner(@given_until, end_of(policy.requirements, current.passes, vehicle, at))
+  if @until is some(own_end) and is_before(own_end, end) {
+    @until = end
+    @grounds = current
+  }
 }
 
 pub fn is_before(at: Moment, end: Moment?) -> Bool { not (end is some(last) and last <= at) }
@@ -131,46 +209,96 @@ pub spec fn is_covered(policy: Policy, dossier: Dossier, at: Moment) -> Bool {
   }
 }
 
-// Each of these returns the first moment, from `from` on, at which the passes on file won't do.
-
-fn end_of_pass(name: Str, policy: Policy, dossier: Dossier, from: Moment) -> Moment? {
-  claim every at: Moment {
-    is_before(at, result) == (at < from or has_pass(name, policy, dossier, at))
-  }
-
-  check = policy.checks[name]
-  pass = dossier.pass(name, check) else return from
-  later(from, sooner(pass.judgment.valid_until, check.valid_for.map(span => pass.at + span)))
+spec fn lasts(passes: Passes, name: Str, at: Moment) -> Bool {
+  passes.get(name) is some(end) and is_before(at, end)
 }
 
-fn end_of_way(way: Alternative, policy: Policy, dossier: Dossier, from: Moment) -> Moment? {
-  claim every at: Moment {
-    if from <= at {
-      is_before(at, result) == is_way_met(way, policy, dossier, at)
+spec fn meets(passes: Passes, way: Alternative, vehicle: Str, at: Moment) -> Bool {
+  way.allows(vehicle) and every name in way.checks { lasts(passes, name, at) }
+}
+
+// Whether its passes still meet every requirement that it was given under.
+spec fn Approval.is_grounded(self, editions: Editions, at: Moment) -> Bool {
+  @grounds is some(grounds)
+    and editions.get(grounds.edition) is some(requirements)
+    and every requirement in requirements {
+      any way in requirement.any_of { meets(grounds.passes, way, @vehicle, at) }
+    }
+}
+
+fn passes_on_file(policy: Policy, dossier: Dossier) -> Passes {
+  claim every name: Text, at: Moment {
+    lasts(result, name, at) == has_pass(name, policy, dossier, at)
+  }
+
+  var passes = Passes()
+  for name, check in policy.checks {
+    invariant every other, _ in passes { not _rest.has(other) }
+    invariant every other: Text, at: Moment {
+      _rest.has(other) or lasts(passes, other, at) == has_pass(other, policy, dossier, at)
+    }
+
+    if dossier.pass(name, check) is some(pass) {
+      passes[name] = sooner(pass.judgment.valid_until, check.valid_for.map(span => pass.at + span))
     }
   }
 
-  if not way.allows(dossier.application.vehicle) { return from }
+  passes
+}
+
+// Each of these returns the first moment, from `from` on, at which the passes won't do.
+
+fn end_of_pass(name: Str, passes: Passes, from: Moment) -> Moment? {
+  claim every at: Moment {
+    is_before(at, result) == (at < from or lasts(passes, name, at))
+  }
+
+  end = passes.get(name) else return from
+  later(from, end)
+}
+
+fn end_of_way(way: Alternative, passes: Passes, vehicle: Str, from: Moment) -> Moment? {
+  claim every at: Moment {
+    if from <= at { is_before(at, result) == meets(passes, way, vehicle, at) }
+  }
+
+  if not way.allows(vehicle) { return from }
 
   var end: Moment? = none
-  for name in way.checks { end = sooner(end, end_of_pass(name, policy, dossier, from)) }
+  for name in way.checks { end = sooner(end, end_of_pass(name, passes, from)) }
 
   end
 }
 
 fn end_of_requirement(
   requirement: Requirement,
-  policy: Policy,
-  dossier: Dossier,
+  passes: Passes,
+  vehicle: Str,
   from: Moment,
 ) -> Moment? {
   claim every at: Moment {
     is_before(at, result)
-      == (at < from or any way in requirement.any_of { is_way_met(way, policy, dossier, at) })
+      == (at < from or any way in requirement.any_of { meets(passes, way, vehicle, at) })
   }
 
   var end: Moment? = from
-  for way in requirement.any_of { end = later(end, end_of_way(way, policy, dossier, from)) }
+  for way in requirement.any_of { end = later(end, end_of_way(way, passes, vehicle, from)) }
+
+  end
+}
+
+fn end_of(requirements: [Requirement], passes: Passes, vehicle: Str, from: Moment) -> Moment? {
+  claim every at: Moment {
+    is_before(at, result)
+      == (at < from or every requirement in requirements {
+        any way in requirement.any_of { meets(passes, way, vehicle, at) }
+      })
+  }
+
+  var end: Moment? = none
+  for requirement in requirements {
+    end = sooner(end, end_of_requirement(requirement, passes, vehicle, from))
+  }
 
   end
 }
@@ -180,10 +308,5 @@ pub fn end_of_passes(policy: Policy, dossier: Dossier, from: Moment) -> Moment? 
     is_before(at, result) == (at < from or is_covered(policy, dossier, at))
   }
 
-  var end: Moment? = none
-  for requirement in policy.requirements {
-    end = sooner(end, end_of_requirement(requirement, policy, dossier, from))
-  }
-
-  end
+  end_of(policy.requirements, passes_on_file(policy, dossier), dossier.application.vehicle, from)
 }

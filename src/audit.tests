@@ -368,7 +368,13 @@ fn Audit.note_reply(edit self, id: Int, reply: Reply, at: Moment) {
 
 fn Account.approve(edit self, until: Moment?, policy: Policy, now: Moment) {
   footing = @footing(policy, now)
-  @badge = Badge { id: @application.id, vehicle: @application.vehicle, given_until: until, until, footing }
+  @badge = Badge {
+    id: @application.id,
+    vehicle: @application.vehicle,
+    given_until: until,
+    until,
+    footing,
+  }
 }
 
 // Returns the checks that the applicant is still waiting for.

@@ -3,7 +3,7 @@
 import bytes { Bytes }
 import ./agenda { Agenda }
 import ./applications { Application, Departure, Documents, Identity }
-import ./approvals { Approval }
+import ./approvals { Approval, Editions, Grounds }
 import ./cases { Case, Conditions }
 import ./checks { Check, Reply }
 import ./dossiers { CheckResult, Dossier }
@@ -46,6 +46,7 @@ pub data Memory {
   records: Map<Text, TrackRecord> = Map(),
   superseded: Set<Identity> = Set(),
   left_lines: Map<Departure, Int> = Map(),
+  editions: Editions = [],
 }
 
 // Whether each file is under its own applicant's name.
@@ -93,13 +94,14 @@ pub data Request {
 }
 
 // What to do after a round of events. The files of the `changed` applicants have to be saved, and
-// so do the new entries of `superseded` and `left_lines`. The saved files of the `departed` have to
-// be dropped first, since they may have applied again.
+// so do the new entries of `superseded`, `left_lines` and `editions`. The saved files of the
+// `departed` have to be dropped first, since they may have applied again.
 pub data Effects {
   departed: List<Text> = [],
   changed: Set<Text> = Set(),
   superseded: List<Identity> = [],
   left_lines: Map<Departure, Int> = Map(),
+  editions: Editions = [],
   notices: List<Notice> = [],
   requests: List<Request> = [],
   canceled: List<Int> = [],
@@ -187,6 +189,11 @@ pub fn Desk.new(take policy: Policy, take memory: Memory) -> Desk {
   proved require memory.is_filed_right()
 
   var desk = Desk { policy, memory }
+  if desk.memory.editions.last() != desk.policy.requirements {
+    desk.memory.editions.push(desk.policy.requirements)
+    desk.effects.editions.push(desk.policy.requirements)
+  }
+
   for name, _ in desk.policy.checks {
     desk.lines[name] = Line {}
     if not desk.memory.records.has(name) { desk.memory.records[name] = TrackRecord() }
@@ -469,7 +476,7 @@ pub fn Desk.take_reply(edit self, id: Int, reply: Reply, took: Duration, arrived
     case.forget_setback(check)
     file.questions.note_answer(check, inputs)
     if edit file.approval is some(approval) {
-      approval.note_answer(check, had_passed, @policy, file.dossier, arrived_at)
+      approval.note_answer(check, had_passed, @policy, @memory.editions, file.dossier, arrived_at)
     }
   } else {
     case.note_setback(check, arrived_at)
@@ -663,7 +670,8 @@ fn Desk.review_application(edit self, applicant: Str, now: Moment, edit rankings
   edit file = @memory.files[applicant]
   if notices.answer(@policy, file.dossier, now) is some(answer) {
     if answer is :approved(to) {
-      file.approval = Approval.after(file.approval, file.dossier.application, to.until)
+      grounds = Grounds(@policy, @memory.editions, file.dossier)
+      file.approval = Approval(file.dossier.application, to.until, grounds).after(file.approval)
     }
 
     @cases[applicant].start_afresh()
@@ -700,7 +708,8 @@ fn Desk.review_renewal(edit self, applicant: Str, now: Moment, edit rankings: Ra
     }
 
     @memory.files[applicant].approval = if answer is :renewed(to) {
-      Approval(counted.application, to.until)
+      grounds = Grounds(@policy, @memory.editions, @memory.files[applicant].dossier)
+      Approval(counted.application, to.until, grounds)
     } else {
       Approval { ..approval, renewal: :failed }
     }

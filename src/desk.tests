@@ -485,6 +485,26 @@ test "a check that the policy has added doesn't shorten an approval, whatever be
   expect run.checks_of("ann").has("insurance") and run.until("ann") == given
 }
 
+test "an earlier build's approval is shortened only by a requirement that names the check" {
+  (failing, statuses) = each(("passport", ""), ("passport license", "lapsed renewal_failed"))
+  var policy = renewing(), run = approved_run(policy, application("ann", "bicycle", "passport"))
+  _ = run.checks_for(application("ann", "scooter", id: "2"))
+  _ = run.checks_for(application("ann", "bicycle", "passport license insurance=other", id: "3"))
+  given = run.until("ann")
+  if edit run.saved.files["ann"].approval is some(approval) { approval.grounds = none }
+
+  policy.requirements[1].any_of[0].checks = ["insurance"]
+  run.down.add("insurance")
+  for check in failing.words() { run.verdicts[check] = Judgment { has_passed: false } }
+  run.restart(policy)
+  run.notices.clear()
+  run.now = given - 24h * 7
+  run.settle()
+  run.run_for(1m)
+  expect run.statuses() == statuses and run.checks_of("ann").has("passport")
+  expect (run.until("ann") == given) == not failing.contains("license")
+}
+
 test "a pass that a new policy keeps for longer is renewed with no call" {
   var policy = renewing(), run = approved_run(policy, application("ann", "bicycle"))
   given = run.until("ann")

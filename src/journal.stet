@@ -3,6 +3,7 @@ import backoff
 import bytes { Bytes }
 import server/wal
 import ./applications { Departure, Identity }
+import ./approvals { Editions }
 import ./desk { Effects, File, Memory }
 import ./learning { TrackRecord }
 
@@ -18,6 +19,7 @@ pub data Entry {
   superseded: List<Identity> = [],
   departed: List<Text> = [],
   left_lines: Map<Departure, Int> = Map(),
+  editions: Editions = [],
 }
 
 pub Entry is Bytes { is_saved = true }
@@ -34,13 +36,14 @@ fn Saved.replay(edit self, encoded: [u8]) -> Bool {
     }
   }
 
-  Entry { files, records, unsent, superseded, departed, left_lines } =
+  Entry { files, records, unsent, superseded, departed, left_lines, editions } =
     bytes.try_decode<Entry>(encoded) else return false
   for applicant in departed { @memory.files.swap_remove(applicant) }
   for file in files { @memory.files[file.dossier.application.applicant] = file }
   for check, record in records { @memory.records[check] = record }
   @memory.superseded.extend(superseded)
   for departure, place in left_lines { @memory.left_lines[departure] = place }
+  @memory.editions.append(editions)
   @unsent = unsent
   true
 }
@@ -64,6 +67,7 @@ pub fn Journal.save(edit self, memory: Memory, effects: Effects, unsent: Str) {
     superseded: effects.superseded,
     departed: effects.departed,
     left_lines: effects.left_lines,
+    editions: effects.editions,
   }
 
   @log.append(bytes.encode(entry))
@@ -74,6 +78,7 @@ pub fn Journal.note_delivered(edit self) { @log.append(bytes.encode(Entry {})) }
 // Rewrites the log if it has grown long. Call it only when no output is waiting to be delivered.
 pub fn Journal.compact_if_due(edit self, memory: Memory) {
   @log.checkpoint_if_due(put => {
+    put(bytes.encode(Entry { editions: memory.editions }))
     for _, file in memory.files { put(bytes.encode(Entry { files: [file] })) }
     for identity in memory.superseded { put(bytes.encode(Entry { superseded: [identity] })) }
     for departure, place in memory.left_lines {

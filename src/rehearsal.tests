@@ -68,6 +68,7 @@ pub fn Rehearsal.settle(edit self) {
   for applicant in effects.changed { @saved.files[applicant] = @desk.memory.files[applicant] }
   @saved.superseded.extend(effects.superseded)
   for departure, place in effects.left_lines { @saved.left_lines[departure] = place }
+  @saved.editions.extend(effects.editions)
   if effects != Effects {} { @saved.records = @desk.memory.records }
   @notices.extend(effects.notices)
   for id in effects.canceled {

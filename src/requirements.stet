@@ -1,5 +1,6 @@
 // Who qualifies. An applicant has to meet every requirement, each by any one of its alternatives.
 // Nothing here knows about prices, delays or the order of the checks.
+import bytes { Bytes }
 import json { Json }
 
 part proofs/requirements
@@ -11,6 +12,7 @@ pub Alternative is Json
 
 pub data Requirement { name: Text, any_of: List<Alternative> }
 pub Requirement is Json
+pub Requirement is Bytes
 
 // What's known of an applicant so far. A check that's in neither set could still go either way.
 pub data Findings { vehicle: Text, passed: Set<Text> = Set(), failed: Set<Text> = Set() }
@@ -63,6 +65,8 @@ pub fn Alternative.is_met(self, findings: Findings) -> Bool {
 pub fn Alternative.is_possible(self, findings: Findings) -> Bool {
   @allows(findings.vehicle) and not @checks.any(check => findings.failed.has(check))
 }
+
+pub fn Requirement.names(self, check: Str) -> Bool { @any_of.any(way => way.checks.has(check)) }
 
 pub fn Requirement.is_met(self, findings: Findings) -> Bool {
   @any_of.any(way => way.is_met(findings))
