@@ -1278,3 +1278,46 @@ test "a courier whose papers both fail lapses at once, though the policy has gai
     expect roster_now() == []
   })
 }
+
+// ## Services that are broken
+
+// Returns a check's figure in one column of the report.
+fn reported(check: Str, column: Str) -> Text {
+  rows = run_command(report_command).stdout.lines().map(row => row.words().map(word => copy word))
+  row = rows.first_where(words => words.has(check)) else panic("it has no row")
+  row[rows[0].find(column) else panic("there's no such column")]
+}
+
+fn cyclists(group: Str, count: Int) -> List<Text> {
+  List.filled_by(count, n => cyclist("{group} {n}", both_papers))
+}
+
+// Sends 200 cyclists at once, and returns what was printed on standard error.
+fn expect_no_wait_for_passports() -> Text {
+  set_promise(10)
+  Peers.set_delay("license", 100ms)
+  result = run_command(command, input: cyclists("rider", 200).join(""))
+  expect result.stdout.count(`"approved"`) == 200 and result.stdout.count(`"delayed"`) == 0
+  expect reported("passport", "calls").to_int() is some(calls) and calls <= 64
+  result.stderr
+}
+
+test "a service that stalls after its headers times out, and riders don't wait in its line" {
+  set_time_limit(120s)
+  with_bureau(() => {
+    Peers.set_delay("passport", 0s)
+    set_peer_behavior("bureau", Behavior { path: "/passport", send_duration: 1h })
+    stderr = expect_no_wait_for_passports()
+    expect reported("passport", "timeouts") != "0" and reported("passport", "errors") == "0"
+    expect stderr.contains("the passport service timed out") and not stderr.contains("no answer")
+  })
+}
+
+test "riders don't wait in line for a service that gives slow errors, which stay errors" {
+  set_time_limit(120s)
+  with_bureau(() => {
+    Peers.script("passport", [FakeResponse { status: 504, delay_ms: 1_900 }])
+    _ = expect_no_wait_for_passports()
+    expect reported("passport", "timeouts") == "0" and reported("passport", "errors") != "0"
+  })
+}
