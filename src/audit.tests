@@ -99,7 +99,7 @@ pub type Audit {
   ids: Set<Int> = Set(),
   tallies: Map<Text, Tally> = Map(),
   keys: KeyBook = KeyBook {},
-  timeouts_in_a_row: Map<Text, Int> = Map(),
+  unanswered_in_a_row: Map<Text, Int> = Map(),
   input_ended_at: Moment? = none,
   told: List<Text> = [],
   canceled: List<Int> = [],
@@ -347,12 +347,6 @@ fn Account.take_receipt(edit self, receipt: Receipt, policy: Policy) {
 
 fn Audit.note_reply(edit self, id: Int, reply: Reply, at: Moment) {
   request = @calls.swap_remove(id) else return
-  if reply is :timed_out {
-    @timeouts_in_a_row.increment(request.check)
-  } else {
-    @timeouts_in_a_row.swap_remove(request.check)
-  }
-
   edit account = @accounts[request.applicant]
   if reply is :judged(judgment) {
     receipt = Receipt { request, judgment, at }
@@ -360,9 +354,11 @@ fn Audit.note_reply(edit self, id: Int, reply: Reply, at: Moment) {
     if receipt.is_a_pass() { tally.passes += 1 } else { tally.failures += 1 }
     account.take_receipt(receipt, @policy)
     account.troubles.swap_remove(request.check)
+    @unanswered_in_a_row.swap_remove(request.check)
     @keys.unanswered.swap_remove(topic_of(request))
   } else {
     account.troubles[request.check] = at
+    @unanswered_in_a_row.increment(request.check)
   }
 }
 
@@ -471,7 +467,7 @@ fn Audit.note_call(edit self, request: Request, open: [Text], round: Round) {
 }
 
 fn Audit.is_hanging(self, check: Str) -> Bool {
-  (@timeouts_in_a_row.get(check) else 0) >= max(@policy.checks[check].max_calls, 3)
+  (@unanswered_in_a_row.get(check) else 0) >= max(@policy.checks[check].max_calls, 3)
 }
 
 // While the promise stands, a check that takes longer than all of it is a last resort. It goes

@@ -24,13 +24,14 @@ pub data Round {
 
 // A service passes any documents but those whose reference begins with "bad". It says that "lapsed"
 // ran out a day ago, that "dated" has a day to go, and that "brief" has five minutes. It takes 1 s
-// unless it's in `delays`, and times out if it's in `down`. One that's in `verdicts` gives that
-// one.
+// unless it's in `delays`. One that's `down` times out, or gives an error after its time in
+// `error_delays`. One that's in `verdicts` gives that one.
 pub data Rehearsal {
   desk: Desk,
   now: Moment = Moment.from_seconds(1_800_000_000),
   delays: Map<Text, Duration> = Map(),
   down: Set<Text> = Set(),
+  error_delays: Map<Text, Duration> = Map(),
   verdicts: Map<Text, Judgment> = Map(),
   flights: List<Flight> = [],
   sent: List<Request> = [],
@@ -83,7 +84,7 @@ pub fn Rehearsal.settle(edit self) {
   }
 
   for request in effects.requests {
-    delay = if @down.has(request.check) { 10s } else { @delays.get(request.check) else 1s }
+    delay = if @down.has(request.check) { @error_delays.get(request.check) else 10s } else { @delays.get(request.check) else 1s }
     @flights.push(Flight { request, sent_at: @now, ends_at: @now + delay })
     @sent.push(request)
   }
@@ -102,7 +103,7 @@ pub fn Rehearsal.restart(edit self, policy: Policy) {
 }
 
 fn Rehearsal.reply_to(self, request: Request) -> Reply {
-  if @down.has(request.check) { return :timed_out }
+  if @down.has(request.check) { return if @error_delays.has(request.check) { :unusable("status 504") } else { :timed_out } }
   if @verdicts.get(request.check) is some(verdict) { return :judged(verdict) }
   has_passed = not request.inputs.any((_, reference) => reference.starts_with("bad"))
   var judgment = Judgment { has_passed }

@@ -84,6 +84,11 @@ fn Story.new() -> Story {
   Story { policy, run, audit: Audit(policy) }
 }
 
+// Each service that's down may be silent, or give errors at any speed.
+fn Story.draw_troubles(edit self) {
+  @run.error_delays = Map.of(draw_some(check_names, 4), name => (name, sim.one_of([1ms, 2s, 9s])))
+}
+
 // A rider mostly sends what they sent before, with one thing changed or nothing.
 fn Story.draw_application(edit self, id: Str) -> Application {
   rider = sim.one_of(["ann", "bob", "cy"])
@@ -158,7 +163,10 @@ fn Story.go_on(edit self, number: Int) {
     :stall => @run.now += sim.one_of([1s, 10s, 5m, 24h])
     :land => @run.land_flights()
     :stray_reply => @send_stray_reply()
-    :go_down => @run.down.add(sim.one_of(check_names))
+    :go_down => {
+      @run.down.add(sim.one_of(check_names))
+      @draw_troubles()
+    }
     :recover => @run.down.clear()
     :restart => @restart()
   }
@@ -189,6 +197,7 @@ test "as services hang and come back under a crowd, just the right calls are mad
   var story = Story()
   for wave in 0..3 {
     story.run.down = Set.of(draw_some(check_names, 2))
+    if Sim.below(3) > 0 { story.draw_troubles() }
     for i in 0..6 {
       rider = "rider {wave}.{i}"
       story.run.hand_in(samples.application(rider, sim.one_of(vehicles), document_names.join(" ")))
