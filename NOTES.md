@@ -35,7 +35,7 @@ Each says what the worker does today, and what it could do in its place.
 - A missing document costs no call. It rules out the alternatives that need it, and is asked for if no other is left.
 - The work stops at the first requirement that can't be met. So which fix an applicant hears of first can depend on the order, and a resubmission may turn up another.
 - After a call with no answer, that check rests for a second, doubling up to five minutes, while other checks and alternatives go ahead.
-- A service is hanging once `max_calls` of its calls in a row have timed out, and at least three. Unless it's too slow, it still gets the calls that it has room for. But nobody waits in its line who has another check or alternative to go on with, even a dearer one.
+- A service is hanging once `max_calls` of its calls in a row have ended in a timeout or an error, and at least three. A usable answer ends that. Unless it's too slow, it still gets the calls that it has room for. But nobody waits in its line who has another check or alternative to go on with, even a dearer one.
 - Once the input has ended, a late application's check gets three tries in all, and is then left for the next run.
 - A key's 24 hours count from when the worker decides on its first call, by the worker's clock. If they run out between deciding on a later call and making it, that call isn't made. It counts as an error, and the next try has a new key.
 - An unanswered question keeps its key even if the same check answers about other documents in between.

@@ -47,7 +47,7 @@ A line is old if its `id`, `vehicle` and `documents` all equal those of an earli
 | `reads` | The documents that it's sent. It sees no others |
 | `price_cents` | What a call costs |
 | `fix` | What to tell an applicant who fails it |
-| `timeout_seconds` | How long to wait for a call. The default is 10 |
+| `timeout_seconds` | How long to wait for a call. One that runs out is a timeout, however much of the answer had come. The default is 10 |
 | `valid_days` | How long a result can be reused. The default is no limit |
 | `max_calls` | How many calls the service takes at once. The default is 16 |
 

@@ -21,7 +21,7 @@ data Setback { tries: Int, pause: Duration, retry_at: Moment }
 pub type Case { pub calls: Map<Text, Call> = Map(), setbacks: Map<Text, Setback> = Map() }
 
 // What every case's next step depends on. `records` has each of the policy's checks. `stuck` has
-// those whose service is full of calls that only time out.
+// those whose service is full of calls that bring no answer.
 pub data Conditions {
   policy: read Policy,
   records: read Map<Text, TrackRecord>,

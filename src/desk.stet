@@ -124,14 +124,15 @@ type Line {
   calls_out: Int = 0,
   applications: Deque<Place> = Deque(),
   renewals: Deque<Place> = Deque(),
-  timeouts_in_a_row: Int = 0,
+  unanswered_in_a_row: Int = 0,
 }
 
-// Fewer timeouts than this could be down to a document or two, however few calls a service takes.
-const fewest_timeouts_of_an_outage = 3
+// Fewer timeouts and errors than this could be down to a document or two, however few calls a
+// service takes.
+const fewest_calls_of_an_outage = 3
 
 fn Line.is_hanging(self, check: Check) -> Bool {
-  @timeouts_in_a_row >= max(check.max_calls, fewest_timeouts_of_an_outage)
+  @unanswered_in_a_row >= max(check.max_calls, fewest_calls_of_an_outage)
 }
 
 // A service that hangs still gets the calls that it has room for, which show when it's back.
@@ -492,7 +493,7 @@ fn Desk.note_end_of_call(edit self, name: Str, reply: Reply) {
   edit line = @lines[name]
   was_hanging = line.is_hanging(check)
   line.calls_out -= 1
-  line.timeouts_in_a_row = if reply is :timed_out { line.timeouts_in_a_row + 1 } else { 0 }
+  line.unanswered_in_a_row = if reply is :judged(_) { 0 } else { line.unanswered_in_a_row + 1 }
   if line.is_hanging(check) != was_hanging { @to_review.extend(@cases.keys()) }
 }
 

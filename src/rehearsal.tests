@@ -84,7 +84,12 @@ pub fn Rehearsal.settle(edit self) {
   }
 
   for request in effects.requests {
-    delay = if @down.has(request.check) { @error_delays.get(request.check) else 10s } else { @delays.get(request.check) else 1s }
+    delay = if @down.has(request.check) {
+      @error_delays.get(request.check) else 10s
+    } else {
+      @delays.get(request.check) else 1s
+    }
+
     @flights.push(Flight { request, sent_at: @now, ends_at: @now + delay })
     @sent.push(request)
   }
@@ -103,7 +108,10 @@ pub fn Rehearsal.restart(edit self, policy: Policy) {
 }
 
 fn Rehearsal.reply_to(self, request: Request) -> Reply {
-  if @down.has(request.check) { return if @error_delays.has(request.check) { :unusable("status 504") } else { :timed_out } }
+  if @down.has(request.check) {
+    return if @error_delays.has(request.check) { :unusable("status 504") } else { :timed_out }
+  }
+
   if @verdicts.get(request.check) is some(verdict) { return :judged(verdict) }
   has_passed = not request.inputs.any((_, reference) => reference.starts_with("bad"))
   var judgment = Judgment { has_passed }

@@ -99,7 +99,11 @@ fn reply_from(sent: web.SendResult) -> Reply {
     result is :judged(judgment) and judgment.reason == answer.reason
   }
 
-  if sent is :timed_out { return :timed_out }
+  // Time can run out before the request has gone, or after some of the answer has come.
+  if sent is :not_sent(:timed_out) | :timed_out | :truncated(_, :timed_out | :stalled) {
+    return :timed_out
+  }
+
   :response(response) = sent else return :unusable(sent.describe())
   if response.status != 200 { return :unusable("status {response.status}") }
 
