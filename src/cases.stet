@@ -30,8 +30,9 @@ pub data Conditions {
   is_input_over: Bool,
 }
 
-// `review_at` is when to look at the case again if no reply comes first.
-pub data Step { cancel: List<Text>, start: List<Text>, review_at: Moment? }
+// `review_at` is when to look at the case again if no reply comes first. It's also to be looked at
+// if the service of a check in `watch` starts or stops hanging.
+pub data Step { cancel: List<Text>, start: List<Text>, review_at: Moment?, watch: List<Text> = [] }
 
 pub fn Case.new() -> Case { Case {} }
 
@@ -212,10 +213,16 @@ pub fn Case.next_step(
     or (kept.is_empty() and every check in wanted { check == open[offered[0].check] })
     or every check in wanted { not conditions.is_too_slow(check) }
 
+  // With a choice of checks, it may be in the wrong line, or have been put off the right one.
+  in_line = (kept + wanted).filter(check => @calls.get(check) is not some(:sent(_, _)))
+  watch =
+    open.filter(check => open.size > 1 and (in_line.has(check) or conditions.stuck.has(check)))
+
   step = Step {
     cancel: @calls.keys().filter(check => not kept.has(check) and not wanted.has(check)),
     start: wanted.filter(check => not @calls.has(check)),
     review_at: alarms.min(),
+    watch,
   }
 
   prove every check: Text {

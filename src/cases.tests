@@ -14,8 +14,12 @@ fn step_at(case: Case, findings: Findings, now: Moment, is_input_over: Bool = fa
 fn riding(vehicle: Str) -> Findings { Findings { vehicle } }
 
 test "the cheapest check starts, and the case is looked at again before the rest are at risk" {
-  expect step_at(Case(), riding("scooter"), start)
-    == Step { cancel: [], start: ["registration"], review_at: due - 30_150ms }
+  expect step_at(Case(), riding("scooter"), start) == Step {
+    cancel: [],
+    start: ["registration"],
+    review_at: due - 30_150ms,
+    watch: ["registration"],
+  }
 }
 
 test "a call that has become pointless is canceled" {
@@ -29,7 +33,7 @@ test "while a service rests after a setback, an alternative goes ahead" {
   var case = Case()
   case.note_setback("passport", start)
   expect step_at(case, riding("bicycle"), start)
-    == Step { cancel: [], start: ["license"], review_at: start + 1s }
+    == Step { cancel: [], start: ["license"], review_at: start + 1s, watch: ["license"] }
   expect step_at(case, riding("bicycle"), start + 5s).start == ["license"]
 }
 
@@ -61,8 +65,13 @@ test "a late case gives up its extra places in line, but not the calls that it h
 test "a case in several lines keeps just its best place, unless the promise demands more" {
   var case = Case()
   for check in ["insurance", "license", "registration"] { case.calls[check] = :in_line }
-  expect step_at(case, riding("scooter"), start)
-    == Step { cancel: ["insurance", "license"], start: [], review_at: due - 20_100ms }
+  expect step_at(case, riding("scooter"), start) == Step {
+    cancel: ["insurance", "license"],
+    start: [],
+    review_at: due - 20_100ms,
+    watch: ["registration"],
+  }
+
   expect step_at(case, riding("scooter"), due - 20s).cancel == ["insurance"]
 
   case.calls["license"] = :sent(1, start)

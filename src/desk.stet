@@ -119,12 +119,14 @@ fn Departures.count(self, applicant: Str) -> Int { @counts.get(applicant) else 0
 fn Departures.voids(self, place: Place) -> Bool { @count(place.applicant) != place.departures }
 
 // The applicants who are waiting for one service. All the `applications` go ahead of the
-// `renewals`. Some may have left the line since they joined it.
+// `renewals`. Some may have left the line since they joined it. The `watchers` are those whose
+// plans depend on whether it hangs. One that gives errors can start and stop many times a second.
 type Line {
   calls_out: Int = 0,
   applications: Deque<Place> = Deque(),
   renewals: Deque<Place> = Deque(),
   unanswered_in_a_row: Int = 0,
+  watchers: Set<Text> = Set(),
 }
 
 // Fewer timeouts and errors than this could be down to a document or two, however few calls a
@@ -487,14 +489,13 @@ pub fn Desk.take_reply(edit self, id: Int, reply: Reply, took: Duration, arrived
   @to_review.add(applicant)
 }
 
-// When a service starts or stops hanging, anyone may be in the wrong line.
 fn Desk.note_end_of_call(edit self, name: Str, reply: Reply) {
   check = @policy.checks[name]
   edit line = @lines[name]
   was_hanging = line.is_hanging(check)
   line.calls_out -= 1
   line.unanswered_in_a_row = if reply is :judged(_) { 0 } else { line.unanswered_in_a_row + 1 }
-  if line.is_hanging(check) != was_hanging { @to_review.extend(@cases.keys()) }
+  if line.is_hanging(check) != was_hanging { @to_review.add_all(line.watchers) }
 }
 
 // No renewal that falls due after `now` will be started.
@@ -741,6 +742,17 @@ fn Desk.close_case(edit self, applicant: Str) {
 
   @cases.swap_remove(applicant)
   @case_reviews.set(applicant, none)
+  @set_watch(applicant, [])
+}
+
+fn Desk.set_watch(edit self, applicant: Str, checks: [Text]) {
+  for name, edit line in @lines {
+    if checks.has(name) {
+      line.watchers.add(applicant)
+    } else {
+      line.watchers.swap_remove(applicant)
+    }
+  }
 }
 
 fn Desk.take_step(
@@ -772,6 +784,7 @@ fn Desk.take_step(
   }
 
   @case_reviews.set(applicant, step.review_at)
+  @set_watch(applicant, step.watch)
 }
 
 // A call may have joined its line before the delays were known. So each that's about to be sent

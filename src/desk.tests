@@ -177,6 +177,34 @@ test "a service that has stopped hanging gets its line back" {
   expect run.desk.unanswered() == 0 and run.sent.all(request => request.check == "passport")
 }
 
+test "a service that keeps failing and recovering doesn't have a whole crowd planned again" {
+  (vehicle, papers) = each(("bicycle", "license"), ("scooter", samples.all_documents))
+  var policy = samples.policy(promise: 1h)
+  policy.checks["license"].max_calls = 1
+  var run = Rehearsal(policy), planned = 0
+  for i in 0..100 { run.hand_in(application("rider {i}", vehicle, papers)) }
+  run.settle()
+  for i in 0..40 {
+    run.hand_in(application("cyclist {i}", "bicycle", "license"))
+  }
+
+  run.settle()
+
+  for i in 0..40 {
+    place = run.flights.find_where(flight => flight.request.check == "license") else panic("idle")
+    passed = Reply.judged(Judgment { has_passed: true })
+    run.reply(
+      run.flights.remove(place).request.id,
+      if i % 4 == 3 { passed } else { :unusable("") },
+      0s,
+    )
+    planned += run.desk.to_review.size
+    run.settle()
+  }
+
+  expect planned < 100
+}
+
 test "at the end of the input, a run finishes even if a service stays down" {
   var run = Rehearsal(samples.policy())
   run.down.add("insurance")
