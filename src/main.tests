@@ -1321,3 +1321,31 @@ test "riders don't wait in line for a service that gives slow errors, which stay
     expect reported("passport", "timeouts") == "0" and reported("passport", "errors") != "0"
   })
 }
+
+// The simulated calls time out as the worker resumes. In test/pause.py, they bring their answers.
+test "a pause of the worker isn't learned as a service's delay" {
+  set_time_limit(120s)
+  with_bureau(() => {
+    worker = start_command(command)
+    worker.type_text(cyclists("first", 20).join(""))
+    scenarios.wait(5s)
+    worker.type_text(cyclists("paused", 16).join(""))
+    scenarios.wait(100ms)
+    expect Peers.asked.size == 36
+    scenarios.main_host().pause(10s)
+    worker.close_input()
+    expect worker.wait_for_exit(1m) == 0 and worker.stdout().count(`"approved"`) == 36
+    expect reported("passport", "delay") == "301ms"
+
+    before = Peers.asked.size
+    next = start_command(command)
+    for line in cyclists("later", 200) {
+      next.type_text(line)
+      scenarios.wait(50ms)
+    }
+
+    next.close_input()
+    expect next.wait_for_exit(5s) == 0
+      and Peers.asked[before..] == List<Text>.filled(200, "passport")
+  })
+}
