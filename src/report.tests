@@ -1,3 +1,4 @@
+import ./checks { Judgment, Reply }
 import ./rehearsal { Rehearsal }
 import ./requirements { Alternative }
 import ./samples { application }
@@ -61,4 +62,47 @@ test "whatever the policy, the report says what a rider with good papers goes th
       else "can't qualify"
     expect shown == expected
   }
+}
+
+// The sample policy's timeouts are 10 s. `ms` is how long an answer seemed to take, or how long
+// after those 10 s a timeout was noticed.
+type Ms = Int where 1 <= it <= 20_000
+type Ending = passed | failed | timed_out
+data Timing { ending: Ending, ms: Ms }
+
+// Returns the passport's delay in the report, after these calls.
+fn delay_shown(timings: [Timing], timeout_now: Duration = 10s) -> Text {
+  var policy = samples.policy(), run = Rehearsal(policy)
+  for i, timing in timings {
+    run.submit(application("rider {i}", "bicycle", "passport"))
+    (reply, took) = if timing.ending is :timed_out {
+      (Reply.timed_out, 10s + 1ms * timing.ms)
+    } else {
+      (Reply.judged(Judgment { has_passed: timing.ending is :passed }), 1ms * timing.ms)
+    }
+
+    run.reply(run.flights.remove(0).request.id, reply, took)
+    run.leave("rider {i}")
+  }
+
+  policy.checks["passport"].timeout = timeout_now
+  report = render(policy, run.desk.memory)
+  report.lines()[1].cut_last(' ').1 else panic("it has one column")
+}
+
+test "whenever the worker is held up past a timeout, the call teaches nothing of the delay" (
+  timings: List<Timing>,
+) {
+  prompt = timings.filter(each => each.ms <= if each.ending is :timed_out { 1_000 } else { 10_000 })
+  expect delay_shown(timings) == delay_shown(prompt)
+}
+
+test "whatever has been learned, no delay counts as more than its timeout" (ms: Ms, timeout: Ms) {
+  learned = if ms <= 10_000 {
+    Timing { ending: :passed, ms }
+  } else {
+    Timing { ending: :timed_out, ms: 5 }
+  }
+
+  expect delay_shown([learned], 1ms * timeout) == "{1ms * min(min(ms, 10_000), timeout)}"
 }
