@@ -41,6 +41,7 @@ Each says what the worker does today, and what it could do in its place.
 - An unanswered question keeps its key even if the same check answers about other documents in between.
 - An answer arrives when its call ends, by the worker's clock, however long the worker then takes to get to it.
 - A service that hasn't been heard from is expected to take its whole timeout, so the first applications may run more checks side by side. A canceled call teaches nothing of its delay.
+- A call that a pause of the worker makes run out of time is still a timeout, in the report and toward hanging.
 - Failure rates follow about the last 200 results, and delays the last 20. A check that's never needed is never tried just to learn about it.
 - `until` always has a fraction of a second, as `answer_by` does.
 - A renewal has to outlast the `until` that `approved` or `renewed` gave, even once an answer has brought it forward. A later answer can put it back as far as that, unless it has already come.

@@ -108,6 +108,8 @@ Two limits follow, and both last only until riders who have just the one paper t
 - A check that's too slow is never tried just to see if it has recovered. After an outage of a cheap service, applicants with a dearer alternative may go on paying for that.
 - A canceled call teaches no delay. If every rider has both papers, and a quick license always passes before a slow passport call ends, the passport is never heard from. It's then bought beside the license whenever its timeout could miss the promise.
 
+No check's delay counts as more than its `timeout_seconds`, even one that's already saved. A call that seems to have taken longer was waiting for the worker, which may have been stopped. Its answer still counts, but teaches no delay, and nor does a timeout that's noticed more than a second late. A shorter pause may pass for a slow service.
+
 ## What's proved
 Each proof is about one step of the work, if that step finishes. That the worker takes each step at the right time, with the right input, is [only tested](#whats-only-tested), and no proof says that it gets as far as an answer.
 
@@ -142,6 +144,7 @@ Below, a courier's *file* has their latest submission, their results and their a
 - An application's next step starts only open checks, and never one that already has a call for that application. It takes a pointless check out of line, and cancels a call that's been sent exactly when its check is no longer open. Carrying out that step is only tested.
 - A plan starts a check beside another only if, by the delays that it's given, running the rest one after another would leave no time to spare. It never puts a check off past its last chance to end in time. That leaves out a check that's resting after a call with no answer, whose service hangs or that's too slow, and any wait in line.
 - Until the promised time, a step starts a check that's too slow, or leaves it in line, only as that application's one call. Which checks are too slow, and that they let a quicker one go first, are only tested.
+- An answer that seems to have taken longer than its timeout changes no estimate of the delay, and the delay that's worked out for a check is never more than its timeout. Timing the call, and passing in that check's own timeout, are only tested.
 
 **Where a reply goes**
 - A call has just the documents of its own applicant that its check reads, and an id that no other call in that run gets. It goes to the HTTP client that's kept for that check, and the service's answer comes back under that id.

@@ -475,7 +475,8 @@ fn Audit.is_hanging(self, check: Str) -> Bool {
 fn Audit.expect_no_vain_hurry(self, request: Request, open: [Text], round: Round) {
   account = @accounts[request.applicant]
   too_slow = open.filter(check => {
-    round.records[check].typical_delay() is some(delay) and delay > @policy.promise
+    round.records[check].typical_delay(@policy.checks[check].timeout) is some(delay)
+      and delay > @policy.promise
   })
 
   if not account.is_promised(round.at) or not too_slow.has(request.check) { return }

@@ -67,7 +67,9 @@ fn Conditions.allowance(self, check: Str) -> Duration {
 }
 
 fn Conditions.is_too_slow(self, check: Str) -> Bool {
-  @records.get(check) is some(record) and record.is_too_slow(@policy.promise)
+  @records.get(check) is some(record)
+    and @policy.checks.get(check) is some(terms)
+    and record.is_too_slow(terms.timeout, @policy.promise)
 }
 
 // Returns the calls that go on whatever the plan: those that have been paid for, or else the case's

@@ -468,7 +468,7 @@ pub fn Desk.take_reply(edit self, id: Int, reply: Reply, took: Duration, arrived
   // A reply can cross with its call's cancellation.
   Request { applicant, check, inputs, .. } = @requests.swap_remove(id) else return
   @note_end_of_call(check, reply)
-  @memory.records[check].learn(reply, took, arrived_at)
+  @memory.records[check].learn(reply, took, arrived_at, @policy.checks[check].timeout)
   edit file = @memory.files[applicant]
   had_passed = file.dossier.results.get(check) is some(last) and last.is_a_pass()
   file.dossier.record(check, inputs, reply, arrived_at)
@@ -846,7 +846,8 @@ fn Desk.is_in_line(self, applicant: Str, check: Str) -> Bool {
 // Whether what has been learned could hold back a call that's in line.
 fn Desk.is_in_doubt(self, applicant: Str, check: Str, now: Moment) -> Bool {
   now < @memory.files[applicant].due
-    and (@cases[applicant].calls.size > 1 or @memory.records[check].is_too_slow(@policy.promise))
+    and (@cases[applicant].calls.size > 1
+      or @memory.records[check].is_too_slow(@policy.checks[check].timeout, @policy.promise))
 }
 
 fn Desk.stuck_checks(self, is_renewal: Bool) -> List<Text> {

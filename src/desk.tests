@@ -277,7 +277,7 @@ fn having_learned(policy: Policy, delays: [(Str, Duration)]) -> Rehearsal {
   for (check, delay) in delays {
     run.delays[check] = delay
     run.saved.records[check] = TrackRecord()
-    run.saved.records[check].learn(:judged(Judgment { has_passed: true }), delay, run.now)
+    run.saved.records[check].learn(:judged(Judgment { has_passed: true }), delay, run.now, 10s)
   }
 
   run.restart(policy)
@@ -288,6 +288,16 @@ test "a check is too slow only if its delay is longer than the whole promise" {
   (delay, checks) = each((1s, "passport license"), (1_001ms, "license"))
   var run = having_learned(samples.policy(promise: 1s), [("passport", delay), ("license", 600ms)])
   expect run.checks_for(application("ann", "bicycle")) == checks
+}
+
+test "a saved delay that's longer than its check's timeout doesn't make it too slow" {
+  var policy = samples.policy(promise: 5s)
+  var run = having_learned(policy, [("passport", 5_800ms), ("license", 300ms)])
+  policy.checks["passport"].timeout = 2s
+  run.delays["passport"] = 300ms
+  run.restart(policy)
+  expect run.checks_for(application("ann", "bicycle")) == "passport"
+  expect run.saved.records["passport"].typical_delay(2s) == 1_150ms
 }
 
 test "checks that are too slow go last, and one at a time" {

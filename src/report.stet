@@ -1,6 +1,7 @@
 // Shows the operator what has been learned, and the order that follows from it.
 import unicode
 import ./cases
+import ./checks { Check }
 import ./desk { Memory }
 import ./learning { TrackRecord }
 import ./order
@@ -16,7 +17,7 @@ pub fn render(policy: Policy, memory: Memory) -> Text {
   records =
     Map.of(policy.checks.keys(), name => (name, memory.records.get(name) else TrackRecord()))
   var rows: List<List<Text>> = [headings.words().map(word => copy word)]
-  for name, record in records { rows.push(row(name, policy.checks[name].price, record)) }
+  for name, record in records { rows.push(row(name, policy.checks[name], record)) }
 
   alignments = rows[0].map(heading => if heading == "check" { unicode.Align.left } else { :right })
   var text = unicode.format_table(rows, alignments)
@@ -36,11 +37,11 @@ pub fn render(policy: Policy, memory: Memory) -> Text {
   text + "\nApplicants: {memory.files.size}. Waiting for an answer: {waiting}.\n"
 }
 
-fn row(name: Str, price: Int, record: TrackRecord) -> List<Text> {
+fn row(name: Str, check: Check, record: TrackRecord) -> List<Text> {
   has_judged = record.passes + record.failures > 0
   [
     name,
-    money(price),
+    money(check.price),
     "{record.calls}",
     money(record.spent_cents),
     "{record.passes}",
@@ -49,7 +50,7 @@ fn row(name: Str, price: Int, record: TrackRecord) -> List<Text> {
     "{record.errors}",
     "{record.canceled}",
     if has_judged { "{(record.failure_rate * 100.0).to_fixed(0)}%" } else { "-" },
-    if record.typical_delay() is some(delay) { "{delay}" } else { "-" },
+    if record.typical_delay(check.timeout) is some(delay) { "{delay}" } else { "-" },
   ]
 }
 

@@ -204,6 +204,7 @@ fn make_call(services: Services, request: Request) {
 
   // The reply may wait for the desk, and documents that lapse in the meantime haven't failed.
   arrived_at = Clock.now()
+  took = Clock.monotonic() - started
   match reply {
     :judged(_) => {}
     :timed_out =>
@@ -212,5 +213,5 @@ fn make_call(services: Services, request: Request) {
       Log.line("the {request.check} service gave no answer about {request.applicant}: {why}")
   }
 
-  _ = queue.put(inbox, :replied(request.id, reply, Clock.monotonic() - started, arrived_at))
+  _ = queue.put(inbox, :replied(request.id, reply, took, arrived_at))
 }

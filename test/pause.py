@@ -23,12 +23,13 @@ def passport_record():
 arguments = command("paused", 60)
 run(arguments, cyclists(range(20)))
 delay = passport_record()["delay"]
+server.calls.clear()
 
 stopped = threading.Event()
 server.judge = lambda documents: stopped.wait(20) and services.judge(documents)
 with subprocess.Popen(arguments, stdin=subprocess.PIPE, stdout=subprocess.PIPE, text=True) as worker:
     print(cyclists(range(20, 36)), file=worker.stdin, flush=True)
-    wait_for(lambda: len(server.calls) == 36)
+    wait_for(lambda: len(server.calls) == 16)
     worker.send_signal(signal.SIGSTOP)
     stopped.set()
     time.sleep(10)
