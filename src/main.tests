@@ -19,6 +19,7 @@ shared type Bureau {
   delays_ms: Map<Text, Int> = Map(),
   is_uneven: Bool = false,
   is_replaying: Bool = false,
+  result_life: Duration? = none,
   first_responses: Map<Text, FakeResponse> = Map(),
 }
 
@@ -26,6 +27,9 @@ shared type Bureau {
 fn Bureau.replay_responses(edit self) { @is_replaying = true }
 
 fn Bureau.set_delay(edit self, check: Str, delay: Duration) { @delays_ms[check] = delay.ms() }
+
+// Has each result end this long after it's given.
+fn Bureau.limit_results(edit self, life: Duration) { @result_life = life }
 
 // Has each call take its own time, so that the replies overtake each other.
 fn Bureau.vary_delays(edit self) { @is_uneven = true }
@@ -58,8 +62,13 @@ fn Bureau.judge(edit self, check: Str, request: PeerRequest) -> FakeResponse {
 
   result = if request.body.contains(`"bad"`) { "failed" } else { "passed" }
   reason = "{check} of {request.text_at("applicant")}"
-  body = json.object().put("result", result).put("reason", reason).finish()
   delay_ms = if @is_uneven { 10 * Sim.below(100) } else { @delays_ms.get(check) else 300 }
+  valid_until = @result_life.map(life => Clock.now() + 1ms * delay_ms + life)
+  body = json.object()
+    .put("result", result)
+    .put("reason", reason)
+    .put("valid_until", valid_until)
+    .finish()
   FakeResponse { body, delay_ms }
 }
 
@@ -1347,5 +1356,28 @@ test "a pause of the worker isn't learned as a service's delay" {
     next.close_input()
     expect next.wait_for_exit(5s) == 0
       and Peers.asked[before..] == List<Text>.filled(200, "passport")
+  })
+}
+
+// ## Results that don't last
+
+test "passes that end before the others come aren't bought without end" {
+  with_bureau(() => {
+    set_promise(60)
+    checks = ["license", "registration", "insurance"]
+    for check in checks { Peers.set_delay(check, 1s) }
+    Peers.limit_results(500ms)
+    worker = start_command(command)
+    worker.type_text(scooter_rider("bob", "1"))
+    worker.close_input()
+    expect worker.wait_for_exit(70s) == 3 and transcript(worker.stdout()) == "received 1, delayed 1"
+
+    for check in checks {
+      calls = Peers.asked.count(asked => asked == check)
+      expect 3 <= calls <= 7 and reported(check, "passed") == "{calls}"
+      expect reported(check, "errors") == "0" and reported(check, "timeouts") == "0"
+      line = "the {check} service's result about bob ran out while it was still needed"
+      expect worker.stderr().lines().count(each => each == line) == calls
+    }
   })
 }
