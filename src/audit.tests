@@ -47,8 +47,9 @@ data Badge {
   is_stopped: Bool = false,
 }
 
-// `troubles` has when each check's latest call ended, if that brought no answer. `outlasting` is
-// the time that a renewal's passes have to outlast, while one is under way.
+// `troubles` has when each check's latest try ended, if that came to nothing, and `tries` counts
+// those. `bought` has the results that came for this submission or renewal, and haven't ended.
+// `outlasting` is the time that a renewal's passes have to outlast, while one is under way.
 data Account {
   application: Application,
   due: Moment,
@@ -56,6 +57,8 @@ data Account {
   is_delayed: Bool = false,
   receipts: Map<Text, Receipt> = Map(),
   troubles: Map<Text, Moment> = Map(),
+  tries: Map<Text, Int> = Map(),
+  bought: Set<Text> = Set(),
   badge: Badge? = none,
   outlasting: Moment? = none,
 }
@@ -118,7 +121,10 @@ pub fn Audit.note_end_of_input(edit self, at: Moment) { @input_ended_at = at }
 pub fn Audit.note_restart(edit self, policy: Policy) {
   self = Audit { policy, accounts: @accounts, lines: @lines, tallies: @tallies, keys: @keys }
 
-  for applicant in @accounts.keys() { @accounts[applicant].troubles.clear() }
+  for applicant in @accounts.keys() { 
+    @accounts[applicant].troubles.clear()
+    @accounts[applicant].forget_tries()
+  }
 }
 
 pub fn Audit.expect_records(self, memory: Memory) {
@@ -345,6 +351,33 @@ fn Account.take_receipt(edit self, receipt: Receipt, policy: Policy) {
   }
 }
 
+fn Account.note_trouble(edit self, check: Str, at: Moment) {
+  @troubles[check] = at
+  @tries.increment(check)
+}
+
+fn Account.forget_tries(edit self) {
+  @tries.clear()
+  @bought.clear()
+}
+
+// A result that ends while it's still needed is a try with no answer.
+fn Audit.review_results(edit self, applicant: Str, open: [Text], round: Round) {
+  edit account = @accounts[applicant]
+  for name in account.bought.keys() {
+    receipt = account.receipts[name]
+    ends = [
+      if receipt.arrived_lapsed() { none } else { receipt.judgment.valid_until },
+      @policy.checks[name].valid_for.map(span => receipt.at + span),
+    ]
+    end = ends.filter_map(each => each).min() else continue
+    if round.at < end { continue }
+
+    account.bought.swap_remove(name)
+    if open.has(name) { account.note_trouble(name, end) }
+  }
+}
+
 fn Audit.note_reply(edit self, id: Int, reply: Reply, at: Moment) {
   request = @calls.swap_remove(id) else return
   edit account = @accounts[request.applicant]
@@ -354,10 +387,11 @@ fn Audit.note_reply(edit self, id: Int, reply: Reply, at: Moment) {
     if receipt.is_a_pass() { tally.passes += 1 } else { tally.failures += 1 }
     account.take_receipt(receipt, @policy)
     account.troubles.swap_remove(request.check)
+    account.bought.add(request.check)
     @unanswered_in_a_row.swap_remove(request.check)
     @keys.unanswered.swap_remove(topic_of(request))
   } else {
-    account.troubles[request.check] = at
+    account.note_trouble(request.check, at)
     @unanswered_in_a_row.increment(request.check)
   }
 }
@@ -407,6 +441,7 @@ fn Audit.review_application(edit self, applicant: Str, now: Moment) -> List<Text
   }
 
   account.is_waiting = answer is none
+  if not account.is_waiting { account.forget_tries() }
   open
 }
 
@@ -422,6 +457,8 @@ fn Audit.review_renewal(edit self, applicant: Str, now: Moment) -> List<Text> {
   account.outlasting = end
   Prospects { answer, open } = account.prospects(@policy, now)
   if answer is none { return open }
+
+  account.forget_tries()
   if answer == true {
     until = account.covered_until(@policy, now)
     @told.push("renewed {account.label()} {shown(until)}")
@@ -447,9 +484,14 @@ fn Audit.note_call(edit self, request: Request, open: [Text], round: Round) {
   expect open.has(request.check) and not @calls_for(request.applicant).has(request.check)
   expect @has_room(request.check) and not @ids.has(request.id)
 
+  // A check rests after each try that came to nothing, for twice as long each time.
+  account = @accounts[request.applicant]
+  if account.tries.get(request.check) is some(tries) and account.troubles.get(request.check) is some(at) {
+    expect round.at >= at + min(1s * (1 << min(tries - 1, 9)), 5m)
+  }
+
   // It goes beside another only while the promise stands, and could be missed otherwise, by the
   // delays that are known as it's sent.
-  account = @accounts[request.applicant]
   in_turn = open.sum(check => round.records[check].allowance(@policy.checks[check].timeout).ms())
   expect @calls_for(request.applicant).is_empty()
     or (account.is_promised(round.at) and account.due - round.at <= Duration.from_ms(in_turn))
@@ -518,7 +560,11 @@ pub fn Audit.follow(edit self, round: Round) {
   }
 
   var open = Map<Text, List<Text>>()
-  for applicant in @accounts.keys() { open[applicant] = @review(applicant, round.at) }
+  for applicant in @accounts.keys() {
+    open[applicant] = @review(applicant, round.at)
+    @review_results(applicant, open[applicant], round)
+  }
+
   expect round.effects.notices.map(summary).sorted() == replace(edit @told, []).sorted()
   expect round.effects.canceled.sorted() == replace(edit @canceled, []).sorted()
 

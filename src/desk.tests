@@ -744,3 +744,29 @@ test "a courier who leaves and comes back joins the back of the line" {
   registered = run.sent.filter(request => request.check == "registration")
   expect registered.map(request => request.applicant) == ["bob", "cy", "ann"]
 }
+
+// ## Results that don't last
+
+test "passes and failures that don't last get three tries, for an application or a renewal" {
+  (vehicle, papers, calls) =
+    each(("scooter", samples.all_documents, 9), ("bicycle", "passport=bad license=bad", 6))
+  is_renewal = each(false, true)
+  var policy = Policy { ..renewing(), promise: 1ms }, run = Rehearsal(policy)
+  if is_renewal {
+    for name in check_names { run.verdicts[name] = Judgment { has_passed: true } }
+    _ = run.checks_for(application("bob", vehicle, papers))
+    run.verdicts.clear()
+    run.sent.clear()
+    run.now += 24h * 31
+  } else {
+    run.hand_in(application("bob", vehicle, papers))
+    run.now += 1ms
+  }
+
+  for name in check_names { run.lives[name] = 500ms }
+  run.desk.end_input(run.now)
+  run.settle()
+  run.run_for(1m)
+  expect run.desk.is_finished() and run.sent.size == calls
+  expect (run.desk.unanswered(), run.desk.unrenewed()) == if is_renewal { (0, 1) } else { (1, 0) }
+}

@@ -25,7 +25,8 @@ pub data Round {
 // A service passes any documents but those whose reference begins with "bad". It says that "lapsed"
 // ran out a day ago, that "dated" has a day to go, and that "brief" has five minutes. It takes 1 s
 // unless it's in `delays`. One that's `down` times out, or gives an error after its time in
-// `error_delays`. One that's in `verdicts` gives that one.
+// `error_delays`. One that's in `verdicts` gives that one, and one that's in `lives` says that its
+// results end after that long.
 pub data Rehearsal {
   desk: Desk,
   now: Moment = Moment.from_seconds(1_800_000_000),
@@ -33,6 +34,7 @@ pub data Rehearsal {
   down: Set<Text> = Set(),
   error_delays: Map<Text, Duration> = Map(),
   verdicts: Map<Text, Judgment> = Map(),
+  lives: Map<Text, Duration> = Map(),
   flights: List<Flight> = [],
   sent: List<Request> = [],
   canceled: List<Text> = [],
@@ -118,6 +120,7 @@ fn Rehearsal.reply_to(self, request: Request) -> Reply {
   if request.inputs.values().has("dated") { judgment.valid_until = @now + 24h }
   if request.inputs.values().has("brief") { judgment.valid_until = @now + 5m }
   if request.inputs.values().has("lapsed") { judgment.valid_until = @now - 24h }
+  if @lives.get(request.check) is some(life) { judgment.valid_until = @now + life }
   :judged(judgment)
 }
 

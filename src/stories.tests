@@ -416,3 +416,26 @@ test "as policies change under approvals with spare passes, just the right calls
     story.run_for(1m)
   }
 }
+
+test "however soon the services' results end, a run ends once its input has" (_run: Int) {
+  set_time_limit(120s)
+  var story = Story()
+  story.run.hand_in(samples.application("ann", "scooter", document_names.join(" ")))
+  story.run_for(1m)
+
+  // By now Ann's renewal is late, if she has one.
+  story.run.now += 72h
+  for name in draw_some(check_names, 8) {
+    story.run.lives[name] = sim.one_of([1us, 500ms, 2s, 10s])
+  }
+
+  if Sim.below(3) == 0 { story.run.down.add(sim.one_of(check_names)) }
+  for rider in ["bob", "cy"] { story.run.hand_in(draw_newcomer(rider)) }
+  story.run_for(sim.one_of([0s, 30s]))
+
+  story.run.desk.end_input(story.run.now)
+  story.audit.note_end_of_input(story.run.now)
+  story.run_for(story.policy.promise + 15m)
+  expect story.run.desk.is_finished() and story.run.desk.unanswered() == story.audit.waiting()
+  expect story.run.desk.unrenewed() == story.audit.renewing()
+}
