@@ -23,6 +23,7 @@ Each says what the worker does today, and what it could do in its place.
 16. A courier who has left is off the roster, and costs nothing, until they apply again.
 17. One courier's leaving changes nobody else's results or approval.
 18. Failing a check that an approval doesn't need never shortens it.
+19. Once its input has ended, a run ends, whatever the services answer.
 
 ## Other rules
 - The promise counts from when the worker reads the line. A resubmission gets a new promise, and its calls that are still in line for a busy service are planned again by it. An identical repeat of an unanswered submission keeps the old one, and is only acknowledged again.
@@ -37,6 +38,7 @@ Each says what the worker does today, and what it could do in its place.
 - After a call with no answer, that check rests for a second, doubling up to five minutes, while other checks and alternatives go ahead.
 - A service is hanging once `max_calls` of its calls in a row have ended in a timeout or an error, and at least three. A usable answer ends that. Unless it's too slow, it still gets the calls that it has room for. But nobody waits in its line who has another check or alternative to go on with, even a dearer one.
 - Once the input has ended, a late application's check gets three tries in all, and is then left for the next run.
+- A result that ends too soon rests from the moment that it ended, and an answer doesn't start its check's tries afresh. Tries aren't kept across runs, so a result from an earlier run or submission that ends is just bought again.
 - A key's 24 hours count from when the worker decides on its first call, by the worker's clock. If they run out between deciding on a later call and making it, that call isn't made. It counts as an error, and the next try has a new key.
 - An unanswered question keeps its key even if the same check answers about other documents in between.
 - An answer arrives when its call ends, by the worker's clock, however long the worker then takes to get to it.

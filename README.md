@@ -57,6 +57,8 @@ A service gets a POST of `{"applicant","check","documents"}`, with an `Idempoten
 - If it's at or before the moment that the answer arrives, the check has failed, even if the service said `passed`, and the report counts it so. The remedy has the check's `fix`, and then the service's reason after `failed`, or `(expired on 2026-12-01)`, with the date in UTC, after `passed`. That failure is reused until a document that it read is replaced, or the check's `valid_days` run out.
 - If it's later, the result is reused until then at most, and is asked for again when it's next needed.
 
+If a pass or a failure ends while the submission or renewal that bought it is still waiting and needs it, that's a try with no answer. The check rests as it would after an error, standard error names it and the applicant, and it's one of the three tries once the input has ended. The report still counts it as what it was, and its ending never fails the applicant.
+
 ## Renewals
 A pass ends at its `valid_until` or by its `valid_days`, whichever is sooner. A change of policy alone doesn't move an approval's `until`. Couriers who were approved before approvals had an end get theirs from their passes on file, by the policy of the first run that sees them, so make that run before you change any check or requirement. An earlier build can't read the state after it.
 
@@ -91,7 +93,7 @@ Once they've left, through restarts and kills:
 - What they send is handled as if they had never applied, so even the same documents are checked again, under new keys. The one exception is a line from before they left that would undo a newer submission. It's still old, and gets `replaced`.
 
 ## What has no end
-- An applicant who is always met with an error is never given up on, and hears only `delayed`. Nor is a renewal, though its approval lapses. So a service that can't read a document has to say "failed". Each timeout or unusable answer gets a line on standard error that names the check and the applicant.
+- An applicant who is always met with an error, or with results that end too soon, is never given up on, and hears only `delayed`. Nor is a renewal, though its approval lapses. So a service that can't read a document has to say "failed". Each timeout or unusable answer gets a line on standard error that names the check and the applicant.
 - A failure doesn't expire if its check has no `valid_days`, unless the service gave a `valid_until` that was still to come. Give `valid_days` to any check that reads no documents, since nothing that the applicant sends can have it run again.
 - An applicant's file is kept until they leave, and the document references of every submission and the `id` of every `left` line for ever, so that an old line can be told. Leaving doesn't wipe the disk.
 
@@ -143,6 +145,7 @@ Below, a courier's *file* has their latest submission, their results and their a
 - A check with no result is dropped as pointless exactly when no outcome of the others would let it change the verdict.
 - An application's next step starts only open checks, and never one that already has a call for that application. It takes a pointless check out of line, and cancels a call that's been sent exactly when its check is no longer open. Carrying out that step is only tested.
 - A plan starts a check beside another only if, by the delays that it's given, running the rest one after another would leave no time to spare. It never puts a check off past its last chance to end in time. That leaves out a check that's resting after a call with no answer, whose service hangs or that's too slow, and any wait in line.
+- Once the input has ended and the promised time has come, a step starts no check that has had three tries. Counting the tries, and that the run then ends, are only tested.
 - Until the promised time, a step starts a check that's too slow, or leaves it in line, only as that application's one call. Which checks are too slow, and that they let a quicker one go first, are only tested.
 - An answer that seems to have taken longer than its timeout changes no estimate of the delay, and the delay that's worked out for a check is never more than its timeout. Timing the call, and passing in that check's own timeout, are only tested.
 
@@ -163,8 +166,10 @@ Below, a courier's *file* has their latest submission, their results and their a
 - The code that joins those rules: feeding the plan its estimates, carrying out its steps, canceling a call whose document was replaced, the retries, the lines for busy or hanging services, and taking up the work after a restart. In [long drawn stories](src/stories.tests), [a slow model](src/audit.tests) follows every notice, call and cancellation, through resubmissions, old lines, couriers who leave and come back, expiry, outages, restarts and changes of policy, with checks that share documents.
 - By those stories, that every submission gets one answer, that no result is paid for again while it can be reused, even a lapsed one, and that a call goes beside another only if the open checks together could miss the promise, by the delays that are known as it's sent.
 - By those stories too, that a check that's too slow is only a last resort, and that a key is sent again just while it's unanswered and under 24 hours old.
+- By those stories too, that a result which ends while it's needed counts as a try, that each check rests as long as it should, and that a run ends however soon the results do.
 - By those stories too, that each renewal starts when it's due, buys only what it needs, one call at a time and behind the applications, and prints each line once, and that the roster is right after every step.
 - That each check's client has that check's URL and token, and that the queues between the tasks hand on a reply as it was, with the time that it arrived. In one test, 24 riders' replies overtake each other.
+- That a call is a timeout wherever its answer stalls, and that a real pause of the worker teaches no delay.
 - That lapsed papers raise the failure rate.
 - That the order is the cheapest, against a slow model, that a shared search gives the same order, and that the estimates follow the services. The promise is kept only as far as a service keeps to its estimate and has room for the calls.
 - That no acknowledged application is lost, and no question gets a second key within a day, through simulated kills, power cuts and failing disks, and a real kill during a burst of 5,000. In the same ways, that a renewal is announced, and paid for under one key, and that a courier who is told `left` stays forgotten.

@@ -238,9 +238,7 @@ fn passes_on_file(policy: Policy, dossier: Dossier) -> Passes {
       _rest.has(other) or lasts(passes, other, at) == has_pass(other, policy, dossier, at)
     }
 
-    if dossier.pass(name, check) is some(pass) {
-      passes[name] = sooner(pass.judgment.valid_until, check.valid_for.map(span => pass.at + span))
-    }
+    if dossier.pass(name, check) is some(pass) { passes[name] = pass.end(check) }
   }
 
   passes

@@ -4,7 +4,7 @@
 import json
 import ./applications { Application, Departure }
 import ./checks { Judgment, Reply }
-import ./desk { Memory, Request }
+import ./desk { Expiry, Memory, Request }
 import ./notices { Notice }
 import ./policies { Policy }
 import ./rehearsal { Round }
@@ -121,7 +121,7 @@ pub fn Audit.note_end_of_input(edit self, at: Moment) { @input_ended_at = at }
 pub fn Audit.note_restart(edit self, policy: Policy) {
   self = Audit { policy, accounts: @accounts, lines: @lines, tallies: @tallies, keys: @keys }
 
-  for applicant in @accounts.keys() { 
+  for applicant in @accounts.keys() {
     @accounts[applicant].troubles.clear()
     @accounts[applicant].forget_tries()
   }
@@ -361,9 +361,13 @@ fn Account.forget_tries(edit self) {
   @bought.clear()
 }
 
-// A result that ends while it's still needed is a try with no answer.
-fn Audit.review_results(edit self, applicant: Str, open: [Text], round: Round) {
+// A result that ends while it's still needed is a try with no answer. Returns those.
+fn Audit.review_results(edit self, applicant: Str, open: [Text], round: Round) -> List<Expiry> {
   edit account = @accounts[applicant]
+  may_be_left = @input_ended_at is not none
+    and not account.is_promised(round.at)
+    and account.tries.any((_, tries) => tries >= 3)
+  var expiries = List<Expiry>()
   for name in account.bought.keys() {
     receipt = account.receipts[name]
     ends = [
@@ -373,9 +377,18 @@ fn Audit.review_results(edit self, applicant: Str, open: [Text], round: Round) {
     end = ends.filter_map(each => each).min() else continue
     if round.at < end { continue }
 
+    // Nobody has to look at what's left for the next run.
+    expiry = Expiry { applicant, check: name }
+    if may_be_left and not round.effects.expiries.has(expiry) { continue }
+
     account.bought.swap_remove(name)
-    if open.has(name) { account.note_trouble(name, end) }
+    if open.has(name) {
+      account.note_trouble(name, end)
+      expiries.push(expiry)
+    }
   }
+
+  expiries
 }
 
 fn Audit.note_reply(edit self, id: Int, reply: Reply, at: Moment) {
@@ -420,6 +433,7 @@ fn Audit.review(edit self, applicant: Str, now: Moment) -> List<Text> {
 
   var open = if account.is_waiting { @review_application(applicant, now) } else { [] }
   if not @accounts[applicant].is_waiting { open = @review_renewal(applicant, now) }
+  if open.is_empty() { @accounts[applicant].forget_tries() }
   @cancel_where(applicant, call => not open.has(call.check))
   open
 }
@@ -458,7 +472,8 @@ fn Audit.review_renewal(edit self, applicant: Str, now: Moment) -> List<Text> {
   Prospects { answer, open } = account.prospects(@policy, now)
   if answer is none { return open }
 
-  account.forget_tries()
+  // A renewal that follows at once carries on with the checks that are resting.
+  for check in replace(edit account.bought, Set()) { account.tries.swap_remove(check) }
   if answer == true {
     until = account.covered_until(@policy, now)
     @told.push("renewed {account.label()} {shown(until)}")
@@ -486,7 +501,8 @@ fn Audit.note_call(edit self, request: Request, open: [Text], round: Round) {
 
   // A check rests after each try that came to nothing, for twice as long each time.
   account = @accounts[request.applicant]
-  if account.tries.get(request.check) is some(tries) and account.troubles.get(request.check) is some(at) {
+  if account.tries.get(request.check) is some(tries)
+      and account.troubles.get(request.check) is some(at) {
     expect round.at >= at + min(1s * (1 << min(tries - 1, 9)), 5m)
   }
 
@@ -559,12 +575,13 @@ pub fn Audit.follow(edit self, round: Round) {
     }
   }
 
-  var open = Map<Text, List<Text>>()
+  var open = Map<Text, List<Text>>(), expiries = List<Expiry>()
   for applicant in @accounts.keys() {
     open[applicant] = @review(applicant, round.at)
-    @review_results(applicant, open[applicant], round)
+    expiries.append(@review_results(applicant, open[applicant], round))
   }
 
+  expect Set.of(round.effects.expiries) == Set.of(expiries)
   expect round.effects.notices.map(summary).sorted() == replace(edit @told, []).sorted()
   expect round.effects.canceled.sorted() == replace(edit @canceled, []).sorted()
 

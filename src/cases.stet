@@ -15,10 +15,15 @@ const tries_before_leaving = 3
 // A call is `in_line` until its service has room for it.
 pub type Call = in_line | sent(id: Int, at: Moment)
 
-// A check whose service has given no judgment, `tries` times in a row.
+// A check that has had `tries` calls bring no judgment, or one that didn't last.
 data Setback { tries: Int, pause: Duration, retry_at: Moment }
 
-pub type Case { pub calls: Map<Text, Call> = Map(), setbacks: Map<Text, Setback> = Map() }
+// `result_ends` has when each result that was bought for this case ends, until it has.
+pub type Case {
+  pub calls: Map<Text, Call> = Map(),
+  setbacks: Map<Text, Setback> = Map(),
+  result_ends: Map<Text, Moment> = Map(),
+}
 
 // What every case's next step depends on. `records` has each of the policy's checks. `stuck` has
 // those whose service is full of calls that bring no answer.
@@ -45,11 +50,37 @@ pub fn Case.note_setback(edit self, check: Str, now: Moment) {
   @setbacks[check] = Setback { tries, pause, retry_at: now + pause }
 }
 
-pub fn Case.forget_setback(edit self, check: Str) { @setbacks.swap_remove(check) }
+// The check's tries are kept, since this result may not last either.
+pub fn Case.note_result(edit self, check: Str, end: Moment?) {
+  if end is some(at) { @result_ends[check] = at }
+}
+
+// A result that ends while it's still needed is a try with no answer. Returns those checks.
+pub fn Case.note_expiries(
+  edit self,
+  findings: Findings,
+  policy: Policy,
+  now: Moment,
+) -> List<Text> {
+  if @result_ends.all((_, end) => now < end) { return [] }
+
+  open = requirements.open_checks(policy.requirements, findings)
+  needed = open.filter(check => @result_ends.get(check) is some(end) and end <= now)
+  for check in needed { @note_setback(check, @result_ends[check]) }
+  @result_ends.retain((_, end) => now < end)
+  needed
+}
+
+// Once its results have done their job, the tries that they took no longer count.
+pub fn Case.forget_results(edit self) {
+  for check, _ in @result_ends { @setbacks.swap_remove(check) }
+  @result_ends.clear()
+}
 
 // A new submission has a new promise, so the calls that haven't been sent are planned again.
 pub fn Case.start_afresh(edit self) {
   @setbacks.clear()
+  @result_ends.clear()
   @calls.retain((_, call) => call is :sent(_, _))
 }
 
@@ -159,6 +190,11 @@ pub fn Case.next_step(
     }
   }
 
+  // Once the input has ended and the promised time has come, no check gets a fourth try.
+  claim every check in result.start {
+    not conditions.is_input_over or conditions.now < due or @tries(check) < 3
+  }
+
   // Until the promised time, a check that's too slow is to be sent only as the case's one call.
   claim every check: Text, other: Text {
     if conditions.now < due
@@ -182,8 +218,11 @@ pub fn Case.next_step(
   ranked = rankings.rank(needs, odds).sorted_by(check => @tries(open[check]))
   kept = @calls_to_keep(open, ranked, conditions, is_late)
 
+  spec counts_tries = conditions.is_input_over and is_late
   var ready = List<Ready>(), running = List<Running>(), alarms = List<Moment>()
   for check in ranked {
+    invariant every each in ready { not counts_tries or @tries(open[each.check]) < 3 }
+
     name = open[check]
     if kept.has(name) {
       running.push(Running { check, left: @time_to_go(name, conditions) })
@@ -202,6 +241,7 @@ pub fn Case.next_step(
   if not is_late { ready = @worth_starting(ready, open, kept, conditions) }
 
   spec offered = ready
+  prove every each in offered { not counts_tries or @tries(open[each.check]) < 3 }
   plan = pacing.plan(Situation { needs, estimates: odds, ready, running, time_left })
   if plan.review_in is some(wait) { alarms.push(now + Duration.from_ms(wait)) }
   if not is_late { alarms.push(due) }
@@ -214,6 +254,11 @@ pub fn Case.next_step(
   prove is_late
     or (kept.is_empty() and every check in wanted { check == open[offered[0].check] })
     or every check in wanted { not conditions.is_too_slow(check) }
+
+  // A case that's left for the next run doesn't keep this one waiting for its results to end.
+  if not (alarms.is_empty() and kept.is_empty() and wanted.is_empty()) {
+    alarms.extend(@result_ends.values())
+  }
 
   // With a choice of checks, it may be in the wrong line, or have been put off the right one.
   in_line = (kept + wanted).filter(check => @calls.get(check) is not some(:sent(_, _)))

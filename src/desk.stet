@@ -93,6 +93,9 @@ pub data Request {
   first_sent: Moment,
 }
 
+// A result that ended while the application or renewal that bought it still needed it.
+pub data Expiry { applicant: Text, check: Text }
+
 // What to do after a round of events. The files of the `changed` applicants have to be saved, and
 // so do the new entries of `superseded`, `left_lines` and `editions`. The saved files of the
 // `departed` have to be dropped first, since they may have applied again.
@@ -105,6 +108,7 @@ pub data Effects {
   notices: List<Notice> = [],
   requests: List<Request> = [],
   canceled: List<Int> = [],
+  expiries: List<Expiry> = [],
 }
 
 // A place in a line, and how many times its applicant had left when they took it.
@@ -476,7 +480,7 @@ pub fn Desk.take_reply(edit self, id: Int, reply: Reply, took: Duration, arrived
   edit case = @cases[applicant]
   case.calls.swap_remove(check)
   if reply is :judged(_) {
-    case.forget_setback(check)
+    case.note_result(check, file.dossier.results[check].end(@policy.checks[check]))
     file.questions.note_answer(check, inputs)
     if edit file.approval is some(approval) {
       approval.note_answer(check, had_passed, @policy, @memory.editions, file.dossier, arrived_at)
@@ -563,7 +567,11 @@ spec fn Desk.has_only_reviewed(self, earlier: Desk, now: Moment) -> Bool {
 
 // Whether only the calls and their records have changed since `earlier`.
 spec fn Desk.has_only_planned(self, earlier: Desk) -> Bool {
-  identical(@effects, Effects { ..earlier.effects, canceled: @effects.canceled })
+  identical(@effects, Effects {
+    ..earlier.effects,
+    canceled: @effects.canceled,
+    expiries: @effects.expiries,
+  })
     and identical(@policy, earlier.policy)
     and identical(@memory.files, earlier.memory.files)
 }
@@ -717,6 +725,7 @@ fn Desk.review_renewal(edit self, applicant: Str, now: Moment, edit rankings: Ra
     }
 
     @announce(applicant, :answered, answer)
+    if edit @cases.get(applicant) is some(case) { case.forget_results() }
   }
 
   if @cases.has(applicant) { @close_case(applicant) }
@@ -764,6 +773,10 @@ fn Desk.take_step(
   edit rankings: Rankings,
 ) {
   claim @has_only_planned(old self)
+
+  for check in @cases[applicant].note_expiries(findings, @policy, now) {
+    @effects.expiries.push(Expiry { applicant, check })
+  }
 
   is_renewal = @is_answered(applicant)
   conditions = Conditions {

@@ -2,6 +2,7 @@
 import bytes { Bytes }
 import time
 import ./applications { Application, Documents }
+import ./approvals
 import ./checks { Check, Judgment, Reply }
 import ./requirements { Findings }
 
@@ -10,6 +11,11 @@ pub data CheckResult { judgment: Judgment, inputs: Documents, at: Moment }
 pub CheckResult is Bytes
 
 pub fn CheckResult.is_a_pass(self) -> Bool { @judgment.on_arrival(@at).has_passed }
+
+// When it can no longer be used, if ever.
+pub fn CheckResult.end(self, check: Check) -> Moment? {
+  approvals.sooner(@judgment.on_arrival(@at).valid_until, check.valid_for.map(span => @at + span))
+}
 
 // `dropped` has when each check's last result to be dropped by a resubmission had arrived.
 pub type Dossier {

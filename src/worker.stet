@@ -119,6 +119,12 @@ fn carry_out(effects: Effects, memory: Memory, edit journal: Journal) {
   output = effects.notices.map(notice => "{json.encode(notice)}\n").join("")
   journal.save(memory, effects, output)
   for request in effects.requests { Calls.place(request) }
+  for expiry in effects.expiries {
+    Log.line(
+      "the {expiry.check} service's result about {expiry.applicant} ran out while it was still needed"
+    )
+  }
+
   deliver(output, edit journal)
   journal.compact_if_due(memory)
 }
