@@ -38,7 +38,7 @@ Each says what the worker does today, and what it could do in its place.
 - After a call with no answer, that check rests for a second, doubling up to five minutes, while other checks and alternatives go ahead.
 - A service is hanging once `max_calls` of its calls in a row have ended in a timeout or an error, and at least three. A usable answer ends that. Unless it's too slow, it still gets the calls that it has room for. But nobody waits in its line who has another check or alternative to go on with, even a dearer one.
 - Once the input has ended, a late application's check gets three tries in all, and is then left for the next run.
-- A result that ends too soon rests from the moment that it ended, and an answer doesn't start its check's tries afresh. Tries aren't kept across runs, so a result from an earlier run or submission that ends is just bought again.
+- A check whose result ends too soon rests from the moment that it ended, and an answer doesn't start its tries afresh. Tries aren't kept across runs, so a result from an earlier run or submission that ends is just bought again.
 - A key's 24 hours count from when the worker decides on its first call, by the worker's clock. If they run out between deciding on a later call and making it, that call isn't made. It counts as an error, and the next try has a new key.
 - An unanswered question keeps its key even if the same check answers about other documents in between.
 - An answer arrives when its call ends, by the worker's clock, however long the worker then takes to get to it.
@@ -60,4 +60,4 @@ Each says what the worker does today, and what it could do in its place.
 - A journal that was cut short, as by an unfinished copy, is used up to the cut, and the rest is lost, perhaps with no warning.
 - Results and records belong to a check's name, and outlast a change of its URL or price. Rename a check to start afresh. Unanswered applications are judged by the policy of the run that answers them.
 - The report's `spent` counts every call at its full price, even one that was canceled or repeated.
-- Every applicant's file, old submissions and `left` lines are kept in memory as well as on disk, and leaving drops only the file. 50,000 applicants sent in one burst take about 135 MB. The first run on a state from before approvals were kept saves every file again, and takes two to three times the memory.
+- Every applicant's file, old submissions and `left` lines are kept in memory as well as on disk, and leaving drops only the file. 50,000 applicants sent in one burst take about 155 MB. The first run on a state from before approvals were kept saves every file again, and takes two to three times the memory.

@@ -34,7 +34,7 @@ Each line of output is an object with a `status`, and the submission's `id` and 
 | `left` | It's saved that the courier has left. The `id` is that line's own |
 | `invalid` | Input `line` can't be used, because of `error`. This one has no `id` or `applicant` |
 
-A line is old if its `id`, `vehicle` and `documents` all equal those of an earlier submission of that applicant, which first came before the one that's on file. It gets `replaced` alone, and changes no result, call, promise or exit code, even after a restart. Ids have no order, so a line that the worker never received counts as new, and so does one that was superseded under a build that didn't yet keep old submissions.
+An application is old if its `id`, `vehicle` and `documents` all equal those of an earlier submission of that applicant, which first came before the one that's on file. It gets `replaced` alone, and changes no result, call, promise or exit code, even after a restart. Ids have no order, so a line that the worker never received counts as new, and so does one that was superseded under a build that didn't yet keep old submissions.
 
 `run` exits with 0 if all were answered, 1 if some lines were invalid, 2 if it couldn't start, 3 if some applications or renewals are left waiting for a service, and 4 if it couldn't read, print or save. The highest that applies wins.
 
