@@ -134,6 +134,33 @@ def test_a_crowd_of_renewals_survives_a_kill():
     server.judge = services.judge
 
 
+def test_a_crowd_keeps_its_approvals_through_compaction_and_an_added_check():
+    names = [str(n) for n in range(5000)]
+    server.delays.clear()
+    arguments = command("added", 3600)
+    policy = json.loads(pathlib.Path("policy.json").read_text())
+    for check in ["passport", "license"]:
+        policy["checks"][check]["valid_days"] = 30
+    pathlib.Path("policy.json").write_text(json.dumps(policy))
+
+    # Each rider has a pass for both papers, and the license's is the later. The long ids fill the journal.
+    documents = {"passport": "p", "license": "l", "selfie": "s", "registration": "r", "insurance": "i"}
+    for n, vehicle in enumerate(["bicycle", "scooter", "bicycle"]):
+        rider = {"id": f"{n:0500}", "vehicle": vehicle, "documents": documents}
+        run(arguments, "".join(json.dumps({**rider, "applicant": name}) + "\n" for name in names))
+    roster = run([program, "roster", *arguments[2:]], "")
+    assert len(roster.splitlines()) == len(names)
+
+    # The license is no longer enough by itself, and only it still passes.
+    policy["checks"]["background"] = {"url": origin, "reads": ["selfie"], "price_cents": 500, "fix": "Ask for a review."}
+    policy["requirements"][0]["any_of"][1]["checks"].append("background")
+    pathlib.Path("policy.json").write_text(json.dumps({**policy, "renew_before_seconds": 30 * 86400 - 0.001}))
+    server.judge = lambda documents: {"result": "passed" if "license" in documents else "failed"}
+    assert [json.loads(line)["status"] for line in run(arguments, "").splitlines()] == ["renewal_failed"] * len(names)
+    assert run([program, "roster", *arguments[2:]], "") == roster
+    server.judge = services.judge
+
+
 def test_a_crowd_that_leaves_stays_forgotten_through_a_kill_and_compaction():
     names = [str(n) for n in range(5000)]
     leavers = names[::2]
@@ -200,6 +227,7 @@ test_a_pointless_call_is_hung_up_on_while_the_worker_goes_on()
 test_a_result_that_lapses_while_the_worker_is_held_up_is_asked_for_again()
 test_a_burst_survives_a_kill()
 test_a_crowd_of_renewals_survives_a_kill()
+test_a_crowd_keeps_its_approvals_through_compaction_and_an_added_check()
 test_a_crowd_that_leaves_stays_forgotten_through_a_kill_and_compaction()
 test_a_report_works_while_the_journal_is_being_compacted()
 test_a_long_history_outlasts_the_journal_being_compacted()
