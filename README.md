@@ -49,9 +49,9 @@ An application is old if its `id`, `vehicle` and `documents` all equal those of 
 | `fix` | What to tell an applicant who fails it |
 | `timeout_seconds` | How long to wait for a call. One that runs out is a timeout, however much of the answer had come. The default is 10 |
 | `valid_days` | How long a result can be reused. The default is no limit |
-| `max_calls` | How many calls the service takes at once. The default is 16 |
+| `max_calls` | How many of this check's calls may be out at once. It's counted for each check, even where checks share a service. The default is 16 |
 
-A service gets a POST of `{"applicant","check","documents"}`, with an `Idempotency-Key`. A question that was canceled or got no answer is repeated under the same key, through kills and restarts, until 24 hours after that key was first sent. Then it gets a new key, even if that means a second charge, as it does once it has been answered. The service answers 200 with `{"result":"passed"}` or `{"result":"failed"}`, and may add a `reason` and an RFC 3339 `valid_until`. Anything else is no answer, and is tried again, which includes a `valid_until` that isn't a time. For bearer tokens, give `run` the option `--tokens FILE`, with lines such as `https://checks.example TOKEN`. That has to be a regular file, and not a pipe.
+A service gets a POST of `{"applicant","check","documents"}`, with an `Idempotency-Key`. A question that was canceled or got no answer is repeated under the same key, through kills and restarts, until 24 hours after that key was first sent. Then it gets a new key, even if that means a second charge, as it does once it has been answered. The service answers 200 with `{"result":"passed"}` or `{"result":"failed"}`, and may add a `reason` and an RFC 3339 `valid_until`. Anything else is no answer, and is tried again, which includes a `valid_until` that isn't a time. For bearer tokens, give `run` the option `--tokens FILE`, with lines such as `https://checks.example TOKEN`. That has to be a regular file, and not a pipe. A service with no line in it is called with no token.
 
 `valid_until` is when the documents that the check read lapse.
 - If it's at or before the moment that the answer arrives, the check has failed, even if the service said `passed`, and the report counts it so. The remedy has the check's `fix`, and then the service's reason after `failed`, or `(expired on 2026-12-01)`, with the date in UTC, after `passed`. That failure is reused until a document that it read is replaced, or the check's `valid_days` run out.
