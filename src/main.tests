@@ -1381,3 +1381,140 @@ test "passes that end before the others come aren't bought without end" {
     }
   })
 }
+
+// ## Input, policies and reports that need no service
+
+// Each check reads the document of the same name.
+fn plain_policy(prices: [(Str, Int)], requirements: Str) -> Text {
+  checks = prices.map(((name, cents)) => {
+    check = json.object()
+      .put("url", "http://127.0.0.1:8741/{name}")
+      .put("reads", [name])
+      .put("price_cents", cents)
+      .put("fix", "Send a current {name}.")
+      .finish()
+    "{json.quote(name)}: {check}"
+  })
+
+  `{"answer_within_seconds": 60, "checks": {`
+    + checks.join(", ")
+    + `}, "requirements": [`
+    + requirements
+    + "]}"
+}
+
+fn with_permit_policy(scene: fn()) {
+  policy = plain_policy(
+    [("passport", 40), ("bill", 30), ("license", 45), ("permit", 1205)],
+    `{"name": "identity", "any_of": [{"checks": ["passport"]}, {"checks": ["license"]}]}, `
+      + `{"name": "address", "any_of": [{"checks": ["bill"]}, {"checks": ["license"]}, `
+      + `{"vehicles": ["van"], "checks": ["permit"]}]}, {"name": "vehicle", "any_of": [`
+      + `{"vehicles": ["bicycle"]}, {"vehicles": ["scooter"], "checks": ["permit"]}]}`,
+  )
+  scenarios.run(main, autostart: false, files: [("policy.json", policy)], scene)
+}
+
+const cy_leaves_after_blanks = "\n  \n" + `{"id":"7","applicant":"cy","left":true}`
+
+test "blank lines are skipped, and the last line needs no newline" {
+  with_permit_policy(() => {
+    result = run_command(command, input: cy_leaves_after_blanks)
+    expect result.exit_code == 0
+    expect result.stdout == `{"status":"left","id":"7","applicant":"cy"}` + "\n"
+  })
+}
+
+test "a refusal says what's wrong with its line, whose number counts the blank ones" {
+  input = [
+    "",
+    `{"id":"1","applicant":"bob","left":"true"}`,
+    "",
+    `{"id":"2","applicant":"bob","vehicle":"bicycle"}`,
+    `{"id":"3","applicant":"bob","vehicle":" ","documents":{}}`,
+  ]
+  with_permit_policy(() => {
+    result = run_command(command, input: input.join("\n") + "\n")
+    expect result.exit_code == 1
+    expect result.stdout.lines() == [
+      `{"status":"invalid","line":2,"error":"left must be true or false"}`,
+      `{"status":"invalid","line":4,"error":"documents is needed"}`,
+      `{"status":"invalid","line":5,"error":"vehicle can't be blank"}`,
+    ]
+    expect_applicants(0)
+  })
+}
+
+test "the report prefers a check that meets two requirements, and says who can't qualify" {
+  report = """
+    check     price  calls  spent  passed  failed  timeouts  errors  canceled  fail-rate  delay
+    passport   0.40      0   0.00       0       0         0       0         0          -      -
+    bill       0.30      0   0.00       0       0         0       0         0          -      -
+    license    0.45      0   0.00       0       0         0       0         0          -      -
+    permit    12.05      0   0.00       0       0         0       0         0          -      -
+
+    The order for a complete application, for as long as its checks pass:
+      van: can't qualify
+      bicycle: license
+      scooter: license, permit
+
+    Applicants: 0. Waiting for an answer: 0.
+
+    """
+  with_permit_policy(() => {
+    _ = run_command(command, input: cy_leaves_after_blanks)
+    expect run_command(report_command) == CommandResult { stdout: report }
+  })
+}
+
+test "the report goes by the policy that it's given, and not the last run's" {
+  other = plain_policy(
+    [("insurance", 120), ("passport", 5)],
+    `{"name": "identity", "any_of": [{"checks": ["passport"]}]}, `
+      + `{"name": "cover", "any_of": [{"vehicles": ["bicycle"]}, {"checks": ["insurance"]}]}`,
+  )
+  report = """
+    check      price  calls  spent  passed  failed  timeouts  errors  canceled  fail-rate  delay
+    insurance   1.20      0   0.00       0       0         0       0         0          -      -
+    passport    0.05      0   0.00       0       0         0       0         0          -      -
+
+    The order for a complete application, for as long as its checks pass:
+      bicycle: passport
+      any other vehicle: passport, insurance
+
+    Applicants: 0. Waiting for an answer: 0.
+
+    """
+  with_permit_policy(() => {
+    _ = run_command(command, input: cy_leaves_after_blanks)
+    write_file("other.json", other)
+    expect run_command("report --policy other.json --state state")
+      == CommandResult { stdout: report }
+  })
+}
+
+test "a report names the folder that no worker has run in, though one has run in another" {
+  with_permit_policy(() => {
+    _ = run_command(command)
+    result = run_command("report --policy policy.json --state elsewhere")
+    expect result.exit_code == 2 and result.stdout == "" and result.stderr.contains("elsewhere")
+  })
+}
+
+test "a policy with a mistake is refused even for a line that needs no check" {
+  (right, wrong, subject) = each(
+    (`["passport"]}]`, `["pasport"]}]`, "pasport"),
+    (`["passport"]}]`, `["passport"]}, {}]`, "identity"),
+    ("http://", "ftp://", "url"),
+  )
+  policy =
+    plain_policy([("passport", 40)], `{"name": "identity", "any_of": [{"checks": ["passport"]}]}`)
+  scenarios.run(
+    main,
+    autostart: false,
+    files: [("policy.json", policy.replace(right, wrong))],
+    () => {
+      result = run_command(command, input: each(bob_leaves, ""))
+      expect result.exit_code == 2 and result.stdout == "" and result.stderr.contains(subject)
+    },
+  )
+}
