@@ -4,7 +4,8 @@
 import json
 import ./applications { Application, Departure }
 import ./checks { Judgment, Reply }
-import ./desk { Expiry, Memory, Request }
+import ./effects { Expiry, Request }
+import ./memory { Memory }
 import ./notices { Notice }
 import ./policies { Policy }
 import ./rehearsal { Round }

@@ -1,115 +1,19 @@
 // All of the worker's state. It's told what has happened and what time it is, and says what should
 // be done. It uses no ports, so a test can play the services and the clock.
-import bytes { Bytes }
 import ./agenda { Agenda }
-import ./applications { Application, Departure, Documents, Identity }
-import ./approvals { Approval, Editions, Grounds }
+import ./applications { Application, Departure, Identity }
+import ./approvals { Approval, Grounds }
 import ./cases { Case, Conditions }
 import ./checks { Check, Reply }
 import ./dossiers { CheckResult, Dossier }
+import ./effects { Effects, Expiry, Request }
 import ./learning { TrackRecord }
+import ./memory { File, Memory, Stage }
 import ./notices { Delayed, Notice, Received, Submission }
 import ./order { Rankings }
 import ./policies { Policy }
-import ./questions { Asking, Unanswered }
+import ./questions { Asking }
 import ./requirements { Findings }
-
-pub type Stage = open | delayed | answered
-
-// What's saved of one applicant. `due` is when the latest submission's answer was promised.
-// `approval` is the last that they were given, which may be an earlier submission's. It isn't known
-// in a file that was saved before approvals were kept.
-pub data File {
-  dossier: Dossier,
-  due: Moment,
-  stage: Stage,
-  questions: Unanswered = Unanswered(),
-  approval: Approval? = none,
-  is_approval_known: Bool = false,
-}
-
-pub File is Bytes
-
-// An older file doesn't say what its answer was, but only an approval leaves passes that meet every
-// requirement.
-pub fn File.last_approval(self, policy: Policy) -> Approval? {
-  if @is_approval_known { return @approval }
-  if @stage is :answered { approvals.from_passes(policy, @dossier) } else { none }
-}
-
-// What outlasts a run. The files are by applicant, and the records by check. `superseded` has each
-// submission that another line has followed, in the order that they first came. It's apart from the
-// files, which are saved whole at every change. `left_lines` has each departure, and how many of
-// the `superseded` came before it first did.
-pub data Memory {
-  files: Map<Text, File> = Map(),
-  records: Map<Text, TrackRecord> = Map(),
-  superseded: Set<Identity> = Set(),
-  left_lines: Map<Departure, Int> = Map(),
-  editions: Editions = [],
-}
-
-// Whether each file is under its own applicant's name.
-pub spec fn Memory.is_filed_right(self) -> Bool {
-  every applicant, file in @files { file.dossier.application.applicant == applicant }
-}
-
-// Returns where the applicant's submission on file comes in the order of `superseded`. The one that
-// a courier comes back with may have been superseded before.
-fn Memory.place_on_file(self, applicant: Str) -> Int? {
-  file = try @files.get(applicant)
-  @superseded.position(file.dossier.application.identity()) else @superseded.size
-}
-
-// A line is old if it first came before the submission on file. So none is old for a courier who
-// has left.
-fn Memory.is_old(self, application: Application) -> Bool {
-  claim if result {
-    @superseded.has(application.identity()) and @files.has(application.applicant)
-  }
-
-  claim if @files.get(application.applicant) is some(file)
-      and not @superseded.has(file.dossier.application.identity()) {
-    result == @superseded.has(application.identity())
-  }
-
-  place = @superseded.position(application.identity()) else return false
-  @place_on_file(application.applicant) is some(latest) and place < latest
-}
-
-fn Memory.is_old_departure(self, departure: Departure) -> Bool {
-  before_it = @left_lines.get(departure) else return false
-  @place_on_file(departure.applicant) is some(latest) and before_it <= latest
-}
-
-// A call to make. `replaces` and `first_sent` tell its key from those of the same question at other
-// times.
-pub data Request {
-  id: Int,
-  applicant: Text,
-  check: Text,
-  inputs: Documents,
-  replaces: Moment?,
-  first_sent: Moment,
-}
-
-// A result that ended while the application or renewal that bought it still needed it.
-pub data Expiry { applicant: Text, check: Text }
-
-// What to do after a round of events. The files of the `changed` applicants have to be saved, and
-// so do the new entries of `superseded`, `left_lines` and `editions`. The saved files of the
-// `departed` have to be dropped first, since they may have applied again.
-pub data Effects {
-  departed: List<Text> = [],
-  changed: Set<Text> = Set(),
-  superseded: List<Identity> = [],
-  left_lines: Map<Departure, Int> = Map(),
-  editions: Editions = [],
-  notices: List<Notice> = [],
-  requests: List<Request> = [],
-  canceled: List<Int> = [],
-  expiries: List<Expiry> = [],
-}
 
 // A place in a line, and how many times its applicant had left when they took it.
 data Place { applicant: Text, departures: Int }
@@ -547,11 +451,6 @@ spec fn Desk.accounts_for(self, effects: Effects, earlier: Memory, now: Moment) 
         or (notices.answer(@policy, file.dossier, now) is some(answer)
           and effects.notices.has(answer)))
   }
-}
-
-spec fn Effects.includes(self, earlier: Effects) -> Bool {
-  (every notice in earlier.notices { @notices.has(notice) })
-    and (every applicant in earlier.changed { @changed.has(applicant) })
 }
 
 // Whether nothing has been bought, made up or lost since `earlier`.

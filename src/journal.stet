@@ -4,8 +4,9 @@ import bytes { Bytes }
 import server/wal
 import ./applications { Departure, Identity }
 import ./approvals { Editions }
-import ./desk { Effects, File, Memory }
+import ./effects { Effects }
 import ./learning { TrackRecord }
+import ./memory { File, Memory }
 
 const log_name = "journal"
 

@@ -8,8 +8,9 @@ import cli
 import client
 import io
 import settings
-import ./desk { Desk, Memory }
+import ./desk { Desk }
 import ./journal
+import ./memory { Memory }
 import ./policies { Policy, PolicyFile }
 import ./report
 import ./roster

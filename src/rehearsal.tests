@@ -1,8 +1,10 @@
 // Plays the services and the clock for a Desk.
 import ./applications { Application, Departure, Name }
 import ./checks { Judgment, Reply }
-import ./desk { Desk, Effects, Memory, Request }
+import ./desk { Desk }
+import ./effects { Effects, Request }
 import ./learning { TrackRecord }
+import ./memory { Memory }
 import ./notices { Notice }
 import ./policies { Policy }
 

@@ -2,8 +2,8 @@
 import unicode
 import ./cases
 import ./checks { Check }
-import ./desk { Memory }
 import ./learning { TrackRecord }
+import ./memory { Memory }
 import ./order
 import ./policies { Policy }
 import ./requirements { Findings }

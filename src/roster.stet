@@ -1,6 +1,6 @@
 // Lists the couriers whose approval stands.
 import json { Json }
-import ./desk { Memory }
+import ./memory { Memory }
 import ./policies { Policy }
 
 data Courier is Json { applicant: Text, id: Text, vehicle: Text, until: Moment? }

@@ -8,7 +8,7 @@ import web
 import client/credential_file
 import ./applications { Documents }
 import ./checks { Judgment, Reply }
-import ./desk { Request }
+import ./effects { Request }
 import ./policies { Policy }
 
 data Question is Json { applicant: Text, check: Text, documents: Documents }

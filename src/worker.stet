@@ -5,8 +5,10 @@ import queue
 import tasks
 import ./applications { Application, Departure }
 import ./checks { Reply }
-import ./desk { Desk, Effects, Memory, Request }
+import ./desk { Desk }
+import ./effects { Effects, Request }
 import ./journal { Journal }
+import ./memory { Memory }
 import ./notices { Invalid, Notice }
 import ./questions
 import ./services { Services }

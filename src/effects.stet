@@ -1,0 +1,38 @@
+// What the desk asks the worker to do.
+import ./applications { Departure, Documents, Identity }
+import ./approvals { Editions }
+import ./notices { Notice }
+
+// A call to make. `replaces` and `first_sent` tell its key from those of the same question at other
+// times.
+pub data Request {
+  id: Int,
+  applicant: Text,
+  check: Text,
+  inputs: Documents,
+  replaces: Moment?,
+  first_sent: Moment,
+}
+
+// A result that ended while the application or renewal that bought it still needed it.
+pub data Expiry { applicant: Text, check: Text }
+
+// What to do after a round of events. The files of the `changed` applicants have to be saved, and
+// so do the new entries of `superseded`, `left_lines` and `editions`. The saved files of the
+// `departed` have to be dropped first, since they may have applied again.
+pub data Effects {
+  departed: List<Text> = [],
+  changed: Set<Text> = Set(),
+  superseded: List<Identity> = [],
+  left_lines: Map<Departure, Int> = Map(),
+  editions: Editions = [],
+  notices: List<Notice> = [],
+  requests: List<Request> = [],
+  canceled: List<Int> = [],
+  expiries: List<Expiry> = [],
+}
+
+pub spec fn Effects.includes(self, earlier: Effects) -> Bool {
+  (every notice in earlier.notices { @notices.has(notice) })
+    and (every applicant in earlier.changed { @changed.has(applicant) })
+}
