@@ -1,12 +1,13 @@
 // All of the worker's state. It's told what has happened and what time it is, and says what should
 // be done. It uses no ports, so a test can play the services and the clock.
 import ./agenda { Agenda }
-import ./applications { Application, Departure, Identity }
+import ./applications { Application, Departure }
 import ./approvals { Approval, Grounds }
 import ./cases { Case, Conditions }
 import ./checks { Check, Reply }
 import ./dossiers { CheckResult, Dossier }
 import ./effects { Effects, Expiry, Request }
+import ./history
 import ./learning { TrackRecord }
 import ./memory { File, Memory, Stage }
 import ./notices { Delayed, Notice, Received, Submission }
@@ -68,19 +69,9 @@ pub type Desk {
 }
   claim @memory.is_filed_right()
 
-  // A submission that's superseded stays so, and keeps its place in their order.
+  // A line keeps the place that it first came in.
   claim every method {
-    every identity in old @memory.superseded {
-      @memory.superseded.has(identity)
-        and @memory.superseded.position(identity) == (old @memory.superseded).position(identity)
-    }
-  }
-
-  // A departure keeps the place that it first came in.
-  claim every method {
-    every departure, before_it in old @memory.left_lines {
-      @memory.left_lines.get(departure) == before_it
-    }
+    every line, place in old @memory.history.places { @memory.history.places.get(line) == place }
   }
 
   // A reply finds its request by its id, and no id is ever given to a second request.
@@ -131,7 +122,7 @@ pub fn Desk.new(take policy: Policy, take memory: Memory) -> Desk {
 }
 
 pub fn Desk.submit(edit self, application: Application, now: Moment) {
-  spec is_old = (old @memory).is_old(application)
+  spec is_old = (old @memory).is_old(:submission(application.identity()))
 
   // An old submission is told that it was replaced, and nothing else happens.
   claim if is_old {
@@ -170,22 +161,18 @@ pub fn Desk.submit(edit self, application: Application, now: Moment) {
   claim if not is_old
       and (old @memory.files).get(application.applicant) is some(before)
       and before.dossier.application != application {
-    displaced = before.dossier.application.identity()
-    @effects.superseded == old @effects.superseded + [displaced] and every identity: Identity {
-      @memory.superseded.has(identity)
-        == (identity == displaced or (old @memory.superseded).has(identity))
+    displaced = history.Line.submission(before.dossier.application.identity())
+    @effects.noted == old @effects.noted + [displaced] and every line: history.Line {
+      @memory.history.places.has(line)
+        == (line == displaced or (old @memory.history.places).has(line))
     }
   } else {
-    identical(@memory.superseded, old @memory.superseded)
+    identical(@memory.history, old @memory.history)
   }
 
   // What was old stays old, so it can't undo this one later.
-  claim every earlier: Application {
+  claim every earlier: history.Line {
     if (old @memory).is_old(earlier) { @memory.is_old(earlier) }
-  }
-
-  claim every earlier: Departure {
-    if (old @memory).is_old_departure(earlier) { @memory.is_old_departure(earlier) }
   }
 
   // No line moves an approval's end, and a different submission stops its renewal.
@@ -203,29 +190,21 @@ pub fn Desk.submit(edit self, application: Application, now: Moment) {
       or identical(@memory.files.get(other), (old @memory.files).get(other))
   }
 
-  if @memory.is_old(application) {
+  if @memory.is_old(:submission(application.identity())) {
     return @effects.notices.push(:replaced(notices.submission(application)))
   }
 
   applicant = application.applicant
+  is_resubmission =
+    @memory.files.get(applicant) is some(last) and last.dossier.application != application
+  if is_resubmission { @supersede(applicant) }
+
   edit file = @memory.files.get_or_insert_by(applicant, () => {
     File { dossier: Dossier(application), due: now, stage: :answered, is_approval_known: true }
   })
 
-  if file.dossier.application != application {
-    displaced = file.dossier.application.identity()
-    @memory.superseded.add(displaced)
-    @effects.superseded.push(displaced)
-    if edit file.approval is some(approval) { approval.renewal = :stopped }
-  }
-
-  // A sender that repeats itself is acknowledged again, and its promise stands.
-  is_open = file.stage is not :answered
-  if not is_open or file.dossier.application != application {
-    if is_open {
-      @effects.notices.push(:replaced(notices.submission(file.dossier.application)))
-    }
-
+  // A sender that repeats itself while it's waiting is acknowledged again, and its promise stands.
+  if is_resubmission or file.stage is :answered {
     file.dossier.resubmit(application)
     file.due = now + @policy.promise
     file.stage = :open
@@ -247,22 +226,23 @@ pub fn Desk.submit(edit self, application: Application, now: Moment) {
 
 // Drops the courier's file and all the work on it, unless the line is old.
 pub fn Desk.leave(edit self, departure: Departure) {
-  spec is_old = (old @memory).is_old_departure(departure)
-  spec line = Submission { id: departure.id, applicant: departure.applicant }
+  spec line = history.Line.departure(departure)
+  spec is_old = (old @memory).is_old(line)
+  spec sender = Submission { id: departure.id, applicant: departure.applicant }
 
   // An old departure is told that it was replaced, and nothing else happens.
   claim if is_old {
-    @effects.notices == old @effects.notices + [:replaced(line)] and identical(self, Desk {
+    @effects.notices == old @effects.notices + [:replaced(sender)] and identical(self, Desk {
       ..old self,
       effects: Effects { ..old @effects, notices: @effects.notices },
     })
   }
 
   // One that's new is remembered, and due to be saved, as coming after every submission so far.
-  claim if not (old @memory.left_lines).has(departure) {
+  claim if not (old @memory.history.places).has(line) {
     not is_old
-      and @memory.left_lines.get(departure) == @memory.superseded.size
-      and @effects.left_lines.get(departure) == @memory.superseded.size
+      and @memory.history.places.get(line) == @memory.history.submissions
+      and @effects.noted.has(line)
   }
 
   // Their file is gone, which is due to be saved, and nobody else's changes.
@@ -284,9 +264,9 @@ pub fn Desk.leave(edit self, departure: Departure) {
       and (old @memory.files).get(departure.applicant) is some(before)
       and before.stage is not :answered {
     replaced = notices.submission(before.dossier.application)
-    @effects.notices == old @effects.notices + [:replaced(replaced), :left(line)]
+    @effects.notices == old @effects.notices + [:replaced(replaced), :left(sender)]
   } else {
-    is_old or @effects.notices == old @effects.notices + [:left(line)]
+    is_old or @effects.notices == old @effects.notices + [:left(sender)]
   }
 
   // Each call that was sent for their case is canceled, and its reply will find no request.
@@ -305,20 +285,13 @@ pub fn Desk.leave(edit self, departure: Departure) {
   }
 
   applicant = departure.applicant
-  if @memory.is_old_departure(departure) {
+  if @memory.is_old(:departure(departure)) {
     return @effects.notices.push(:replaced(Submission { id: departure.id, applicant }))
   }
 
-  if @memory.files.swap_remove(applicant) is some(file) {
-    if file.stage is not :answered {
-      @effects.notices.push(:replaced(notices.submission(file.dossier.application)))
-    }
-
-    // If they come back with a newer submission, this one mustn't undo it.
-    displaced = file.dossier.application.identity()
-    @memory.superseded.add(displaced)
-    @effects.superseded.push(displaced)
-
+  if @memory.files.has(applicant) {
+    @supersede(applicant)
+    @memory.files.swap_remove(applicant)
     if @cases.has(applicant) { @close_case(applicant) }
     @departures.counts.increment(applicant)
     @approval_reviews.set(applicant, none)
@@ -327,12 +300,26 @@ pub fn Desk.leave(edit self, departure: Departure) {
     @effects.departed.push(applicant)
   }
 
-  if not @memory.left_lines.has(departure) {
-    @memory.left_lines[departure] = @memory.superseded.size
-    @effects.left_lines[departure] = @memory.superseded.size
+  @note_line(:departure(departure))
+  @effects.notices.push(:left(Submission { id: departure.id, applicant }))
+}
+
+// Ends the submission on file, because a different one has come or its courier has left. From now
+// on it can't undo a newer one.
+fn Desk.supersede(edit self, applicant: Str) {
+  edit file = @memory.files[applicant]
+  if file.stage is not :answered {
+    @effects.notices.push(:replaced(notices.submission(file.dossier.application)))
   }
 
-  @effects.notices.push(:left(Submission { id: departure.id, applicant }))
+  if edit file.approval is some(approval) { approval.renewal = :stopped }
+  superseded = file.dossier.application.identity()
+  @note_line(:submission(superseded))
+}
+
+fn Desk.note_line(edit self, take line: history.Line) {
+  @memory.history.note(line)
+  @effects.noted.push(line)
 }
 
 pub fn Desk.take_reply(edit self, id: Int, reply: Reply, took: Duration, arrived_at: Moment) {

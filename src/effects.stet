@@ -1,6 +1,7 @@
 // What the desk asks the worker to do.
-import ./applications { Departure, Documents, Identity }
+import ./applications { Documents }
 import ./approvals { Editions }
+import ./history { Line }
 import ./notices { Notice }
 
 // A call to make. `replaces` and `first_sent` tell its key from those of the same question at other
@@ -18,13 +19,12 @@ pub data Request {
 pub data Expiry { applicant: Text, check: Text }
 
 // What to do after a round of events. The files of the `changed` applicants have to be saved, and
-// so do the new entries of `superseded`, `left_lines` and `editions`. The saved files of the
+// so do the lines that were `noted` in the history, and the new `editions`. The saved files of the
 // `departed` have to be dropped first, since they may have applied again.
 pub data Effects {
   departed: List<Text> = [],
   changed: Set<Text> = Set(),
-  superseded: List<Identity> = [],
-  left_lines: Map<Departure, Int> = Map(),
+  noted: List<Line> = [],
   editions: Editions = [],
   notices: List<Notice> = [],
   requests: List<Request> = [],

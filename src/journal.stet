@@ -5,6 +5,7 @@ import server/wal
 import ./applications { Departure, Identity }
 import ./approvals { Editions }
 import ./effects { Effects }
+import ./history { Line }
 import ./learning { TrackRecord }
 import ./memory { File, Memory }
 
@@ -25,6 +26,14 @@ pub data Entry {
 
 pub Entry is Bytes { is_saved = true }
 
+// A submission's place in the history follows from the order of those that were `superseded`.
+fn Entry.add_line(edit self, line: Line, place: Int) {
+  match line {
+    :submission(identity) => @superseded.push(identity)
+    :departure(departure) => @left_lines[departure] = place
+  }
+}
+
 pub type Saved { pub readonly memory: Memory = Memory {}, pub readonly unsent: Text = "" }
   claim @memory.is_filed_right()
 
@@ -42,8 +51,8 @@ fn Saved.replay(edit self, encoded: [u8]) -> Bool {
   for applicant in departed { @memory.files.swap_remove(applicant) }
   for file in files { @memory.files[file.dossier.application.applicant] = file }
   for check, record in records { @memory.records[check] = record }
-  @memory.superseded.extend(superseded)
-  for departure, place in left_lines { @memory.left_lines[departure] = place }
+  for identity in take superseded { @memory.history.note(:submission(identity)) }
+  for departure, place in left_lines { @memory.history.restore(departure, place) }
   @memory.editions.append(editions)
   @unsent = unsent
   true
@@ -61,16 +70,15 @@ pub fn open(folder: Path) -> (Journal, Saved) {
 // Saves what a round has changed, and returns once it's on disk.
 pub fn Journal.save(edit self, memory: Memory, effects: Effects, unsent: Str) {
   files = effects.changed.map(applicant => memory.files[applicant])
-  entry = Entry {
+  var entry = Entry {
     files,
     records: memory.records,
     unsent,
-    superseded: effects.superseded,
     departed: effects.departed,
-    left_lines: effects.left_lines,
     editions: effects.editions,
   }
 
+  for line in effects.noted { entry.add_line(line, memory.history.places[line]) }
   @log.append(bytes.encode(entry))
 }
 
@@ -81,9 +89,10 @@ pub fn Journal.compact_if_due(edit self, memory: Memory) {
   @log.checkpoint_if_due(put => {
     put(bytes.encode(Entry { editions: memory.editions }))
     for _, file in memory.files { put(bytes.encode(Entry { files: [file] })) }
-    for identity in memory.superseded { put(bytes.encode(Entry { superseded: [identity] })) }
-    for departure, place in memory.left_lines {
-      put(bytes.encode(Entry { left_lines: Map.of_pairs([(departure, place)]) }))
+    for line, place in memory.history.places {
+      var entry = Entry {}
+      entry.add_line(line, place)
+      put(bytes.encode(entry))
     }
 
     put(bytes.encode(Entry { records: memory.records }))

@@ -1,8 +1,8 @@
 // What the worker saves, so that it outlasts a run.
 import bytes { Bytes }
-import ./applications { Application, Departure, Identity }
 import ./approvals { Approval, Editions }
 import ./dossiers { Dossier }
+import ./history { History, Line }
 import ./learning { TrackRecord }
 import ./policies { Policy }
 import ./questions { Unanswered }
@@ -30,15 +30,12 @@ pub fn File.last_approval(self, policy: Policy) -> Approval? {
   if @stage is :answered { approvals.from_passes(policy, @dossier) } else { none }
 }
 
-// The files are by applicant, and the records by check. `superseded` has each
-// submission that another line has followed, in the order that they first came. It's apart from the
-// files, which are saved whole at every change. `left_lines` has each departure, and how many of
-// the `superseded` came before it first did.
+// The files are by applicant, and the records by check. The history is apart from the files, which
+// are saved whole at every change, and dropped when their couriers leave.
 pub data Memory {
   files: Map<Text, File> = Map(),
   records: Map<Text, TrackRecord> = Map(),
-  superseded: Set<Identity> = Set(),
-  left_lines: Map<Departure, Int> = Map(),
+  history: History = History(),
   editions: Editions = [],
 }
 
@@ -47,30 +44,6 @@ pub spec fn Memory.is_filed_right(self) -> Bool {
   every applicant, file in @files { file.dossier.application.applicant == applicant }
 }
 
-// Returns where the applicant's submission on file comes in the order of `superseded`. The one that
-// a courier comes back with may have been superseded before.
-fn Memory.place_on_file(self, applicant: Str) -> Int? {
-  file = try @files.get(applicant)
-  @superseded.position(file.dossier.application.identity()) else @superseded.size
-}
-
-// A line is old if it first came before the submission on file. So none is old for a courier who
-// has left.
-pub fn Memory.is_old(self, application: Application) -> Bool {
-  claim if result {
-    @superseded.has(application.identity()) and @files.has(application.applicant)
-  }
-
-  claim if @files.get(application.applicant) is some(file)
-      and not @superseded.has(file.dossier.application.identity()) {
-    result == @superseded.has(application.identity())
-  }
-
-  place = @superseded.position(application.identity()) else return false
-  @place_on_file(application.applicant) is some(latest) and place < latest
-}
-
-pub fn Memory.is_old_departure(self, departure: Departure) -> Bool {
-  before_it = @left_lines.get(departure) else return false
-  @place_on_file(departure.applicant) is some(latest) and before_it <= latest
+pub fn Memory.is_old(self, line: Line) -> Bool {
+  @history.is_old(line, @files.get(line.applicant())?.dossier.application)
 }

@@ -71,8 +71,7 @@ pub fn Rehearsal.settle(edit self) {
   effects = @desk.settle(@now)
   for applicant in effects.departed { @saved.files.swap_remove(applicant) }
   for applicant in effects.changed { @saved.files[applicant] = @desk.memory.files[applicant] }
-  @saved.superseded.extend(effects.superseded)
-  for departure, place in effects.left_lines { @saved.left_lines[departure] = place }
+  for line in effects.noted { @saved.history.note(line) }
   @saved.editions.extend(effects.editions)
   if effects != Effects {} { @saved.records = @desk.memory.records }
   @notices.extend(effects.notices)

@@ -1,0 +1,49 @@
+// The order in which lines of input first came, and the rule for an old line.
+import ./applications { Application, Departure, Identity }
+
+pub type Line = submission(Identity) | departure(Departure)
+
+pub fn Line.applicant(self) -> Str {
+  match self {
+    :submission(identity) => identity.applicant
+    :departure(departure) => departure.applicant
+  }
+}
+
+// A departure is noted when it comes, and a submission when another line supersedes it. That keeps
+// each applicant's lines in order, and costs nothing for those who only ever send one. A line's
+// place is how many `submissions` had been noted once it was. So a submission's is higher than that
+// of any line before it.
+pub type History { pub readonly places: Map<Line, Int> = Map(), pub readonly submissions: Int = 0 }
+  claim every line, place in @places { line is :departure(_) or place <= @submissions }
+
+pub fn History.new() -> History { History {} }
+
+// A line is old if it first came before its applicant's submission `on_file`. So none is old for a
+// courier who has left, and not come back.
+pub fn History.is_old(self, line: Line, on_file: read Application?) -> Bool {
+  claim if result { @places.has(line) and on_file is not none }
+  claim if line is :submission(_)
+      and on_file is some(latest)
+      and not @places.has(:submission(latest.identity())) {
+    result == @places.has(line)
+  }
+
+  place = @places.get(line) else return false
+  latest = on_file else return false
+
+  // The submission on file has been noted only if its courier left, and came back with it.
+  place < (@places.get(:submission(latest.identity())) else @submissions + 1)
+}
+
+// A line that comes again keeps its first place.
+pub fn History.note(edit self, take line: Line) {
+  if @places.has(line) { return }
+  if line is :submission(_) { @submissions += 1 }
+  @places[line] = @submissions
+}
+
+// Gives a departure the place that it had in an earlier run.
+pub fn History.restore(edit self, take departure: Departure, place: Int) {
+  @places[:departure(departure)] = place
+}
