@@ -12,8 +12,11 @@ const longest_pause = 5m
 // How often a run that has reached the end of its input asks a service about a late application.
 const tries_before_leaving = 3
 
-// A call is `in_line` until its service has room for it.
-pub type Call = in_line | sent(id: Int, at: Moment)
+pub type Purpose = application | renewal
+
+// A call is `queued` until its service has room for it. A renewal can't use a place that its
+// application took, so the call says which it's for.
+pub type Call = queued(Purpose) | sent(id: Int, at: Moment)
 
 // A check that has had `tries` calls bring no judgment, or one that didn't last.
 data Setback { tries: Int, pause: Duration, retry_at: Moment }
@@ -104,7 +107,7 @@ fn Conditions.is_too_slow(self, check: Str) -> Bool {
 }
 
 // Returns the calls that go on whatever the plan: those that have been paid for, or else the case's
-// next one. Any other is still in line, and is planned again. So is one in a stuck line, and one
+// next one. Any other is still queued, and is planned again. So is one in a stuck queue, and one
 // that's too slow for a promise that still stands.
 fn Case.calls_to_keep(
   self,
@@ -134,7 +137,7 @@ fn Case.calls_to_keep(
 }
 
 // A check that's too slow can't keep the promise, so it goes last, and alone. Among such checks,
-// one that's in line keeps its place.
+// one that's queued keeps its place.
 fn Case.worth_starting(
   self,
   ready: [Ready],
@@ -158,7 +161,7 @@ fn Case.time_to_go(self, check: Str, conditions: Conditions) -> Int? {
   if left > 0 { left } else { none }
 }
 
-// Whether the case has a call for this check, sent or in line, once it has taken the step.
+// Whether the case has a call for this check, sent or queued, once it has taken the step.
 spec fn Case.is_left_with(self, check: Str, step: Step) -> Bool {
   step.start.has(check) or (@calls.has(check) and not step.cancel.has(check))
 }
@@ -175,7 +178,7 @@ pub fn Case.next_step(
     requirements.open_checks(conditions.policy.requirements, findings).has(check)
   }
 
-  // No check is started while it has a call, and a pointless one gives up its place in line.
+  // No check is started while it has a call, and a pointless one gives up its place in the queue.
   claim every check in result.start { not @calls.has(check) }
   claim every check, _ in @calls {
     result.cancel.has(check)
@@ -235,7 +238,7 @@ pub fn Case.next_step(
     }
   }
 
-  // A stuck line is only for someone who has nothing else to go on with.
+  // A stuck queue is only for someone who has nothing else to go on with.
   moving = ready.filter(each => not conditions.stuck.has(open[each.check]))
   if not moving.is_empty() or not running.is_empty() { ready = moving }
   if not is_late { ready = @worth_starting(ready, open, kept, conditions) }
@@ -260,10 +263,9 @@ pub fn Case.next_step(
     alarms.extend(@result_ends.values())
   }
 
-  // With a choice of checks, it may be in the wrong line, or have been put off the right one.
-  in_line = (kept + wanted).filter(check => @calls.get(check) is not some(:sent(_, _)))
-  watch =
-    open.filter(check => open.size > 1 and (in_line.has(check) or conditions.stuck.has(check)))
+  // With a choice of checks, it may be in the wrong queue, or have been put off the right one.
+  queued = (kept + wanted).filter(check => @calls.get(check) is not some(:sent(_, _)))
+  watch = open.filter(check => open.size > 1 and (queued.has(check) or conditions.stuck.has(check)))
 
   step = Step {
     cancel: @calls.keys().filter(check => not kept.has(check) and not wanted.has(check)),

@@ -54,7 +54,10 @@ test "the pauses double up to five minutes, and only the end of the input stops 
 
 test "a late case gives up its extra places in line, but not the calls that it has paid for" {
   var case = Case()
-  for check in ["registration", "license", "insurance"] { case.calls[check] = :in_line }
+  for check in ["registration", "license", "insurance"] {
+    case.calls[check] = :queued(:application)
+  }
+
   expect step_at(case, riding("scooter"), due - 1ms).cancel.is_empty()
   expect step_at(case, riding("scooter"), due).cancel == ["license", "insurance"]
 
@@ -64,7 +67,10 @@ test "a late case gives up its extra places in line, but not the calls that it h
 
 test "a case in several lines keeps just its best place, unless the promise demands more" {
   var case = Case()
-  for check in ["insurance", "license", "registration"] { case.calls[check] = :in_line }
+  for check in ["insurance", "license", "registration"] {
+    case.calls[check] = :queued(:application)
+  }
+
   expect step_at(case, riding("scooter"), start) == Step {
     cancel: ["insurance", "license"],
     start: [],

@@ -3,54 +3,19 @@
 import ./agenda { Agenda }
 import ./applications { Application, Departure }
 import ./approvals { Approval, Grounds }
-import ./cases { Case, Conditions }
-import ./checks { Check, Reply }
+import ./cases { Case, Conditions, Purpose }
+import ./checks { Reply }
 import ./dossiers { CheckResult, Dossier }
 import ./effects { Effects, Expiry, Request }
-import ./history
+import ./history { Line }
 import ./learning { TrackRecord }
 import ./memory { File, Memory, Stage }
 import ./notices { Delayed, Notice, Received, Submission }
 import ./order { Rankings }
 import ./policies { Policy }
 import ./questions { Asking }
+import ./queues { Queues }
 import ./requirements { Findings }
-
-// A place in a line, and how many times its applicant had left when they took it.
-data Place { applicant: Text, departures: Int }
-
-// How many times each courier has left in this run. That voids their places with no search for
-// them.
-type Departures { counts: Map<Text, Int> = Map() }
-
-fn Departures.count(self, applicant: Str) -> Int { @counts.get(applicant) else 0 }
-
-fn Departures.voids(self, place: Place) -> Bool { @count(place.applicant) != place.departures }
-
-// The applicants who are waiting for one service. All the `applications` go ahead of the
-// `renewals`. Some may have left the line since they joined it. The `watchers` are those whose
-// plans depend on whether it hangs. One that gives errors can start and stop many times a second.
-type Line {
-  calls_out: Int = 0,
-  applications: Deque<Place> = Deque(),
-  renewals: Deque<Place> = Deque(),
-  unanswered_in_a_row: Int = 0,
-  watchers: Set<Text> = Set(),
-}
-
-// Fewer timeouts and errors than this could be down to a document or two, however few calls a
-// service takes.
-const fewest_calls_of_an_outage = 3
-
-fn Line.is_hanging(self, check: Check) -> Bool {
-  @unanswered_in_a_row >= max(check.max_calls, fewest_calls_of_an_outage)
-}
-
-// A service that hangs still gets the calls that it has room for, which show when it's back.
-fn Line.is_stuck(self, check: Check, is_renewal: Bool) -> Bool {
-  ahead = @applications.size + if is_renewal { @renewals.size } else { 0 }
-  @is_hanging(check) and @calls_out + ahead >= check.max_calls
-}
 
 pub type Desk {
   policy: Policy,
@@ -58,8 +23,7 @@ pub type Desk {
   cases: Map<Text, Case> = Map(),
   requests: Map<Int, Request> = Map(),
   next_id: Int = 0,
-  lines: Map<Text, Line> = Map(),
-  departures: Departures = Departures {},
+  queues: Queues,
   // A run whose input is over waits for the first of these, and not for the second.
   case_reviews: Agenda = Agenda(),
   approval_reviews: Agenda = Agenda(),
@@ -90,14 +54,14 @@ pub type Desk {
 pub fn Desk.new(take policy: Policy, take memory: Memory) -> Desk {
   proved require memory.is_filed_right()
 
-  var desk = Desk { policy, memory }
+  queues = Queues(policy.checks)
+  var desk = Desk { policy, memory, queues }
   if desk.memory.editions.last() != desk.policy.requirements {
     desk.memory.editions.push(desk.policy.requirements)
     desk.effects.editions.push(desk.policy.requirements)
   }
 
   for name, _ in desk.policy.checks {
-    desk.lines[name] = Line {}
     if not desk.memory.records.has(name) { desk.memory.records[name] = TrackRecord() }
   }
 
@@ -161,8 +125,8 @@ pub fn Desk.submit(edit self, application: Application, now: Moment) {
   claim if not is_old
       and (old @memory.files).get(application.applicant) is some(before)
       and before.dossier.application != application {
-    displaced = history.Line.submission(before.dossier.application.identity())
-    @effects.noted == old @effects.noted + [displaced] and every line: history.Line {
+    displaced = Line.submission(before.dossier.application.identity())
+    @effects.noted == old @effects.noted + [displaced] and every line: Line {
       @memory.history.places.has(line)
         == (line == displaced or (old @memory.history.places).has(line))
     }
@@ -171,7 +135,7 @@ pub fn Desk.submit(edit self, application: Application, now: Moment) {
   }
 
   // What was old stays old, so it can't undo this one later.
-  claim every earlier: history.Line {
+  claim every earlier: Line {
     if (old @memory).is_old(earlier) { @memory.is_old(earlier) }
   }
 
@@ -226,7 +190,7 @@ pub fn Desk.submit(edit self, application: Application, now: Moment) {
 
 // Drops the courier's file and all the work on it, unless the line is old.
 pub fn Desk.leave(edit self, departure: Departure) {
-  spec line = history.Line.departure(departure)
+  spec line = Line.departure(departure)
   spec is_old = (old @memory).is_old(line)
   spec sender = Submission { id: departure.id, applicant: departure.applicant }
 
@@ -293,7 +257,7 @@ pub fn Desk.leave(edit self, departure: Departure) {
     @supersede(applicant)
     @memory.files.swap_remove(applicant)
     if @cases.has(applicant) { @close_case(applicant) }
-    @departures.counts.increment(applicant)
+    @queues.void_places(applicant)
     @approval_reviews.set(applicant, none)
     @to_review.swap_remove(applicant)
     @effects.changed.swap_remove(applicant)
@@ -317,7 +281,7 @@ fn Desk.supersede(edit self, applicant: Str) {
   @note_line(:submission(superseded))
 }
 
-fn Desk.note_line(edit self, take line: history.Line) {
+fn Desk.note_line(edit self, take line: Line) {
   @memory.history.note(line)
   @effects.noted.push(line)
 }
@@ -362,7 +326,7 @@ pub fn Desk.take_reply(edit self, id: Int, reply: Reply, took: Duration, arrived
 
   // A reply can cross with its call's cancellation.
   Request { applicant, check, inputs, .. } = @requests.swap_remove(id) else return
-  @note_end_of_call(check, reply)
+  @queues.note_reply(check, reply, edit @to_review)
   @memory.records[check].learn(reply, took, arrived_at, @policy.checks[check].timeout)
   edit file = @memory.files[applicant]
   had_passed = file.dossier.results.get(check) is some(last) and last.is_a_pass()
@@ -382,15 +346,6 @@ pub fn Desk.take_reply(edit self, id: Int, reply: Reply, took: Duration, arrived
 
   @effects.changed.add(applicant)
   @to_review.add(applicant)
-}
-
-fn Desk.note_end_of_call(edit self, name: Str, reply: Reply) {
-  check = @policy.checks[name]
-  edit line = @lines[name]
-  was_hanging = line.is_hanging(check)
-  line.calls_out -= 1
-  line.unanswered_in_a_row = if reply is :judged(_) { 0 } else { line.unanswered_in_a_row + 1 }
-  if line.is_hanging(check) != was_hanging { @to_review.add_all(line.watchers) }
 }
 
 // No renewal that falls due after `now` will be started.
@@ -483,9 +438,9 @@ pub fn Desk.settle(edit self, now: Moment) -> Effects {
   var rankings = Rankings(), reviewed = replace(edit @to_review, Set())
   for applicant in reviewed { @review(applicant, now, edit rankings) }
 
-  for check in @lines.keys() { @review_turns(check, now, edit rankings, edit reviewed) }
+  for check in @policy.checks.keys() { @review_turns(check, now, edit rankings, edit reviewed) }
 
-  for applicant in @overtaken_renewals() {
+  for applicant in @queues.overtaken_renewals(@cases) {
     invariant @accounts_for(@effects, old @memory, now) and @effects.includes(old @effects)
     invariant every notice in @effects.notices {
       (old @effects.notices).has(notice) or @is_due(notice, now)
@@ -494,12 +449,12 @@ pub fn Desk.settle(edit self, now: Moment) -> Effects {
     @review(applicant, now, edit rankings)
   }
 
-  for check in @lines.keys() {
+  for check in @policy.checks.keys() {
     invariant every request in @effects.requests {
       request.id < old @next_id or @is_asking(request, now)
     }
 
-    @serve_line(check, now)
+    @serve_queue(check, now)
   }
 
   replace(edit @effects, Effects {})
@@ -523,11 +478,7 @@ pub fn Desk.unrenewed(self) -> Int { @cases.count((applicant, _) => @is_answered
 fn Desk.is_answered(self, applicant: Str) -> Bool { @memory.files[applicant].stage is :answered }
 
 fn Desk.review(edit self, applicant: Str, now: Moment, edit rankings: Rankings) {
-  claim identical(@effects.requests, old @effects.requests) and identical(@policy, old @policy)
-  claim @accounts_for(@effects, old @memory, now) and @effects.includes(old @effects)
-  claim every notice in @effects.notices {
-    (old @effects.notices).has(notice) or @is_due(notice, now)
-  }
+  claim @has_only_reviewed(old self, now)
 
   @review_lapse(applicant, now)
   if not @is_answered(applicant) { @review_application(applicant, now, edit rankings) }
@@ -637,17 +588,7 @@ fn Desk.close_case(edit self, applicant: Str) {
 
   @cases.swap_remove(applicant)
   @case_reviews.set(applicant, none)
-  @set_watch(applicant, [])
-}
-
-fn Desk.set_watch(edit self, applicant: Str, checks: [Text]) {
-  for name, edit line in @lines {
-    if checks.has(name) {
-      line.watchers.add(applicant)
-    } else {
-      line.watchers.swap_remove(applicant)
-    }
-  }
+  @queues.watch(applicant, [])
 }
 
 fn Desk.take_step(
@@ -664,11 +605,11 @@ fn Desk.take_step(
     @effects.expiries.push(Expiry { applicant, check })
   }
 
-  is_renewal = @is_answered(applicant)
+  purpose = if @is_answered(applicant) { Purpose.renewal } else { :application }
   conditions = Conditions {
     policy: @policy,
     records: @memory.records,
-    stuck: @stuck_checks(is_renewal),
+    stuck: @queues.stuck_checks(purpose),
     now,
     is_input_over: @input_ended_at is not none,
   }
@@ -676,85 +617,41 @@ fn Desk.take_step(
   step = @cases[applicant].next_step(findings, due, conditions, edit rankings)
   for check in step.cancel { @cancel(applicant, check) }
   for check in step.start {
-    @cases[applicant].calls[check] = :in_line
-    edit line = @lines[check]
-    place = Place { applicant, departures: @departures.count(applicant) }
-    if is_renewal { line.renewals.push_back(place) } else { line.applications.push_back(place) }
+    @cases[applicant].calls[check] = :queued(purpose)
+    @queues.join(check, applicant, purpose)
   }
 
   @case_reviews.set(applicant, step.review_at)
-  @set_watch(applicant, step.watch)
+  @queues.watch(applicant, step.watch)
 }
 
-// A call may have joined its line before the delays were known. So each that's about to be sent
-// goes by a plan from this round, which may have it leave the line to the next.
+// A call may have joined its queue before the delays were known. So each that's about to be sent
+// goes by a plan from this round, which may have it give up its turn.
 fn Desk.review_turns(
   edit self,
-  name: Str,
+  check: Str,
   now: Moment,
   edit rankings: Rankings,
   edit reviewed: Set<Text>,
 ) {
-  claim identical(@effects.requests, old @effects.requests) and identical(@policy, old @policy)
-  claim @accounts_for(@effects, old @memory, now) and @effects.includes(old @effects)
-  claim every notice in @effects.notices {
-    (old @effects.notices).has(notice) or @is_due(notice, now)
-  }
+  claim @has_only_reviewed(old self, now)
 
-  room = @policy.checks[name].max_calls - @lines[name].calls_out
-  var at = 0, next_up = Set<Text>()
-  while next_up.size < room and at < @lines[name].applications.size {
-    place = @lines[name].applications[at]
-    at += 1
-    applicant = place.applicant
-    if @departures.voids(place) or not @is_in_line(applicant, name) { continue }
-    if not reviewed.has(applicant) and @is_in_doubt(applicant, name, now) {
-      reviewed.add(applicant)
-      @review(applicant, now, edit rankings)
-    }
+  var walk = @queues.walk(check)
+  loop {
+    applicant = @queues.find_next_up(edit walk, @cases, each => {
+      not reviewed.has(each) and @is_in_doubt(each, check, now)
+    }) else return
 
-    if @is_in_line(applicant, name) { next_up.add(applicant) }
+    reviewed.add(applicant)
+    @review(applicant, now, edit rankings)
   }
 }
 
-// Returns those whose renewal a hanging service has room for, but for the applications ahead of it.
-// They may have joined its line before those did, when it wasn't stuck.
-fn Desk.overtaken_renewals(self) -> List<Text> {
-  var overtaken = List<Text>()
-  for name, line in @lines {
-    check = @policy.checks[name]
-    if not line.is_hanging(check) { continue }
-
-    room = check.max_calls - line.calls_out
-    for at in max(room - line.applications.size, 0)..min(room, line.renewals.size) {
-      place = line.renewals[at]
-      if not @departures.voids(place) { overtaken.push(place.applicant) }
-    }
-  }
-
-  overtaken
-}
-
-// Whether an application is in line for this check.
-fn Desk.is_in_line(self, applicant: Str, check: Str) -> Bool {
-  @cases.get(applicant) is some(case)
-    and case.calls.get(check) is some(:in_line)
-    and not @is_answered(applicant)
-}
-
-// Whether what has been learned could hold back a call that's in line.
+// Whether what has been learned could hold back a call that's queued.
 fn Desk.is_in_doubt(self, applicant: Str, check: Str, now: Moment) -> Bool {
   now < @memory.files[applicant].due
     and (@cases[applicant].calls.size > 1
       or @memory.records[check].is_too_slow(@policy.checks[check].timeout, @policy.promise))
-}
-
-fn Desk.stuck_checks(self, is_renewal: Bool) -> List<Text> {
-  @lines.filter_map((name, line) => if line.is_stuck(@policy.checks[name], is_renewal) {
-    copy name
-  } else {
-    none
-  })
 }
 
 fn Desk.announce(edit self, applicant: Str, stage: Stage, take notice: Notice) {
@@ -766,13 +663,13 @@ fn Desk.announce(edit self, applicant: Str, stage: Stage, take notice: Notice) {
 fn Desk.cancel(edit self, applicant: Str, check: Str) {
   if @cases[applicant].calls.swap_remove(check) is some(:sent(id, _)) {
     @requests.swap_remove(id)
-    @lines[check].calls_out -= 1
+    @queues.note_cancel(check)
     @memory.records[check].count_cancel()
     @effects.canceled.push(id)
   }
 }
 
-fn Desk.serve_line(edit self, name: Str, now: Moment) {
+fn Desk.serve_queue(edit self, name: Str, now: Moment) {
   claim identical(@effects.notices, old @effects.notices) and identical(@policy, old @policy)
   claim every applicant in old @effects.changed { @effects.changed.has(applicant) }
 
@@ -790,28 +687,15 @@ fn Desk.serve_line(edit self, name: Str, now: Moment) {
   }
 
   check = @policy.checks[name]
-  edit line = @lines[name]
-  while line.calls_out < check.max_calls {
-    is_renewals_turn = line.applications.is_empty()
-    place = line.applications.pop_front() else line.renewals.pop_front() else break
-    if @departures.voids(place) { continue }
-
-    applicant = place.applicant
-    edit case = @cases.get(applicant) else continue
-    if case.calls.get(name) is not some(:in_line) { continue }
-
-    // A renewal can't use a place that its application left.
+  while @queues.take_turn(name, @cases) is some(applicant) {
     edit file = @memory.files[applicant]
-    if file.stage is :answered and not is_renewals_turn { continue }
-
     inputs = check.inputs(file.dossier.application.documents)
     Asking { replaces, first_sent, .. } =
       file.questions.ask(name, inputs, file.dossier.last_answered(name), now)
     request = Request { id: @next_id, applicant, check: name, inputs, replaces, first_sent }
 
     @next_id += 1
-    line.calls_out += 1
-    case.calls[name] = :sent(request.id, now)
+    @cases[applicant].calls[name] = :sent(request.id, now)
     @memory.records[name].count_call(check.price)
     @requests[request.id] = request
     @effects.changed.add(applicant)

@@ -629,7 +629,7 @@ test "a renewal can't use the place in line that its application left" {
   run.submit(application("bob", "bicycle", "license"))
   run.submit(application("ann", "bicycle"))
   run.submit(application("cy", "bicycle", "license"))
-  expect run.desk.is_in_line("ann", "license")
+  expect run.desk.cases["ann"].calls["license"] == :queued(:application)
   run.run_for(1m)
   licensed = run.sent.filter(request => request.check == "license")
   expect licensed.map(request => request.applicant) == ["bob", "cy", "ann"]

@@ -5,7 +5,7 @@ import ./order { Estimate, Needs, Way }
 // A check that could start now, and how long to allow for it.
 pub data Ready { check: Int, allowance: Int }
 
-// A check that's under way. `left` is none if it has used up its allowance, or is in line for a
+// A check that's under way. `left` is none if it has used up its allowance, or is queued for a
 // busy service, so that there's no telling when it will end.
 pub data Running { check: Int, left: Int? }
 
