@@ -1,7 +1,8 @@
-// An approval, and how long it lasts. An end is a `Moment?`, which is none if it never comes.
+// An approval, and how long it lasts.
 import bytes { Bytes }
 import ./applications { Application }
 import ./dossiers { Dossier }
+import ./ends { is_before, later, sooner }
 import ./policies { Policy }
 import ./requirements { Alternative, Requirement }
 
@@ -183,15 +184,6 @@ pub fn Approval.note_answer(
     @grounds = current
   }
 }
-
-pub fn is_before(at: Moment, end: Moment?) -> Bool { not (end is some(last) and last <= at) }
-
-pub fn sooner(a: Moment?, b: Moment?) -> Moment? {
-  first = a else return b
-  min(first, b else first)
-}
-
-fn later(a: Moment?, b: Moment?) -> Moment? { max(try a, try b) }
 
 spec fn has_pass(name: Str, policy: Policy, dossier: Dossier, at: Moment) -> Bool {
   policy.checks.get(name) is some(check) and dossier.has_pass(name, check, at)

@@ -8,6 +8,7 @@ import ./cases { Case, Conditions, Purpose }
 import ./checks { Reply }
 import ./dossiers { CheckResult, Dossier }
 import ./effects { Effects, Expiry, Request }
+import ./ends
 import ./history { Line }
 import ./learning { TrackRecord }
 import ./memory { File, Memory, Stage }
@@ -180,7 +181,7 @@ pub fn Desk.settle(edit self, now: Moment) -> Effects {
 
 // When to call `settle` again if nothing happens first.
 pub fn Desk.next_alarm(self) -> Moment? {
-  approvals.sooner(@case_reviews.next_alarm(), @approval_reviews.next_alarm())
+  ends.sooner(@case_reviews.next_alarm(), @approval_reviews.next_alarm())
 }
 
 // Whether a run whose input is over has done all that it can.

@@ -2,8 +2,8 @@
 import bytes { Bytes }
 import time
 import ./applications { Application, Documents }
-import ./approvals
 import ./checks { Check, Judgment, Reply }
+import ./ends { is_before, sooner }
 import ./requirements { Findings }
 
 // A service's judgment as it gave it, the documents that it was about, and when it arrived.
@@ -14,7 +14,7 @@ pub fn CheckResult.is_a_pass(self) -> Bool { @judgment.on_arrival(@at).has_passe
 
 // When it can no longer be used, if ever.
 pub fn CheckResult.end(self, check: Check) -> Moment? {
-  approvals.sooner(@judgment.on_arrival(@at).valid_until, check.valid_for.map(span => @at + span))
+  sooner(@judgment.on_arrival(@at).valid_until, check.valid_for.map(span => @at + span))
 }
 
 // `dropped` has when each check's last result to be dropped by a resubmission had arrived.
@@ -91,9 +91,7 @@ fn CheckResult.is_about(self, check: Check, documents: Documents) -> Bool {
 }
 
 fn CheckResult.is_valid(self, check: Check, documents: Documents, now: Moment) -> Bool {
-  if @judgment.on_arrival(@at).valid_until is some(end) and now >= end { return false }
-  if check.valid_for is some(span) and now - @at >= span { return false }
-  @is_about(check, documents)
+  is_before(now, @end(check)) and @is_about(check, documents)
 }
 
 // Whether a check's result is a pass of the documents on offer, which still hasn't ended `at` then.
@@ -170,10 +168,12 @@ pub fn Dossier.outlasting(self, until: Moment, checks: Map<Text, Check>, now: Mo
   var seen = self
   for name, check in checks {
     pass = @pass(name, check) else continue
+    if is_before(until, pass.end(check)) { continue }
+
     if pass.judgment.valid_until is some(end) and end <= until {
       judgment = Judgment { has_passed: false, reason: "valid until {time.date(end)}" }
       seen.results[name] = CheckResult { judgment, inputs: pass.inputs, at: now }
-    } else if check.valid_for is some(span) and pass.at + span <= until {
+    } else {
       seen.results.swap_remove(name)
     }
   }

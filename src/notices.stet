@@ -3,6 +3,7 @@ import json { Json }
 import ./applications { Application }
 import ./approvals
 import ./dossiers { Dossier }
+import ./ends
 import ./policies { Policy }
 import ./requirements { Alternative, Requirement }
 
@@ -145,7 +146,7 @@ pub fn answer(policy: Policy, dossier: Dossier, now: Moment) -> Notice? {
   claim if result is some(:approved(to)) {
     every at: Moment {
       if now <= at {
-        approvals.is_before(at, to.until) == approvals.is_covered(policy, dossier, at)
+        ends.is_before(at, to.until) == approvals.is_covered(policy, dossier, at)
       }
     }
   }
@@ -177,7 +178,7 @@ pub fn renewal_answer(policy: Policy, counted: Dossier, until: Moment?, now: Mom
   claim if result is some(:renewed(to)) {
     every at: Moment {
       if now <= at {
-        approvals.is_before(at, to.until) == approvals.is_covered(policy, counted, at)
+        ends.is_before(at, to.until) == approvals.is_covered(policy, counted, at)
       }
     }
   }
