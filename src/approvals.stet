@@ -17,7 +17,7 @@ pub type Editions = List<List<Requirement>>
 type Passes = Map<Text, Moment?>
 
 // What an approval rests on, which no change of policy alters.
-pub type Grounds { edition: Int, passes: Passes }
+pub type Grounds { edition: Int, pub readonly passes: Passes }
 pub Grounds is Bytes
 
 pub fn Grounds.new(policy: Policy, editions: Editions, dossier: Dossier) -> Grounds {
@@ -55,12 +55,6 @@ pub fn Approval.after(take self, last: Approval?) -> Approval {
   Approval { ..self, renewal: if has_failed { :failed } else { :to_come } }
 }
 
-// Returns the approval that the passes on file add up to, even if it has ended.
-pub fn from_passes(policy: Policy, dossier: Dossier) -> Approval? {
-  until = end_of_passes(policy, dossier, Moment.epoch())
-  if until == Moment.epoch() { none } else { Approval(dossier.application, until, none) }
-}
-
 pub fn Approval.stands(self, now: Moment) -> Bool {
   claim result == (not @has_lapsed and (@until is none or (@until is some(end) and now < end)))
 
@@ -81,39 +75,52 @@ pub fn Approval.next_date(self, policy: Policy, now: Moment) -> Moment? {
   [@renewal_date(policy), @until].filter_map(date => date).filter(date => date > now).min()
 }
 
+// An approval that has ended, or isn't to be renewed, is left alone.
+pub fn Approval.heeds_answers(self, at: Moment) -> Bool { @renewal is :to_come and @stands(at) }
+
+// What holds of any approval, with or without grounds, once an answer has arrived `at` that time.
+pub spec fn Approval.follows_fairly(
+  self,
+  before: Approval,
+  policy: Policy,
+  editions: Editions,
+  dossier: Dossier,
+  at: Moment,
+) -> Bool {
+  identical(self, Approval { ..before, until: @until, grounds: @grounds })
+    // One that has ended, or isn't to be renewed, keeps its end.
+    and ((@renewal is :to_come and before.stands(at)) or @until == before.until)
+    // No answer takes it past the end that it was given.
+    and (every time: Moment {
+      if at <= time and not before.stands(time) and @stands(time) {
+        is_before(time, @given_until)
+          and (is_covered(policy, dossier, time) or @is_grounded(editions, time))
+      }
+    })
+    // Nor does one end it while the passes on file will do.
+    and (every time: Moment {
+      if at <= time
+          and before.stands(time)
+          and is_before(time, @given_until)
+          and is_covered(policy, dossier, time) {
+        @stands(time)
+      }
+    })
+}
+
 // Follows a check's answer, which arrived `at` that time and is now in the dossier.
 pub fn Approval.note_answer(
   edit self,
   check: Str,
-  replaced_a_pass: Bool,
   policy: Policy,
   editions: Editions,
   dossier: Dossier,
   at: Moment,
 ) {
-  claim identical(self, Approval { ..old self, until: @until, grounds: @grounds })
+  require @grounds is not none
+  claim @follows_fairly(old self, policy, editions, dossier, at)
 
-  // An approval that has ended, or isn't to be renewed, is left alone.
-  claim if @renewal is not :to_come or not (old self).stands(at) { @until == old @until }
-
-  // No answer takes it past the end that it was given, or ends it while the passes on file will do.
-  claim every time: Moment {
-    if at <= time and not (old self).stands(time) and @stands(time) {
-      is_before(time, @given_until)
-        and (is_covered(policy, dossier, time) or @is_grounded(editions, time))
-    }
-  }
-
-  claim every time: Moment {
-    if at <= time
-        and (old self).stands(time)
-        and is_before(time, @given_until)
-        and is_covered(policy, dossier, time) {
-      @stands(time)
-    }
-  }
-
-  // Nor does it end while its other passes will do, whatever the policy now asks.
+  // It doesn't end while its other passes will do, whatever the policy now asks.
   claim every time: Moment {
     if at <= time
         and (old self).stands(time)
@@ -147,37 +154,36 @@ pub fn Approval.note_answer(
     }
   }
 
-  // With no grounds, once a pass is replaced, it stands only while the new result does, or the
-  // passes on file meet each requirement that names that check.
-  claim every time: Moment {
-    if replaced_a_pass
-        and @renewal is :to_come
-        and at <= time
-        and @stands(time)
-        and old @grounds is none {
-      has_pass(check, policy, dossier, time) or every requirement in policy.requirements {
-        not requirement.names(check)
-          or any way in requirement.any_of { is_way_met(way, policy, dossier, time) }
-      }
-    }
-  }
-
-  if @renewal is not :to_come or not @stands(at) { return }
+  if not @heeds_answers(at) { return }
 
   current = Grounds(policy, editions, dossier)
-  vehicle = dossier.application.vehicle
-  if edit @grounds is some(grounds) {
-    grounds.passes.swap_remove(check)
-    if current.passes.get(check) is some(end) { grounds.passes[check] = end }
-    @until = sooner(@given_until, end_of(editions[grounds.edition], grounds.passes, @vehicle, at))
-  } else if replaced_a_pass {
-    // The policy may have changed, so only the requirements that this answer bears on can end it.
-    concerned = policy.requirements.filter(requirement => requirement.names(check))
-    met_until = end_of(concerned, current.passes, vehicle, at)
-    @until = sooner(@until, later(end_of_pass(check, current.passes, at), met_until))
-  }
+  @follow_grounds(check, current, editions, at)
+  @go_over_if_longer(current, policy, dossier.application.vehicle, at)
+}
 
-  // It rests on the current policy from now on, if that has it last longer.
+// Puts a check's `current` result in place of the old, and goes by the requirements that it was
+// given under.
+fn Approval.follow_grounds(
+  edit self,
+  check: Str,
+  current: Grounds,
+  editions: Editions,
+  at: Moment,
+) {
+  edit grounds = @grounds else panic("note_answer requires them")
+  grounds.passes.swap_remove(check)
+  if current.passes.get(check) is some(end) { grounds.passes[check] = end }
+  @until = sooner(@given_until, end_of(editions[grounds.edition], grounds.passes, @vehicle, at))
+}
+
+// It rests on the `current` policy and passes from now on, if they have it last longer.
+pub fn Approval.go_over_if_longer(
+  edit self,
+  take current: Grounds,
+  policy: Policy,
+  vehicle: Str,
+  at: Moment,
+) {
   end = sooner(@given_until, end_of(policy.requirements, current.passes, vehicle, at))
   if @until is some(own_end) and is_before(own_end, end) {
     @until = end
@@ -185,11 +191,11 @@ pub fn Approval.note_answer(
   }
 }
 
-spec fn has_pass(name: Str, policy: Policy, dossier: Dossier, at: Moment) -> Bool {
+pub spec fn has_pass(name: Str, policy: Policy, dossier: Dossier, at: Moment) -> Bool {
   policy.checks.get(name) is some(check) and dossier.has_pass(name, check, at)
 }
 
-spec fn is_way_met(way: Alternative, policy: Policy, dossier: Dossier, at: Moment) -> Bool {
+pub spec fn is_way_met(way: Alternative, policy: Policy, dossier: Dossier, at: Moment) -> Bool {
   way.allows(dossier.application.vehicle)
     and every name in way.checks { has_pass(name, policy, dossier, at) }
 }
@@ -238,7 +244,7 @@ fn passes_on_file(policy: Policy, dossier: Dossier) -> Passes {
 
 // Each of these returns the first moment, from `from` on, at which the passes won't do.
 
-fn end_of_pass(name: Str, passes: Passes, from: Moment) -> Moment? {
+pub fn end_of_pass(name: Str, passes: Passes, from: Moment) -> Moment? {
   claim every at: Moment {
     is_before(at, result) == (at < from or lasts(passes, name, at))
   }
@@ -277,7 +283,7 @@ fn end_of_requirement(
   end
 }
 
-fn end_of(requirements: [Requirement], passes: Passes, vehicle: Str, from: Moment) -> Moment? {
+pub fn end_of(requirements: [Requirement], passes: Passes, vehicle: Str, from: Moment) -> Moment? {
   claim every at: Moment {
     is_before(at, result)
       == (at < from or every requirement in requirements {

@@ -7,6 +7,7 @@ import ./approvals { Approval, Grounds }
 import ./cases { Case, Conditions, Purpose }
 import ./checks { Reply }
 import ./dossiers { CheckResult, Dossier }
+import ./earlier_builds
 import ./effects { Effects, Expiry, Request }
 import ./ends
 import ./history { Line }
@@ -70,14 +71,8 @@ pub fn Desk.new(take policy: Policy, take memory: Memory) -> Desk {
   }
 
   for applicant in desk.memory.files.keys() {
-    // This is saved, so that no later policy changes it.
     edit file = desk.memory.files[applicant]
-    if not file.is_approval_known {
-      file.approval = file.last_approval(desk.policy)
-      file.is_approval_known = true
-      desk.effects.changed.add(applicant)
-    }
-
+    if earlier_builds.upgrade(edit file, desk.policy) { desk.effects.changed.add(applicant) }
     if file.stage is not :answered {
       desk.cases[applicant] = Case()
       desk.to_review.add(applicant)

@@ -60,7 +60,16 @@ pub fn Dossier.resubmit(edit self, application: Application) {
   @application = application
 }
 
-pub fn Dossier.record(edit self, check: Str, inputs: Documents, reply: Reply, at: Moment) {
+// Returns the result that a judgment replaces, if any.
+pub fn Dossier.record(
+  edit self,
+  check: Str,
+  inputs: Documents,
+  reply: Reply,
+  at: Moment,
+) -> ignorable CheckResult? {
+  claim result == if reply is :judged(_) { (old @results).get(check) } else { none }
+
   // A call that brought no judgment leaves no mark on the applicant.
   claim if reply is not :judged(_) { identical(self, old self) }
   claim if reply is :judged(judgment) {
@@ -82,7 +91,8 @@ pub fn Dossier.record(edit self, check: Str, inputs: Documents, reply: Reply, at
     other == check or @results.get(other) == (old @results).get(other)
   }
 
-  if reply is :judged(judgment) { @results[check] = CheckResult { judgment, inputs, at } }
+  :judged(judgment) = reply else return none
+  @results.put(check, CheckResult { judgment, inputs, at })
 }
 
 // The inputs are compared again here, since the policy may have changed what the check reads.

@@ -4,7 +4,6 @@ import ./approvals { Approval, Editions }
 import ./dossiers { Dossier }
 import ./history { History, Line }
 import ./learning { TrackRecord }
-import ./policies { Policy }
 import ./questions { Unanswered }
 
 pub type Stage = open | delayed | answered
@@ -22,13 +21,6 @@ pub data File {
 }
 
 pub File is Bytes
-
-// An older file doesn't say what its answer was, but only an approval leaves passes that meet every
-// requirement.
-pub fn File.last_approval(self, policy: Policy) -> Approval? {
-  if @is_approval_known { return @approval }
-  if @stage is :answered { approvals.from_passes(policy, @dossier) } else { none }
-}
 
 // The files are by applicant, and the records by check. The history is apart from the files, which
 // are saved whole at every change, and dropped when their couriers leave.

@@ -1,5 +1,6 @@
 // Lists the couriers whose approval stands.
 import json { Json }
+import ./earlier_builds
 import ./memory { Memory }
 import ./policies { Policy }
 
@@ -10,7 +11,7 @@ fn couriers(policy: Policy, memory: Memory, now: Moment) -> List<Courier> {
   // stands.
   claim every courier in result {
     memory.files.get(courier.applicant) is some(file)
-      and file.last_approval(policy) is some(approval)
+      and earlier_builds.approval_of(file, policy) is some(approval)
       and (courier.id, courier.vehicle, courier.until)
         == (approval.id, approval.vehicle, approval.until)
       and not approval.has_lapsed
@@ -18,14 +19,14 @@ fn couriers(policy: Policy, memory: Memory, now: Moment) -> List<Courier> {
   }
 
   claim every applicant, file in memory.files {
-    if file.last_approval(policy) is some(approval) and approval.stands(now) {
+    if earlier_builds.approval_of(file, policy) is some(approval) and approval.stands(now) {
       any courier in result { courier.applicant == applicant }
     }
   }
 
   var listed = List<Courier>()
   for applicant, file in memory.files {
-    if file.last_approval(policy) is some(approval) and approval.stands(now) {
+    if earlier_builds.approval_of(file, policy) is some(approval) and approval.stands(now) {
       listed.push(Courier {
         applicant,
         id: approval.id,

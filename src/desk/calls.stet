@@ -152,17 +152,14 @@ pub fn Desk.take_reply(edit self, id: Int, reply: Reply, took: Duration, arrived
   @queues.note_reply(check, reply, edit @to_review)
   @memory.records[check].learn(reply, took, arrived_at, @policy.checks[check].timeout)
   edit file = @memory.files[applicant]
-  had_passed = file.dossier.results.get(check) is some(last) and last.is_a_pass()
-  file.dossier.record(check, inputs, reply, arrived_at)
+  replaced = file.dossier.record(check, inputs, reply, arrived_at)
 
   edit case = @cases[applicant]
   case.calls.swap_remove(check)
   if reply is :judged(_) {
     case.note_result(check, file.dossier.results[check].end(@policy.checks[check]))
     file.questions.note_answer(check, inputs)
-    if edit file.approval is some(approval) {
-      approval.note_answer(check, had_passed, @policy, @memory.editions, file.dossier, arrived_at)
-    }
+    @update_approval(applicant, check, replaced, arrived_at)
   } else {
     case.note_setback(check, arrived_at)
   }

@@ -1,5 +1,17 @@
-// Announces the end of each approval, and renews it.
+// Keeps each approval up with its passes, announces its end, and renews it.
 part of desk
+
+// Follows a check's answer, which arrived `at` that time and has `replaced` any earlier result.
+fn Desk.update_approval(edit self, applicant: Str, check: Str, replaced: CheckResult?, at: Moment) {
+  editions = @memory.editions
+  edit file = @memory.files[applicant]
+  edit approval = file.approval else return
+  if approval.grounds is none {
+    earlier_builds.note_answer(edit approval, check, replaced, @policy, editions, file.dossier, at)
+  } else {
+    approval.note_answer(check, @policy, editions, file.dossier, at)
+  }
+}
 
 fn Desk.review_lapse(edit self, applicant: Str, now: Moment) {
   claim @has_only_reviewed(old self, now)
