@@ -1,7 +1,8 @@
 // The work on one application or renewal: which calls are under way, and what to do next.
+import ./ends { sooner }
 import ./learning { TrackRecord }
 import ./order { Estimate, Rankings }
-import ./pacing
+import ./pacing { Plan }
 import ./policies { Policy }
 import ./requirements { Findings }
 import ./timetable { Ready, Running, Situation }
@@ -74,8 +75,9 @@ pub fn Case.note_expiries(
   needed
 }
 
-// Once its results have done their job, the tries that they took no longer count.
-pub fn Case.forget_results(edit self) {
+// Once its results have done their job, the tries that they took no longer count, and nor do their
+// ends. A check that has brought no result goes on resting.
+pub fn Case.forget_fruitful_tries(edit self) {
   for check, _ in @result_ends { @setbacks.swap_remove(check) }
   @result_ends.clear()
 }
@@ -88,6 +90,8 @@ pub fn Case.start_afresh(edit self) {
 }
 
 fn Case.tries(self, check: Str) -> Int { @setbacks.get(check)?.tries else 0 }
+
+fn Case.is_sent(self, check: Str) -> Bool { @calls.get(check) is some(:sent(_, _)) }
 
 pub fn estimates(policy: Policy, records: Map<Text, TrackRecord>, open: [Text]) -> List<Estimate> {
   open.map(name => Estimate {
@@ -104,6 +108,20 @@ fn Conditions.is_too_slow(self, check: Str) -> Bool {
   @records.get(check) is some(record)
     and @policy.checks.get(check) is some(terms)
     and record.is_too_slow(terms.timeout, @policy.promise)
+}
+
+// Whether what has been learned since could hold back this queued call, if it were planned again.
+pub fn Case.is_in_doubt(self, check: Str, due: Moment, conditions: Conditions) -> Bool {
+  conditions.now < due and (@calls.size > 1 or conditions.is_too_slow(check))
+}
+
+// ## The next step
+// Where a check is a number, that's its position among the `open` ones.
+
+// A service that hasn't let this applicant down goes ahead of one that has, so that an alternative
+// gets its turn however long the other keeps timing out.
+fn Case.by_fewest_tries(self, ranked: [Int], open: [Text]) -> List<Int> {
+  ranked.sorted_by(check => @tries(open[check]))
 }
 
 // Returns the calls that go on whatever the plan: those that have been paid for, or else the case's
@@ -126,7 +144,7 @@ fn Case.calls_to_keep(
   }
 
   useful = @calls.keys().filter(check => open.has(check))
-  sent = useful.filter(check => @calls[check] is :sent(_, _))
+  sent = useful.filter(check => @is_sent(check))
   if not sent.is_empty() { return sent }
 
   moving = useful.filter(check => not conditions.stuck.has(check))
@@ -134,6 +152,53 @@ fn Case.calls_to_keep(
 
   quick = moving.filter(check => not conditions.is_too_slow(check))
   copy ranked.map(check => open[check]).filter(check => quick.has(check)).first_items(1)
+}
+
+// The open checks that aren't out of tries. `rests_until` is when the first that's resting can go.
+data Lineup { running: List<Running> = [], ready: List<Ready> = [], rests_until: Moment? = none }
+
+fn Case.line_up(
+  self,
+  open: [Text],
+  ranked: [Int],
+  kept: [Text],
+  conditions: Conditions,
+  is_late: Bool,
+) -> Lineup {
+  claim every each in result.ready { not @is_out_of_tries(open[each.check], conditions, is_late) }
+
+  var lineup = Lineup {}
+  for check in ranked {
+    name = open[check]
+    if kept.has(name) {
+      lineup.running.push(Running { check, left: @time_to_go(name, conditions) })
+    } else if @is_out_of_tries(name, conditions, is_late) {
+      continue
+    } else if @setbacks.get(name) is some(setback) and conditions.now < setback.retry_at {
+      lineup.rests_until = sooner(lineup.rests_until, setback.retry_at)
+    } else {
+      lineup.ready.push(Ready { check, allowance: conditions.allowance(name).ms() })
+    }
+  }
+
+  lineup
+}
+
+fn Case.is_out_of_tries(self, check: Str, conditions: Conditions, is_late: Bool) -> Bool {
+  conditions.is_input_over and is_late and @tries(check) >= tries_before_leaving
+}
+
+// How much longer a call is expected to take, in milliseconds.
+fn Case.time_to_go(self, check: Str, conditions: Conditions) -> Int? {
+  :sent(_, at) = @calls[check] else return none
+  left = (at + conditions.allowance(check) - conditions.now).ms()
+  if left > 0 { left } else { none }
+}
+
+// A stuck queue is only for someone who has nothing else to go on with.
+fn Lineup.worth_waiting_for(self, open: [Text], conditions: Conditions) -> List<Ready> {
+  moving = @ready.filter(each => not conditions.stuck.has(open[each.check]))
+  if moving.is_empty() and @running.is_empty() { @ready } else { moving }
 }
 
 // A check that's too slow can't keep the promise, so it goes last, and alone. Among such checks,
@@ -154,11 +219,28 @@ fn Case.worth_starting(
   copy ready.sorted_by(each => not @calls.has(open[each.check])).first_items(1)
 }
 
-// How much longer a call is expected to take, in milliseconds.
-fn Case.time_to_go(self, check: Str, conditions: Conditions) -> Int? {
-  :sent(_, at) = @calls[check] else return none
-  left = (at + conditions.allowance(check) - conditions.now).ms()
-  if left > 0 { left } else { none }
+// Returns when to look at a case that's left with these `calls`, if no reply comes first.
+fn Case.next_review(
+  self,
+  plan: Plan,
+  rests_until: Moment?,
+  calls: [Text],
+  due: Moment,
+  now: Moment,
+) -> Moment? {
+  var alarm = sooner(rests_until, plan.review_in.map(wait => now + Duration.from_ms(wait)))
+  if now < due { alarm = sooner(alarm, due) }
+
+  // A case that's left for the next run doesn't keep this one waiting for its results to end.
+  if alarm is none and calls.is_empty() { return none }
+  for _, end in @result_ends { alarm = sooner(alarm, end) }
+  alarm
+}
+
+// With a choice of checks, a case may be in the wrong queue, or have been put off the right one.
+fn Case.checks_to_watch(self, open: [Text], calls: [Text], conditions: Conditions) -> List<Text> {
+  if open.size <= 1 { return [] }
+  open.filter(check => (calls.has(check) and not @is_sent(check)) or conditions.stuck.has(check))
 }
 
 // Whether the case has a call for this check, sent or queued, once it has taken the step.
@@ -209,46 +291,21 @@ pub fn Case.next_step(
     }
   }
 
-  now = conditions.now
-  time_left = (due - now).ms()
-  is_late = now >= due
+  is_late = conditions.now >= due
   open = requirements.open_checks(conditions.policy.requirements, findings)
   needs = order.needs_of(conditions.policy.requirements, findings, open)
   odds = estimates(conditions.policy, conditions.records, open)
+  ranked = @by_fewest_tries(rankings.rank(needs, odds), open)
 
-  // A service that hasn't let this applicant down goes ahead of one that has, so that an
-  // alternative gets its turn however long the other keeps timing out.
-  ranked = rankings.rank(needs, odds).sorted_by(check => @tries(open[check]))
   kept = @calls_to_keep(open, ranked, conditions, is_late)
-
-  spec counts_tries = conditions.is_input_over and is_late
-  var ready = List<Ready>(), running = List<Running>(), alarms = List<Moment>()
-  for check in ranked {
-    invariant every each in ready { not counts_tries or @tries(open[each.check]) < 3 }
-
-    name = open[check]
-    if kept.has(name) {
-      running.push(Running { check, left: @time_to_go(name, conditions) })
-    } else if conditions.is_input_over and is_late and @tries(name) >= tries_before_leaving {
-      continue
-    } else if @setbacks.get(name) is some(setback) and now < setback.retry_at {
-      alarms.push(setback.retry_at)
-    } else {
-      ready.push(Ready { check, allowance: conditions.allowance(name).ms() })
-    }
-  }
-
-  // A stuck queue is only for someone who has nothing else to go on with.
-  moving = ready.filter(each => not conditions.stuck.has(open[each.check]))
-  if not moving.is_empty() or not running.is_empty() { ready = moving }
-  if not is_late { ready = @worth_starting(ready, open, kept, conditions) }
+  lineup = @line_up(open, ranked, kept, conditions, is_late)
+  moving = lineup.worth_waiting_for(open, conditions)
+  ready = if is_late { moving } else { @worth_starting(moving, open, kept, conditions) }
 
   spec offered = ready
-  prove every each in offered { not counts_tries or @tries(open[each.check]) < 3 }
-  plan = pacing.plan(Situation { needs, estimates: odds, ready, running, time_left })
-  if plan.review_in is some(wait) { alarms.push(now + Duration.from_ms(wait)) }
-  if not is_late { alarms.push(due) }
-
+  time_left = (due - conditions.now).ms()
+  plan =
+    pacing.plan(Situation { needs, estimates: odds, ready, running: lineup.running, time_left })
   wanted = plan.start_now.map(check => open[check])
   prove every check in wanted {
     any each in offered { open[each.check] == check }
@@ -258,25 +315,15 @@ pub fn Case.next_step(
     or (kept.is_empty() and every check in wanted { check == open[offered[0].check] })
     or every check in wanted { not conditions.is_too_slow(check) }
 
-  // A case that's left for the next run doesn't keep this one waiting for its results to end.
-  if not (alarms.is_empty() and kept.is_empty() and wanted.is_empty()) {
-    alarms.extend(@result_ends.values())
-  }
-
-  // With a choice of checks, it may be in the wrong queue, or have been put off the right one.
-  queued = (kept + wanted).filter(check => @calls.get(check) is not some(:sent(_, _)))
-  watch = open.filter(check => open.size > 1 and (queued.has(check) or conditions.stuck.has(check)))
-
+  calls = kept + wanted
   step = Step {
-    cancel: @calls.keys().filter(check => not kept.has(check) and not wanted.has(check)),
+    cancel: @calls.keys().filter(check => not calls.has(check)),
     start: wanted.filter(check => not @calls.has(check)),
-    review_at: alarms.min(),
-    watch,
+    review_at: @next_review(plan, lineup.rests_until, calls, due, conditions.now),
+    watch: @checks_to_watch(open, calls, conditions),
   }
 
-  prove every check: Text {
-    not @is_left_with(check, step) or kept.has(check) or wanted.has(check)
-  }
+  prove every check: Text { not @is_left_with(check, step) or calls.has(check) }
 
   step
 }

@@ -16,15 +16,7 @@ fn Desk.take_step(
   }
 
   purpose = if @is_answered(applicant) { Purpose.renewal } else { :application }
-  conditions = Conditions {
-    policy: @policy,
-    records: @memory.records,
-    stuck: @queues.stuck_checks(purpose),
-    now,
-    is_input_over: @input_ended_at is not none,
-  }
-
-  step = @cases[applicant].next_step(findings, due, conditions, edit rankings)
+  step = @cases[applicant].next_step(findings, due, @conditions(purpose, now), edit rankings)
   for check in step.cancel { @cancel(applicant, check) }
   for check in step.start {
     @cases[applicant].calls[check] = :queued(purpose)
@@ -33,6 +25,16 @@ fn Desk.take_step(
 
   @case_reviews.set(applicant, step.review_at)
   @queues.watch(applicant, step.watch)
+}
+
+fn Desk.conditions(self, purpose: Purpose, now: Moment) -> Conditions {
+  Conditions {
+    policy: @policy,
+    records: @memory.records,
+    stuck: @queues.stuck_checks(purpose),
+    now,
+    is_input_over: @input_ended_at is not none,
+  }
 }
 
 // A call may have joined its queue before the delays were known. So each that's about to be sent
@@ -57,11 +59,8 @@ fn Desk.review_turns(
   }
 }
 
-// Whether what has been learned could hold back a call that's queued.
 fn Desk.is_in_doubt(self, applicant: Str, check: Str, now: Moment) -> Bool {
-  now < @memory.files[applicant].due
-    and (@cases[applicant].calls.size > 1
-      or @memory.records[check].is_too_slow(@policy.checks[check].timeout, @policy.promise))
+  @cases[applicant].is_in_doubt(check, @memory.files[applicant].due, @conditions(:application, now))
 }
 
 fn Desk.serve_queue(edit self, name: Str, now: Moment) {

@@ -62,7 +62,7 @@ fn Desk.review_renewal(edit self, applicant: Str, now: Moment, edit rankings: Ra
     }
 
     @announce(applicant, :answered, answer)
-    if edit @cases.get(applicant) is some(case) { case.forget_results() }
+    if edit @cases.get(applicant) is some(case) { case.forget_fruitful_tries() }
   }
 
   if @cases.has(applicant) { @close_case(applicant) }
