@@ -19,12 +19,12 @@ pub data Request {
 pub data Expiry { applicant: Text, check: Text }
 
 // What to do after a round of events. The files of the `changed` applicants have to be saved, and
-// so do the lines that were `noted` in the history, and the new `editions`. The saved files of the
-// `departed` have to be dropped first, since they may have applied again.
+// so do the lines that were `noted` in the history, with their places, and the new `editions`. The
+// saved files of the `departed` have to be dropped first, since they may have applied again.
 pub data Effects {
   departed: List<Text> = [],
   changed: Set<Text> = Set(),
-  noted: List<Line> = [],
+  noted: List<(Line, Int)> = [],
   editions: Editions = [],
   notices: List<Notice> = [],
   requests: List<Request> = [],

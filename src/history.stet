@@ -36,11 +36,15 @@ pub fn History.is_old(self, line: Line, on_file: read Application?) -> Bool {
   place < (@places.get(:submission(latest.identity())) else @submissions + 1)
 }
 
-// A line that comes again keeps its first place.
-pub fn History.note(edit self, take line: Line) {
-  if @places.has(line) { return }
-  if line is :submission(_) { @submissions += 1 }
-  @places[line] = @submissions
+// Returns the line's place if it's new. One that comes again keeps its first place.
+pub fn History.note(edit self, line: Line) -> ignorable Int? {
+  known = @places.size
+  place = if line is :submission(_) { @submissions + 1 } else { @submissions }
+  _ = @places.get_or_insert(line, place)
+  if @places.size == known { return none }
+
+  @submissions = place
+  place
 }
 
 // Gives a departure the place that it had in an earlier run.

@@ -78,7 +78,7 @@ pub fn Journal.save(edit self, memory: Memory, effects: Effects, unsent: Str) {
     editions: effects.editions,
   }
 
-  for line in effects.noted { entry.add_line(line, memory.history.places[line]) }
+  for (line, place) in effects.noted { entry.add_line(line, place) }
   @log.append(bytes.encode(entry))
 }
 

@@ -71,7 +71,13 @@ pub fn Rehearsal.settle(edit self) {
   effects = @desk.settle(@now)
   for applicant in effects.departed { @saved.files.swap_remove(applicant) }
   for applicant in effects.changed { @saved.files[applicant] = @desk.memory.files[applicant] }
-  for line in effects.noted { @saved.history.note(line) }
+  for (line, place) in effects.noted {
+    match line {
+      :submission(_) => @saved.history.note(line)
+      :departure(departure) => @saved.history.restore(departure, place)
+    }
+  }
+
   @saved.editions.extend(effects.editions)
   if effects != Effects {} { @saved.records = @desk.memory.records }
   @notices.extend(effects.notices)

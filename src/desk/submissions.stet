@@ -42,10 +42,7 @@ pub fn Desk.submit(edit self, application: Application, now: Moment) {
       and (old @memory.files).get(application.applicant) is some(before)
       and before.dossier.application != application {
     displaced = Line.submission(before.dossier.application.identity())
-    @effects.noted == old @effects.noted + [displaced] and every line: Line {
-      @memory.history.places.has(line)
-        == (line == displaced or (old @memory.history.places).has(line))
-    }
+    @has_noted(displaced, old self)
   } else {
     identical(@memory.history, old @memory.history)
   }
@@ -122,7 +119,7 @@ pub fn Desk.leave(edit self, departure: Departure) {
   claim if not (old @memory.history.places).has(line) {
     not is_old
       and @memory.history.places.get(line) == @memory.history.submissions
-      and @effects.noted.has(line)
+      and @effects.noted.has((line, @memory.history.submissions))
   }
 
   // Their file is gone, which is due to be saved, and nobody else's changes.
@@ -197,9 +194,18 @@ fn Desk.supersede(edit self, applicant: Str) {
   @note_line(:submission(superseded))
 }
 
+// Whether the history has gained this line and no other, and any gain is due to be saved.
+spec fn Desk.has_noted(self, line: Line, earlier: Desk) -> Bool {
+  places = @memory.history.places
+  had = earlier.memory.history.places
+  (every each: Line { places.has(each) == (each == line or had.has(each)) })
+    and @effects.noted
+      == earlier.effects.noted
+        + if had.has(line) { [] } else { [(line, @memory.history.submissions)] }
+}
+
 fn Desk.note_line(edit self, take line: Line) {
-  @memory.history.note(line)
-  @effects.noted.push(line)
+  if @memory.history.note(line) is some(place) { @effects.noted.push((line, place)) }
 }
 
 fn Desk.review_application(edit self, applicant: Str, now: Moment, edit rankings: Rankings) {
