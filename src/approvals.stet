@@ -17,7 +17,7 @@ pub type Editions = List<List<Requirement>>
 type Passes = Map<Text, Moment?>
 
 // What an approval rests on, which no change of policy alters.
-pub type Grounds { edition: Int, pub readonly passes: Passes }
+pub type Grounds { edition: Int, passes: Passes }
 pub Grounds is Bytes
 
 pub fn Grounds.new(policy: Policy, editions: Editions, dossier: Dossier) -> Grounds {
@@ -28,6 +28,16 @@ pub fn Grounds.new(policy: Policy, editions: Editions, dossier: Dossier) -> Grou
   }
 
   Grounds { edition: editions.size - 1, passes: passes_on_file(policy, dossier) }
+}
+
+// Each of these returns the first moment, from `from` on, at which its passes won't do.
+
+pub fn Grounds.end_for_check(self, check: Str, from: Moment) -> Moment? {
+  end_of_pass(check, @passes, from)
+}
+
+pub fn Grounds.end_for(self, requirements: [Requirement], vehicle: Str, from: Moment) -> Moment? {
+  end_of(requirements, @passes, vehicle, from)
 }
 
 // It outlasts its submission and its results, which a resubmission may replace. `given_until` is
@@ -173,7 +183,7 @@ fn Approval.follow_grounds(
   edit grounds = @grounds else panic("note_answer requires them")
   grounds.passes.swap_remove(check)
   if current.passes.get(check) is some(end) { grounds.passes[check] = end }
-  @until = sooner(@given_until, end_of(editions[grounds.edition], grounds.passes, @vehicle, at))
+  @until = sooner(@given_until, grounds.end_for(editions[grounds.edition], @vehicle, at))
 }
 
 // It rests on the `current` policy and passes from now on, if they have it last longer.
@@ -184,7 +194,7 @@ pub fn Approval.go_over_if_longer(
   vehicle: Str,
   at: Moment,
 ) {
-  end = sooner(@given_until, end_of(policy.requirements, current.passes, vehicle, at))
+  end = sooner(@given_until, current.end_for(policy.requirements, vehicle, at))
   if @until is some(own_end) and is_before(own_end, end) {
     @until = end
     @grounds = current
@@ -244,7 +254,7 @@ fn passes_on_file(policy: Policy, dossier: Dossier) -> Passes {
 
 // Each of these returns the first moment, from `from` on, at which the passes won't do.
 
-pub fn end_of_pass(name: Str, passes: Passes, from: Moment) -> Moment? {
+fn end_of_pass(name: Str, passes: Passes, from: Moment) -> Moment? {
   claim every at: Moment {
     is_before(at, result) == (at < from or lasts(passes, name, at))
   }
@@ -283,7 +293,7 @@ fn end_of_requirement(
   end
 }
 
-pub fn end_of(requirements: [Requirement], passes: Passes, vehicle: Str, from: Moment) -> Moment? {
+fn end_of(requirements: [Requirement], passes: Passes, vehicle: Str, from: Moment) -> Moment? {
   claim every at: Moment {
     is_before(at, result)
       == (at < from or every requirement in requirements {

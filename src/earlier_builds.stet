@@ -63,9 +63,8 @@ pub fn note_answer(
   if replaced is some(last) and last.is_a_pass() {
     // The policy may have changed, so only the requirements that this answer bears on can end it.
     concerned = policy.requirements.filter(requirement => requirement.names(check))
-    met_until = approvals.end_of(concerned, current.passes, vehicle, at)
-    passed_until = approvals.end_of_pass(check, current.passes, at)
-    approval.until = sooner(approval.until, later(passed_until, met_until))
+    end = later(current.end_for_check(check, at), current.end_for(concerned, vehicle, at))
+    approval.until = sooner(approval.until, end)
   }
 
   approval.go_over_if_longer(current, policy, vehicle, at)
