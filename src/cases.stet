@@ -169,6 +169,10 @@ fn Case.line_up(
 
   var lineup = Lineup {}
   for check in ranked {
+    invariant every each in lineup.ready {
+      0 <= each.check < open.size and not @is_out_of_tries(open[each.check], conditions, is_late)
+    }
+
     name = open[check]
     if kept.has(name) {
       lineup.running.push(Running { check, left: @time_to_go(name, conditions) })

@@ -131,6 +131,11 @@ spec fn Desk.has_only_reviewed(self, earlier: Desk, now: Moment) -> Bool {
     }
 }
 
+proof fn reviews_add_up(first: Desk, second: Desk, third: Desk, now: Moment) {
+  require second.has_only_reviewed(first, now), third.has_only_reviewed(second, now)
+  claim third.has_only_reviewed(first, now)
+}
+
 // Ends a round of events, and returns all that has to be done about them.
 pub fn Desk.settle(edit self, now: Moment) -> Effects {
   // Each new call has its own applicant's documents and a key that's under a day old, and is the
@@ -195,8 +200,18 @@ fn Desk.review(edit self, applicant: Str, now: Moment, edit rankings: Rankings) 
   claim @has_only_reviewed(old self, now)
 
   @review_lapse(applicant, now)
-  if not @is_answered(applicant) { @review_application(applicant, now, edit rankings) }
-  if @is_answered(applicant) { @review_renewal(applicant, now, edit rankings) }
+  if not @is_answered(applicant) {
+    spec before = self
+    @review_application(applicant, now, edit rankings)
+    proof reviews_add_up(old self, before, self, now)
+  }
+
+  if @is_answered(applicant) {
+    spec before = self
+    @review_renewal(applicant, now, edit rankings)
+    proof reviews_add_up(old self, before, self, now)
+  }
+
   if @policy.renew_before is not none and @memory.files[applicant].approval is some(approval) {
     @approval_reviews.set(applicant, approval.next_date(@policy, now))
   }

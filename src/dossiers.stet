@@ -82,7 +82,7 @@ pub fn Dossier.record(
         and (every document in terms.reads {
           inputs.get(document) == @application.documents.get(document)
         })
-        and (terms.valid_for is none or (terms.valid_for is some(span) and span > 0s)) {
+        and (terms.valid_for is none or (terms.valid_for is some(span) and at < at + span)) {
       @judgment(check, terms, at) is not none
     }
   }
@@ -136,7 +136,7 @@ pub fn Dossier.judgment(self, name: Str, check: Check, now: Moment) -> Judgment?
       })
       and (kept.judgment.valid_until is none
         or (kept.judgment.valid_until is some(end) and (now < end or end <= kept.at)))
-      and (check.valid_for is none or (check.valid_for is some(span) and now - kept.at < span)))
+      and (check.valid_for is none or (check.valid_for is some(span) and now < kept.at + span)))
 
   // One that arrived lapsed is a failure, and any other is just what the service said.
   claim if result is some(judgment) and @results.get(name) is some(kept) {

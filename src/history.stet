@@ -14,7 +14,7 @@ pub fn Line.applicant(self) -> Str {
 // each applicant's lines in order, and costs nothing for those who only ever send one. A line's
 // place is how many `submissions` had been noted once it was. So a submission's is higher than that
 // of any line before it.
-pub type History { pub readonly places: Map<Line, Int> = Map(), pub readonly submissions: Int = 0 }
+pub type History { pub readonly places: Map<Line, Int> = Map(), pub readonly submissions: Size = 0 }
   claim every line, place in @places { line is :departure(_) or place <= @submissions }
 
 pub fn History.new() -> History { History {} }
@@ -38,6 +38,22 @@ pub fn History.is_old(self, line: Line, on_file: read Application?) -> Bool {
 
 // Returns the line's place if it's new. One that comes again keeps its first place.
 pub fn History.note(edit self, line: Line) -> ignorable Int? {
+  claim if (old @places).has(line) {
+    result is none and identical(self, old self)
+  } else {
+    result == @submissions
+      and @places.get(line) == @submissions
+      and @submissions == old @submissions + if line is :submission(_) { 1 } else { 0 }
+  }
+
+  claim every other: Line {
+    other == line or @places.get(other) == (old @places).get(other)
+  }
+
+  claim every earlier: Line, on_file: Application {
+    if (old self).is_old(earlier, on_file) { @is_old(earlier, on_file) }
+  }
+
   known = @places.size
   place = if line is :submission(_) { @submissions + 1 } else { @submissions }
   _ = @places.get_or_insert(line, place)

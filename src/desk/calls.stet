@@ -178,12 +178,20 @@ fn Desk.cancel(edit self, applicant: Str, check: Str) {
 
 fn Desk.close_case(edit self, applicant: Str) {
   claim @has_only_planned(old self)
+  claim every other: Text {
+    other == applicant or identical(@cases.get(other), (old @cases).get(other))
+  }
+
   claim every _, call in (old @cases)[applicant].calls {
     if call is :sent(id, _) { @effects.canceled.has(id) and not @requests.has(id) }
   }
 
   checks = @cases[applicant].calls.keys()
   for i, check in checks {
+    invariant every other: Text {
+      other == applicant or identical(@cases.get(other), (old @cases).get(other))
+    }
+
     invariant @cases.has(applicant) and every name, call in (old @cases)[applicant].calls {
       if call is :sent(id, _) {
         (@effects.canceled.has(id) and not @requests.has(id))

@@ -75,6 +75,15 @@ pub fn Desk.submit(edit self, application: Application, now: Moment) {
   is_resubmission =
     @memory.files.get(applicant) is some(last) and last.dossier.application != application
   if is_resubmission { @supersede(applicant) }
+  prove every earlier: Line {
+    if (old @memory).is_old(earlier) { @memory.is_old(earlier) }
+  }
+
+  prove every earlier: Line {
+    if (old @memory).is_old(earlier) and earlier.applicant() == applicant {
+      @memory.history.is_old(earlier, application)
+    }
+  }
 
   edit file = @memory.files.get_or_insert_by(applicant, () => {
     File { dossier: Dossier(application), due: now, stage: :answered, is_approval_known: true }
@@ -91,6 +100,10 @@ pub fn Desk.submit(edit self, application: Application, now: Moment) {
   @effects.notices.push(:received(Received { id: application.id, applicant, answer_by: file.due }))
   @effects.changed.add(applicant)
   @to_review.add(applicant)
+
+  prove every earlier: Line {
+    if (old @memory).is_old(earlier) { @memory.is_old(earlier) }
+  }
 
   // A call goes on if the documents that it was sent are still the ones on offer.
   for check, call in copy @cases[applicant].calls {
@@ -184,6 +197,43 @@ pub fn Desk.leave(edit self, departure: Departure) {
 // Ends the submission on file, because a different one has come or its courier has left. From now
 // on it can't undo a newer one.
 fn Desk.supersede(edit self, applicant: Str) {
+  spec before = (old @memory.files)[applicant]
+  claim @has_noted(:submission(before.dossier.application.identity()), old self)
+  claim every earlier: Line {
+    if (old @memory).is_old(earlier) { @memory.is_old(earlier) }
+  }
+
+  claim every earlier: Line, newer: Application {
+    if (old @memory.history).is_old(earlier, before.dossier.application)
+        and not (old @memory.history).is_old(
+          :submission(newer.identity()),
+          before.dossier.application,
+        ) {
+      @memory.history.is_old(earlier, newer)
+    }
+  }
+
+  claim if before.stage is :answered {
+    @effects.notices == old @effects.notices
+  } else {
+    @effects.notices
+      == old @effects.notices + [:replaced(notices.submission(before.dossier.application))]
+  }
+
+  // No file changes, except that this one's renewal is stopped.
+  claim @memory.files.get(applicant) is some(file)
+    and identical(file, File { ..before, approval: file.approval })
+    and file.approval
+      == if before.approval is some(approval) {
+        Approval { ..approval, renewal: :stopped }
+      } else {
+        none
+      }
+
+  claim every other: Text {
+    other == applicant or identical(@memory.files.get(other), (old @memory.files).get(other))
+  }
+
   edit file = @memory.files[applicant]
   if file.stage is not :answered {
     @effects.notices.push(:replaced(notices.submission(file.dossier.application)))
