@@ -168,13 +168,7 @@ pub fn Desk.settle(edit self, now: Moment) -> Effects {
     @review(applicant, now, edit rankings)
   }
 
-  for check in @policy.checks.keys() {
-    invariant every request in @effects.requests {
-      request.id < old @next_id or @is_asking(request, now)
-    }
-
-    @serve_queue(check, now)
-  }
+  for check in @policy.checks.keys() { @serve_queue(check, now) }
 
   replace(edit @effects, Effects {})
 }
@@ -209,6 +203,8 @@ fn Desk.review(edit self, applicant: Str, now: Moment, edit rankings: Rankings) 
   if @is_answered(applicant) {
     spec before = self
     @review_renewal(applicant, now, edit rankings)
+
+    // The prover can do without this, but then needs a long search.
     proof reviews_add_up(old self, before, self, now)
   }
 

@@ -50,6 +50,7 @@ pub fn History.note(edit self, line: Line) -> ignorable Int? {
     other == line or @places.get(other) == (old @places).get(other)
   }
 
+  // What was old stays old.
   claim every earlier: Line, on_file: Application {
     if (old self).is_old(earlier, on_file) { @is_old(earlier, on_file) }
   }

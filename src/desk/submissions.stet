@@ -199,6 +199,8 @@ pub fn Desk.leave(edit self, departure: Departure) {
 fn Desk.supersede(edit self, applicant: Str) {
   spec before = (old @memory.files)[applicant]
   claim @has_noted(:submission(before.dossier.application.identity()), old self)
+
+  // What was old stays old, with this submission on file or with any that may take its place.
   claim every earlier: Line {
     if (old @memory).is_old(earlier) { @memory.is_old(earlier) }
   }
@@ -213,6 +215,7 @@ fn Desk.supersede(edit self, applicant: Str) {
     }
   }
 
+  // Its sender is told, if it was still waiting.
   claim if before.stage is :answered {
     @effects.notices == old @effects.notices
   } else {
@@ -240,8 +243,8 @@ fn Desk.supersede(edit self, applicant: Str) {
   }
 
   if edit file.approval is some(approval) { approval.renewal = :stopped }
-  superseded = file.dossier.application.identity()
-  @note_line(:submission(superseded))
+  superseded = Line.submission(file.dossier.application.identity())
+  @note_line(superseded)
 }
 
 // Whether the history has gained this line and no other, and any gain is due to be saved.
