@@ -1,6 +1,6 @@
 import ./checks { Judgment }
 import ./rehearsal { Rehearsal }
-import ./samples { application }
+import ./samples { application, check_names }
 import ./services
 
 test "each rider gets only the checks that they need, one at a time" {
@@ -335,8 +335,6 @@ test "a check that turns out too slow loses the call that was in line for it" {
 type Paper = good | dated | bad | lapsed | missing
 type Delay = Int where 1 <= it <= 9_000
 type PromiseMs = Int where 1 <= it <= 30_000
-
-const check_names: List<Text> = ["passport", "license", "registration", "insurance"]
 
 fn Paper.is_good(self) -> Bool { self is :good | :dated }
 

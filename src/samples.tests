@@ -4,6 +4,8 @@ import ./checks { Check }
 import ./policies { Policy }
 import ./requirements { Alternative, Requirement }
 
+pub const check_names: List<Text> = ["passport", "license", "registration", "insurance"]
+
 // Each check reads the document of the same name.
 fn priced(name: Str, price: u32) -> (Text, Check) {
   check = Check {

@@ -7,9 +7,8 @@ import ./checks { Judgment }
 import ./policies { Policy }
 import ./rehearsal { Rehearsal }
 import ./requirements { Alternative, Requirement }
-import ./samples
+import ./samples { check_names }
 
-const check_names: List<Text> = ["passport", "license", "registration", "insurance"]
 const document_names: List<Text> = check_names + ["selfie"]
 const vehicles: List<Text> = ["bicycle", "scooter"]
 
@@ -133,6 +132,20 @@ fn Story.run_for(edit self, span: Duration) {
   @audit.expect_roster(@run.saved, @run.now)
 }
 
+// Ends the input. The run then has this long to finish, and has to own up to what it leaves.
+fn Story.expect_run_to_end(edit self, span: Duration) {
+  @run.desk.end_input(@run.now)
+  @audit.note_end_of_input(@run.now)
+  @run_for(span)
+  expect @run.desk.is_finished() and @run.desk.unanswered() == @audit.waiting()
+  expect @run.desk.unrenewed() == @audit.renewing()
+}
+
+fn Story.expect_all_answered(edit self) {
+  @run_for(1h)
+  expect @audit.waiting() == 0 and @run.desk.unanswered() == 0
+}
+
 // The worker is killed, and now and then the next one has another policy.
 fn Story.restart(edit self) {
   if Sim.below(4) == 0 { @policy = draw_policy() }
@@ -180,16 +193,11 @@ test "through resubmissions, restarts, expiry and outages, just the right calls 
   for number in 0..64 { story.go_on(number) }
 
   // The run ends even if a service stays down, and the next one answers whatever it left.
-  story.run.desk.end_input(story.run.now)
-  story.audit.note_end_of_input(story.run.now)
-  story.run_for(1h)
-  expect story.run.desk.is_finished() and story.run.desk.unanswered() == story.audit.waiting()
-  expect story.run.desk.unrenewed() == story.audit.renewing()
+  story.expect_run_to_end(1h)
 
   story.run.down.clear()
   story.restart()
-  story.run_for(1h)
-  expect story.audit.waiting() == 0 and story.run.desk.unanswered() == 0
+  story.expect_all_answered()
 }
 
 test "as services hang and come back under a crowd, just the right calls are made" (_run: Int) {
@@ -207,8 +215,7 @@ test "as services hang and come back under a crowd, just the right calls are mad
   }
 
   story.run.down.clear()
-  story.run_for(1h)
-  expect story.audit.waiting() == 0 and story.run.desk.unanswered() == 0
+  story.expect_all_answered()
 }
 
 test "as delays are learned and change under a crowd, just the right calls are made" (_run: Int) {
@@ -225,8 +232,7 @@ test "as delays are learned and change under a crowd, just the right calls are m
     story.run_for(sim.one_of([1s, 10s, 1m]))
   }
 
-  story.run_for(1h)
-  expect story.audit.waiting() == 0 and story.run.desk.unanswered() == 0
+  story.expect_all_answered()
 }
 
 test "as a rider goes back and forth between papers for days, just the right keys are sent" (
@@ -304,11 +310,7 @@ test "as couriers leave and come back, just the right calls are made" (_run: Int
     }
   }
 
-  story.run.desk.end_input(story.run.now)
-  story.audit.note_end_of_input(story.run.now)
-  story.run_for(1h)
-  expect story.run.desk.is_finished() and story.run.desk.unanswered() == story.audit.waiting()
-  expect story.run.desk.unrenewed() == story.audit.renewing()
+  story.expect_run_to_end(1h)
 }
 
 test "as a crowd leaves in the middle of its checks and renewals, the rest get the right calls" (
@@ -331,8 +333,7 @@ test "as a crowd leaves in the middle of its checks and renewals, the rest get t
   }
 
   story.run.down.clear()
-  story.run_for(1h)
-  expect story.audit.waiting() == 0 and story.run.desk.unanswered() == 0
+  story.expect_all_answered()
 }
 
 test "in whatever order a courier's lines are sent again, none undoes a newer submission" (
@@ -433,9 +434,5 @@ test "however soon the services' results end, a run ends once its input has" (_r
   for rider in ["bob", "cy"] { story.run.hand_in(draw_newcomer(rider)) }
   story.run_for(sim.one_of([0s, 30s]))
 
-  story.run.desk.end_input(story.run.now)
-  story.audit.note_end_of_input(story.run.now)
-  story.run_for(story.policy.promise + 15m)
-  expect story.run.desk.is_finished() and story.run.desk.unanswered() == story.audit.waiting()
-  expect story.run.desk.unrenewed() == story.audit.renewing()
+  story.expect_run_to_end(story.policy.promise + 15m)
 }
