@@ -1,120 +1,32 @@
 // These tests run the real main against fake services, on a simulated machine.
 import json
-import sim
-import time
 import server/scenarios {
-  Behavior, CommandResult, FakeResponse, HostProcess, PeerRequest, Peers, becomes_true,
-  peer_address, run_command, set_peer, set_peer_behavior, start_command, write_file,
+  Behavior, CommandResult, FakeResponse, HostProcess, Peers, becomes_true, peer_address,
+  run_command, set_peer, set_peer_behavior, start_command, write_file,
+}
+import ./samples
+import ./scenes/shared/bureau { Bureau, cover_ended, failed, passed_until }
+import ./scenes/shared/calendar { go_to, on, set_clock }
+import ./scenes/shared/input {
+  ann, application, bob, both_papers, cyclists, departure, scooter_papers,
+}
+import ./scenes/shared/output {
+  command, digest, expect_applicants, has_left, report_command, reported, roster_command,
+  roster_now, statuses,
+}
+import ./scenes/shared/terms {
+  demo_policy, edit_policy, plain_check, plain_policy, set_term, tree, turn_on_renewals,
 }
 
 with scenarios
 
-// One peer plays all four services. It fails any document whose reference is "bad", and charges
-// once for each idempotency key.
-shared type Bureau {
-  asked: List<Text> = [],
-  keys: List<Text> = [],
-  charged: Set<Text> = Set(),
-  scripts: Map<Text, List<FakeResponse>> = Map(),
-  delays_ms: Map<Text, Int> = Map(),
-  is_uneven: Bool = false,
-  is_replaying: Bool = false,
-  result_life: Duration? = none,
-  first_responses: Map<Text, FakeResponse> = Map(),
+with Peers = Bureau()
+
+fn with_policy(policy: Str, scene: fn()) {
+  scenarios.run(main, autostart: false, files: [("policy.json", policy)], scene)
 }
 
-// Has each key get the same response for ever.
-fn Bureau.replay_responses(edit self) { @is_replaying = true }
-
-fn Bureau.set_delay(edit self, check: Str, delay: Duration) { @delays_ms[check] = delay.ms() }
-
-// Has each result end this long after it's given.
-fn Bureau.limit_results(edit self, life: Duration) { @result_life = life }
-
-// Has each call take its own time, so that the replies overtake each other.
-fn Bureau.vary_delays(edit self) { @is_uneven = true }
-
-// Has one check's service give these responses in turn, and then keep to the last.
-fn Bureau.script(edit self, check: Str, take responses: List<FakeResponse>) {
-  @scripts[check] = responses
-}
-
-Bureau is Peers {
-  fn respond(edit self, request: PeerRequest) -> FakeResponse {
-    ["POST", check] = request.route else return FakeResponse { status: 404 }
-    expect request.text_at("check") == check
-    if check != "passport" { expect not request.body.contains("passport") }
-
-    @asked.push(check)
-    key = request.header("idempotency-key") else panic("a call has no key")
-    @keys.push(key)
-    @charged.add(key)
-    response = @judge(check, request)
-    if not @is_replaying { return response }
-    FakeResponse { ..@first_responses.get_or_insert(key, response), delay_ms: response.delay_ms }
-  }
-}
-
-fn Bureau.judge(edit self, check: Str, request: PeerRequest) -> FakeResponse {
-  if edit @scripts.get(check) is some(script) {
-    return if script.size > 1 { script.remove(0) } else { script[0] }
-  }
-
-  result = if request.body.contains(`"bad"`) { "failed" } else { "passed" }
-  reason = "{check} of {request.text_at("applicant")}"
-  delay_ms = if @is_uneven { 10 * Sim.below(100) } else { @delays_ms.get(check) else 300 }
-  valid_until = @result_life.map(life => Clock.now() + 1ms * delay_ms + life)
-  body = json.object()
-    .put("result", result)
-    .put("reason", reason)
-    .put("valid_until", valid_until)
-    .finish()
-  FakeResponse { body, delay_ms }
-}
-
-with Peers = Bureau {}
-
-const demo_policy: [u8] = embed "../demo/policy.json"
-
-fn policy_text() -> Text {
-  demo_policy.utf8_lossy().replace("http://127.0.0.1:8741", peer_address("bureau"))
-}
-
-fn with_bureau(scene: fn()) {
-  scenarios.run(main, autostart: false, files: [("policy.json", policy_text())], scene)
-}
-
-const command = "run --policy policy.json --state state"
-const report_command = "report --policy policy.json --state state"
-const roster_command = "roster --policy policy.json --state state"
-
-const ann = `{"id":"a1","applicant":"ann","vehicle":"bicycle",`
-  + `"documents":{"passport":"p","selfie":"s"}}`
-  + "\n"
-
-fn bob(id: Str, insurance: Str) -> Text {
-  `{"id":"ID","applicant":"bob","vehicle":"scooter","documents":`.replace("ID", id)
-    + `{"passport":"p","selfie":"s","license":"l","registration":"r","insurance":"I"}}`.replace(
-      `"I"`,
-      json.quote(insurance),
-    )
-    + "\n"
-}
-
-fn passed_until(date: Str) -> FakeResponse {
-  FakeResponse { body: `{"result":"passed","valid_until":"DT00:00:00Z"}`.replace("D", date) }
-}
-
-// Returns the statuses that one submission was given, in order.
-fn statuses(output: Str, id: Str) -> Text {
-  var found = List<Text>()
-  for line in output.lines() {
-    notice = json.parse(line) catch e { panic("a line isn't JSON: {e}") }
-    if notice.at("id").as_text() == id { found.push(notice.at("status").as_text() else "") }
-  }
-
-  found.join(" ")
-}
+fn with_bureau(scene: fn()) { with_policy(demo_policy(), scene) }
 
 test "applications are answered, and a bad line doesn't stop the others" {
   with_bureau(() => {
@@ -150,14 +62,16 @@ test "when many riders' replies overtake each other, each gets the answer to the
     Peers.vary_delays()
     var input = ""
     for n, bad in riders {
-      line = bob("id {n}", if bad is :insurance { "bad" } else { "i" }).replace("bob", "rider {n}")
-      input.add(if bad is :license { line.replace(`"l"`, `"bad"`) } else { line })
+      papers = if bad is :nothing { "" } else { "{bad.name}=bad" }
+      input.add(
+        application("rider {n}", "scooter", "passport {scooter_papers} {papers}", id: "id {n}")
+      )
     }
 
     result = run_command(command, input: input)
     expect result.exit_code == 0
     for n, bad in riders {
-      to = `"id":"id N","applicant":"rider N"`.replace("N", "{n}")
+      to = "\"id\":\"id {n}\",\"applicant\":\"rider {n}\""
       told = result.stdout.lines().filter(line => line.contains(to))
       expect told.size == 2 and told[0].starts_with(`{"status":"received"`)
       if bad is :nothing {
@@ -196,9 +110,9 @@ test "each line about a call with no answer says whose it was" {
       ),
       (FakeResponse { delay_ms: 60_000 }, "the insurance service timed out on a call about bob"),
     )
-    set_promise(1)
+    set_term("answer_within_seconds", 1)
     Peers.script("insurance", [response])
-    result = run_command(command, input: bob("b1", "i"))
+    result = run_command(command, input: bob("b1"))
     expect statuses(result.stdout, "b1") == "received delayed" and result.exit_code == 3
     expect result.stderr.lines().filter(each => each.contains("insurance")) == [line, line, line]
   })
@@ -213,7 +127,7 @@ test "a policy with a mistake stops the worker before it reads anything" {
       (`"answer_within_seconds": 5`, `"answer_within_seconds": 0`, "answer_within_seconds"),
       ("http://", "", "its url isn't"),
     )
-    write_file("policy.json", policy_text().replace(right, wrong))
+    write_file("policy.json", demo_policy().replace(right, wrong))
     result = run_command(command, input: ann)
     expect result.exit_code == 2 and result.stdout == "" and result.stderr.contains(message)
   })
@@ -298,23 +212,11 @@ test "a report or a roster says so if no worker has run" {
 
 // ## Lapsed papers
 
-const cover_ended =
-  `{"result":"failed","reason":"the cover has ended","valid_until":"2026-12-01T00:00:00Z"}`
-
-fn set_clock(to: Moment) {
-  scenarios.move_clock(to - Moment.from_ms(scenarios.checkpoint().at))
-}
-
-fn set_promise(seconds: Int) {
-  promise = `"answer_within_seconds": `
-  write_file("policy.json", policy_text().replace("{promise}5", "{promise}{seconds}"))
-}
-
 // It's 8 January 2027, and the promise is a minute.
 fn with_bureau_in_2027(scene: fn()) {
   with_bureau(() => {
     set_clock(Moment.from_seconds(1_799_366_400))
-    set_promise(60)
+    set_term("answer_within_seconds", 60)
     scene()
   })
 }
@@ -330,18 +232,11 @@ fn expect_insurance_fix(result: CommandResult, id: Str, reason: Str) {
   )
 }
 
-// Returns the report's row for a check, from its calls to its failure rate.
-fn record_of(check: Str) -> Text {
-  rows = run_command(report_command).stdout.lines().map(row => row.words().map(word => copy word))
-  row = rows.first_where(words => words.has(check)) else panic("it has no row")
-  row[2..10].join(" ")
-}
-
 test "lapsed insurance gets a fix, and isn't paid for again until it's replaced" {
   with_bureau_in_2027(() => {
     Peers.script("insurance", [FakeResponse { body: cover_ended }])
     for id in ["b1", "b2"] {
-      expect_insurance_fix(run_command(command, input: bob(id, "i")), id, "the cover has ended")
+      expect_insurance_fix(run_command(command, input: bob(id)), id, "the cover has ended")
       expect Peers.asked.sorted() == ["insurance", "license", "registration"]
     }
 
@@ -357,8 +252,8 @@ test "a pass that has lapsed is a failure, and its fix has the date in UTC" {
   with_bureau_in_2027(() => {
     body = `{"result":"passed","reason":"genuine","valid_until":"2026-11-30T23:30:00-02:00"}`
     Peers.script("insurance", [FakeResponse { body }])
-    expect_insurance_fix(run_command(command, input: bob("b1", "i")), "b1", "expired on 2026-12-01")
-    expect record_of("insurance") == "1 1.20 0 1 0 0 0 67%"
+    expect_insurance_fix(run_command(command, input: bob("b1")), "b1", "expired on 2026-12-01")
+    expect reported("insurance") == "1 1.20 0 1 0 0 0 67%"
   })
 }
 
@@ -366,10 +261,10 @@ test "a lapsed passport gives the license its turn" {
   with_bureau_in_2027(() => {
     body = `{"result":"passed","valid_until":"2020-06-01T00:00:00Z"}`
     Peers.script("passport", [FakeResponse { body }])
-    result = run_command(command, input: ann.replace(`"selfie"`, `"license":"l","selfie"`))
+    result = run_command(command, input: application("ann", "bicycle", both_papers, id: "a1"))
     expect statuses(result.stdout, "a1") == "received approved"
     expect Peers.asked == ["passport", "license"]
-    expect record_of("passport") == "1 0.40 0 1 0 0 0 67%"
+    expect reported("passport") == "1 0.40 0 1 0 0 0 67%"
   })
 }
 
@@ -380,8 +275,8 @@ test "an error, or a date that isn't one, is asked about again under the same ke
       FakeResponse { body: `{"result":"failed","valid_until":"last month"}` },
       FakeResponse { body: `{"result":"passed"}` },
     ])
-    expect statuses(run_command(command, input: bob("b1", "i")).stdout, "b1") == "received approved"
-    expect record_of("insurance") == "3 3.60 1 0 0 2 0 33%"
+    expect statuses(run_command(command, input: bob("b1")).stdout, "b1") == "received approved"
+    expect reported("insurance") == "3 3.60 1 0 0 2 0 33%"
     expect Peers.charged.size == 3  // One key for each of the three checks.
   })
 }
@@ -389,14 +284,14 @@ test "an error, or a date that isn't one, is asked about again under the same ke
 test "a rider who goes back to a withdrawn paper isn't approved on its service's old answer" {
   with_bureau_in_2027(() => {
     Peers.replay_responses()
-    expect statuses(run_command(command, input: bob("b1", "i")).stdout, "b1") == "received approved"
-    by_bicycle = bob("b2", "i").replace("scooter", "bicycle").replace(`,"insurance":"i"`, "")
+    expect statuses(run_command(command, input: bob("b1")).stdout, "b1") == "received approved"
+    by_bicycle = application("bob", "bicycle", "{both_papers} registration", id: "b2")
     expect statuses(run_command(command, input: by_bicycle).stdout, "b2") == "received approved"
 
     // An insurance result is good for 30 days.
     scenarios.move_clock(24h * 31)
     Peers.script("insurance", [FakeResponse { body: cover_ended }])
-    expect_insurance_fix(run_command(command, input: bob("b3", "i")), "b3", "the cover has ended")
+    expect_insurance_fix(run_command(command, input: bob("b3")), "b3", "the cover has ended")
   })
 }
 
@@ -417,7 +312,7 @@ test "with no call made, a null document and a zero valid_days are refused, and 
     Applicants: 0. Waiting for an answer: 0.
 
     """
-  scenarios.run(main, autostart: false, files: [("policy.json", policy)], () => {
+  with_policy(policy, () => {
     idle = run_command(command)
     expect idle.exit_code == 0 and idle.stdout == ""
 
@@ -434,16 +329,6 @@ test "with no call made, a null document and a zero valid_days are refused, and 
 }
 
 // ## Old submissions
-
-// Returns each line's status and id, in order.
-fn transcript(output: Str) -> Text {
-  lines = output.lines().map(line => {
-    notice = json.parse(line) catch e { panic("a line isn't JSON: {e}") }
-    "{notice.at("status").as_text() else ""} {notice.at("id").as_text() else ""}"
-  })
-
-  lines.join(", ")
-}
 
 test "whatever fails, a submission that was acknowledged isn't undone by an older one" {
   set_time_limit(120s)
@@ -466,46 +351,47 @@ test "an old submission that's sent again is only told that it was replaced, in 
     second = bob("2", "renewed")
     process = start_command(command)
     process.type_text(first)
-    expect becomes_true(5s, () => transcript(process.stdout()) == "received 1, needs_fix 1")
+    expect becomes_true(5s, () => digest(process.stdout()) == ["received bob 1", "needs_fix bob 1"])
     process.type_text(second + first)
     process.close_input()
     expect process.wait_for_exit(5s) == 0
-    expect transcript(process.stdout())
-      == "received 1, needs_fix 1, received 2, replaced 1, approved 2"
+    expect digest(process.stdout()) == [
+      "received bob 1",
+      "needs_fix bob 1",
+      "received bob 2",
+      "replaced bob 1",
+      "approved bob 2 02-07",
+    ]
 
-    reordered = first.replace(`"passport":"p","selfie":"s"`, `"selfie":"s","passport":"p"`)
+    reordered = application("bob", "scooter", "{scooter_papers} insurance=bad passport")
     expect run_command(command, input: reordered)
       == CommandResult { stdout: `{"status":"replaced","id":"1","applicant":"bob"}` + "\n" }
-    expect transcript(run_command(command, input: second).stdout) == "received 2, approved 2"
+    expect digest(run_command(command, input: second).stdout)
+      == ["received bob 2", "approved bob 2 02-07"]
 
     // An id that's used again doesn't make a line old.
-    by_bicycle = bob("1", "renewed").replace("scooter", "bicycle")
-    expect transcript(run_command(command, input: by_bicycle).stdout) == "received 1, approved 1"
-    expect transcript(run_command(command, input: second + first).stdout)
-      == "replaced 2, replaced 1"
+    by_bicycle = bob("1", "renewed", "bicycle")
+    expect digest(run_command(command, input: by_bicycle).stdout)
+      == ["received bob 1", "approved bob 1 07-07"]
+    expect digest(run_command(command, input: second + first).stdout)
+      == ["replaced bob 2", "replaced bob 1"]
     expect Peers.asked.sorted() == ["insurance", "insurance", "license", "registration"]
   })
 }
 
 // ## Calls side by side
 
-// `papers` is what the rider has besides a selfie, as JSON.
-fn cyclist(name: Str, papers: Str) -> Text {
-  `{"id":"N","applicant":"N","vehicle":"bicycle","documents":{"selfie":"s",`.replace("N", name)
-    + papers
-    + "}}\n"
-}
-
-const both_papers = `"passport":"p","license":"l"`
-
 test "a new worker's first burst stops buying licenses once it knows the delays" {
   set_time_limit(120s)
   with_bureau(() => {
-    timeout = `"timeout_seconds": `
-    write_file("policy.json", policy_text().replace("{timeout}2", "{timeout}10"))
+    for check in samples.check_names { set_term("checks.{check}.timeout_seconds", 10) }
     for check in ["passport", "license"] { Peers.set_delay(check, 50ms) }
     riders = List.filled_by(500, n => {
-      cyclist("{n}", if n % 10 == 0 { both_papers.replace(`"p"`, `"bad"`) } else { both_papers })
+      application(
+        "{n}",
+        "bicycle",
+        if n % 10 == 0 { "{both_papers} passport=bad" } else { both_papers },
+      )
     })
 
     result = run_command(command, input: riders.join(""))
@@ -517,24 +403,24 @@ test "a new worker's first burst stops buying licenses once it knows the delays"
 test "a check that's too slow for the promise is bought only when the other has failed" {
   set_time_limit(120s)
   with_bureau(() => {
-    set_promise(1)
+    set_term("answer_within_seconds", 1)
     Peers.set_delay("passport", 1_500ms)
     Peers.set_delay("license", 50ms)
-    for i, paper in [`"passport":"p"`, `"license":"l"`] {
-      riders = List.filled_by(20, n => cyclist("{i}.{n}", paper))
+    for paper in ["passport", "license"] {
+      riders = cyclists(paper, 20, "selfie {paper}")
       expect run_command(command, input: riders.join("")).stdout.count(`"approved"`) == 20
     }
 
     process = start_command(command)
-    for n in 0..100 {
-      process.type_text(cyclist("{n}", both_papers))
+    for n, line in cyclists("rider", 100) {
+      process.type_text(line)
       expect becomes_true(2s, () => process.stdout().count(`"approved"`) == n + 1)
     }
 
     expect Peers.asked[40..] == List<Text>.filled(100, "license")
     expect not process.stdout().contains("delayed")
 
-    process.type_text(cyclist("last", both_papers.replace(`"l"`, `"bad"`)))
+    process.type_text(application("last", "bicycle", "{both_papers} license=bad", id: "last"))
     scenarios.wait(45ms)
     expect Peers.asked[140..] == ["license"]
     process.close_input()
@@ -551,10 +437,10 @@ const monday_night = Moment.from_seconds(1_799_708_400)
 // Bob's insurance is first asked about on Monday night, and its service never answers.
 fn with_bob_unanswered(scene: fn()) {
   with_bureau(() => {
-    set_promise(1)
+    set_term("answer_within_seconds", 1)
     set_clock(monday_night)
     Peers.script("insurance", [FakeResponse { status: 503 }])
-    expect run_command(command, input: bob("b1", "i")).exit_code == 3
+    expect run_command(command, input: bob("b1")).exit_code == 3
     scene()
   })
 }
@@ -583,7 +469,7 @@ test "a rider isn't approved on an old pass that never reached the worker" {
   with_bureau(() => {
     Peers.replay_responses()
     Peers.set_delay("insurance", 1m)
-    expect run_command(command, input: bob("b1", "i")).exit_code == 3
+    expect run_command(command, input: bob("b1")).exit_code == 3
 
     // An insurance result is good for 30 days.
     scenarios.move_clock(24h * 31)
@@ -635,7 +521,7 @@ test "with no call made, a repeated invalid line is refused twice, and a check m
     Applicants: 0. Waiting for an answer: 0.
 
     """
-  scenarios.run(main, autostart: false, files: [("policy.json", policy)], () => {
+  with_policy(policy, () => {
     line = `{"id":"1","applicant":"bob","vehicle":"bicycle","documents":{"passport":null}}` + "\n"
     refusal = `{"status":"invalid","line":N,"error":"documents.passport is null"}` + "\n"
     refused = run_command(command, input: line + line)
@@ -654,37 +540,13 @@ test "with no call made, a repeated invalid line is refused twice, and a check m
 
 // ## Approvals that end
 
-// Midnight UTC on a day of 2027, such as "03-24".
-fn on(day: Str) -> Moment {
-  time.parse("2027-{day}T00:00:00Z") else panic("it isn't a date")
-}
-
-// Returns each line's values, apart from a promise or fixes, and with just the day of its `until`.
-fn digest(output: Str) -> List<Text> {
-  output.lines().map(line => {
-    parsed = json.parse(line) catch e { panic("a line isn't JSON: {e}") }
-    var words = ["status", "applicant", "id", "vehicle"].filter_map(name => {
-      parsed.at(name).as_text().map(word => copy word)
-    })
-
-    if parsed.at("until").as_text() is some(until) { words.push(copy until[5..10]) }
-    words.join(" ")
-  })
-}
-
-fn roster_now() -> List<Text> {
-  result = run_command(roster_command)
-  expect result.exit_code == 0 and result.stderr == ""
-  digest(result.stdout)
-}
-
 test "a courier leaves the roster when their papers run out, with or without a worker" {
   with_bureau(() => {
-    set_promise(60)
+    set_term("answer_within_seconds", 60)
     set_clock(on("03-01"))
     Peers.script("insurance", [passed_until("2027-03-20")])
     worker = start_command(command)
-    worker.type_text(bob("1", "i"))
+    worker.type_text(bob("1"))
     scenarios.wait(5s)
     if each(true, false) { worker.close_input() }
 
@@ -718,21 +580,23 @@ test "an older build's approval ends with its passes, which the first run fixes 
 
     first = run_command(command)
     expect first.exit_code == 0 and first.stdout == "" and Peers.asked.is_empty()
-    write_file("policy.json", policy_text().replace(`"valid_days": 30`, `"valid_days": 60`))
+    set_term("checks.insurance.valid_days", 60)
     expect roster_now() == ["bob 1 scooter 03-31"]
     set_clock(on("04-05"))
     expect roster_now() == []
   })
 }
 
-const cover_policy =
-  `{"answer_within_seconds": 60, "renew_before_seconds": 604800, "checks": {"license": {`
-    + `"url": "http://127.0.0.1:8741/license", "reads": ["license"], "price_cents": 90, `
-    + `"fix": "Send a current license."}, "insurance": {`
-    + `"url": "http://127.0.0.1:8741/insurance", "reads": ["insurance"], "price_cents": 120, `
-    + `"valid_days": 30, "fix": "Send a current certificate."}}, "requirements": [`
-    + `{"name": "cover", "any_of": [{"vehicles": ["bicycle"]}, `
-    + `{"vehicles": ["scooter"], "checks": ["license", "insurance"]}]}]}`
+// A cyclist needs no checks, and a scooter rider needs two. Approvals are renewed.
+fn with_cover_policy(scene: fn()) {
+  cover = `{"name": "cover", "any_of": [{"vehicles": ["bicycle"]}, `
+    + `{"vehicles": ["scooter"], "checks": ["license", "insurance"]}]}`
+  with_policy(plain_policy([("license", 90), ("insurance", 120)], [cover]), () => {
+    set_term("checks.insurance.valid_days", 30)
+    turn_on_renewals()
+    scene()
+  })
+}
 
 const empty_cover_report = """
   check      price  calls  spent  passed  failed  timeouts  errors  canceled  fail-rate  delay
@@ -748,7 +612,7 @@ const empty_cover_report = """
   """
 
 test "with no call made, the roster is empty, and renew_before_seconds has its limits" {
-  scenarios.run(main, autostart: false, files: [("policy.json", cover_policy)], () => {
+  with_cover_policy(() => {
     input = `{"id":"1","applicant":"bob","vehicle":"scooter","documents":{"insurance":null}}`
     refusal = `{"status":"invalid","line":1,"error":"documents.insurance is null"}`
     first = run_command(command, input: input + "\n")
@@ -757,7 +621,7 @@ test "with no call made, the roster is empty, and renew_before_seconds has its l
     expect run_command(report_command) == CommandResult { stdout: empty_cover_report }
 
     for (seconds, exit_code) in [("2591999", 0), ("0.001", 0), ("2592000", 2), ("0", 2)] {
-      write_file("policy.json", cover_policy.replace("604800", seconds))
+      set_term("renew_before_seconds", tree(seconds))
       result = run_command("run --policy policy.json --state {seconds}")
       expect result.exit_code == exit_code and result.stdout == ""
       expect result.stderr.contains("renew_before_seconds") == (exit_code == 2)
@@ -765,21 +629,9 @@ test "with no call made, the roster is empty, and renew_before_seconds has its l
   })
 }
 
-// The demo's policy, with a promise of a minute, and renewals seven days ahead.
-fn set_renewals() {
-  terms = `"answer_within_seconds": 60, "renew_before_seconds": 604800`
-  write_file("policy.json", policy_text().replace(`"answer_within_seconds": 5`, terms))
-}
-
-// Moves the date on to a minute after midnight, and gives a worker time to notice.
-fn go_to(day: Str) {
-  set_clock(on(day) + 1m)
-  scenarios.wait(5s)
-}
-
 // Returns a worker that read this line on 1 March, and is still running.
 fn worker_with(line: Str) -> HostProcess {
-  set_renewals()
+  turn_on_renewals()
   set_clock(on("03-01"))
   worker = start_command(command)
   worker.type_text(line)
@@ -789,7 +641,7 @@ fn worker_with(line: Str) -> HostProcess {
 
 test "an approval whose resubmission needs a fix lapses once, on its day or in the next run" {
   with_bureau(() => {
-    worker = worker_with(bob("1", "i"))
+    worker = worker_with(bob("1"))
     worker.type_text(bob("2", "bad"))
     go_to("03-30")
     expect roster_now() == ["bob 1 scooter 03-31"]
@@ -816,7 +668,7 @@ fn since_approval(worker: HostProcess) -> List<Text> { copy digest(worker.stdout
 
 test "an approval is renewed a week before its end, for just the pass that falls short" {
   with_bureau(() => {
-    worker = worker_with(bob("1", "i"))
+    worker = worker_with(bob("1"))
     set_clock(on("03-24") - 5s)
     scenarios.wait(4s)
     expect digest(worker.stdout()) == ["received bob 1", "approved bob 1 03-31"]
@@ -843,7 +695,7 @@ fn restarted(worker: HostProcess) -> HostProcess {
 test "papers that are running out fail their renewal with no call, and each line comes once" {
   with_bureau(() => {
     Peers.script("insurance", [passed_until("2027-03-20")])
-    first = worker_with(bob("1", "i"))
+    first = worker_with(bob("1"))
     go_to("03-13")
     expect first.stdout().lines()[1..] == [
       `{"status":"approved","id":"1","applicant":"bob","until":"2027-03-20T00:00:00.000Z"}`,
@@ -864,7 +716,7 @@ test "papers that are running out fail their renewal with no call, and each line
     third = restarted(second)
     third.close_input()
     expect third.wait_for_exit(5s) == 0 and third.stdout() == ""
-    expect record_of("insurance") == "1 1.20 1 0 0 0 0 33%" and Peers.asked.size == 3
+    expect reported("insurance") == "1 1.20 1 0 0 0 0 33%" and Peers.asked.size == 3
   })
 }
 
@@ -875,7 +727,7 @@ test "a new certificate that fails leaves the old approval, and one that passes 
       FakeResponse { body: `{"result":"failed"}` },
       FakeResponse { body: `{"result":"passed"}` },
     ])
-    worker = worker_with(bob("1", "i"))
+    worker = worker_with(bob("1"))
     go_to("03-15")
     worker.type_text(bob("2", "blurred"))
     go_to("03-16")
@@ -897,16 +749,16 @@ test "a new certificate that fails leaves the old approval, and one that passes 
 test "a passport that's running out gives the license its turn" {
   with_bureau(() => {
     Peers.script("passport", [passed_until("2027-03-20")])
-    worker = worker_with(cyclist("ann", both_papers))
+    worker = worker_with(application("ann", "bicycle", both_papers))
     go_to("03-13")
-    expect digest(worker.stdout())[1..] == ["approved ann ann 03-20", "renewed ann ann 09-09"]
+    expect digest(worker.stdout())[1..] == ["approved ann 1 03-20", "renewed ann 1 09-09"]
     expect Peers.asked == ["passport", "license"]
   })
 }
 
 test "an insurer's failure ends the approval when it arrives" {
   with_bureau(() => {
-    worker = worker_with(bob("1", "i"))
+    worker = worker_with(bob("1"))
     Peers.script("insurance", [FakeResponse { body: `{"result":"failed"}` }])
     go_to("03-24")
     expect since_approval(worker) == ["lapsed bob 1", "renewal_failed bob 1 03-24"]
@@ -918,7 +770,7 @@ test "an insurer's failure ends the approval when it arrives" {
 
 test "an insurer that times out neither fails a renewal nor shortens the approval" {
   with_bureau(() => {
-    worker = worker_with(bob("1", "i"))
+    worker = worker_with(bob("1"))
     Peers.set_delay("insurance", 1m)
     for day in ["03-24", "03-30"] { go_to(day) }
     expect since_approval(worker) == [] and roster_now() == ["bob 1 scooter 03-31"]
@@ -933,7 +785,7 @@ test "an insurer that times out neither fails a renewal nor shortens the approva
 }
 
 fn approve_bob_and_stop() {
-  worker = worker_with(bob("1", "i"))
+  worker = worker_with(bob("1"))
   worker.close_input()
   expect worker.wait_for_exit(1s) == 0
 }
@@ -955,7 +807,7 @@ test "a run with no input gives a renewal three tries, and waits for none that i
 
 test "an older build's approval that has ended lapses and is renewed in the first run" {
   with_older_state(() => {
-    set_renewals()
+    turn_on_renewals()
     set_clock(on("04-05"))
     expect roster_now() == []
     first = run_command(command)
@@ -980,17 +832,13 @@ test "whatever fails, a lapse and a renewal are each announced, and the insurer 
 
 // ## Leaving
 
-const bob_leaves = `{"id":"9","applicant":"bob","left":true}` + "\n"
-const bob_has_left = `{"status":"left","id":"9","applicant":"bob"}` + "\n"
-
 test "someone who isn't known is told that they've left, and the line's other fields are ignored" {
-  scenarios.run(main, autostart: false, files: [("policy.json", cover_policy)], () => {
+  with_cover_policy(() => {
     others = each(`"vehicle":"bicycle","documents":{}`, `"vehicle":5,"documents":{"license":null}`)
     ann_leaves = `{"id":"4","applicant":"ann",` + others + `,"left":true}` + "\n"
-    result = run_command(command, input: bob_leaves + bob_leaves + ann_leaves)
+    result = run_command(command, input: departure("bob") + departure("bob") + ann_leaves)
     expect result.exit_code == 0
-    expect result.stdout
-      == bob_has_left + bob_has_left + `{"status":"left","id":"4","applicant":"ann"}` + "\n"
+    expect result.stdout == has_left("bob") + has_left("bob") + has_left("ann", "4")
     expect run_command(roster_command) == CommandResult {}
     expect run_command(report_command) == CommandResult { stdout: empty_cover_report }
   })
@@ -1003,7 +851,7 @@ test "a departure needs an id and an applicant, and any other line needs a vehic
     `{"id":"9","applicant":"bob","left":false}`,
     `{"id":"9","applicant":"bob","left":null}`,
   ]
-  scenarios.run(main, autostart: false, files: [("policy.json", cover_policy)], () => {
+  with_cover_policy(() => {
     result = run_command(command, input: input.join("\n") + "\n")
     expect result.exit_code == 1
       and result.stdout.lines() == [
@@ -1015,16 +863,18 @@ test "a departure needs an id and an applicant, and any other line needs a vehic
   })
 }
 
-fn ann_with_left(value: Str) -> Text { ann.replace(`"vehicle"`, `"left":` + value + `,"vehicle"`) }
-
 test "a left that's null or false is an application, and any other but true is refused" {
   with_bureau(() => {
-    applied = run_command(command, input: ann_with_left(each("null", "false")))
-    expect transcript(applied.stdout) == "received a1, approved a1"
+    papers = "passport selfie"
+    applied = run_command(
+      command,
+      input: application("ann", "bicycle", papers, left: each("null", "false")),
+    )
+    expect digest(applied.stdout) == ["received ann 1", "approved ann 1 02-29"]
 
     refusal = `{"status":"invalid","line":1,"error":"left must be true or false"}` + "\n"
     for value in [`"true"`, `""`, "1", "0", "[]", `{}`] {
-      expect run_command(command, input: ann_with_left(value))
+      expect run_command(command, input: application("ann", "bicycle", papers, left: value))
         == CommandResult { exit_code: 1, stdout: refusal }
     }
 
@@ -1032,29 +882,20 @@ test "a left that's null or false is an application, and any other but true is r
   })
 }
 
-fn scooter_rider(name: Str, id: Str) -> Text {
-  bob(id, "i").replace("bob", name).replace(`"passport":"p",`, "")
-}
-
-fn expect_applicants(count: Int) {
-  expect run_command(report_command).stdout
-    .ends_with("Applicants: {count}. Waiting for an answer: 0.\n")
-}
-
 test "a courier who has left stays forgotten after a kill, and their calls stay on record" {
   with_bureau(() => {
-    worker = worker_with(scooter_rider("bob", "1") + scooter_rider("cy", "2"))
+    worker = worker_with(application("bob", "scooter") + application("cy", "scooter", id: "2"))
     expect roster_now() == ["bob 1 scooter 03-31", "cy 2 scooter 03-31"]
     go_to("03-10")
-    worker.type_text(bob_leaves)
-    expect becomes_true(1s, () => worker.stdout().ends_with(bob_has_left))
+    worker.type_text(departure("bob"))
+    expect becomes_true(1s, () => worker.stdout().ends_with(has_left("bob")))
     worker.signal(:kill)
     _ = worker.wait_for_exit(1s)
     expect digest(worker.stdout())[4..] == ["left bob 9"]
     expect roster_now() == ["cy 2 scooter 03-31"]
     expect_applicants(1)
     for check in ["license", "registration", "insurance"] {
-      expect record_of(check).starts_with("2 ")
+      expect reported(check).starts_with("2 ")
     }
 
     go_to("04-05")
@@ -1065,16 +906,16 @@ test "a courier who has left stays forgotten after a kill, and their calls stay 
 
 test "a submission that's waiting is replaced when its courier leaves, and its call is canceled" {
   with_bureau(() => {
-    set_renewals()
+    turn_on_renewals()
     Peers.set_delay("insurance", 1m)
     worker = start_command(command)
-    worker.type_text(scooter_rider("bob", "1"))
+    worker.type_text(application("bob", "scooter"))
     expect becomes_true(5s, () => Peers.asked.has("insurance"))
-    worker.type_text(bob_leaves)
+    worker.type_text(departure("bob"))
     worker.close_input()
     expect worker.wait_for_exit(1s) == 0
-    expect transcript(worker.stdout()) == "received 1, replaced 1, left 9"
-    expect record_of("insurance") == "1 1.20 0 0 0 0 1 -"
+    expect digest(worker.stdout()) == ["received bob 1", "replaced bob 1", "left bob 9"]
+    expect reported("insurance") == "1 1.20 0 0 0 0 1 -"
     expect_applicants(0)
 
     calls = Peers.asked.size
@@ -1084,13 +925,13 @@ test "a submission that's waiting is replaced when its courier leaves, and its c
 
 test "a renewal's call is canceled when its courier leaves, and they hear no more" {
   with_bureau(() => {
-    worker = worker_with(scooter_rider("bob", "1"))
+    worker = worker_with(application("bob", "scooter"))
     Peers.set_delay("insurance", 1m)
     set_clock(on("03-24") + 1m)
     expect becomes_true(5s, () => Peers.asked.size == 4)
-    worker.type_text(bob_leaves)
+    worker.type_text(departure("bob"))
     scenarios.wait(5s)
-    expect record_of("insurance") == "2 2.40 1 0 0 0 1 33%" and roster_now() == []
+    expect reported("insurance") == "2 2.40 1 0 0 0 1 33%" and roster_now() == []
 
     go_to("03-31")
     worker.close_input()
@@ -1101,15 +942,15 @@ test "a renewal's call is canceled when its courier leaves, and they hear no mor
 
 test "a courier who comes back has the same documents checked again, under new keys" {
   with_bureau(() => {
-    var worker = worker_with(scooter_rider("bob", "1"))
+    var worker = worker_with(application("bob", "scooter"))
     go_to("03-10")
-    worker.type_text(bob_leaves)
+    worker.type_text(departure("bob"))
     scenarios.wait(1s)
     if each(true, false) { worker = restarted(worker) }
 
     go_to("03-12")
     before = worker.stdout().size
-    worker.type_text(scooter_rider("bob", "10"))
+    worker.type_text(application("bob", "scooter", id: "10"))
     scenarios.wait(5s)
     expect digest(worker.stdout()[before..]) == ["received bob 10", "approved bob 10 04-11"]
     expect Peers.asked.size == 6 and Peers.charged.size == 6
@@ -1119,23 +960,29 @@ test "a courier who comes back has the same documents checked again, under new k
 
 test "a line from before a courier left is new again, unless it would undo a newer one" {
   with_bureau_in_2027(() => {
-    (first, second, third) = (bob("1", "bad"), bob("2", "i"), bob("10", "i"))
-    _ = run_command(command, input: first + second + bob_leaves)
+    (first, second, third) = (bob("1", "bad"), bob("2"), bob("10"))
+    _ = run_command(command, input: first + second + departure("bob"))
     (input, told) = each(
-      (first, "received 1, needs_fix 1"),
-      (second + second, "received 2, received 2, approved 2"),
-      (first + second + first, "received 1, replaced 1, received 2, replaced 1, approved 2"),
-      (second + first, "received 2, replaced 1, approved 2"),
-      (third + first + second, "received 10, replaced 1, replaced 2, approved 10"),
+      (first, "received bob 1, needs_fix bob 1"),
+      (second + second, "received bob 2, received bob 2, approved bob 2 02-07"),
+      (
+        first + second + first,
+        "received bob 1, replaced bob 1, received bob 2, replaced bob 1, approved bob 2 02-07",
+      ),
+      (second + first, "received bob 2, replaced bob 1, approved bob 2 02-07"),
+      (
+        third + first + second,
+        "received bob 10, replaced bob 1, replaced bob 2, approved bob 10 02-07",
+      ),
     )
-    expect transcript(run_command(command, input: input).stdout) == told
+    expect digest(run_command(command, input: input).stdout).join(", ") == told
   })
 }
 
 test "a courier whom an older build approved can leave" {
   with_older_state(() => {
     set_clock(on("03-10"))
-    expect run_command(command, input: bob_leaves).stdout == bob_has_left
+    expect run_command(command, input: departure("bob")).stdout == has_left("bob")
     expect roster_now() == []
     expect_applicants(1)
   })
@@ -1145,7 +992,7 @@ test "whatever fails, a courier is forgotten just if they're told that they've l
   set_time_limit(120s)
   with_bureau(() => {
     approve_bob_and_stop()
-    first = simulate(() => run_command(command, input: bob_leaves))
+    first = simulate(() => run_command(command, input: departure("bob")))
     go_to("04-05")
     second = run_command(command)
     var told = digest(first.stdout + second.stdout)
@@ -1161,8 +1008,6 @@ test "whatever fails, a courier is forgotten just if they're told that they've l
 
 // ## Old departures
 
-fn departure(name: Str, id: Str) -> Text { bob_leaves.replace("bob", name).replace("9", id) }
-
 // Gives each line time to be answered before the next, and returns what was printed.
 fn send_in_turn(worker: HostProcess, lines: [Text]) -> Text {
   before = worker.stdout().size
@@ -1176,38 +1021,56 @@ fn send_in_turn(worker: HostProcess, lines: [Text]) -> Text {
 
 test "a departure that's sent again doesn't remove a courier who has come back, even after a kill" {
   with_bureau(() => {
-    (first, back) = (scooter_rider("bob", "1"), scooter_rider("bob", "10"))
+    (first, back) = (application("bob", "scooter"), application("bob", "scooter", id: "10"))
     killed = start_command(command)
-    before = send_in_turn(killed, [first, bob_leaves, back])
-    expect transcript(before) == "received 1, approved 1, left 9, received 10, approved 10"
+    before = send_in_turn(killed, [first, departure("bob"), back])
+    expect digest(before) == [
+      "received bob 1",
+      "approved bob 1 03-31",
+      "left bob 9",
+      "received bob 10",
+      "approved bob 10 03-31",
+    ]
 
     worker = restarted(killed)
-    told = send_in_turn(worker, [first, bob_leaves, back, bob_leaves])
-    expect transcript(told) == "replaced 1, replaced 9, received 10, approved 10, replaced 9"
+    told = send_in_turn(worker, [first, departure("bob"), back, departure("bob")])
+    expect digest(told) == [
+      "replaced bob 1",
+      "replaced bob 9",
+      "received bob 10",
+      "approved bob 10 03-31",
+      "replaced bob 9",
+    ]
     expect told.lines()[3] == before.lines()[4] and Peers.asked.size == 6
     expect roster_now() is [courier] and courier.starts_with("bob 10 ")
 
-    expect transcript(send_in_turn(worker, [departure("bob", "19"), bob_leaves]))
-      == "left 19, left 9"
+    expect digest(send_in_turn(worker, [departure("bob", "19"), departure("bob")]))
+      == ["left bob 19", "left bob 9"]
     expect roster_now() == []
   })
 }
 
 test "a departure that's sent again still counts against a submission that came before it" {
   with_bureau(() => {
-    lines: List<Text> = [scooter_rider("bob", "1"), bob_leaves]
-    expect transcript(send_in_turn(start_command(command), lines + lines))
-      == "received 1, approved 1, left 9, received 1, approved 1, left 9"
+    lines: List<Text> = [application("bob", "scooter"), departure("bob")]
+    expect digest(send_in_turn(start_command(command), lines + lines)) == [
+      "received bob 1",
+      "approved bob 1 03-31",
+      "left bob 9",
+      "received bob 1",
+      "approved bob 1 03-31",
+      "left bob 9",
+    ]
     expect roster_now() == []
   })
 }
 
 test "no departure is old while its courier has no submission on file" {
-  scenarios.run(main, autostart: false, files: [("policy.json", cover_policy)], () => {
-    input = bob_leaves + departure("ann", "9") + departure("bob", "19")
-    output = bob_has_left + bob_has_left.replace("bob", "ann") + bob_has_left.replace("9", "19")
-    first = run_command(command, input: input + bob_leaves)
-    expect first.exit_code == 0 and first.stdout == output + bob_has_left
+  with_cover_policy(() => {
+    input = departure("bob") + departure("ann") + departure("bob", "19")
+    output = has_left("bob") + has_left("ann") + has_left("bob", "19")
+    first = run_command(command, input: input + departure("bob"))
+    expect first.exit_code == 0 and first.stdout == output + has_left("bob")
     expect run_command(command, input: input) == CommandResult { stdout: output }
     expect run_command(roster_command) == CommandResult {}
     expect run_command(report_command) == CommandResult { stdout: empty_cover_report }
@@ -1216,37 +1079,25 @@ test "no departure is old while its courier has no submission on file" {
 
 // ## A policy that gains a check
 
-const failed = FakeResponse { body: `{"result":"failed"}` }
-
-fn policy_for_a_month() -> Text {
-  policy_text()
-    .replace(`"answer_within_seconds": 5`, `"answer_within_seconds": 60`)
-    .replace(`"valid_days": 365`, `"valid_days": 30`)
-    .replace(`"valid_days": 180`, `"valid_days": 30`)
-}
-
 // Renewals also fall due a second after each pass is bought.
 fn add_background_check() {
-  check =
-    `"background": {"url": "URL/background", "reads": ["selfie"], "price_cents": 500, `.replace(
-      "URL",
-      peer_address("bureau"),
-    ) + `"fix": "Ask for a review."},`
-  requirement = `{"name": "record", "any_of": [{"checks": ["background"]}]},`
-  policy = policy_for_a_month()
-    .replace(`"checks": {`, `"renew_before_seconds": 2591999, "checks": {` + check)
-    .replace(`"requirements": [`, `"requirements": [` + requirement)
-  write_file("policy.json", policy)
+  set_term("checks.background", plain_check("background", 500))
+  set_term("checks.background.url", "{peer_address("bureau")}/background")
+  set_term("checks.background.reads", ["selfie"])
+  set_term("renew_before_seconds", 2_591_999)
+  record = tree(`{"name": "record", "any_of": [{"checks": ["background"]}]}`)
+  edit_policy(policy => policy.push_at(["requirements"], record))
 }
 
 // Bob has a pass for each paper, and is approved until the license's ends. Then the policy gains a
 // check, and his passport starts to fail. The scene is given his line on the roster.
 fn with_bob_resting_on_his_license(scene: fn(Str)) {
   with_bureau(() => {
-    write_file("policy.json", policy_for_a_month())
+    set_term("answer_within_seconds", 60)
+    for check in ["passport", "license"] { set_term("checks.{check}.valid_days", 30) }
     set_clock(on("03-01"))
     for (id, vehicle) in [("1", "bicycle"), ("2", "scooter"), ("3", "bicycle")] {
-      told = run_command(command, input: bob(id, "i").replace("scooter", vehicle)).stdout
+      told = run_command(command, input: bob(id, vehicle: vehicle)).stdout
       expect digest(told) == ["received bob {id}", "approved bob {id} 03-31"]
     }
 
@@ -1260,11 +1111,11 @@ fn with_bob_resting_on_his_license(scene: fn(Str)) {
 
 test "an alternative that an approval doesn't need can fail, whatever becomes of an added check" {
   (response, told, exit_code) =
-    each((failed, "renewal_failed 3", 0), (FakeResponse { status: 503 }, "", 3))
+    each((failed, "renewal_failed bob 3 03-31", 0), (FakeResponse { status: 503 }, "", 3))
   with_bob_resting_on_his_license(listed => {
     Peers.script("background", [response])
     result = run_command(command)
-    expect transcript(result.stdout) == told and result.exit_code == exit_code
+    expect digest(result.stdout).join(", ") == told and result.exit_code == exit_code
     expect Peers.asked[4..].has("passport") and run_command(roster_command).stdout == listed
 
     until = json.parse(listed).at("until").as_text() else panic("it has no end")
@@ -1290,20 +1141,9 @@ test "a courier whose papers both fail lapses at once, though the policy has gai
 
 // ## Services that are broken
 
-// Returns a check's figure in one column of the report.
-fn reported(check: Str, column: Str) -> Text {
-  rows = run_command(report_command).stdout.lines().map(row => row.words().map(word => copy word))
-  row = rows.first_where(words => words.has(check)) else panic("it has no row")
-  row[rows[0].find(column) else panic("there's no such column")]
-}
-
-fn cyclists(group: Str, count: Int) -> List<Text> {
-  List.filled_by(count, n => cyclist("{group} {n}", both_papers))
-}
-
 // Sends 200 cyclists at once, and returns what was printed on standard error.
 fn expect_no_wait_for_passports() -> Text {
-  set_promise(10)
+  set_term("answer_within_seconds", 10)
   Peers.set_delay("license", 100ms)
   result = run_command(command, input: cyclists("rider", 200).join(""))
   expect result.stdout.count(`"approved"`) == 200 and result.stdout.count(`"delayed"`) == 0
@@ -1363,14 +1203,15 @@ test "a pause of the worker isn't learned as a service's delay" {
 
 test "passes that end before the others come aren't bought without end" {
   with_bureau(() => {
-    set_promise(60)
+    set_term("answer_within_seconds", 60)
     checks = ["license", "registration", "insurance"]
     for check in checks { Peers.set_delay(check, 1s) }
     Peers.limit_results(500ms)
     worker = start_command(command)
-    worker.type_text(scooter_rider("bob", "1"))
+    worker.type_text(application("bob", "scooter"))
     worker.close_input()
-    expect worker.wait_for_exit(70s) == 3 and transcript(worker.stdout()) == "received 1, delayed 1"
+    expect worker.wait_for_exit(70s) == 3
+      and digest(worker.stdout()) == ["received bob 1", "delayed bob 1"]
 
     for check in checks {
       calls = Peers.asked.count(asked => asked == check)
@@ -1384,34 +1225,18 @@ test "passes that end before the others come aren't bought without end" {
 
 // ## Input, policies and reports that need no service
 
-// Each check reads the document of the same name.
-fn plain_policy(prices: [(Str, Int)], requirements: Str) -> Text {
-  checks = prices.map(((name, cents)) => {
-    check = json.object()
-      .put("url", "http://127.0.0.1:8741/{name}")
-      .put("reads", [name])
-      .put("price_cents", cents)
-      .put("fix", "Send a current {name}.")
-      .finish()
-    "{json.quote(name)}: {check}"
-  })
-
-  `{"answer_within_seconds": 60, "checks": {`
-    + checks.join(", ")
-    + `}, "requirements": [`
-    + requirements
-    + "]}"
-}
-
 fn with_permit_policy(scene: fn()) {
   policy = plain_policy(
     [("passport", 40), ("bill", 30), ("license", 45), ("permit", 1205)],
-    `{"name": "identity", "any_of": [{"checks": ["passport"]}, {"checks": ["license"]}]}, `
-      + `{"name": "address", "any_of": [{"checks": ["bill"]}, {"checks": ["license"]}, `
-      + `{"vehicles": ["van"], "checks": ["permit"]}]}, {"name": "vehicle", "any_of": [`
-      + `{"vehicles": ["bicycle"]}, {"vehicles": ["scooter"], "checks": ["permit"]}]}`,
+    [
+      `{"name": "identity", "any_of": [{"checks": ["passport"]}, {"checks": ["license"]}]}`,
+      `{"name": "address", "any_of": [{"checks": ["bill"]}, {"checks": ["license"]}, `
+        + `{"vehicles": ["van"], "checks": ["permit"]}]}`,
+      `{"name": "vehicle", "any_of": [{"vehicles": ["bicycle"]}, `
+        + `{"vehicles": ["scooter"], "checks": ["permit"]}]}`,
+    ],
   )
-  scenarios.run(main, autostart: false, files: [("policy.json", policy)], scene)
+  with_policy(policy, scene)
 }
 
 const cy_leaves_after_blanks = "\n  \n" + `{"id":"7","applicant":"cy","left":true}`
@@ -1469,8 +1294,10 @@ test "the report prefers a check that meets two requirements, and says who can't
 test "the report goes by the policy that it's given, and not the last run's" {
   other = plain_policy(
     [("insurance", 120), ("passport", 5)],
-    `{"name": "identity", "any_of": [{"checks": ["passport"]}]}, `
-      + `{"name": "cover", "any_of": [{"vehicles": ["bicycle"]}, {"checks": ["insurance"]}]}`,
+    [
+      `{"name": "identity", "any_of": [{"checks": ["passport"]}]}`,
+      `{"name": "cover", "any_of": [{"vehicles": ["bicycle"]}, {"checks": ["insurance"]}]}`,
+    ],
   )
   report = """
     check      price  calls  spent  passed  failed  timeouts  errors  canceled  fail-rate  delay
@@ -1501,20 +1328,15 @@ test "a report names the folder that no worker has run in, though one has run in
 }
 
 test "a policy with a mistake is refused even for a line that needs no check" {
-  (right, wrong, subject) = each(
-    (`["passport"]}]`, `["pasport"]}]`, "pasport"),
-    (`["passport"]}]`, `["passport"]}, {}]`, "identity"),
-    ("http://", "ftp://", "url"),
+  (any_of, scheme, subject) = each(
+    (`[{"checks": ["pasport"]}]`, "http", "pasport"),
+    (`[{"checks": ["passport"]}, {}]`, "http", "identity"),
+    (`[{"checks": ["passport"]}]`, "ftp", "url"),
   )
-  policy =
-    plain_policy([("passport", 40)], `{"name": "identity", "any_of": [{"checks": ["passport"]}]}`)
-  scenarios.run(
-    main,
-    autostart: false,
-    files: [("policy.json", policy.replace(right, wrong))],
-    () => {
-      result = run_command(command, input: each(bob_leaves, ""))
-      expect result.exit_code == 2 and result.stdout == "" and result.stderr.contains(subject)
-    },
-  )
+  identity = `{"name": "identity", "any_of": ` + any_of + "}"
+  with_policy(plain_policy([("passport", 40)], [identity]), () => {
+    set_term("checks.passport.url", "{scheme}://127.0.0.1:8741/passport")
+    result = run_command(command, input: each(departure("bob"), ""))
+    expect result.exit_code == 2 and result.stdout == "" and result.stderr.contains(subject)
+  })
 }
