@@ -295,12 +295,36 @@ test "a rider who goes back to a withdrawn paper isn't approved on its service's
   })
 }
 
-test "with no call made, a null document and a zero valid_days are refused, and nothing counts" {
-  policy = `{"answer_within_seconds": 60, "checks": {"insurance": {`
-    + `"url": "http://127.0.0.1:8741/insurance", "reads": ["insurance"], "price_cents": 120, `
-    + `"valid_days": 30, "fix": "Send a current certificate."}}, "requirements": [`
-    + `{"name": "cover", "any_of": [{"vehicles": ["bicycle"]}, `
-    + `{"vehicles": ["scooter"], "checks": ["insurance"]}]}]}`
+// A cyclist needs no checks, and a scooter rider needs insurance.
+fn with_insurance_policy(scene: fn()) {
+  cover = `{"name": "cover", "any_of": [{"vehicles": ["bicycle"]}, `
+    + `{"vehicles": ["scooter"], "checks": ["insurance"]}]}`
+  with_policy(plain_policy([("insurance", 120)], [cover]), () => {
+    set_term("checks.insurance.valid_days", 30)
+    scene()
+  })
+}
+
+const null_insurance =
+  `{"id":"1","applicant":"bob","vehicle":"scooter","documents":{"insurance":null}}` + "\n"
+
+test "a run with no input prints nothing" {
+  with_insurance_policy(() => {
+    idle = run_command(command)
+    expect idle.exit_code == 0 and idle.stdout == ""
+  })
+}
+
+test "a null document is refused" {
+  with_insurance_policy(() => {
+    _ = run_command(command)
+    refusal = `{"status":"invalid","line":1,"error":"documents.insurance is null"}`
+    expect run_command(command, input: null_insurance)
+      == CommandResult { exit_code: 1, stdout: refusal + "\n" }
+  })
+}
+
+test "the report says which vehicles need no checks" {
   report = """
     check      price  calls  spent  passed  failed  timeouts  errors  canceled  fail-rate  delay
     insurance   1.20      0   0.00       0       0         0       0         0          -      -
@@ -312,17 +336,16 @@ test "with no call made, a null document and a zero valid_days are refused, and 
     Applicants: 0. Waiting for an answer: 0.
 
     """
-  with_policy(policy, () => {
-    idle = run_command(command)
-    expect idle.exit_code == 0 and idle.stdout == ""
-
-    input = `{"id":"1","applicant":"bob","vehicle":"scooter","documents":{"insurance":null}}`
-    refusal = `{"status":"invalid","line":1,"error":"documents.insurance is null"}`
-    expect run_command(command, input: input + "\n")
-      == CommandResult { exit_code: 1, stdout: refusal + "\n" }
+  with_insurance_policy(() => {
+    _ = run_command(command, input: null_insurance)
     expect run_command(report_command) == CommandResult { stdout: report }
+  })
+}
 
-    write_file("policy.json", policy.replace(`"valid_days": 30`, `"valid_days": 0`))
+test "a valid_days of zero is refused" {
+  with_insurance_policy(() => {
+    _ = run_command(command)
+    set_term("checks.insurance.valid_days", 0)
     refused = run_command(command)
     expect refused.exit_code == 2 and refused.stdout == "" and refused.stderr.contains("valid_days")
   })
@@ -499,17 +522,33 @@ test "a key that runs out while its round is being saved isn't sent" {
 
 // ## What needs no service
 
-test "with no call made, a repeated invalid line is refused twice, and a check may read nothing" {
-  policy = `{"answer_within_seconds": 1, "checks": {"passport": {`
-    + `"url": "http://127.0.0.1:8741/passport", "reads": ["passport"], "price_cents": 40, `
-    + `"fix": "Send it again.", "timeout_seconds": 10}, "license": {`
-    + `"url": "http://127.0.0.1:8741/license", "reads": ["license"], "price_cents": 90, `
-    + `"fix": "Send it again.", "timeout_seconds": 0.5}}, "requirements": [`
-    + `{"name": "identity", "any_of": [{"checks": ["passport"]}, {"checks": ["license"]}]}]}`
-  reading_nothing = `{"answer_within_seconds": 60, "checks": {"background": {`
-    + `"url": "http://127.0.0.1:8741/background", "reads": [], "price_cents": 300, `
-    + `"fix": "Send it again."}}, "requirements": [`
-    + `{"name": "record", "any_of": [{"checks": ["background"]}]}]}`
+// Either paper will do for any vehicle. The promise is shorter than the passport's timeout.
+fn with_identity_policy(scene: fn()) {
+  identity = `{"name": "identity", "any_of": [{"checks": ["passport"]}, {"checks": ["license"]}]}`
+  with_policy(plain_policy([("passport", 40), ("license", 90)], [identity]), () => {
+    set_term("answer_within_seconds", 1)
+    set_term("checks.passport.timeout_seconds", 10)
+    set_term("checks.license.timeout_seconds", 0.5)
+    scene()
+  })
+}
+
+const null_passport =
+  `{"id":"1","applicant":"bob","vehicle":"bicycle","documents":{"passport":null}}` + "\n"
+
+test "an invalid line that's repeated is refused each time" {
+  with_identity_policy(() => {
+    refused = run_command(command, input: null_passport + null_passport)
+    expect refused.exit_code == 1
+    expect refused.stdout
+      == `{"status":"invalid","line":1,"error":"documents.passport is null"}`
+        + "\n"
+        + `{"status":"invalid","line":2,"error":"documents.passport is null"}`
+        + "\n"
+  })
+}
+
+test "the report has one order for any vehicle if the policy names none" {
   report = """
     check     price  calls  spent  passed  failed  timeouts  errors  canceled  fail-rate  delay
     passport   0.40      0   0.00       0       0         0       0         0          -      -
@@ -521,19 +560,25 @@ test "with no call made, a repeated invalid line is refused twice, and a check m
     Applicants: 0. Waiting for an answer: 0.
 
     """
-  with_policy(policy, () => {
-    line = `{"id":"1","applicant":"bob","vehicle":"bicycle","documents":{"passport":null}}` + "\n"
-    refusal = `{"status":"invalid","line":N,"error":"documents.passport is null"}` + "\n"
-    refused = run_command(command, input: line + line)
-    expect refused.exit_code == 1
-    expect refused.stdout == refusal.replace("N", "1") + refusal.replace("N", "2")
+  with_identity_policy(() => {
+    _ = run_command(command, input: null_passport + null_passport)
     expect run_command(report_command) == CommandResult { stdout: report }
+  })
+}
 
+test "a missing tokens file stops even a run with no input" {
+  with_identity_policy(() => {
+    _ = run_command(command)
     stopped = run_command("{command} --tokens tokens.txt")
     expect stopped.exit_code == 2 and stopped.stdout == "" and stopped.stderr.contains("tokens")
+  })
+}
 
-    write_file("policy.json", reading_nothing)
-    idle = run_command("run --policy policy.json --state fresh")
+test "a check may read no documents" {
+  record = `{"name": "record", "any_of": [{"checks": ["background"]}]}`
+  with_policy(plain_policy([("background", 300)], [record]), () => {
+    set_term("checks.background.reads", List<Text>())
+    idle = run_command(command)
     expect idle.exit_code == 0 and idle.stdout == ""
   })
 }
@@ -611,21 +656,23 @@ const empty_cover_report = """
 
   """
 
-test "with no call made, the roster is empty, and renew_before_seconds has its limits" {
+test "a line that's refused puts nobody on the roster or in the report" {
   with_cover_policy(() => {
-    input = `{"id":"1","applicant":"bob","vehicle":"scooter","documents":{"insurance":null}}`
     refusal = `{"status":"invalid","line":1,"error":"documents.insurance is null"}`
-    first = run_command(command, input: input + "\n")
+    first = run_command(command, input: null_insurance)
     expect first.exit_code == 1 and first.stdout == refusal + "\n"
     expect run_command(roster_command) == CommandResult {}
     expect run_command(report_command) == CommandResult { stdout: empty_cover_report }
+  })
+}
 
-    for (seconds, exit_code) in [("2591999", 0), ("0.001", 0), ("2592000", 2), ("0", 2)] {
-      set_term("renew_before_seconds", tree(seconds))
-      result = run_command("run --policy policy.json --state {seconds}")
-      expect result.exit_code == exit_code and result.stdout == ""
-      expect result.stderr.contains("renew_before_seconds") == (exit_code == 2)
-    }
+test "renew_before_seconds is at least a millisecond, and shorter than every valid_days" {
+  (seconds, exit_code) = each(("2591999", 0), ("0.001", 0), ("2592000", 2), ("0", 2))
+  with_cover_policy(() => {
+    set_term("renew_before_seconds", tree(seconds))
+    result = run_command(command)
+    expect result.exit_code == exit_code and result.stdout == ""
+    expect result.stderr.contains("renew_before_seconds") == (exit_code == 2)
   })
 }
 
