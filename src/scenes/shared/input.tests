@@ -37,3 +37,13 @@ pub fn bob(id: Str, insurance: Str = "good", vehicle: Str = "scooter") -> Text {
 pub fn cyclists(group: Str, count: Int, papers: Str = both_papers) -> List<Text> {
   List.filled_by(count, n => application("{group} {n}", "bicycle", papers))
 }
+
+// ## Odd lines, written out
+
+pub const null_insurance =
+  `{"id":"1","applicant":"bob","vehicle":"scooter","documents":{"insurance":null}}` + "\n"
+
+pub const null_passport =
+  `{"id":"1","applicant":"bob","vehicle":"bicycle","documents":{"passport":null}}` + "\n"
+
+pub const cy_leaves_after_blanks = "\n  \n" + `{"id":"7","applicant":"cy","left":true}`

@@ -1,6 +1,6 @@
 // The commands, and what they print.
 import json { Json }
-import server/scenarios { run_command }
+import server/scenarios { CommandResult, run_command }
 
 pub const command = "run --policy policy.json --state state"
 pub const report_command = "report --policy policy.json --state state"
@@ -51,4 +51,15 @@ pub fn reported(check: Str, columns: Str = calls_to_fail_rate) -> Text {
 pub fn expect_applicants(count: Int) {
   expect run_command(report_command).stdout
     .ends_with("Applicants: {count}. Waiting for an answer: 0.\n")
+}
+
+pub fn expect_insurance_fix(result: CommandResult, id: Str, reason: Str) {
+  expect statuses(result.stdout, id) == "received needs_fix" and result.exit_code == 0
+  expect result.stdout.ends_with(
+    `"fixes":[{"requirement":"vehicle","any_of":[{"documents":["insurance","registration"],`
+      + `"message":"Send an insurance certificate that covers deliveries on this scooter. `
+      + "({reason})"
+      + `"}]}]}`
+      + "\n"
+  )
 }
