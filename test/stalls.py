@@ -2,14 +2,13 @@
 # Has a service stop at each point of a call from the built program, over real sockets.
 import concurrent.futures
 import contextlib
-import json
-import os
-import pathlib
 import socket
-import subprocess
-import tempfile
+import sys
 import threading
 import time
+
+sys.dont_write_bytecode = True
+from harness import Site, application, check, plain_policy
 
 ANSWER = b'HTTP/1.1 200 OK\r\nContent-Length: 19\r\n\r\n{"result":"passed"}'
 TIMEOUT = ("3", "0", ["the id service timed out on a call about ann"] * 3)
@@ -42,21 +41,11 @@ def outcome(serve, scheme="http"):
     with socket.create_server(("127.0.0.1", 0)) as listener:
         threading.Thread(target=accept, daemon=True).start()
         url = f"{scheme}://127.0.0.1:{listener.getsockname()[1]}"
-        folder = pathlib.Path(tempfile.mkdtemp(dir="."))
-        (folder / "policy.json").write_text(json.dumps({
-            "answer_within_seconds": 1,
-            "checks": {"id": {"url": url, "reads": [], "price_cents": 1, "fix": "Try again.", "timeout_seconds": 2}},
-            "requirements": [{"name": "identity", "any_of": [{"checks": ["id"]}]}],
-        }))
-        options = ["--policy", folder / "policy.json", "--state", folder / "state"]
-        line = json.dumps({"id": "1", "applicant": "ann", "vehicle": "bicycle", "documents": {}})
-        worker, report = (
-            subprocess.run([os.environ["PROGRAM"], verb, *options], input=line, capture_output=True, text=True, timeout=100)
-            for verb in ("run", "report")
-        )
+        site = Site(plain_policy({"id": check(url, [], 1, timeout_seconds=2)}, [[["id"]]], promise=1))
+        worker = site.attempt(site.command("run"), [application("ann", "bicycle", {})])
 
     assert worker.returncode == 3, worker
-    record = dict(zip(*(row.split() for row in report.stdout.splitlines()[:2])))
+    record = site.record("id")
     return record["timeouts"], record["errors"], [line for line in worker.stderr.splitlines() if "about ann" in line]
 
 
