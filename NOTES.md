@@ -27,9 +27,6 @@
 **Calls and queues**
 - An application that's in several queues, with no call sent, keeps its place for its best check. A call that gives up its turn goes to the back of the queue when it's needed.
 - A check that's too slow also waits for one that's queued for a busy service. It doesn't wait for one that's resting, or whose service hangs and is full. If only checks that are too slow are left, they go one at a time.
-- After a call with no answer, that check rests for a second, doubling up to five minutes, while other checks and alternatives go ahead.
-- A service is hanging once `max_calls` of its calls in a row have ended in a timeout or an error, and at least three. A usable answer ends that. Unless it's too slow, it still gets the calls that it has room for. But nobody waits in its queue who has another check or alternative to go on with, even a dearer one.
-- Once the input has ended, a late application's check gets three tries in all, and is then left for the next run.
 - A check whose result ends too soon rests from the moment that it ended, and an answer doesn't start its tries afresh. Tries aren't kept across runs, so a result from an earlier run or submission that ends is just bought again.
 - A key's 24 hours count from when the worker decides on its first call, by the worker's clock. If they run out between deciding on a later call and making it, that call isn't made. It counts as an error, and the next try has a new key.
 - An answer arrives when its call ends, by the worker's clock, however long the worker then takes to get to it.
@@ -58,4 +55,4 @@
 - `answer_by` and `until` always have a fraction of a second.
 - After a crash, the last lines of output may be printed again, even a `left`.
 - A journal that was cut short, as by an unfinished copy, is used up to the cut, and the rest is lost, perhaps with no warning.
-- Every applicant's file, old submissions and `left` lines are kept in memory as well as on disk. 50,000 applicants sent in one burst take about 155 MB. The first run on a state from before approvals were kept saves every file again, and takes two to three times the memory.
+- Every applicant's file, old submissions and `left` lines are kept in memory as well as on disk. 50,000 applicants sent in one burst take about 155 MB.
